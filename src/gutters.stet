@@ -62,3 +62,43 @@ pub fn reading_order(frames: [Rect], group: [Int]) -> List<Int> {
 
   cut(frames, group).flat_map(part => reading_order(frames, part))
 }
+
+// A place where a reader might go `down` a column before going `across` the row. Both are panels.
+pub data Fork { across: Int, down: Int }
+
+// Returns the distance from one band's last border to the next band's first.
+fn gap(frames: [Rect], before: [Int], after: [Int], axis: Axis) -> Int {
+  end = before.map(panel => axis.end(frames[panel])).max() else panic("a band has a panel")
+  axis.start(frames[after[0]]) - end
+}
+
+// A character is about half as wide as it's tall. One column is allowed on top of that, so that
+// the narrowest gutters that can be typed count as even.
+fn is_wider(column_gap: Int, row_gap: Int) -> Bool { column_gap > 2 * row_gap + 1 }
+
+fn fork_between(frames: [Rect], upper: [Int], lower: [Int]) -> Fork? {
+  row_gap = gap(frames, upper, lower, :rows)
+  columns = split(frames, upper + lower, :columns)
+  for at in 1..columns.size {
+    if not is_wider(gap(frames, columns[at - 1], columns[at], :columns), row_gap) { continue }
+    gutter = frames[columns[at][0]].left
+    across = reading_order(frames, upper).first_where(panel => frames[panel].left >= gutter)
+    down = reading_order(frames, lower).first_where(panel => frames[panel].left < gutter)
+    if across is some(right) and down is some(below) { return Fork { across: right, down: below } }
+  }
+
+  none
+}
+
+// Finds each pair of rows that a wider gutter runs down through, making them look like columns.
+pub fn forks(frames: [Rect], group: [Int]) -> List<Fork> {
+  if group.size <= 1 { return [] }
+
+  var found = cut(frames, group).flat_map(part => forks(frames, part))
+  rows = split(frames, group, :rows)
+  for at in 1..rows.size {
+    if fork_between(frames, rows[at - 1], rows[at]) is some(fork) { found.push(fork) }
+  }
+
+  found
+}
