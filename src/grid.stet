@@ -1,0 +1,106 @@
+// A page as it looks on screen: one cell for each column of each line.
+import printf
+import unicode
+import ./geometry { Point, Step }
+
+const tab_width = 8
+
+// What a character would mean as part of a drawing. Whether it is part of one depends on its
+// neighbors, so a period is a `top_round` even at the end of a sentence.
+pub type Ink =
+  | blank
+  | writing
+  | corner
+  | top_round
+  | bottom_round
+  | bracket
+  | line(Step)  // It runs this way, and the opposite way.
+  | arrow(Step)
+
+table ink_of(character: Str) -> Ink {
+  " " or "\u{a0}" or "\u{3000}" => :blank
+  "+" or "┌" or "┐" or "└" or "┘" or "├" or "┤" or "┬" or "┴" or "┼" => :corner
+  "." or "╭" or "╮"             => :top_round
+  "'" or "`" or "╰" or "╯"      => :bottom_round
+  "(" or ")"                    => :bracket
+  "-" or "─"                    => :line(Step { dx: 1, dy: 0 })
+  "|" or "│"                    => :line(Step { dx: 0, dy: 1 })
+  "\\" or "\u{2572}"            => :line(Step { dx: 1, dy: 1 })
+  "/" or "\u{2571}"             => :line(Step { dx: -1, dy: 1 })
+  ">" or "→"                    => :arrow(Step { dx: 1, dy: 0 })
+  "<" or "←"                    => :arrow(Step { dx: -1, dy: 0 })
+  "v" or "↓"                    => :arrow(Step { dx: 0, dy: 1 })
+  "^" or "↑"                    => :arrow(Step { dx: 0, dy: -1 })
+  else                          => :writing
+}
+
+pub fn Ink.runs(self, way: Step) -> Bool {
+  self is :line(along) and (along == way or along == way.reversed())
+}
+
+// What a cell has turned out to be part of. Whatever stays free is a panel's description.
+pub type Role = free | balloon | border | tail | label
+
+type Cell { offset: Size, ink: Ink, role: Role = :free }
+type Row { text: Text, cells: List<Cell> }
+
+// Rows keep their own lengths, so that one long line doesn't widen all the others.
+pub type Grid { first_line: Int, rows: List<Row> }
+
+fn Row.new(line: Str) -> Row {
+  var text = "", cells = List<Cell>()
+  for character in unicode.graphemes(line) {
+    if character == "\t" {
+      for _ in 0..tab_width - cells.size % tab_width {
+        cells.push(Cell { offset: text.size, ink: :blank })
+        text.add(" ")
+      }
+
+      continue
+    }
+
+    // A wide character's text is all in its first cell.
+    shown = printf.replace_control_chars(character)
+    for column in 0..unicode.display_width(shown) {
+      offset = if column == 0 { text.size } else { text.size + shown.size }
+      cells.push(Cell { offset, ink: ink_of(shown) })
+    }
+
+    text.add(shown)
+  }
+
+  Row { text, cells }
+}
+
+// `first_line` is where the page starts in its file, so that every point names a place in the file.
+pub fn Grid.new(lines: [Str], first_line: Int = 0) -> Grid {
+  Grid { first_line, rows: lines.map(line => Row(line)) }
+}
+
+fn Grid.cell(self, at: Point) -> Cell? { (try @rows.get(at.y - @first_line)).cells.get(at.x) }
+
+pub fn Grid.has(self, at: Point) -> Bool { @cell(at) is not none }
+
+// The paper goes on in every direction, blank and free.
+pub fn Grid.ink(self, at: Point) -> Ink { @cell(at)?.ink else :blank }
+pub fn Grid.role(self, at: Point) -> Role { @cell(at)?.role else :free }
+
+pub fn Grid.mark(edit self, at: Point, role: Role) {
+  @rows[at.y - @first_line].cells[at.x].role = role
+}
+
+// Lists every cell, line by line.
+pub fn Grid.points(self) -> List<Point> {
+  var points = List<Point>()
+  for y, row in @rows {
+    for x in 0..row.cells.size { points.push(Point { x, y: @first_line + y }) }
+  }
+
+  points
+}
+
+// Returns the text of `width` columns, which have to be on the line.
+pub fn Grid.text(self, from: Point, width: Int) -> Str {
+  row = @rows[from.y - @first_line]
+  row.text[row.cells[from.x].offset..row.cells.get(from.x + width)?.offset else row.text.size]
+}
