@@ -20,3 +20,9 @@ pub const compass = [north, west, east, south]
 
 pub fn Step.reversed(self) -> Step { Step { dx: -@dx, dy: -@dy } }
 pub fn Point.plus(self, step: Step) -> Point { Point { x: @x + step.dx, y: @y + step.dy } }
+
+pub fn Point.toward(self, step: Step, times: Int) -> Point {
+  Point { x: @x + step.dx * times, y: @y + step.dy * times }
+}
+
+pub fn Rect.top_left(self) -> Point { Point { x: @left, y: @top } }

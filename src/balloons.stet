@@ -1,0 +1,84 @@
+// Finds the balloons, which are boxes with round corners. They lie on top of everything else.
+import ./geometry { Point, Rect, east }
+import ./grid { Grid, Ink }
+import ./mistakes { Mistake }
+
+pub data Outline { rect: Rect, text: Text }
+
+// The outline may open or change where a tail leaves it, so it needn't be all one character.
+fn can_be_rim(ink: Ink) -> Bool { ink is not :writing }
+fn can_be_side(ink: Ink) -> Bool { ink is :bracket | :line(_) | :corner | :arrow(_) }
+
+fn is_bottom_rim(grid: Grid, left: Int, right: Int, y: Int) -> Bool {
+  if not [left, right].all(x => grid.ink(Point { x, y }) is :bottom_round) { return false }
+
+  inks = List.filled_by(right - left - 1, at => grid.ink(Point { x: left + 1 + at, y }))
+  inks.all(ink => can_be_rim(ink)) and inks.any(ink => ink.runs(east))
+}
+
+// Follows the sides down from a top rim. They stand `bulge` columns outside the rim's ends.
+fn close(grid: Grid, start: Point, right: Int, bulge: Int) -> Rect? {
+  sides = [start.x - bulge, right + bulge]
+  var y = start.y + 1
+  while sides.all(x => can_be_side(grid.ink(Point { x, y }))) {
+    y += 1
+    if is_bottom_rim(grid, start.x, right, y) {
+      return Rect { left: sides[0], top: start.y, right: sides[1], bottom: y }
+    }
+  }
+
+  none
+}
+
+// Returns where the top rim that begins at `start` ends.
+fn top_rim_end(grid: Grid, start: Point) -> Point? {
+  if grid.ink(start) is not :top_round or not grid.ink(start.plus(east)).runs(east) { return none }
+
+  var end = start.plus(east)
+  while grid.ink(end) is not :top_round {
+    if not grid.has(end) or not can_be_rim(grid.ink(end)) { return none }
+    end = end.plus(east)
+  }
+
+  end
+}
+
+fn text_in(grid: Grid, rect: Rect) -> Text {
+  var words = List<Text>()
+  for y in rect.top + 1..rect.bottom {
+    line = grid.text(Point { x: rect.left + 1, y }, rect.right - rect.left - 1)
+    for word in line.words() { words.push(word) }
+  }
+
+  words.join(" ")
+}
+
+fn cover(edit grid: Grid, rect: Rect, bulge: Int) {
+  for y in rect.top..=rect.bottom {
+    for x in rect.left..=rect.right {
+      at = Point { x, y }
+
+      // Something else may be drawn in the corners that a bulging balloon leaves open.
+      is_open = bulge > 0 and [rect.top, rect.bottom].has(y) and [rect.left, rect.right].has(x)
+      if is_open and (not grid.has(at) or grid.ink(at) is not :blank) { continue }
+      if grid.role(at) is :balloon { fail Mistake { at, fault: :balloons_overlap } }
+      grid.mark(at, :balloon)
+    }
+  }
+}
+
+// Marks the cells that balloons cover, and returns the balloons from the top of the page down.
+pub fn find(edit grid: Grid) -> List<Outline> {
+  var outlines = List<Outline>()
+  for start in grid.points() {
+    end = top_rim_end(grid, start) else continue
+    for bulge in [0, 1] {
+      rect = close(grid, start, end.x, bulge) else continue
+      cover(edit grid, rect, bulge)
+      outlines.push(Outline { rect, text: text_in(grid, rect) })
+      break
+    }
+  }
+
+  outlines
+}

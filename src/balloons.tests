@@ -1,0 +1,33 @@
+fn found_in(lines: [Str]) -> List<Outline> {
+  var grid = Grid(lines)
+  find(edit grid)
+}
+
+test "a balloon's lines are joined" {
+  expect found_in([
+    " .--------.",
+    " | Who's  |",
+    " | there? |",
+    " '--------'",
+  ]) == [Outline { rect: Rect { left: 1, top: 0, right: 10, bottom: 3 }, text: "Who's there?" }]
+}
+
+test "sides may bulge, rims may open for a tail, and box-drawing characters work" {
+  expect found_in([
+    ` .----.  .------. ╭────╮`,
+    `( One. ) ( Two. ) │ 三 │`,
+    ` '----'  '-\ |--' ╰─┬──╯`,
+  ]).map(outline => outline.text) == ["One.", "Two.", "三"]
+}
+
+test "punctuation isn't a balloon" { expect found_in(["Wait.--.", "(no) 'tis--'"]) == [] }
+
+test "a balloon inside another is a mistake" {
+  expect found_in([
+    ".--------.",
+    "| .----. |",
+    "| | Hi | |",
+    "| '----' |",
+    "'--------'",
+  ]) fails Mistake { at: Point { x: 2, y: 1 }, fault: :balloons_overlap }
+}
