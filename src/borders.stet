@@ -1,0 +1,84 @@
+// Works out where the panels' borders run, including the parts that balloons hide.
+import ./geometry { Point, Step, compass, east, south }
+import ./grid { Grid }
+
+// Each link joins a cell to a neighbor, and is kept from both ends.
+pub type Borders { links: Set<(Point, Step)> = Set() }
+
+pub fn Borders.runs(self, from: Point, way: Step) -> Bool { @links.has((from, way)) }
+
+fn Borders.link(edit self, from: Point, way: Step) {
+  @links.add((from, way))
+  @links.add((from.plus(way), way.reversed()))
+}
+
+fn Borders.unlink(edit self, from: Point, way: Step) {
+  _ = @links.swap_remove((from, way))
+  _ = @links.swap_remove((from.plus(way), way.reversed()))
+}
+
+// A border can only end or turn at a corner, or out of sight behind a balloon.
+fn is_joint(grid: Grid, at: Point) -> Bool { grid.role(at) is :balloon or grid.ink(at) is :corner }
+
+// Returns how far a line is drawn from one joint to the next. Tails may be drawn across it.
+fn drawn_length(grid: Grid, from: Point, way: Step) -> Int? {
+  if grid.ink(from) is :corner and grid.ink(from.plus(way)) is :corner { return 1 }
+
+  var length = 1, is_drawn = false
+  while not is_joint(grid, from.toward(way, length)) {
+    ink = grid.ink(from.toward(way, length))
+    if ink is not :line(_) { return none }
+    if ink.runs(way) { is_drawn = true }
+    length += 1
+  }
+
+  if is_drawn { length } else { none }
+}
+
+// A line that goes behind a balloon may carry on for as long as it's hidden.
+fn Borders.extend_behind(edit self, grid: Grid, from: Point, way: Step) {
+  var at = from
+  while is_joint(grid, at) and is_joint(grid, at.plus(way)) {
+    if grid.role(at) is not :balloon and grid.role(at.plus(way)) is not :balloon { return }
+    @link(at, way)
+    at = at.plus(way)
+  }
+}
+
+fn Borders.is_loose_end(self, grid: Grid, at: Point, way: Step) -> Bool {
+  if not @runs(at, way) { return false }
+
+  if is_joint(grid, at) {
+    compass.count(each => @runs(at, each)) == 1
+  } else {
+    not @runs(at, way.reversed())
+  }
+}
+
+// Takes back every line that leads nowhere: a tail, or a guess at what a balloon hides.
+fn Borders.trim(edit self, grid: Grid) {
+  for (start, _) in @links.keys() {
+    var at = start
+    while compass.first_where(each => @is_loose_end(grid, at, each)) is some(way) {
+      @unlink(at, way)
+      at = at.plus(way)
+    }
+  }
+}
+
+// The balloons have to be marked on the grid already.
+pub fn find(grid: Grid) -> Borders {
+  var borders = Borders {}
+  for from in grid.points() {
+    if not is_joint(grid, from) { continue }
+    for way in [east, south] {
+      length = drawn_length(grid, from, way) else continue
+      for done in 0..length { borders.link(from.toward(way, done), way) }
+      borders.extend_behind(grid, from, way.reversed())
+      borders.extend_behind(grid, from.toward(way, length), way)
+    }
+  }
+
+  borders.trim(grid)
+  borders
+}
