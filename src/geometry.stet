@@ -26,3 +26,33 @@ pub fn Point.toward(self, step: Step, times: Int) -> Point {
 }
 
 pub fn Rect.top_left(self) -> Point { Point { x: @left, y: @top } }
+pub fn Rect.area(self) -> Int { (@right - @left) * (@bottom - @top) }
+
+// The outline counts as part of the rectangle.
+pub fn Rect.has(self, at: Point) -> Bool { @left <= at.x <= @right and @top <= at.y <= @bottom }
+
+pub fn Rect.surrounds(self, other: Rect) -> Bool {
+  @left <= other.left and other.right <= @right and @top <= other.top and other.bottom <= @bottom
+}
+
+// Returns the part that both cover. Sharing a border isn't enough.
+pub fn Rect.overlap(self, other: Rect) -> Rect? {
+  shared = Rect {
+    left: max(@left, other.left),
+    top: max(@top, other.top),
+    right: min(@right, other.right),
+    bottom: min(@bottom, other.bottom),
+  }
+
+  if shared.left < shared.right and shared.top < shared.bottom { shared } else { none }
+}
+
+// Goes once around the outline, giving each cell and the way to the next.
+pub fn Rect.outline(self) -> List<(Point, Step)> {
+  var cells = List<(Point, Step)>()
+  for x in @left..@right { cells.push((Point { x, y: @top }, east)) }
+  for y in @top..@bottom { cells.push((Point { x: @right, y }, south)) }
+  for x in reverse @left..@right { cells.push((Point { x: x + 1, y: @bottom }, west)) }
+  for y in reverse @top..@bottom { cells.push((Point { x: @left, y: y + 1 }, north)) }
+  cells
+}

@@ -1,0 +1,106 @@
+// Finds the panels' frames, as the rectangles around the spaces that borders enclose.
+//
+// Spaces are made of tiles. A tile is the square between the middles of four cells, and is named by
+// its top left cell, so borders run along the edges of tiles.
+import ./borders { Borders }
+import ./geometry { Point, Rect, Step, compass, east, south }
+import ./grid { Grid }
+
+// Returns where the tile's edge on that side begins, and which way it runs.
+fn edge(tile: Point, side: Step) -> (Point, Step) {
+  start = if side == east or side == south { tile.plus(side) } else { tile }
+  (start, if side.dx == 0 { east } else { south })
+}
+
+// Returns the tiles that can be reached from `start`, or none if they lead off the page.
+fn flood(grid: Grid, borders: Borders, start: Point, edit seen: Set<Point>) -> List<Point>? {
+  var tiles: List<Point> = [start], done = 0, is_enclosed = true
+  seen.add(start)
+  while tiles.get(done) is some(tile) {
+    done += 1
+    for side in compass {
+      (from, way) = edge(tile, side)
+      next = tile.plus(side)
+      if borders.runs(from, way) or seen.has(next) { continue }
+      if grid.has(next) {
+        seen.add(next)
+        tiles.push(next)
+      } else {
+        is_enclosed = false
+      }
+    }
+  }
+
+  if is_enclosed { tiles } else { none }
+}
+
+fn bounds(tiles: [Point]) -> Rect {
+  var rect = Rect { left: tiles[0].x, top: tiles[0].y, right: 0, bottom: 0 }
+  for tile in tiles {
+    rect.left = min(rect.left, tile.x)
+    rect.top = min(rect.top, tile.y)
+    rect.right = max(rect.right, tile.x + 1)
+    rect.bottom = max(rect.bottom, tile.y + 1)
+  }
+
+  rect
+}
+
+// A panel shows some of each side, between its corners. A stretch of gutter doesn't, when it's
+// closed off by balloons or by corners that touch.
+fn shows_side(grid: Grid, tiles: [Point], rect: Rect, side: Step) -> Bool {
+  tiles.any(tile => {
+    next = tile.plus(side)
+    (from, way) = edge(tile, side)
+    not (rect.left <= next.x < rect.right and rect.top <= next.y < rect.bottom)
+      and [from, from.plus(way)].any(at => grid.role(at) is not :balloon and grid.ink(at).runs(way))
+  })
+}
+
+// Returns the rectangles that may be frames, smallest first.
+fn candidates(grid: Grid, borders: Borders) -> List<Rect> {
+  var rects = List<Rect>(), seen = Set<Point>()
+  for start in grid.points() {
+    if seen.has(start) { continue }
+    tiles = flood(grid, borders, start, edit seen) else continue
+    rect = bounds(tiles)
+    if compass.all(side => shows_side(grid, tiles, rect, side)) { rects.push(rect) }
+  }
+
+  rects.sorted_by(rect => rect.area())
+}
+
+// Every part of a frame has to be drawn, or else be behind a panel that lies on top.
+fn is_complete(rect: Rect, borders: Borders, in_front: [Rect]) -> Bool {
+  rect.outline().all(((at, way)) => {
+    borders.runs(at, way) or in_front.any(other => other.has(at) and other.has(at.plus(way)))
+  })
+}
+
+// Two overlapping panels that are both drawn in full enclose a third space, which is no panel.
+fn is_overlap(rect: Rect, rects: [Rect]) -> Bool {
+  around = rects.filter(other => other != rect and other.surrounds(rect))
+  cornered = around.filter(other => other.left == rect.left or other.right == rect.right)
+  cornered.any(one => around.any(other => one.overlap(other) == rect))
+}
+
+// Marks the cells that frames are drawn with, and returns the frames from front to back. An inset
+// is in front of the panel around it. The balloons have to be marked on the grid already.
+pub fn find(edit grid: Grid) -> List<Rect> {
+  lines = borders.find(grid)
+  var waiting = candidates(grid, lines), found = List<Rect>()
+  while waiting.find_where(rect => is_complete(rect, lines, found)) is some(next) {
+    found.push(waiting.remove(next))
+  }
+
+  for frame in found {
+    for (at, way) in frame.outline() {
+      is_own_ink = grid.ink(at) is :corner or grid.ink(at).runs(way)
+      if lines.runs(at, way) or lines.runs(at, way.reversed()) {
+        if is_own_ink and grid.role(at) is :free { grid.mark(at, :border) }
+      }
+    }
+  }
+
+  found.filter(frame => not is_overlap(frame, found))
+}

@@ -1,0 +1,80 @@
+import ./balloons
+
+// Gives each frame as its left, top, right and bottom.
+fn frames_in(lines: [Str]) -> List<(Int, Int, Int, Int)> {
+  var grid = Grid(lines)
+  _ = balloons.find(edit grid)
+  find(edit grid).map(frame => (frame.left, frame.top, frame.right, frame.bottom))
+}
+
+test "panels may have gutters, touch, or share a border" {
+  expect frames_in([
+    "+-+ +-++-+-+",
+    "| | | || | |",
+    "+-+ +-++-+-+",
+  ]) == [(0, 0, 2, 2), (4, 0, 6, 2), (7, 0, 9, 2), (9, 0, 11, 2)]
+}
+
+test "an inset may be in a corner, or fit snugly" {
+  expect frames_in([
+    "+-+---+ +---+",
+    "| |   | |+-+|",
+    "+-+   | || ||",
+    "|     | |+-+|",
+    "+-----+ +---+",
+  ]) == [(0, 0, 2, 2), (9, 1, 11, 3), (8, 0, 12, 4), (0, 0, 6, 4)]
+}
+
+test "a panel that hides part of another is in front of it, even if it's larger" {
+  expect frames_in([
+    "+---+",
+    "|   |",
+    "| +-+-----+",
+    "+-+       |",
+    "  |       |",
+    "  +-------+",
+  ]) == [(2, 2, 10, 5), (0, 0, 4, 3)]
+}
+
+test "two overlapping panels that are drawn in full are still two" {
+  expect frames_in([
+    "+-----+",
+    "|     |",
+    "|  +--+--+",
+    "|  |  |  |",
+    "+--+--+  |",
+    "   |     |",
+    "   +-----+",
+  ]) == [(0, 0, 6, 4), (3, 2, 9, 6)]
+}
+
+test "balloons may hide corners, and the gutters that they close off aren't panels" {
+  expect frames_in([
+    "    .-----.",
+    "+---|  A  |---+",
+    "|   '-----'   |",
+    "|    |   |    |",
+    "|   .-----.   |",
+    "+---|  B  |---+",
+    "+---|     |---+",
+    "|   '-----'   |",
+    "|    |   |    |",
+    "+----+   +----+",
+  ]) == [(0, 6, 5, 9), (9, 6, 14, 9), (0, 1, 5, 5), (9, 1, 14, 5)]
+}
+
+test "a box with a gap isn't a frame" { expect frames_in(["+- -+", "|   |", "+---+"]) == [] }
+
+test "the gutters between rows that have no blank line aren't panels" {
+  expect frames_in([
+    "+-----+",
+    "|     |",
+    "+-----+",
+    "+-+ +-+",
+    "| | | |",
+    "+-+ +-+",
+    "+-----+",
+    "|     |",
+    "+-----+",
+  ]).size == 4
+}
