@@ -1,0 +1,22 @@
+// What's on a page, once its drawing has been understood.
+import ./geometry { Point, Rect }
+
+pub data Panel { frame: Rect, description: Text = "" }
+
+// The panels are listed from front to back, and elsewhere a panel is named by its position here.
+pub data Page { title: Text, panels: List<Panel>, warnings: List<Warning> = [] }
+
+pub data Warning { at: Point, message: Text }
+
+pub fn Page.frames(self) -> List<Rect> { @panels.map(panel => panel.frame) }
+
+// Returns the panel that's seen at a point, which is the one in front if there are several.
+pub fn panel_at(frames: [Rect], at: Point) -> Int? {
+  claim (result is none) == frames.all(frame => not frame.has(at))
+  claim if result is some(panel) { 0 <= panel < frames.size and frames[panel].has(at) }
+  claim if result is some(panel) {
+    every front in 0..panel { not frames[front].has(at) }
+  }
+
+  frames.find_where(frame => frame.has(at))
+}

@@ -1,0 +1,56 @@
+// Reads a file of sketches into pages.
+import printf
+import unicode
+import ./balloons
+import ./frames
+import ./grid { Grid }
+import ./lettering
+import ./page { Page, Panel, Warning, panel_at }
+
+// Whatever writing hasn't been given another meaning describes the panel that it's in.
+fn describe_panels(edit page: Page, grid: Grid) {
+  rects = page.frames()
+  for phrase in lettering.phrases(grid) {
+    panel = panel_at(rects, phrase.at()) else {
+      message = "\"{phrase.text()}\" is outside every panel, and is left out"
+      page.warnings.push(Warning { at: phrase.at(), message })
+      continue
+    }
+
+    edit description = page.panels[panel].description
+    if not description.is_empty() { description.add(" ") }
+    description.add(phrase.text())
+  }
+}
+
+// Each stage marks the cells that it uses, and the next one reads what's left.
+fn read_page(title: Str, take grid: Grid) -> Page {
+  _ = balloons.find(edit grid)
+  var page = Page { title, panels: frames.find(edit grid).map(frame => Panel { frame }) }
+  describe_panels(edit page, grid)
+  page
+}
+
+const heading_marks = ascii_set("= \t")
+
+// A line such as "== The roof ==" starts a page.
+fn heading(line: Str) -> Text? {
+  if not line.trim_start().starts_with("==") { return none }
+
+  printf.replace_control_chars(unicode.trim(line.trim_chars(heading_marks)))
+}
+
+// Fails with the first Mistake in the drawing.
+pub fn read(text: Str) -> List<Page> {
+  lines = text.trim_prefix("\u{feff}").lines()
+  var pages = List<Page>(), title = "", start = 0
+  for at, line in lines {
+    next_title = heading(line) else continue
+    pages.push(read_page(title, Grid(lines[start..at], start)))
+    title = next_title
+    start = at + 1
+  }
+
+  pages.push(read_page(title, Grid(lines[start..], start)))
+  pages
+}

@@ -1,0 +1,34 @@
+import ./geometry { Point }
+
+fn only_page(lines: [Str]) -> Page {
+  [page] = read(lines.join("\n")) else panic("there are no headings")
+  page
+}
+
+test "writing describes the panel that it's in" {
+  page = only_page([
+    "+--------------+ +------+",
+    "| A wet +----+ | |      |",
+    "| roof. |Eyes| | | Dawn |",
+    "|       +----+ | |      |",
+    "+--------------+ +------+",
+  ])
+  expect page.panels.map(panel => panel.description) == ["Eyes", "Dawn", "A wet roof."]
+}
+
+test "writing outside the panels is reported" {
+  expect only_page(["", "  To do"]).warnings == [
+    Warning {
+      at: Point { x: 2, y: 1 },
+      message: `"To do" is outside every panel, and is left out`,
+    },
+  ]
+}
+
+test "headings split the pages, whatever the line endings" {
+  lines = ["\u{feff}== One ==", "+-+", "|a|", "+-+", "=====", "+-+", "|b|", "+-+"]
+  pages = read(lines.join(each("\n", "\r\n")))
+  expect pages.map(page => page.title) == ["", "One", ""]
+  expect pages.map(page => page.panels.size) == [0, 1, 1]
+  expect pages[2].panels[0].frame.top == 5
+}
