@@ -1,0 +1,58 @@
+// Draws a sequence as one narrow column of text.
+import unicode
+import extra/ucd/breaks
+import ./page { Page }
+import ./sequence { Sequence, Shot }
+
+// The narrowest column has room for a short word in a balloon in an inset.
+pub type Width = Int where 20 <= it <= 1000
+
+// A box's two sides, each with a space.
+const box_margin = 4
+
+fn wrap(text: Str, width: Int) -> List<Text> {
+  breaks
+    .wrap_with_measure(text, F64(width), part => F64(unicode.display_width(part)))
+    .map(row => row.to_text())
+}
+
+fn boxed(lines: [Text], inner_width: Int, top_corner: Str, bottom_corner: Str) -> List<Text> {
+  rule = "-".repeat(inner_width + 2)
+  var box: List<Text> = ["{top_corner}{rule}{top_corner}"]
+  for line in lines { box.push("| {unicode.pad_end(line, inner_width)} |") }
+  box.push("{bottom_corner}{rule}{bottom_corner}")
+  box
+}
+
+fn framed(lines: [Text], width: Int) -> List<Text> { boxed(lines, width - box_margin, "+", "+") }
+
+fn contents(page: Page, sequence: Sequence, shot: Shot, width: Int) -> List<Text> {
+  var label = sequence.label(shot.panel)
+  if sequence.hosts[shot.panel] is some(host) { label.add(", inset of {sequence.label(host)}") }
+  wrap("[{label}] {page.panels[shot.panel].description}", width)
+}
+
+// Insets are drawn inside their outermost host's frame, all at one depth so that they never run out
+// of room.
+pub fn draw(page: Page, sequence: Sequence, width: Width) -> List<Text> {
+  var bodies = List<List<Text>>()
+  inner = width - box_margin
+  for shot in sequence.shots {
+    if sequence.hosts[shot.panel] is none {
+      bodies.push(contents(page, sequence, shot, inner))
+    } else {
+      edit body = bodies[bodies.size - 1]
+      body.push("")
+      body.append(framed(contents(page, sequence, shot, inner - box_margin), inner))
+    }
+  }
+
+  title = if page.title.is_empty() { "Page {sequence.page_number}" } else { page.title }
+  var lines = wrap("== {title} ==", width)
+  for body in bodies {
+    lines.push("")
+    lines.append(framed(body, width))
+  }
+
+  lines
+}
