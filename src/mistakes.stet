@@ -1,8 +1,56 @@
 // Faults in a drawing that stop the run, because carrying on could lose a panel or a balloon.
-import ./geometry { Point }
+import ./geometry { Point, Step, compass, east, west }
+import ./grid { Grid }
 
 pub table Fault    | message: Str {
   balloons_overlap | "this balloon overlaps another"
+  open_balloon     | "this balloon's outline isn't closed"
+  broken_line      | "a line breaks off here, before it reaches a + or an arrowhead"
+  not_a_panel      | "the lines from this + don't make a rectangle that shows some of each side"
 }
 
 pub data Mistake { at: Point, fault: Fault }
+
+fn is_unused_line(grid: Grid, at: Point, way: Step) -> Bool {
+  grid.role(at) is :free and grid.ink(at).runs(way)
+}
+
+// Prose has "wait--." too, so a rim needs a third dash, or a corner at both ends.
+fn is_unused_rim(grid: Grid, at: Point) -> Bool {
+  grid.role(at) is :free
+    and grid.ink(at) is :top_round | :bottom_round
+    and [east, west].any(way => {
+      var dashes = 0
+      while is_unused_line(grid, at.toward(way, dashes + 1), way) { dashes += 1 }
+      dashes >= 3 or (dashes > 0 and grid.ink(at.toward(way, dashes + 1)) == grid.ink(at))
+    })
+}
+
+// Follows a line from a corner, and returns where it stops short of anything that could end it.
+fn break_in(grid: Grid, corner: Point, way: Step) -> Point? {
+  var at = corner.plus(way)
+  while grid.role(at) is not :balloon and grid.ink(at) is :line(_) { at = at.plus(way) }
+  if grid.role(at) is :balloon or grid.ink(at) is :corner { none } else { at }
+}
+
+// Fails if part of a box is left over, once the balloons, frames and tails have been marked.
+pub fn check_leftovers(grid: Grid) {
+  points = grid.points()
+
+  // A broken balloon also breaks any border that it hides, so it's the one to report.
+  if points.first_where(at => is_unused_rim(grid, at)) is some(rim) {
+    fail Mistake { at: rim, fault: :open_balloon }
+  }
+
+  var first_corner: Point? = none
+  for corner in points {
+    if grid.ink(corner) is not :corner or grid.role(corner) is :balloon | :tail { continue }
+    for way in compass {
+      if not is_unused_line(grid, corner.plus(way), way) { continue }
+      if break_in(grid, corner, way) is some(at) { fail Mistake { at, fault: :broken_line } }
+      if first_corner is none { first_corner = corner }
+    }
+  }
+
+  if first_corner is some(at) { fail Mistake { at, fault: :not_a_panel } }
+}

@@ -5,6 +5,7 @@ import ./balloons
 import ./frames
 import ./grid { Grid }
 import ./lettering
+import ./mistakes
 import ./page { Page, Panel, Warning, panel_at }
 
 // Whatever writing hasn't been given another meaning describes the panel that it's in.
@@ -27,6 +28,7 @@ fn describe_panels(edit page: Page, grid: Grid) {
 fn read_page(title: Str, take grid: Grid) -> Page {
   _ = balloons.find(edit grid)
   var page = Page { title, panels: frames.find(edit grid).map(frame => Panel { frame }) }
+  mistakes.check_leftovers(grid)
   describe_panels(edit page, grid)
   page
 }
