@@ -1,6 +1,7 @@
 // The whole job, from the text of a sketch to the column and its warnings.
 import ./column { Width }
 import ./page { Warning }
+import ./review
 import ./sequence
 import ./sketch
 
@@ -19,6 +20,7 @@ pub fn recut(text: Str, width: Width) -> Recut {
     // Such as the lines before the first heading.
     if page.panels.is_empty() and page.title.is_empty() { continue }
     ordered = sequence.of(page, drawn.size + 1)
+    warnings.append(review.warnings(page, ordered))
     drawn.push(column.draw(page, ordered, width).join("\n") + "\n")
   }
 

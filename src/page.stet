@@ -1,7 +1,8 @@
 // What's on a page, once its drawing has been understood.
 import ./geometry { Point, Rect }
+import ./numbering { Number }
 
-pub data Panel { frame: Rect, description: Text = "" }
+pub data Panel { frame: Rect, number: Number? = none, description: Text = "" }
 
 // The panels are listed from front to back, and elsewhere a panel is named by its position here.
 pub data Page { title: Text, panels: List<Panel>, warnings: List<Warning> = [] }

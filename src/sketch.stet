@@ -6,7 +6,24 @@ import ./frames
 import ./grid { Grid }
 import ./lettering
 import ./mistakes
+import ./numbering
 import ./page { Page, Panel, Warning, panel_at }
+
+// A panel's number has to be the first thing that's written in it.
+fn number_panels(edit page: Page, edit grid: Grid) {
+  rects = page.frames()
+  var started = Set<Int>()
+  for phrase in lettering.phrases(grid) {
+    panel = panel_at(rects, phrase.at()) else continue
+    if started.has(panel) { continue }
+    started.add(panel)
+
+    first = phrase.words[0]
+    number = numbering.parse(first.text, phrase.words.size == 1) else continue
+    page.panels[panel].number = number
+    lettering.mark_label(edit grid, first)
+  }
+}
 
 // Whatever writing hasn't been given another meaning describes the panel that it's in.
 fn describe_panels(edit page: Page, grid: Grid) {
@@ -29,6 +46,7 @@ fn read_page(title: Str, take grid: Grid) -> Page {
   _ = balloons.find(edit grid)
   var page = Page { title, panels: frames.find(edit grid).map(frame => Panel { frame }) }
   mistakes.check_leftovers(grid)
+  number_panels(edit page, edit grid)
   describe_panels(edit page, grid)
   page
 }

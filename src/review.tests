@@ -1,0 +1,27 @@
+import ./sketch
+
+fn messages(lines: [Str]) -> List<Text> {
+  page = sketch.read(lines.join("\n"))[0]
+  warnings(page, sequence.of(page, 1)).map(warning => warning.message)
+}
+
+fn row_of(first: Str, second: Str, third: Str) -> List<Text> {
+  cells = [first, second, third].map(text => text.pad_end(9)).join("|")
+  rule = "+---------+---------+---------+"
+  messages([rule, "|{cells}|", rule])
+}
+
+test "numbers that follow the layout are fine, and so are none at all" {
+  expect row_of("1. Dawn", "2", "#3") == []
+  expect row_of("3 days on", "2 men", "Dusk") == []
+}
+
+test "numbers that run against the layout are reported" {
+  expect row_of("1", "3", "2")
+    == ["panel 1.3 is numbered 2, but the layout puts it after 1.2, which is numbered 3"]
+}
+
+test "skipped and missing numbers are reported" {
+  expect row_of("1", "2", "4") == ["panel 1.3 is numbered 4, but none on its page is numbered 3"]
+  expect row_of("1", "Dawn", "2") == ["panel 1.2 has no number, though others on its page do"]
+}
