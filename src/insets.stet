@@ -43,9 +43,9 @@ pub fn hosts_of(frames: [Rect]) -> Hosts {
 }
 
 // Groups the panels that are read among themselves: the page's own, and the insets of each panel.
-pub fn siblings(hosts: Hosts) -> List<List<Int>> {
+pub fn siblings(hosts: Hosts, panels: [Int]) -> List<List<Int>> {
   var groups = Map<Int?, List<Int>>()
-  for panel, host in hosts { groups.get_or_insert(host, []).push(panel) }
+  for panel in panels { groups.get_or_insert(hosts[panel], []).push(panel) }
   groups.values()
 }
 
@@ -54,7 +54,7 @@ fn turns_of(frames: [Rect], hosts: Hosts) -> List<Int> {
   claim result.size == frames.size
 
   var turns = List.filled(frames.size, 0)
-  for group in siblings(hosts) {
+  for group in siblings(hosts, List.filled_by(frames.size, panel => panel)) {
     for turn, panel in gutters.reading_order(frames, group) { turns[panel] = turn }
   }
 

@@ -1,4 +1,8 @@
 // Words the warnings about a page's sequence.
+import ./doubts
+import ./geometry { Rect }
+import ./gutters
+import ./insets
 import ./numbering
 import ./page { Page, Warning }
 import ./sequence { Sequence }
@@ -11,7 +15,7 @@ fn about(page: Page, sequence: Sequence, panel: Int, rest: Str) -> Warning {
 }
 
 fn numbering_warnings(page: Page, sequence: Sequence) -> List<Warning> {
-  order = sequence.shots.map(shot => shot.panel)
+  order = sequence.order()
   numbered = order.filter(panel => page.panels[panel].number is not none)
   numbers = order.filter_map(panel => page.panels[panel].number)
   if numbers.is_empty() { return [] }
@@ -39,6 +43,50 @@ fn numbering_warnings(page: Page, sequence: Sequence) -> List<Warning> {
   warnings
 }
 
+fn sibling_warnings(page: Page, sequence: Sequence, siblings: [Int]) -> List<Warning> {
+  frames = page.frames()
+  var warnings = List<Warning>()
+  for doubt in doubts.find(siblings.map(panel => frames[panel])) {
+    (earlier, later) = (siblings[doubt.earlier], siblings[doubt.later])
+    reason = reason_for_doubt(frames[earlier], frames[later])
+    rest = "could also be read before {sequence.label(earlier)}, as {reason}"
+    warnings.push(about(page, sequence, later, rest))
+  }
+
+  for fork in gutters.forks(frames, siblings) {
+    rest = "could also be read before {sequence.label(fork.across)}, as a wide gutter leads down"
+    warnings.push(about(page, sequence, fork.down, rest))
+  }
+
+  warnings
+}
+
+fn reason_for_doubt(earlier: Rect, later: Rect) -> Str {
+  if earlier.overlap(later) is not none { return "they overlap" }
+  if later.top < earlier.top { "it starts higher up" } else { "it's further left" }
+}
+
+// An inset that reaches into a panel beyond its host could be read with either.
+fn reach_warning(page: Page, sequence: Sequence, panel: Int) -> Warning? {
+  host = try sequence.hosts[panel]
+  (inset, around) = (page.panels[panel].frame, page.panels[host].frame)
+  other = try page.panels.find_where(each => {
+    each.frame.overlap(inset) is not none
+      and each.frame.overlap(around) is none
+      and not inset.surrounds(each.frame)
+  })
+
+  rest =
+    "is an inset of {sequence.label(host)}, but could also be read with {sequence.label(other)}"
+  about(page, sequence, panel, rest)
+}
+
+fn order_warnings(page: Page, sequence: Sequence) -> List<Warning> {
+  insets.siblings(sequence.hosts, sequence.order())
+      .flat_map(siblings => sibling_warnings(page, sequence, siblings))
+    + sequence.order().filter_map(panel => reach_warning(page, sequence, panel))
+}
+
 pub fn warnings(page: Page, sequence: Sequence) -> List<Warning> {
-  numbering_warnings(page, sequence)
+  order_warnings(page, sequence) + numbering_warnings(page, sequence)
 }

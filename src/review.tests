@@ -25,3 +25,48 @@ test "skipped and missing numbers are reported" {
   expect row_of("1", "2", "4") == ["panel 1.3 is numbered 4, but none on its page is numbered 3"]
   expect row_of("1", "Dawn", "2") == ["panel 1.2 has no number, though others on its page do"]
 }
+
+test "a blocked stack is pointed out, even if it's numbered as it's read" {
+  expect messages([
+    "+---+ +---+",
+    "| 1 | | 3 |",
+    "+---+ |   |",
+    "+---+ |   |",
+    "| 2 | |   |",
+    "+---+ +---+",
+  ]) == ["panel 1.3 could also be read before 1.2, as it starts higher up"]
+}
+
+test "a wide gutter is pointed out" {
+  expect messages([
+    "+---+    +---+",
+    "| a |    | b |",
+    "+---+    +---+",
+    "+---+    +---+",
+    "| c |    | d |",
+    "+---+    +---+",
+  ]) == ["panel 1.3 could also be read before 1.2, as a wide gutter leads down"]
+}
+
+test "insets are compared with each other, and not with their host" {
+  expect messages([
+    "+-------------+",
+    "|       +---+ |",
+    "| +---+ | b | |",
+    "| | a | +---+ |",
+    "| +---+       |",
+    "+-------------+",
+  ]) == ["panel 1.3 could also be read before 1.2, as it starts higher up"]
+}
+
+test "an inset that reaches across a gutter is pointed out" {
+  expect messages([
+    "+--------------+ +-------+",
+    "| a            | | c     |",
+    "|    +---------+-+--+    |",
+    "|    | b            |    |",
+    "|    +---------+-+--+    |",
+    "|              | |       |",
+    "+--------------+ +-------+",
+  ]) == ["panel 1.2 is an inset of 1.1, but could also be read with 1.3"]
+}

@@ -14,6 +14,8 @@ pub fn of(page: Page, page_number: Int) -> Sequence {
   Sequence { page_number, shots, hosts }
 }
 
+pub fn Sequence.order(self) -> List<Int> { @shots.map(shot => shot.panel) }
+
 // What the column and the warnings call a panel. 2.3 is the third one that's read on page 2.
 pub fn Sequence.label(self, panel: Int) -> Text {
   turn = @shots.find_where(shot => shot.panel == panel) else panic("every panel has a shot")
