@@ -56,3 +56,21 @@ pub fn Rect.outline(self) -> List<(Point, Step)> {
   for y in reverse @top..@bottom { cells.push((Point { x: @left, y: y + 1 }, north)) }
   cells
 }
+
+pub const directions = [
+  north,
+  west,
+  east,
+  south,
+  Step { dx: -1, dy: -1 },
+  Step { dx: 1, dy: -1 },
+  Step { dx: -1, dy: 1 },
+  Step { dx: 1, dy: 1 },
+]
+
+// This is positive if the two are at most 45 degrees apart, and 0 if they're at right angles.
+pub fn Step.dot(self, other: Step) -> Int { @dx * other.dx + @dy * other.dy }
+
+pub fn Rect.is_outline(self, at: Point) -> Bool {
+  @has(at) and (at.x == @left or at.x == @right or at.y == @top or at.y == @bottom)
+}

@@ -1,0 +1,123 @@
+// Follows each balloon's tail, around bends and across borders, to where it ends.
+import ./geometry { Point, Rect, Step, compass, directions, east, south, west }
+import ./grid { Grid }
+import ./page { panel_at }
+
+// One character of a tail, and the way that the tail is going as it leaves it.
+pub data Stroke { at: Point, way: Step }
+
+pub type Tail { pub readonly strokes: List<Stroke> } where not strokes.is_empty()
+
+pub fn Tail.tip(self) -> Stroke { @strokes[@strokes.size - 1] }
+
+fn is_writing(grid: Grid, at: Point) -> Bool { grid.role(at) is :free and grid.ink(at) is :writing }
+
+// The slash in "and/or" and the v in "over" are no part of a tail.
+fn is_drawn(grid: Grid, at: Point) -> Bool {
+  letters_beside = [west, east].count(side => is_writing(grid, at.plus(side)))
+  grid.role(at) is :free and letters_beside < if grid.ink(at) == :arrow(south) { 1 } else { 2 }
+}
+
+// Returns the stroke at a point, if a tail that's going `way` could carry on there. It may bend by
+// 45 degrees.
+fn stroke_at(grid: Grid, at: Point, way: Step) -> Stroke? {
+  if not is_drawn(grid, at) { return none }
+
+  ways: List<Step> = match grid.ink(at) {
+    :line(along) => [along, along.reversed()]
+    :arrow(toward) => [toward]
+    else => []
+  }
+
+  Stroke { at, way: try ways.first_where(each => each.dot(way) > 0) }
+}
+
+// A tail that goes straight on may pass behind borders and other tails, and needn't be drawn in the
+// gutters.
+fn straight_on(grid: Grid, frames: [Rect], from: Point, way: Step) -> Stroke? {
+  var at = from.plus(way), is_behind = false
+  loop {
+    ink = grid.ink(at)
+    is_crossed = match grid.role(at) {
+      :border => not ink.runs(way)
+      :free => ink is :line(along) and along.dot(way) == 0
+      else => false
+    }
+
+    is_gutter = is_behind and ink is :blank and grid.has(at) and panel_at(frames, at) is none
+    if not is_crossed and not is_gutter { break }
+    is_behind = true
+    at = at.plus(way)
+  }
+
+  stroke = try stroke_at(grid, at, way)
+  if is_behind and stroke.way != way { none } else { stroke }
+}
+
+fn is_elbow(grid: Grid, at: Point) -> Bool {
+  grid.role(at) is :free and grid.ink(at) is :corner | :top_round | :bottom_round
+}
+
+// A tail turns a right angle at a + or a round corner.
+fn elbow(grid: Grid, frames: [Rect], from: Stroke) -> Stroke? {
+  at = from.at.plus(from.way)
+  if not is_elbow(grid, at) { return none }
+
+  way = try compass.first_where(each => {
+    each.dot(from.way) == 0 and straight_on(grid, frames, at, each)?.way == each
+  })
+
+  Stroke { at, way }
+}
+
+fn bend(grid: Grid, from: Stroke) -> Stroke? {
+  for side in directions {
+    if side.dot(from.way) <= 0 { continue }
+    next = stroke_at(grid, from.at.plus(side), from.way) else continue
+    if next.way.dot(side) > 0 { return next }
+  }
+
+  none
+}
+
+fn follow(grid: Grid, frames: [Rect], first: Stroke) -> Tail? {
+  var strokes: List<Stroke> = [first], last = first, seen = Set.of([first.at])
+  while grid.ink(last.at) is not :arrow(_) {
+    next = straight_on(grid, frames, last.at, last.way)
+      else elbow(grid, frames, last)
+      else bend(grid, last)
+      else break
+    if seen.has(next.at) { break }
+    seen.add(next.at)
+    strokes.push(next)
+    last = next
+  }
+
+  // Without an arrowhead, a line with corners may be what's left of a broken box.
+  has_elbow = strokes.any(stroke => is_elbow(grid, stroke.at))
+  if has_elbow and grid.ink(last.at) is not :arrow(_) { none } else { Tail { strokes } }
+}
+
+// Returns the lines that lead straight out of a balloon. The frames have to be marked on the grid.
+pub fn of(grid: Grid, frames: [Rect], balloon: Rect) -> List<Tail> {
+  var tails = List<Tail>()
+  for (from, _) in balloon.outline() {
+    for way in directions {
+      first = straight_on(grid, frames, from, way) else continue
+      if first.way != way or tails.any(tail => tail.strokes.has(first)) { continue }
+      if follow(grid, frames, first) is some(tail) { tails.push(tail) }
+    }
+  }
+
+  tails
+}
+
+// Returns the point that decides which panel the tail ends in. A tip that's drawn on a border is
+// in the panel that it's entering.
+pub fn Tail.end(self, frames: [Rect]) -> Point {
+  tip = @tip()
+  ahead = tip.at.plus(tip.way)
+  is_on_border = frames.any(frame => frame.is_outline(tip.at))
+  is_entering = panel_at(frames, ahead) is some(panel) and not frames[panel].is_outline(ahead)
+  if is_on_border and is_entering { ahead } else { tip.at }
+}

@@ -1,0 +1,66 @@
+import ./balloons
+import ./frames
+
+// Gives the column and the line where each tail of the first balloon ends.
+fn ends_in(lines: [Str]) -> List<(Int, Int)> {
+  var grid = Grid(lines)
+  outlines = balloons.find(edit grid)
+  rects = frames.find(edit grid)
+  of(grid, rects, outlines[0].rect).map(tail => (tail.end(rects).x, tail.end(rects).y)).sorted()
+}
+
+test "tails leave from any side, and bend" {
+  expect ends_in([
+    `      /`,
+    `   .----.`,
+    `<--| Hi |-`,
+    `   '----'`,
+    `     |`,
+    `      \`,
+    `       \--`,
+  ]) == [(0, 2), (6, 0), (9, 2), (9, 6)]
+}
+
+test "a tail crosses a gutter over the borders or behind them" {
+  expect ends_in([
+    "+---------+ +-----+",
+    "| .----.  | |     |",
+    each("| | Hi |------->  |", "| | Hi |--|-|-->  |", "| | Hi |--| |-->  |"),
+    "| '----'  | |     |",
+    "+---------+ +-----+",
+  ]) == [(15, 2)]
+}
+
+test "a tip on a shared border is in the panel that it's entering" {
+  expect ends_in([
+    "+--------+",
+    "| .----. |",
+    "| | Hi | |",
+    "| '----' |",
+    "+---|----+",
+    "|  ANA   |",
+    "+--------+",
+  ]) == [(4, 5)]
+}
+
+test "a border that goes behind a balloon isn't a tail" {
+  expect ends_in([
+    "+-----+-----+",
+    "|     |     |",
+    "|   .----.  |",
+    "+---| Hi |--+",
+    "|   '----'  |",
+    "|     |     |",
+    "+-----+-----+",
+  ]) == []
+}
+
+test "a tail with corners needs an arrowhead" {
+  balloon = [".----.", "| Hi |--+", "'----'  |"]
+  expect ends_in(balloon + ["     <--'"]) == [(5, 3)]
+  expect ends_in(balloon + ["     ---'"]) == []
+}
+
+test "writing under a balloon isn't a tail" {
+  expect ends_in([".----.", "| Hi |", "'----'", each("and/or", " over", " van")]) == []
+}
