@@ -39,6 +39,15 @@ fn phrase_from(grid: Grid, start: Point) -> Phrase {
   Phrase { words }
 }
 
+// Returns the phrase that's written at a point, or that has a space there.
+pub fn phrase_at(grid: Grid, at: Point) -> Phrase? {
+  if not is_in_phrase(grid, at) { return none }
+
+  var start = at
+  while is_in_phrase(grid, start.plus(west)) { start = start.plus(west) }
+  phrase_from(grid, start)
+}
+
 // Returns the phrases in the cells that are still free, line by line.
 pub fn phrases(grid: Grid) -> List<Phrase> {
   grid.points()

@@ -4,8 +4,16 @@ import ./numbering { Number }
 
 pub data Panel { frame: Rect, number: Number? = none, description: Text = "" }
 
+// A balloon with no tail is a caption. If it has several, the first says where it belongs.
+pub data Balloon { rect: Rect, text: Text, tail_ends: List<Point> = [], speakers: List<Text> = [] }
+
 // The panels are listed from front to back, and elsewhere a panel is named by its position here.
-pub data Page { title: Text, panels: List<Panel>, warnings: List<Warning> = [] }
+pub data Page {
+  title: Text,
+  panels: List<Panel>,
+  balloons: List<Balloon> = [],
+  warnings: List<Warning> = [],
+}
 
 pub data Warning { at: Point, message: Text }
 

@@ -8,6 +8,7 @@ import ./lettering
 import ./mistakes
 import ./numbering
 import ./page { Page, Panel, Warning, panel_at }
+import ./speech
 
 // A panel's number has to be the first thing that's written in it.
 fn number_panels(edit page: Page, edit grid: Grid) {
@@ -43,10 +44,14 @@ fn describe_panels(edit page: Page, grid: Grid) {
 
 // Each stage marks the cells that it uses, and the next one reads what's left.
 fn read_page(title: Str, take grid: Grid) -> Page {
-  _ = balloons.find(edit grid)
-  var page = Page { title, panels: frames.find(edit grid).map(frame => Panel { frame }) }
+  outlines = balloons.find(edit grid)
+  rects = frames.find(edit grid)
+  tails = speech.find_tails(edit grid, rects, outlines)
   mistakes.check_leftovers(grid)
+
+  var page = Page { title, panels: rects.map(frame => Panel { frame }) }
   number_panels(edit page, edit grid)
+  page.balloons = speech.attribute(edit grid, rects, outlines, tails)
   describe_panels(edit page, grid)
   page
 }
