@@ -1,7 +1,7 @@
 // Draws a sequence as one narrow column of text.
 import unicode
 import extra/ucd/breaks
-import ./page { Page }
+import ./page { Balloon, Page }
 import ./sequence { Sequence, Shot }
 
 // The narrowest column has room for a short word in a balloon in an inset.
@@ -26,10 +26,27 @@ fn boxed(lines: [Text], inner_width: Int, top_corner: Str, bottom_corner: Str) -
 
 fn framed(lines: [Text], width: Int) -> List<Text> { boxed(lines, width - box_margin, "+", "+") }
 
+// A caption has no line for its speaker.
+fn spoken(balloon: Balloon, width: Int) -> List<Text> {
+  lines = wrap(balloon.text, width - box_margin)
+  widest = lines.map(line => unicode.display_width(line)).max() else 0
+  bubble = boxed(lines, widest, ".", "'")
+  if balloon.tail_ends.is_empty() { return bubble }
+
+  speakers = if balloon.speakers.is_empty() { "?" } else { balloon.speakers.join(" & ") }
+  wrap("{speakers}:", width) + bubble
+}
+
 fn contents(page: Page, sequence: Sequence, shot: Shot, width: Int) -> List<Text> {
   var label = sequence.label(shot.panel)
   if sequence.hosts[shot.panel] is some(host) { label.add(", inset of {sequence.label(host)}") }
-  wrap("[{label}] {page.panels[shot.panel].description}", width)
+  var lines = wrap("[{label}] {page.panels[shot.panel].description}", width)
+  for balloon in shot.balloons {
+    lines.push("")
+    lines.append(spoken(page.balloons[balloon], width))
+  }
+
+  lines
 }
 
 // Insets are drawn inside their outermost host's frame, all at one depth so that they never run out

@@ -74,3 +74,10 @@ pub fn Step.dot(self, other: Step) -> Int { @dx * other.dx + @dy * other.dy }
 pub fn Rect.is_outline(self, at: Point) -> Bool {
   @has(at) and (at.x == @left or at.x == @right or at.y == @top or at.y == @bottom)
 }
+
+pub fn Rect.middle(self) -> Point { Point { x: (@left + @right) / 2, y: (@top + @bottom) / 2 } }
+
+// This is in columns, and a line is as tall as two columns are wide.
+pub fn Rect.distance_to(self, at: Point) -> Int {
+  max(max(@left - at.x, at.x - @right), 0) + 2 * max(max(@top - at.y, at.y - @bottom), 0)
+}

@@ -4,6 +4,7 @@ import ./grid { Grid }
 
 pub table Fault    | message: Str {
   balloons_overlap | "this balloon overlaps another"
+  no_panel         | "this balloon is on a page that has no panels"
   open_balloon     | "this balloon's outline isn't closed"
   broken_line      | "a line breaks off here, before it reaches a + or an arrowhead"
   not_a_panel      | "the lines from this + don't make a rectangle that shows some of each side"

@@ -1,16 +1,94 @@
-// Puts a page's panels into one sequence.
+// Puts a page's panels and balloons into one sequence.
+import ./geometry { Point, Rect }
 import ./insets { Hosts }
-import ./page { Page }
+import ./page { Balloon, Page, panel_at }
 
-// One panel of the sequence.
-pub data Shot { panel: Int }
+// One panel of the sequence, with its balloons in reading order. Both are positions in the page.
+pub data Shot { panel: Int, balloons: List<Int> }
 
 pub data Sequence { page_number: Int, shots: List<Shot>, hosts: Hosts }
 
+// The point that decides a balloon's panel: the end of its tail, or the middle of a caption.
+pub fn anchor(balloon: Balloon) -> Point { balloon.tail_ends.first() else balloon.rect.middle() }
+
+// A point in a gutter goes to the nearest panel, so that no balloon is left without one.
+fn home(frames: [Rect], at: Point) -> Int {
+  claim 0 <= result < frames.size
+  claim if panel_at(frames, at) is some(panel) { result == panel }
+
+  panel_at(frames, at)
+    else frames.find_min_by(frame => frame.distance_to(at))
+    else panic("a page with a balloon has a panel")
+}
+
+// Returns the balloons whose home is this panel, from the top down and then from the left.
+fn balloons_in(balloons: [Balloon], homes: [Int], panel: Int) -> List<Int> {
+  require homes.size == balloons.size
+  claim every balloon in result { 0 <= balloon < homes.size and homes[balloon] == panel }
+  claim every balloon in 0..homes.size {
+    result.count_of(balloon) == if homes[balloon] == panel { 1 } else { 0 }
+  }
+
+  List
+    .filled_by(homes.size, balloon => balloon)
+    .filter(balloon => homes[balloon] == panel)
+    .sorted_by(balloon => (balloons[balloon].rect.top, balloons[balloon].rect.left))
+}
+
+fn shots_of(order: [Int], balloons: [Balloon], homes: [Int]) -> List<Shot> {
+  require homes.size == balloons.size
+  claim result.map(shot => shot.panel) == order
+  claim every shot in result {
+    every balloon in shot.balloons { 0 <= balloon < homes.size and homes[balloon] == shot.panel }
+  }
+
+  claim every balloon in 0..homes.size {
+    result.sum(shot => shot.balloons.count_of(balloon)) == order.count_of(homes[balloon])
+  }
+
+  var shots = List<Shot>()
+  for at, panel in order {
+    invariant shots.map(shot => shot.panel) == order[..at]
+    invariant every balloon in 0..homes.size {
+      shots.sum(shot => shot.balloons.count_of(balloon)) == order[..at].count_of(homes[balloon])
+    }
+
+    shots.push(Shot { panel, balloons: balloons_in(balloons, homes, panel) })
+  }
+
+  shots
+}
+
 pub fn of(page: Page, page_number: Int) -> Sequence {
+  // Every panel and every balloon appears exactly once, and nothing else does.
+  claim result.shots.size == page.panels.size
+  claim every panel in 0..page.panels.size { result.order().count_of(panel) == 1 }
+  claim every balloon in 0..page.balloons.size {
+    result.shots.sum(shot => shot.balloons.count_of(balloon)) == 1
+  }
+
+  claim every shot in result.shots {
+    every balloon in shot.balloons { 0 <= balloon < page.balloons.size }
+  }
+
+  // If a balloon's tail ends in any panel, the balloon is in the front one of those.
+  claim every shot in result.shots {
+    every balloon in shot.balloons {
+      every panel in 0..page.panels.size {
+        if page.balloons[balloon].tail_ends.first() is some(end)
+            and page.panels[panel].frame.has(end) {
+          shot.panel <= panel and page.panels[shot.panel].frame.has(end)
+        }
+      }
+    }
+  }
+
+  claim insets.keeps_insets(result.hosts, result.order())
+
   frames = page.frames()
   hosts = insets.hosts_of(frames)
-  shots = insets.reading_order(frames, hosts).map(panel => Shot { panel })
+  homes = page.balloons.map(balloon => home(frames, anchor(balloon)))
+  shots = shots_of(insets.reading_order(frames, hosts), page.balloons, homes)
   Sequence { page_number, shots, hosts }
 }
 

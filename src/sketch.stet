@@ -5,7 +5,7 @@ import ./balloons
 import ./frames
 import ./grid { Grid }
 import ./lettering
-import ./mistakes
+import ./mistakes { Mistake }
 import ./numbering
 import ./page { Page, Panel, Warning, panel_at }
 import ./speech
@@ -48,6 +48,9 @@ fn read_page(title: Str, take grid: Grid) -> Page {
   rects = frames.find(edit grid)
   tails = speech.find_tails(edit grid, rects, outlines)
   mistakes.check_leftovers(grid)
+  if rects.is_empty() and outlines.first() is some(outline) {
+    fail Mistake { at: outline.rect.top_left(), fault: :no_panel }
+  }
 
   var page = Page { title, panels: rects.map(frame => Panel { frame }) }
   number_panels(edit page, edit grid)

@@ -1,0 +1,69 @@
+import ./geometry { Point, Rect }
+import ./page { Panel }
+
+const frame = Rect { left: 0, top: 0, right: 9, bottom: 9 }
+const inset = Rect { left: 1, top: 1, right: 5, bottom: 5 }
+const tail_ends: List<Point> = [Point { x: 2, y: 2 }]
+
+fn drawn(page: Page, width: Width) -> List<Text> { draw(page, sequence.of(page, 1), width) }
+
+test "speech has its speakers, and a caption has none" {
+  balloons: List<Balloon> = [
+    Balloon { rect: inset, text: "Later." },
+    Balloon { rect: inset, text: "We heard that!", tail_ends, speakers: ["ANA", "BO"] },
+    Balloon { rect: inset, text: "Hm", tail_ends },
+  ]
+  expect drawn(Page { title: "", panels: [Panel { frame }], balloons }, 20).join("\n") == """
+    == Page 1 ==
+
+    +------------------+
+    | [1.1]            |
+    |                  |
+    | .--------.       |
+    | | Later. |       |
+    | '--------'       |
+    |                  |
+    | ANA & BO:        |
+    | .----------.     |
+    | | We heard |     |
+    | | that!    |     |
+    | '----------'     |
+    |                  |
+    | ?:               |
+    | .----.           |
+    | | Hm |           |
+    | '----'           |
+    +------------------+
+    """
+}
+
+// Only the dialogue has any of these characters.
+table Piece | text: Str {
+  space     | " "
+  short     | "Q"
+  long      | "QQQQQQQQQQQQQQQQQQQQQQQQQ"
+  link      | "QQ://QQQ.QQ/QQQQQQQQQ/QQQQ"
+  wide      | "日本語"
+  accented  | "Q\u{301}"
+  emoji     | "🙂"
+}
+
+type Narrow = Int where 20 <= it <= 45
+
+test "the column fits, and loses no dialogue" (pieces: List<Piece>, width: Narrow) {
+  text = pieces.map(piece => piece.text).join("")
+  page = Page {
+    title: "t".repeat(60),
+    panels: [Panel { frame: inset, description: "d".repeat(60) }, Panel { frame }],
+    balloons: [Balloon { rect: inset, text, tail_ends, speakers: ["s".repeat(60)] }],
+  }
+
+  lines = drawn(page, width)
+  for line in lines {
+    expect unicode.display_width(line) <= width
+    if line.starts_with("|") { expect unicode.display_width(line) == width }
+  }
+
+  expect lines.join("").char_list().filter(c => c == 'Q' or Int(c) > 127)
+    == text.char_list().filter(c => c == 'Q' or Int(c) > 127)
+}
