@@ -1,7 +1,8 @@
 // The whole job, from the text of a sketch to the column and its warnings.
 import ./column { Width }
 import ./page { Warning }
-import ./review
+import ./review_balloons
+import ./review_panels
 import ./sequence
 import ./sketch
 
@@ -20,7 +21,8 @@ pub fn recut(text: Str, width: Width) -> Recut {
     // Such as the lines before the first heading.
     if page.panels.is_empty() and page.title.is_empty() { continue }
     ordered = sequence.of(page, drawn.size + 1)
-    warnings.append(review.warnings(page, ordered))
+    warnings.append(review_panels.warnings(page, ordered))
+    warnings.append(review_balloons.warnings(page, ordered))
     drawn.push(column.draw(page, ordered, width).join("\n") + "\n")
   }
 

@@ -99,3 +99,14 @@ pub fn Sequence.label(self, panel: Int) -> Text {
   turn = @shots.find_where(shot => shot.panel == panel) else panic("every panel has a shot")
   "{@page_number}.{turn + 1}"
 }
+
+// Returns the insets, at any depth, of the shot at this position.
+pub fn Sequence.insets_after(self, at: Int) -> [Shot] {
+  var family = Set.of([@shots[at].panel]), end = at + 1
+  while @shots.get(end) is some(shot) and @hosts[shot.panel] is some(host) and family.has(host) {
+    family.add(shot.panel)
+    end += 1
+  }
+
+  @shots[at + 1..end]
+}

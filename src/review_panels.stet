@@ -1,4 +1,4 @@
-// Words the warnings about a page's sequence.
+// Words the warnings about a page's panels.
 import ./doubts
 import ./geometry { Rect }
 import ./gutters

@@ -1,0 +1,56 @@
+import ./sketch
+
+fn messages(lines: [Str]) -> List<Text> {
+  page = sketch.read(lines.join("\n"))[0]
+  warnings(page, sequence.of(page, 1)).map(warning => warning.message)
+}
+
+test "a higher balloon to the right of another is in doubt" {
+  expect messages([
+    "+--------------+",
+    "|        .---. |",
+    "| .---.  | a | |",
+    "| | b |  '---' |",
+    "| '---'        |",
+    "+--------------+",
+  ]) == [`balloon "b" could also be read before "a", as it's further left`]
+}
+
+test "a tail that ends in a gutter has no panel and no speaker" {
+  expect messages([
+    "+--------+",
+    "| .----. |",
+    "| | Hi |-----",
+    "| '----' |",
+    "+--------+",
+  ])
+    == [
+      `balloon "Hi" has a tail that points at no name`,
+      `balloon "Hi" has a tail that ends outside every panel, so it's put in the nearest, 1.1`,
+    ]
+}
+
+test "a balloon across a gutter is in doubt, unless one tail settles it" {
+  (left, right, doubt) = each(
+    ("     ", "     ", "is put in 1.2, but could belong to 1.1, as it has no tail"),
+    ("AL<--", "-->BO", "is put in 1.2, but could belong to 1.1, as it has a tail in each"),
+    ("AL<--", "     ", ""),
+  )
+  expect messages([
+    "+-------+ +-----------+",
+    "|       | |           |",
+    "|     .---------.     |",
+    "|{left}|   Hi    |{right}|",
+    "|     '---------'     |",
+    "+-------+ +-----------+",
+  ]) == if doubt.is_empty() { [] } else { ["balloon \"Hi\" {doubt}"] }
+}
+
+test "a host's balloon is in doubt if it's drawn after an inset's" {
+  inset: List<Str> = ["|+-------+|", "|| .---. ||", "|| | i | ||", "|| '---' ||", "|+-------+|"]
+  host: List<Str> = ["|  .---.  |", "|  | h |  |", "|  '---'  |"]
+  rule: List<Str> = ["+---------+"]
+  expect messages(rule + host + inset + rule) == []
+  expect messages(rule + inset + host + rule)
+    == [`balloon "h" could also be read after the balloons of inset 1.2`]
+}
