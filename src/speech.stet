@@ -17,6 +17,25 @@ pub fn find_tails(edit grid: Grid, frames: [Rect], outlines: [Outline]) -> List<
   found
 }
 
+// Returns the balloon that a tail runs into.
+fn joined_to(grid: Grid, outlines: [Outline], tail: Tail) -> Int? {
+  ahead = tail.tip().at.plus(tail.tip().way)
+  if grid.role(ahead) is not :balloon { return none }
+
+  outlines.find_where(outline => outline.rect.has(ahead))
+}
+
+// A balloon whose only tails lead to other balloons goes on with what they say, so it takes their
+// tail and their speakers.
+fn share_tails(edit spoken: List<Balloon>, joins: [(Int, Int)]) {
+  while joins.first_where(((from, to)) => {
+    spoken[from].tail_ends.is_empty() and not spoken[to].tail_ends.is_empty()
+  }) is some((heir, source)) {
+    spoken[heir].tail_ends = spoken[source].tail_ends
+    spoken[heir].speakers = spoken[source].speakers
+  }
+}
+
 // Names that stand alone are marked, so that they don't turn up in the descriptions as well.
 pub fn attribute(
   edit grid: Grid,
@@ -24,10 +43,15 @@ pub fn attribute(
   outlines: [Outline],
   all_tails: [List<Tail>],
 ) -> List<Balloon> {
-  var spoken = List<Balloon>(), labels = List<lettering.Word>()
+  var spoken = List<Balloon>(), labels = List<lettering.Word>(), joins = List<(Int, Int)>()
   for at, outline in outlines {
     var balloon = Balloon { rect: outline.rect, text: outline.text }
     for tail in all_tails[at] {
+      if joined_to(grid, outlines, tail) is some(other) and other != at {
+        joins.push((at, other))
+        continue
+      }
+
       balloon.tail_ends.push(tail.end(frames))
       name = speakers.name(grid, frames, tail) else continue
       if balloon.speakers.is_empty() {
@@ -42,6 +66,7 @@ pub fn attribute(
     spoken.push(balloon)
   }
 
+  share_tails(edit spoken, joins)
   for word in labels { lettering.mark_label(edit grid, word) }
   spoken
 }

@@ -41,3 +41,14 @@ test "a tail that points at nothing has no speaker" {
 test "a tail doesn't point through a border" {
   expect speakers_of(["     |", "  +-----+", "  | ANA |", "  +-----+"]) == []
 }
+
+test "balloons that are joined share a speaker" {
+  page = page_with(["     |", "   .---.  .---.", "   | b |--| c |--> ANA", "   '---'  '---'"])
+  expect page.balloons.map(balloon => balloon.speakers) == [["ANA"], ["ANA"], ["ANA"]]
+  expect page.balloons.all(balloon => balloon.tail_ends == page.balloons[2].tail_ends)
+}
+
+test "joined captions stay captions" {
+  page = page_with(["     |", "   .---.", "   | b |", "   '---'"])
+  expect page.balloons.map(balloon => balloon.tail_ends.size) == [0, 0]
+}
