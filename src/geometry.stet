@@ -81,3 +81,7 @@ pub fn Rect.middle(self) -> Point { Point { x: (@left + @right) / 2, y: (@top + 
 pub fn Rect.distance_to(self, at: Point) -> Int {
   max(max(@left - at.x, at.x - @right), 0) + 2 * max(max(@top - at.y, at.y - @bottom), 0)
 }
+
+pub fn Rect.corners(self) -> List<Point> {
+  [@top, @bottom].flat_map(y => [@left, @right].map(x => Point { x, y }))
+}

@@ -55,6 +55,15 @@ pub fn phrases(grid: Grid) -> List<Phrase> {
     .map(start => phrase_from(grid, start))
 }
 
+// True if a phrase is only lines and arrowheads, as a tail is when it has come off its balloon.
+pub fn Phrase.is_line_art(self, grid: Grid) -> Bool {
+  @words.all(word => {
+    List
+      .filled_by(word.width, column => grid.ink(word.at.toward(east, column)))
+      .all(ink => ink is :line(_) | :arrow(_))
+  })
+}
+
 // Keeps a word out of its panel's description.
 pub fn mark_label(edit grid: Grid, word: Word) {
   for column in 0..word.width { grid.mark(word.at.toward(east, column), :label) }

@@ -4,8 +4,8 @@ import ./geometry { Rect }
 import ./gutters
 import ./insets
 import ./numbering
-import ./page { Page, Warning }
-import ./sequence { Sequence }
+import ./page { Page, Panel, Warning }
+import ./sequence { Sequence, Shot }
 
 fn about(page: Page, sequence: Sequence, panel: Int, rest: Str) -> Warning {
   Warning {
@@ -87,6 +87,28 @@ fn order_warnings(page: Page, sequence: Sequence) -> List<Warning> {
     + sequence.order().filter_map(panel => reach_warning(page, sequence, panel))
 }
 
+// A blank space whose corners all belong to its neighbors looks the same as a closed-off gutter.
+fn may_be_gutter(page: Page, shot: Shot) -> Bool {
+  panel = page.panels[shot.panel]
+  if panel != (Panel { frame: panel.frame }) or not shot.balloons.is_empty() { return false }
+
+  neighbors = page.frames().filter(other => other.overlap(panel.frame) is none)
+  panel.frame.corners().all(corner => neighbors.any(other => other.has(corner)))
+}
+
+fn gutter_warnings(page: Page, sequence: Sequence) -> List<Warning> {
+  sequence.shots.filter(shot => may_be_gutter(page, shot)).map(shot => {
+    about(
+      page,
+      sequence,
+      shot.panel,
+      "is blank and has no corner of its own, so it may be a gutter",
+    )
+  })
+}
+
 pub fn warnings(page: Page, sequence: Sequence) -> List<Warning> {
-  order_warnings(page, sequence) + numbering_warnings(page, sequence)
+  order_warnings(page, sequence)
+    + gutter_warnings(page, sequence)
+    + numbering_warnings(page, sequence)
 }

@@ -70,3 +70,9 @@ test "an inset that reaches across a gutter is pointed out" {
     "+--------------+ +-------+",
   ]) == ["panel 1.2 is an inset of 1.1, but could also be read with 1.3"]
 }
+
+test "a blank space between shared borders may be a gutter, but one at the edge is a panel" {
+  expect row_of("a", "", "c")
+    == ["panel 1.2 is blank and has no corner of its own, so it may be a gutter"]
+  expect row_of("", "b", "") == []
+}

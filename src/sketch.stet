@@ -30,6 +30,12 @@ fn number_panels(edit page: Page, edit grid: Grid) {
 fn describe_panels(edit page: Page, grid: Grid) {
   rects = page.frames()
   for phrase in lettering.phrases(grid) {
+    if phrase.is_line_art(grid) {
+      message = "the line \"{phrase.text()}\" isn't joined to any balloon, and is left out"
+      page.warnings.push(Warning { at: phrase.at(), message })
+      continue
+    }
+
     panel = panel_at(rects, phrase.at()) else {
       message = "\"{phrase.text()}\" is outside every panel, and is left out"
       page.warnings.push(Warning { at: phrase.at(), message })

@@ -52,3 +52,9 @@ test "joined captions stay captions" {
   page = page_with(["     |", "   .---.", "   | b |", "   '---'"])
   expect page.balloons.map(balloon => balloon.tail_ends.size) == [0, 0]
 }
+
+test "a tail that has come off its balloon is reported" {
+  page = page_with(["", `     \`, "     ANA"])
+  expect page.warnings.map(warning => warning.message)
+    == [`the line "\" isn't joined to any balloon, and is left out`]
+}
