@@ -77,6 +77,15 @@ fn is_complete(rect: Rect, borders: Borders, in_front: [Rect]) -> Bool {
   })
 }
 
+fn complete_frames(grid: Grid, borders: Borders) -> List<Rect> {
+  var waiting = candidates(grid, borders), found = List<Rect>()
+  while waiting.find_where(rect => is_complete(rect, borders, found)) is some(next) {
+    found.push(waiting.remove(next))
+  }
+
+  found
+}
+
 // Two overlapping panels that are both drawn in full enclose a third space, which is no panel.
 fn is_overlap(rect: Rect, rects: [Rect]) -> Bool {
   around = rects.filter(other => other != rect and other.surrounds(rect))
@@ -87,11 +96,9 @@ fn is_overlap(rect: Rect, rects: [Rect]) -> Bool {
 // Marks the cells that frames are drawn with, and returns the frames from front to back. An inset
 // is in front of the panel around it. The balloons have to be marked on the grid already.
 pub fn find(edit grid: Grid) -> List<Rect> {
-  lines = borders.find(grid)
-  var waiting = candidates(grid, lines), found = List<Rect>()
-  while waiting.find_where(rect => is_complete(rect, lines, found)) is some(next) {
-    found.push(waiting.remove(next))
-  }
+  var lines = borders.find(grid)
+  var found = complete_frames(grid, lines)
+  while lines.stop_at_corners(grid, found) { found = complete_frames(grid, lines) }
 
   for frame in found {
     for (at, way) in frame.outline() {

@@ -78,3 +78,17 @@ test "the gutters between rows that have no blank line aren't panels" {
     "+-----+",
   ]).size == 4
 }
+
+test "balloons that reach from an inset to its host's border don't cut the host in two" {
+  expect frames_in([
+    "+--.---.---------+",
+    "|  | A |         |",
+    "|  '---'         |",
+    "|    +------+    |",
+    "|    |      |    |",
+    "|    +------+    |",
+    "|         .---.  |",
+    "|         | B |  |",
+    "+---------'---'--+",
+  ]) == [(5, 3, 12, 5), (0, 0, 17, 8)]
+}
