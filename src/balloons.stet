@@ -69,13 +69,16 @@ fn cover(edit grid: Grid, rect: Rect, bulge: Int) {
 
 // Marks the cells that balloons cover, and returns the balloons from the top of the page down.
 pub fn find(edit grid: Grid) -> List<Outline> {
-  var outlines = List<Outline>()
+  var outlines = List<Outline>(), rim_ends = Set<Point>()
   for start in grid.points() {
+    // The space between two balloons on the same borders has round corners too.
+    if rim_ends.has(start) { continue }
     end = top_rim_end(grid, start) else continue
     for bulge in [0, 1] {
       rect = close(grid, start, end.x, bulge) else continue
       cover(edit grid, rect, bulge)
       outlines.push(Outline { rect, text: text_in(grid, rect) })
+      rim_ends.add(end)
       break
     }
   }

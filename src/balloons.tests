@@ -31,3 +31,11 @@ test "a balloon inside another is a mistake" {
     "'--------'",
   ]) fails Mistake { at: Point { x: 2, y: 1 }, fault: :balloons_overlap }
 }
+
+test "the gutter between two balloons isn't a third" {
+  expect found_in([
+    "--.---.------.---.--",
+    "  | A |      | B |",
+    "--'---'------'---'--",
+  ]).map(outline => outline.text) == ["A", "B"]
+}
