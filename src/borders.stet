@@ -7,9 +7,11 @@ pub type Borders { links: Set<(Point, Step)> = Set() }
 
 pub fn Borders.runs(self, from: Point, way: Step) -> Bool { @links.has((from, way)) }
 
-fn Borders.link(edit self, from: Point, way: Step) {
-  @links.add((from, way))
-  @links.add((from.plus(way), way.reversed()))
+fn Borders.link(edit self, from: Point, way: Step, length: Int) {
+  for done in 0..length {
+    @links.add((from.toward(way, done), way))
+    @links.add((from.toward(way, done + 1), way.reversed()))
+  }
 }
 
 fn Borders.unlink(edit self, from: Point, way: Step) {
@@ -20,11 +22,13 @@ fn Borders.unlink(edit self, from: Point, way: Step) {
 // A border can only end or turn at a corner, or out of sight behind a balloon.
 fn is_joint(grid: Grid, at: Point) -> Bool { grid.role(at) is :balloon or grid.ink(at) is :corner }
 
-// Returns how far a line is drawn from one joint to the next. Tails may be drawn across it.
-fn drawn_length(grid: Grid, from: Point, way: Step) -> Int? {
-  if grid.ink(from) is :corner and grid.ink(from.plus(way)) is :corner { return 1 }
+// The cells from one joint to the next. It isn't drawn if there are none between them, or only
+// tails that cross it.
+data Stretch { length: Int, is_drawn: Bool }
 
-  var length = 1, is_drawn = false
+fn stretch_from(grid: Grid, from: Point, way: Step) -> Stretch? {
+  var length = 1
+  var is_drawn = grid.ink(from) is :corner and grid.ink(from.plus(way)) is :corner
   while not is_joint(grid, from.toward(way, length)) {
     ink = grid.ink(from.toward(way, length))
     if ink is not :line(_) { return none }
@@ -32,16 +36,17 @@ fn drawn_length(grid: Grid, from: Point, way: Step) -> Int? {
     length += 1
   }
 
-  if is_drawn { length } else { none }
+  Stretch { length, is_drawn }
 }
 
 // A line that goes behind a balloon may carry on for as long as it's hidden.
 fn Borders.extend_behind(edit self, grid: Grid, from: Point, way: Step) {
   var at = from
-  while is_joint(grid, at) and is_joint(grid, at.plus(way)) {
-    if grid.role(at) is not :balloon and grid.role(at.plus(way)) is not :balloon { return }
-    @link(at, way)
-    at = at.plus(way)
+  while stretch_from(grid, at, way) is some(stretch) and not stretch.is_drawn {
+    next = at.toward(way, stretch.length)
+    if grid.role(at) is not :balloon and grid.role(next) is not :balloon { return }
+    @link(at, way, stretch.length)
+    at = next
   }
 }
 
@@ -71,7 +76,8 @@ fn Borders.is_guess(self, grid: Grid, from: Point, way: Step) -> Bool {
   var at = from
   while @runs(at, way) {
     at = at.plus(way)
-    if grid.role(at) is not :balloon { return false }
+    is_drawn = grid.ink(at) is :corner or grid.ink(at).runs(way)
+    if is_drawn and grid.role(at) is not :balloon { return false }
   }
 
   at != from
@@ -99,10 +105,11 @@ pub fn find(grid: Grid) -> Borders {
   for from in grid.points() {
     if not is_joint(grid, from) { continue }
     for way in [east, south] {
-      length = drawn_length(grid, from, way) else continue
-      for done in 0..length { borders.link(from.toward(way, done), way) }
+      stretch = stretch_from(grid, from, way) else continue
+      if not stretch.is_drawn { continue }
+      borders.link(from, way, stretch.length)
       borders.extend_behind(grid, from, way.reversed())
-      borders.extend_behind(grid, from.toward(way, length), way)
+      borders.extend_behind(grid, from.toward(way, stretch.length), way)
     }
   }
 

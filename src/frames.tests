@@ -92,3 +92,15 @@ test "balloons that reach from an inset to its host's border don't cut the host 
     "+---------'---'--+",
   ]) == [(5, 3, 12, 5), (0, 0, 17, 8)]
 }
+
+test "a tail may be drawn over the last cell between a balloon and a corner" {
+  expect frames_in([
+    `+------+`,
+    `|      |`,
+    `|   .---.`,
+    `|   | A |`,
+    `|   '---'`,
+    `|      \`,
+    `+------+\`,
+  ]) == [(0, 0, 7, 6)]
+}
