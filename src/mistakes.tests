@@ -44,3 +44,18 @@ test "punctuation isn't a mistake" {
   expect read(["+---------------------+", "| C++ and/or 'wait--' |", "+---------------------+"])
     == 1
 }
+
+test "what's left of a panel isn't taken for the tails of the balloons on its border" {
+  expect read([
+    " ---.---.--+---+",
+    "|   | A |  |   |",
+    "|   '---'  |   |",
+    ".---.      |   |",
+    "| B |      |   |",
+    "'---'      |   |",
+    "|          |   |",
+    "+----------+---+",
+    "|              |",
+    "+--------------+",
+  ]) fails Mistake { fault: :not_a_panel, .. }
+}

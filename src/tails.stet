@@ -93,9 +93,11 @@ fn follow(grid: Grid, frames: [Rect], first: Stroke) -> Tail? {
     last = next
   }
 
-  // Without an arrowhead, a line with corners may be what's left of a broken box.
-  has_elbow = strokes.any(stroke => is_elbow(grid, stroke.at))
-  if has_elbow and grid.ink(last.at) is not :arrow(_) { none } else { Tail { strokes } }
+  // Without an arrowhead, a line that turns or stops at a corner may be part of a broken box.
+  ahead = last.at.plus(last.way)
+  has_corner = strokes.any(stroke => is_elbow(grid, stroke.at))
+    or (grid.ink(ahead) is :corner and grid.role(ahead) is not :balloon)
+  if has_corner and grid.ink(last.at) is not :arrow(_) { none } else { Tail { strokes } }
 }
 
 // Returns the lines that lead straight out of a balloon. The frames have to be marked on the grid.
