@@ -1,5 +1,5 @@
 // Works out where the panels' borders run, including the parts that balloons hide.
-import ./geometry { Point, Rect, Step, compass, east, south }
+import ./geometry { Point, Step, compass, east, south }
 import ./grid { Grid }
 
 // Each link joins a cell to a neighbor, and is kept from both ends.
@@ -72,7 +72,7 @@ fn Borders.trim(edit self, grid: Grid) {
 }
 
 // True if a line goes behind a balloon here and never comes out, so that it's only a guess.
-fn Borders.is_guess(self, grid: Grid, from: Point, way: Step) -> Bool {
+pub fn Borders.is_guess(self, grid: Grid, from: Point, way: Step) -> Bool {
   var at = from
   while @runs(at, way) {
     at = at.plus(way)
@@ -83,20 +83,19 @@ fn Borders.is_guess(self, grid: Grid, from: Point, way: Step) -> Bool {
   at != from
 }
 
-// Takes back the guesses that run on past the corners of these frames and are part of none of them.
-// They could cut the panel around an inset in two. Returns whether there were any.
-pub fn Borders.stop_at_corners(edit self, grid: Grid, frames: [Rect]) -> Bool {
-  size_before = @links.size
-  for corner in frames.flat_map(frame => frame.corners()) {
-    for way in compass {
-      if not @is_guess(grid, corner, way) { continue }
-      is_used = frames.any(frame => frame.is_outline(corner) and frame.is_outline(corner.plus(way)))
-      if not is_used { @unlink(corner, way) }
-    }
-  }
+// Returns what's left if a line is taken to end at this point.
+pub fn Borders.stopped_at(self, grid: Grid, at: Point, way: Step) -> Borders {
+  var rest = self
+  rest.unlink(at, way)
+  rest.trim(grid)
+  rest
+}
 
-  @trim(grid)
-  @links.size < size_before
+// Returns the cells that show a piece of border, apart from corners.
+pub fn Borders.visible(self, grid: Grid) -> List<Point> {
+  @links.keys()
+    .filter(((at, way)) => grid.role(at) is not :balloon and grid.ink(at) == :line(way))
+    .map(((at, _)) => at)
 }
 
 // The balloons have to be marked on the grid already.

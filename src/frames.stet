@@ -77,13 +77,34 @@ fn is_complete(rect: Rect, borders: Borders, in_front: [Rect]) -> Bool {
   })
 }
 
-fn complete_frames(grid: Grid, borders: Borders) -> List<Rect> {
-  var waiting = candidates(grid, borders), found = List<Rect>()
-  while waiting.find_where(rect => is_complete(rect, borders, found)) is some(next) {
-    found.push(waiting.remove(next))
+// One way to take the borders. `left_over` counts the cells of border that are in no frame.
+data Reading { borders: Borders, frames: List<Rect>, left_over: Int }
+
+fn Reading.new(grid: Grid, take borders: Borders, drawn: [Point]) -> Reading {
+  var waiting = candidates(grid, borders), frames = List<Rect>()
+  while waiting.find_where(rect => is_complete(rect, borders, frames)) is some(next) {
+    frames.push(waiting.remove(next))
   }
 
-  found
+  used = Set.of(frames.flat_map(frame => frame.outline().map(((at, _)) => at)))
+  Reading { borders, frames, left_over: drawn.count(at => not used.has(at)) }
+}
+
+// An inset's side may seem to run on behind a balloon, and so cut its host in two. While any border
+// is left over, this tries stopping such lines at their corners.
+fn best_reading(grid: Grid) -> Reading {
+  guessed = borders.find(grid)
+  drawn = guessed.visible(grid)
+  var best = Reading(grid, guessed, drawn)
+  for corner in best.frames.flat_map(frame => frame.corners()) {
+    for way in compass {
+      if best.left_over == 0 or not best.borders.is_guess(grid, corner, way) { continue }
+      trial = Reading(grid, best.borders.stopped_at(grid, corner, way), drawn)
+      if trial.left_over <= best.left_over { best = trial }
+    }
+  }
+
+  best
 }
 
 // Two overlapping panels that are both drawn in full enclose a third space, which is no panel.
@@ -96,10 +117,7 @@ fn is_overlap(rect: Rect, rects: [Rect]) -> Bool {
 // Marks the cells that frames are drawn with, and returns the frames from front to back. An inset
 // is in front of the panel around it. The balloons have to be marked on the grid already.
 pub fn find(edit grid: Grid) -> List<Rect> {
-  var lines = borders.find(grid)
-  var found = complete_frames(grid, lines)
-  while lines.stop_at_corners(grid, found) { found = complete_frames(grid, lines) }
-
+  Reading { borders: lines, frames: found, .. } = best_reading(grid)
   for frame in found {
     for (at, way) in frame.outline() {
       is_own_ink = grid.ink(at) is :corner or grid.ink(at).runs(way)

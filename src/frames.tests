@@ -104,3 +104,17 @@ test "a tail may be drawn over the last cell between a balloon and a corner" {
     `+------+\`,
   ]) == [(0, 0, 7, 6)]
 }
+
+test "a host stays whole even if the part that is cut off would be a rectangle" {
+  expect frames_in([
+    "+---------.---.--+",
+    "|         | A |  |",
+    "|         '---'  |",
+    "|    +------+    |",
+    "|    |      |    |",
+    "|    +------+    |",
+    "|         .---.  |",
+    "|         | B |  |",
+    "+---------'---'--+",
+  ]) == [(5, 3, 12, 5), (0, 0, 17, 8)]
+}
