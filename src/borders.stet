@@ -22,13 +22,12 @@ fn Borders.unlink(edit self, from: Point, way: Step) {
 // A border can only end or turn at a corner, or out of sight behind a balloon.
 fn is_joint(grid: Grid, at: Point) -> Bool { grid.role(at) is :balloon or grid.ink(at) is :corner }
 
-// The cells from one joint to the next. It isn't drawn if there are none between them, or only
-// tails that cross it.
+// The cells from one joint to the next. It counts as drawn if any of its line shows, or if both of
+// its corners do. The rest of it may be tails that cross it.
 data Stretch { length: Int, is_drawn: Bool }
 
 fn stretch_from(grid: Grid, from: Point, way: Step) -> Stretch? {
-  var length = 1
-  var is_drawn = grid.ink(from) is :corner and grid.ink(from.plus(way)) is :corner
+  var length = 1, is_drawn = false
   while not is_joint(grid, from.toward(way, length)) {
     ink = grid.ink(from.toward(way, length))
     if ink is not :line(_) { return none }
@@ -36,17 +35,16 @@ fn stretch_from(grid: Grid, from: Point, way: Step) -> Stretch? {
     length += 1
   }
 
-  Stretch { length, is_drawn }
+  shows_both_ends = [from, from.toward(way, length)].all(end => grid.role(end) is not :balloon)
+  Stretch { length, is_drawn: is_drawn or shows_both_ends }
 }
 
 // A line that goes behind a balloon may carry on for as long as it's hidden.
 fn Borders.extend_behind(edit self, grid: Grid, from: Point, way: Step) {
   var at = from
   while stretch_from(grid, at, way) is some(stretch) and not stretch.is_drawn {
-    next = at.toward(way, stretch.length)
-    if grid.role(at) is not :balloon and grid.role(next) is not :balloon { return }
     @link(at, way, stretch.length)
-    at = next
+    at = at.toward(way, stretch.length)
   }
 }
 

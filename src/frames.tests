@@ -118,3 +118,8 @@ test "a host stays whole even if the part that is cut off would be a rectangle" 
     "+---------'---'--+",
   ]) == [(5, 3, 12, 5), (0, 0, 17, 8)]
 }
+
+test "a tail may be drawn over the only cell between two corners" {
+  expect frames_in([`+---+-----+`, `|   |     |`, `+---+\+---+`, `|     |   |`, `+-----+---+`])
+    == [(0, 0, 4, 2), (6, 2, 10, 4), (4, 0, 10, 2), (0, 2, 6, 4)]
+}
