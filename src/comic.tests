@@ -1,0 +1,74 @@
+import ./mistakes { Mistake }
+import ./painter
+
+// Reads the column back, as the speakers and the dialogue that follow each panel's label.
+fn script(column: Str) -> List<List<Text>> {
+  var panels = List<List<Text>>()
+  for word in column.words() {
+    if word.starts_with("[") { panels.push([]) }
+    if word.starts_with("B") or word.starts_with("N") { panels[panels.size - 1].push(word) }
+  }
+
+  panels
+}
+
+test "a random page is read as it was painted" (seed: u64) {
+  painting = painter.paint(seed)
+  cut = recut(painting.text(), 36)
+  expected = List.filled_by(painting.panels.size, panel => {
+    List
+      .filled_by(painting.homes.size, balloon => balloon)
+      .filter(balloon => painting.homes[balloon] == panel)
+      .map(balloon => "N{balloon.zero_pad(2)}: B{balloon.zero_pad(2)}")
+  })
+
+  expect script(cut.column).map(words => words.chunks(2).map(pair => pair.join(" ")).sorted())
+    == expected
+
+  // The panels were numbered in order, so any other order would have a warning of another kind.
+  expect cut.warnings.filter(warning => not warning.message.contains("could also be read")) == []
+}
+
+test "one slip of the keyboard never loses a panel or a balloon" (
+  seed: u64,
+  position: u16,
+  slip: Slip,
+) {
+  painting = painter.paint(seed)
+  var bytes = painting.text().into_bytes()
+  drawn = List.filled_by(bytes.size, at => at).filter(at => "+-|.'".bytes.has(bytes[at]))
+  at = drawn[Int(position) % drawn.size]
+  match slip {
+    :erase => bytes[at] = ' '
+    :overtype => bytes[at] = 'x'
+    :insert => bytes.insert(at, ' ')
+    :delete => _ = bytes.remove(at)
+  }
+
+  pages = sketch.read(bytes.utf8_lossy()) catch Mistake(_) { return }
+  expect pages[0].panels.size == painting.panels.size
+  expect pages[0].balloons.size == painting.homes.size
+}
+
+type Slip = erase | overtype | insert | delete
+
+type Mark = Int where 0 <= it < 16
+
+test "a scribble is recut or refused, and never crashes" (marks: List<(Mark, Mark, Mark)>) {
+  var rows = List.filled(16, List.filled(16, u8(' ')))
+  for edge in 0..16 {
+    for side in [0, 7, 15] {
+      rows[side][edge] = '-'
+      rows[edge][side] = '|'
+    }
+  }
+
+  for y in [0, 7, 15] {
+    for x in [0, 7, 15] { rows[y][x] = '+' }
+  }
+
+  for at, line in [".--.", "|Hi|", "'--'"] { rows[2 + at][2..6].copy_from(line.bytes) }
+  for (x, y, mark) in marks { rows[y][x] = `+-|/\.'()<>v^ A1`[mark] }
+  cut = recut(rows.map(row => row.utf8_lossy()).join("\n"), 20) catch _ { return }
+  expect cut.column.contains("[1.1]")
+}
