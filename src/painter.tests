@@ -27,7 +27,9 @@ fn Painting.add_panel(edit self, area: Area) {
       is_side = x == area.x or x == area.x + area.width
       is_end = y == area.y or y == area.y + area.height
       if @canvas[y][x] == '+' { continue }
-      if is_side or is_end { @write(x, y, if not is_side { "-" } else if is_end { "+" } else { "|" }) }
+      if is_side or is_end {
+        @write(x, y, if not is_side { "-" } else if is_end { "+" } else { "|" })
+      }
     }
   }
 
@@ -109,7 +111,11 @@ pub fn paint(seed: u64) -> Painting {
   var rng = random.new(seed)
   var painting = Painting { canvas: List.filled(page_height, List.filled(page_width, u8(' '))) }
   gutter = rng.below(3)
-  painting.fill(edit rng, Area { x: 4, y: 2, width: page_width - 9, height: page_height - 5 }, gutter)
+  painting.fill(
+    edit rng,
+    Area { x: 4, y: 2, width: page_width - 9, height: page_height - 5 },
+    gutter,
+  )
   for _ in 0..60 { painting.try_balloon(edit rng) }
   painting
 }

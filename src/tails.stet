@@ -100,13 +100,19 @@ fn follow(grid: Grid, frames: [Rect], first: Stroke) -> Tail? {
   if has_corner and grid.ink(last.at) is not :arrow(_) { none } else { Tail { strokes } }
 }
 
-// Returns the lines that lead straight out of a balloon. The frames have to be marked on the grid.
+fn first_stroke(grid: Grid, frames: [Rect], from: Point, way: Step) -> Stroke? {
+  if straight_on(grid, frames, from, way) is some(stroke) and stroke.way == way { return stroke }
+
+  elbow(grid, frames, Stroke { at: from, way })
+}
+
+// Returns the lines that lead out of a balloon. The frames have to be marked on the grid.
 pub fn of(grid: Grid, frames: [Rect], balloon: Rect) -> List<Tail> {
   var tails = List<Tail>()
   for (from, _) in balloon.outline() {
     for way in directions {
-      first = straight_on(grid, frames, from, way) else continue
-      if first.way != way or tails.any(tail => tail.strokes.has(first)) { continue }
+      first = first_stroke(grid, frames, from, way) else continue
+      if tails.any(tail => tail.strokes.has(first)) { continue }
       if follow(grid, frames, first) is some(tail) { tails.push(tail) }
     }
   }

@@ -64,3 +64,14 @@ test "a tail with corners needs an arrowhead" {
 test "writing under a balloon isn't a tail" {
   expect ends_in([".----.", "| Hi |", "'----'", each("and/or", " over", " van")]) == []
 }
+
+test "a tail may turn as soon as it leaves, and cross borders at junctions" {
+  expect ends_in([
+    "┌────────┐ ┌──────┐",
+    "│ ╭────╮ │ │      │",
+    "│ │ Hi │ │ │      │",
+    "│ ╰─┬──╯ │ │      │",
+    "│   ╰────┼─┼─→    │",
+    "└────────┘ └──────┘",
+  ]) == [(13, 4)]
+}
