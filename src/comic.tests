@@ -29,6 +29,14 @@ test "a random page is read as it was painted" (seed: u64) {
   expect cut.warnings.filter(warning => not warning.message.contains("could also be read")) == []
 }
 
+test "a random page has a warning for just the panels that could be read sooner" (seed: u64) {
+  painting = painter.paint(seed)
+  warned = recut(painting.text(), 36).warnings
+    .filter(warning => warning.message.starts_with("panel"))
+    .map(warning => "{warning.message.cut_text(" could also").0}")
+  expect warned.sorted() == painting.overtakers().map(panel => "panel 1.{panel + 1}").sorted()
+}
+
 test "one slip of the keyboard never loses a panel or a balloon" (
   seed: u64,
   position: u16,

@@ -16,6 +16,7 @@ pub type Painting {
 
 const page_width = 100
 const page_height = 54
+const inset_width = 14
 
 fn Painting.write(edit self, x: Int, y: Int, text: Str) {
   for at, byte in text.bytes { @canvas[y][x + at] = byte }
@@ -61,7 +62,12 @@ fn Painting.fill(edit self, edit rng: random.Rng, area: Area, gutter: Int) {
     @add_panel(area)
     if rng.chance(0.4) {
       x = area.x + rng.between(2, area.width - 16)
-      @add_panel(Area { x, y: area.y + rng.between(2, area.height - 7), width: 14, height: 6 })
+      @add_panel(Area {
+        x,
+        y: area.y + rng.between(2, area.height - 7),
+        width: inset_width,
+        height: 6,
+      })
     }
   }
 }
@@ -118,6 +124,15 @@ pub fn paint(seed: u64) -> Painting {
   )
   for _ in 0..60 { painting.try_balloon(edit rng) }
   painting
+}
+
+// Returns the panels, other than insets, that start higher up than one that's read before them.
+pub fn Painting.overtakers(self) -> List<Int> {
+  List.filled_by(@panels.size, panel => panel).filter(panel => {
+    later = @panels[panel]
+    later.width != inset_width
+      and @panels[..panel].any(earlier => earlier.width != inset_width and earlier.y > later.y)
+  })
 }
 
 pub fn Painting.text(self) -> Text {
