@@ -37,7 +37,7 @@ test "a random page has a warning for just the panels that could be read sooner"
   expect warned.sorted() == painting.overtakers().map(panel => "panel 1.{panel + 1}").sorted()
 }
 
-test "one slip of the keyboard never loses a panel or a balloon" (
+test "one slip of the keyboard never loses a panel or a balloon unseen" (
   seed: u64,
   position: u16,
   slip: Slip,
@@ -54,8 +54,14 @@ test "one slip of the keyboard never loses a panel or a balloon" (
   }
 
   pages = sketch.read(bytes.utf8_lossy()) catch Mistake(_) { return }
-  expect pages[0].panels.size == painting.panels.size
   expect pages[0].balloons.size == painting.homes.size
+  if pages[0].panels.size == painting.panels.size { return }
+
+  // A border that's broken next to a corner, and hangs from a balloon, is the very drawing of a
+  // tail. That has to show, as a warning or as the stray letter being a speaker.
+  expect pages[0].balloons.any(balloon => {
+    balloon.has_nameless_tail or balloon.speakers.any(name => name.contains("x"))
+  })
 }
 
 type Slip = erase | overtype | insert | delete

@@ -5,7 +5,13 @@ import ./numbering { Number }
 pub data Panel { frame: Rect, number: Number? = none, description: Text = "" }
 
 // A balloon with no tail is a caption. If it has several, the first says where it belongs.
-pub data Balloon { rect: Rect, text: Text, tail_ends: List<Point> = [], speakers: List<Text> = [] }
+pub data Balloon {
+  rect: Rect,
+  text: Text,
+  tail_ends: List<Point> = [],
+  speakers: List<Text> = [],
+  has_nameless_tail: Bool = false,
+}
 
 // The panels are listed from front to back, and elsewhere a panel is named by its position here.
 pub data Page {

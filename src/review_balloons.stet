@@ -51,7 +51,7 @@ pub fn warnings(page: Page, ordered: Sequence) -> List<Warning> {
     }
 
     for balloon in balloons {
-      if balloon.speakers.is_empty() and not balloon.tail_ends.is_empty() {
+      if balloon.has_nameless_tail {
         found.push(about(balloon, "has a tail that points at no name"))
       }
 

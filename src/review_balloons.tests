@@ -54,3 +54,14 @@ test "a host's balloon is in doubt if it's drawn after an inset's" {
   expect messages(rule + inset + host + rule)
     == [`balloon "h" could also be read after the balloons of inset 1.2`]
 }
+
+test "a border that has broken off its corner is reported, as a tail that points at no name" {
+  expect messages([
+    "+-----+---------+",
+    "|               |",
+    "|     |         |",
+    "|   .----.      |",
+    "|   | Hi |-> BO |",
+    "+---'----'------+",
+  ]) == [`balloon "Hi" has a tail that points at no name`]
+}

@@ -53,7 +53,11 @@ pub fn attribute(
       }
 
       balloon.tail_ends.push(tail.end(frames))
-      name = speakers.name(grid, frames, tail) else continue
+      name = speakers.name(grid, frames, tail) else {
+        balloon.has_nameless_tail = true
+        continue
+      }
+
       if balloon.speakers.is_empty() {
         // The first tail that reaches a name is the one that counts.
         balloon.tail_ends.swap(0, balloon.tail_ends.size - 1)
