@@ -36,8 +36,17 @@ pub type Hosts = List<Int?>
     if host is some(outer) { panel < outer < it.size }
   }
 
+// Every panel that's surrounded has a host, which is the surrounding panel or one in front of it.
+pub spec fn finds_insets(frames: [Rect], hosts: Hosts) -> Bool {
+  hosts.size == frames.size and every panel in 0..frames.size {
+    every other in panel + 1..frames.size {
+      if frames[other].surrounds(frames[panel]) { hosts[panel] is some(host) and host <= other }
+    }
+  }
+}
+
 pub fn hosts_of(frames: [Rect]) -> Hosts {
-  claim result.size == frames.size
+  claim finds_insets(frames, result)
 
   List.filled_by(frames.size, panel => host_of(frames, panel))
 }

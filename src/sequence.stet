@@ -83,6 +83,7 @@ pub fn of(page: Page, page_number: Int) -> Sequence {
     }
   }
 
+  claim insets.finds_insets(page.frames(), result.hosts)
   claim insets.keeps_insets(result.hosts, result.order())
 
   frames = page.frames()
