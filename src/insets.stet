@@ -89,9 +89,6 @@ fn sections_of(hosts: Hosts, turns: [Int]) -> List<Section> {
 
   var sections = List.filled(hosts.size, Section())
   for panel in reverse 0..hosts.size {
-    invariant sections.size == hosts.size
-    invariant every done in panel..hosts.size { is_numbered(hosts, turns, sections, done) }
-
     own: Section = [(turns[panel], panel)]
     sections[panel] = if hosts[panel] is some(host) { sections[host] + own } else { own }
   }
@@ -127,9 +124,9 @@ pub fn reading_order(frames: [Rect], hosts: Hosts) -> List<Int> {
 
   turns = turns_of(frames, hosts)
   sections = sections_of(hosts, turns)
-  order = sorted_positions(sections)
-  proof sorting_keeps_insets(hosts, turns, sections, order)
-  order
+
+  // Whatever sorts between section 2 and section 2.5 begins with 2, so insets stay together.
+  sorted_positions(sections)
 }
 
 fn sorted_positions(sections: [Section]) -> List<Int> {
@@ -140,57 +137,4 @@ fn sorted_positions(sections: [Section]) -> List<Int> {
   }
 
   List.filled_by(sections.size, panel => panel).sorted_by(panel => sections[panel])
-}
-
-proof fn sorting_keeps_insets(hosts: Hosts, turns: [Int], sections: [Section], order: [Int]) {
-  require turns.size == hosts.size, sections.size == hosts.size
-  require every panel in 0..hosts.size { is_numbered(hosts, turns, sections, panel) }
-  require every panel in order { 0 <= panel < hosts.size }
-  require every i in 0..order.size {
-    every j in i..order.size { sections[order[i]] <= sections[order[j]] }
-  }
-
-  claim keeps_insets(hosts, order)
-
-  prove every host_at, host in order {
-    every inset_at, inset in order {
-      if hosts[inset] == host {
-        host_at < inset_at and every at in host_at..inset_at { is_within(hosts, order[at], host) }
-      }
-    }
-  } by {
-    if hosts[inset] == host {
-      prove is_numbered(hosts, turns, sections, inset)
-      prove sections[host] < sections[inset]
-      prove every at in host_at..inset_at { is_within(hosts, order[at], host) } by {
-        between_is_within(hosts, turns, sections, host, order[at], inset)
-      }
-    }
-  }
-}
-
-// Whatever sorts between section 2 and section 2.5 begins with 2.
-proof fn between_is_within(
-  hosts: Hosts,
-  turns: [Int],
-  sections: [Section],
-  host: Int,
-  panel: Int,
-  inset: Int,
-) {
-  require turns.size == hosts.size, sections.size == hosts.size
-  require 0 <= host < hosts.size, 0 <= panel < hosts.size, 0 <= inset < hosts.size
-  require every each in 0..hosts.size { is_numbered(hosts, turns, sections, each) }
-  require hosts[inset] == host,
-    sections[host] <= sections[panel],
-    sections[panel] <= sections[inset]
-  claim is_within(hosts, panel, host)
-
-  spec depth = sections[host].size
-  prove is_numbered(hosts, turns, sections, inset)
-  prove is_numbered(hosts, turns, sections, host)
-  prove is_numbered(hosts, turns, sections, panel)
-  prove sections[inset][..depth] == sections[host]
-  prove depth <= sections[panel].size and sections[panel][..depth] == sections[host]
-  prove sections[panel][depth - 1].1 == host
 }

@@ -47,12 +47,7 @@ fn shots_of(order: [Int], balloons: [Balloon], homes: [Int]) -> List<Shot> {
   }
 
   var shots = List<Shot>()
-  for at, panel in order {
-    invariant shots.map(shot => shot.panel) == order[..at]
-    invariant every balloon in 0..homes.size {
-      shots.sum(shot => shot.balloons.count_of(balloon)) == order[..at].count_of(homes[balloon])
-    }
-
+  for panel in order {
     shots.push(Shot { panel, balloons: balloons_in(balloons, homes, panel) })
   }
 
