@@ -1,6 +1,5 @@
 // Draws a sequence as one narrow column of text.
 import unicode
-import extra/ucd/breaks
 import ./page { Balloon, Page }
 import ./sequence { Sequence, Shot }
 
@@ -10,10 +9,31 @@ pub type Width = Int where 20 <= it <= 1000
 // A box's two sides, each with a space.
 const box_margin = 4
 
+// Breaks lines at spaces, and inside a word only if it's wider than a whole line.
 fn wrap(text: Str, width: Int) -> List<Text> {
-  breaks
-    .wrap_with_measure(text, F64(width), part => F64(unicode.display_width(part)))
-    .map(row => row.to_text())
+  var lines = List<Text>(), room = 0
+  for word in text.words() {
+    if unicode.display_width(word) < room {
+      lines[lines.size - 1].add(" ")
+      room -= 1
+    } else {
+      lines.push("")
+      room = width
+    }
+
+    for character in unicode.graphemes(word) {
+      columns = unicode.display_width(character)
+      if columns > room {
+        lines.push("")
+        room = width
+      }
+
+      lines[lines.size - 1].add(character)
+      room -= columns
+    }
+  }
+
+  lines
 }
 
 fn boxed(lines: [Text], inner_width: Int, top_corner: Str, bottom_corner: Str) -> List<Text> {

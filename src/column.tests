@@ -67,3 +67,9 @@ test "the column fits, and loses no dialogue" (pieces: List<Piece>, width: Narro
   expect lines.join("").char_list().filter(c => c == 'Q' or Int(c) > 127)
     == text.char_list().filter(c => c == 'Q' or Int(c) > 127)
 }
+
+test "lines break at spaces where they can" {
+  expect wrap("one two three", 7) == ["one two", "three"]
+  expect wrap("a Noooooooo way", 8) == ["a", "Nooooooo", "o way"]
+  expect wrap("日本語です", 7) == ["日本語", "です"]
+}
