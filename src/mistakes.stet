@@ -7,6 +7,7 @@ pub table Fault    | message: Str {
   no_panel         | "this balloon is on a page that has no panels"
   open_balloon     | "this balloon's outline isn't closed"
   broken_line      | "a line breaks off here, before it reaches a + or an arrowhead"
+  loose_corner     | "only one line meets this +, so a side is missing or out of line"
   not_a_panel      | "the lines from this + don't make a rectangle that shows some of each side"
 }
 
@@ -34,6 +35,11 @@ fn break_in(grid: Grid, corner: Point, way: Step) -> Point? {
   if grid.role(at) is :balloon or grid.ink(at) is :corner { none } else { at }
 }
 
+fn is_loose(grid: Grid, corner: Point) -> Bool {
+  neighbors = compass.map(way => corner.plus(way))
+  neighbors.count(at => grid.role(at) is :balloon or grid.ink(at) is :line(_) | :corner) == 1
+}
+
 // Fails if part of a box is left over, once the balloons, frames and tails have been marked.
 pub fn check_leftovers(grid: Grid) {
   points = grid.points()
@@ -43,15 +49,23 @@ pub fn check_leftovers(grid: Grid) {
     fail Mistake { at: rim, fault: :open_balloon }
   }
 
-  var first_corner: Point? = none
-  for corner in points {
-    if grid.ink(corner) is not :corner or grid.role(corner) is :balloon | :tail { continue }
+  corners = points.filter(at => {
+    grid.ink(at) is :corner
+      and grid.role(at) is :free | :border
+      and compass.any(way => is_unused_line(grid, at.plus(way), way))
+  })
+
+  // The most exact account of what's wrong comes first.
+  for corner in corners {
     for way in compass {
       if not is_unused_line(grid, corner.plus(way), way) { continue }
       if break_in(grid, corner, way) is some(at) { fail Mistake { at, fault: :broken_line } }
-      if first_corner is none { first_corner = corner }
     }
   }
 
-  if first_corner is some(at) { fail Mistake { at, fault: :not_a_panel } }
+  if corners.first_where(at => is_loose(grid, at)) is some(at) {
+    fail Mistake { at, fault: :loose_corner }
+  }
+
+  if corners.first() is some(at) { fail Mistake { at, fault: :not_a_panel } }
 }

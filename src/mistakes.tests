@@ -59,3 +59,11 @@ test "what's left of a panel isn't taken for the tails of the balloons on its bo
     "+--------------+",
   ]) fails Mistake { fault: :not_a_panel, .. }
 }
+
+test "a side that misses both of its corners is reported at the first" {
+  expect read([
+    "+------+",
+    "| Dawn  |",
+    "+------+",
+  ]) fails Mistake { at: Point { x: 7, y: 0 }, fault: :loose_corner }
+}
