@@ -17,3 +17,31 @@ SPEC.md is a short brief. These are the choices that its owner is most likely to
 5. Wherever my numbers run against the layout, I'm told.
 6. A box that I drew badly is reported, and never quietly left out.
 7. The column fits the phone, and none of the dialogue is cut off.
+
+## Other rules
+- A broken box stops the run before anything is printed, and only the first is reported. The
+  exception is a border that hangs loose from a balloon, which can't be told from a tail.
+- Columns beside a tall panel that share a gutter are read as a grid, in rows.
+- Where no gutter runs through, as in a pinwheel, the highest panel is read first.
+- A gutter down the page is "wider" if it has more than 2n + 2 spaces, where the gutter across has n
+  blank lines. If the rows share a border, one space is enough.
+- A smaller panel is an inset if at least half of it is inside a larger one behind it. Other panels
+  that overlap get a warning, and so does an inset that reaches into a second panel.
+- A host and all its balloons come before its insets. There's a warning if one of those balloons
+  isn't clearly before an inset's.
+- A caption belongs to the panel at its middle, with a warning if it also lies over another.
+- A tail that ends outside every panel, or a caption centered there, goes to the nearest panel, with
+  a warning. A tip that's drawn on a border is in the panel that it's entering.
+- A tail doesn't point through a border. One with no name gets a warning, and if its balloon has no
+  other speaker, it's shown as spoken by "?".
+- A balloon with several tails has all their speakers, and goes where the first tail with a name
+  ends, clockwise from its top left corner. There's a warning if they end in different panels.
+- Numbers are compared within a page, which may start at any number. Repeated and skipped ones get
+  a warning. So does a missing one, unless it's an inset's or the page has none at all.
+- The column shows its own labels in place of the writer's numbers, and doesn't repeat a speaker's
+  name in the description unless it's part of a sentence.
+- Writing outside every panel, and lines that are joined to nothing, are left out with a warning.
+- A blank panel whose corners all belong to its neighbors is kept, with a warning that it may be a
+  gutter.
+- A page with neither panels nor a title isn't counted. A balloon on a page with no panels is an error.
+- Tabs stop at every eighth column, and control characters are shown as U+FFFD.

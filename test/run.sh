@@ -18,9 +18,15 @@ expect_text() {
   grep -qF -- "$2" "$1" || { echo "expected '$2' in $1, but got: $(cat "$1")"; exit 1; }
 }
 
-printf -- '+------+\n| Dawn |\n+------+\n' > in
-expect_exit 0 "$PROGRAM" in
-expect_text out '[1.1] Dawn'
+examples=$(dirname "$0")/../examples
+expect_exit 0 "$PROGRAM" "$examples/lighthouse.txt"
+diff "$examples/lighthouse.out" out
+expect_text err ':12:34: warning: panel 1.6 could also be read before 1.5'
+expect_text err ':12:34: warning: panel 1.6 is numbered 5'
+
+printf -- '+------+\n| Dawn  |\n+------+\n' > broken
+expect_exit 1 "$PROGRAM" broken
+expect_text err 'broken:1:8: error: only one line meets this +'
 
 expect_exit 1 "$PROGRAM" /dev/null
 expect_text err 'there are no panels'
