@@ -57,17 +57,25 @@ fn shows_side(grid: Grid, tiles: [Point], rect: Rect, side: Step) -> Bool {
   })
 }
 
-// Returns the rectangles that may be frames, smallest first.
-fn candidates(grid: Grid, borders: Borders) -> List<Rect> {
-  var rects = List<Rect>(), seen = Set<Point>()
+data Space { rect: Rect, sides_shown: List<Step> }
+
+// A stretch of gutter only shows the sides that face each other.
+fn Space.is_like_a_panel(self) -> Bool {
+  @sides_shown.any(side => side.dx == 0) and @sides_shown.any(side => side.dy == 0)
+}
+
+// Returns the spaces that borders enclose, smallest first.
+fn spaces(grid: Grid, borders: Borders) -> List<Space> {
+  var found = List<Space>(), seen = Set<Point>()
   for start in grid.points() {
     if seen.has(start) { continue }
     tiles = flood(grid, borders, start, edit seen) else continue
     rect = bounds(tiles)
-    if compass.all(side => shows_side(grid, tiles, rect, side)) { rects.push(rect) }
+    sides_shown = compass.filter(side => shows_side(grid, tiles, rect, side))
+    found.push(Space { rect, sides_shown })
   }
 
-  rects.sorted_by(rect => rect.area())
+  found.sorted_by(space => space.rect.area())
 }
 
 // Every part of a frame has to be drawn, or else be behind a panel that lies on top.
@@ -77,20 +85,24 @@ fn is_complete(rect: Rect, borders: Borders, in_front: [Rect]) -> Bool {
   })
 }
 
-// One way to take the borders. `left_over` counts the cells of border that are in no frame.
+// One way to take the borders. `left_over` counts the cells of border that are in no frame, and the
+// spaces that are like a panel but have no frame.
 data Reading { borders: Borders, frames: List<Rect>, left_over: Int }
 
 fn Reading.new(grid: Grid, take borders: Borders, drawn: [Point]) -> Reading {
-  var waiting = candidates(grid, borders), frames = List<Rect>()
+  enclosed = spaces(grid, borders).filter(space => space.is_like_a_panel())
+  var waiting = enclosed.filter(space => space.sides_shown.size == 4).map(space => space.rect)
+  var frames = List<Rect>()
   while waiting.find_where(rect => is_complete(rect, borders, frames)) is some(next) {
     frames.push(waiting.remove(next))
   }
 
   used = Set.of(frames.flat_map(frame => frame.outline().map(((at, _)) => at)))
-  Reading { borders, frames, left_over: drawn.count(at => not used.has(at)) }
+  left_over = drawn.count(at => not used.has(at)) + enclosed.size - frames.size
+  Reading { borders, frames, left_over }
 }
 
-// An inset's side may seem to run on behind a balloon, and so cut its host in two. While any border
+// An inset's side may seem to run on behind a balloon, and so cut its host in two. While anything
 // is left over, this tries stopping such lines at their corners.
 fn best_reading(grid: Grid) -> Reading {
   guessed = borders.find(grid)
@@ -100,7 +112,9 @@ fn best_reading(grid: Grid) -> Reading {
     for way in compass {
       if best.left_over == 0 or not best.borders.is_guess(grid, corner, way) { continue }
       trial = Reading(grid, best.borders.stopped_at(grid, corner, way), drawn)
-      if trial.left_over <= best.left_over { best = trial }
+      if trial.left_over <= best.left_over and trial.frames.size >= best.frames.size {
+        best = trial
+      }
     }
   }
 

@@ -123,3 +123,21 @@ test "a tail may be drawn over the only cell between two corners" {
   expect frames_in([`+---+-----+`, `|   |     |`, `+---+\+---+`, `|     |   |`, `+-----+---+`])
     == [(0, 0, 4, 2), (6, 2, 10, 4), (4, 0, 10, 2), (0, 2, 6, 4)]
 }
+
+test "a host stays whole even if its neighbors account for all of its borders" {
+  expect frames_in([
+    "+--+----------------+--+",
+    "|  |                |  |",
+    "+--+----------------+--+",
+    "|  |                |  |",
+    "|  |   +--------+   |  |",
+    "|  |   |        |   |  |",
+    "|  .----.      .----.  |",
+    "|  | A  |------| B  |  |",
+    "|  '----'      '----'  |",
+    "|  |                |  |",
+    "+--+----------------+--+",
+    "|  |                |  |",
+    "+--+----------------+--+",
+  ]).has((3, 2, 20, 10))
+}
