@@ -86,3 +86,161 @@ test "a scribble is recut or refused, and never crashes" (marks: List<(Mark, Mar
   cut = recut(rows.map(row => row.utf8_lossy()).join("\n"), 20) catch _ { return }
   expect cut.column.contains("[1.1]")
 }
+
+// Returns the column of a sketch that has no warnings.
+fn column_of(drawn: Str) -> Text {
+  cut = recut(drawn, 36)
+  expect cut.warnings == []
+  cut.column.trim_end()
+}
+
+test "a slash in a description doesn't draw a balloon into that panel" {
+  drawn = """
+    +------------------------+ +------------------------+
+    | 1. The hall            | | 2. Bo w/ knife         |
+    |                        | | .----------------.     |
+    |          ANA <-------------| Put that down! |     |
+    |                        | | '----------------'     |
+    +------------------------+ +------------------------+
+    """
+  expect column_of(drawn) == """
+    == Page 1 ==
+
+    +----------------------------------+
+    | [1.1] The hall                   |
+    |                                  |
+    | ANA:                             |
+    | .----------------.               |
+    | | Put that down! |               |
+    | '----------------'               |
+    +----------------------------------+
+
+    +----------------------------------+
+    | [1.2] Bo w/ knife                |
+    +----------------------------------+
+    """
+}
+
+test "a slash beside punctuation doesn't turn a caption into speech" {
+  drawn = """
+    +--------------------------+
+    | 1. INT./EXT. CAR, night  |
+    | .-------------.          |
+    | | Years later |          |
+    | '-------------'          |
+    +--------------------------+
+    """
+  expect column_of(drawn) == """
+    == Page 1 ==
+
+    +----------------------------------+
+    | [1.1] INT./EXT. CAR, night       |
+    |                                  |
+    | .-------------.                  |
+    | | Years later |                  |
+    | '-------------'                  |
+    +----------------------------------+
+    """
+}
+
+test "a slash under a caption doesn't turn it into speech" {
+  drawn = """
+    +--------------------------+
+    | .-------------.          |
+    | | Years later |          |
+    | '-------------'          |
+    | 1. Ana w/ baby           |
+    +--------------------------+
+    """
+  expect column_of(drawn) == """
+    == Page 1 ==
+
+    +----------------------------------+
+    | [1.1] Ana w/ baby                |
+    |                                  |
+    | .-------------.                  |
+    | | Years later |                  |
+    | '-------------'                  |
+    +----------------------------------+
+    """
+}
+
+test "a slash between two words doesn't add a speaker" {
+  drawn = """
+    +--------------------------+
+    | 1. Day / night montage   |
+    | .----------------.       |
+    | | Still waiting. |       |
+    | '----------------'       |
+    |     |                    |
+    |    ANA                   |
+    +--------------------------+
+    """
+  expect column_of(drawn) == """
+    == Page 1 ==
+
+    +----------------------------------+
+    | [1.1] Day / night montage        |
+    |                                  |
+    | ANA:                             |
+    | .----------------.               |
+    | | Still waiting. |               |
+    | '----------------'               |
+    +----------------------------------+
+    """
+}
+
+test "a lone slash is a tail if its name is below it, or on one side only" {
+  drawn = """
+    +--------------------------------+
+    | 1. Two friends                 |
+    |   .------.     .------.        |
+    |   | Hi.  |     | Oh.  |        |
+    |   '------'     '------'        |
+    |     /        BO /              |
+    |   ANA                          |
+    +--------------------------------+
+    """
+  expect column_of(drawn) == """
+    == Page 1 ==
+
+    +----------------------------------+
+    | [1.1] Two friends                |
+    |                                  |
+    | ANA:                             |
+    | .-----.                          |
+    | | Hi. |                          |
+    | '-----'                          |
+    |                                  |
+    | BO:                              |
+    | .-----.                          |
+    | | Oh. |                          |
+    | '-----'                          |
+    +----------------------------------+
+    """
+}
+
+test "a longer tail may brush a word" {
+  drawn = """
+    +--------------------------+
+    |      .---------.         |
+    |      | Run!    |         |
+    |      '---------'         |
+    |          /smoke          |
+    |         /                |
+    |       ANA                |
+    +--------------------------+
+    """
+  expect column_of(drawn) == """
+    == Page 1 ==
+
+    +----------------------------------+
+    | [1.1] smoke                      |
+    |                                  |
+    | ANA:                             |
+    | .------.                         |
+    | | Run! |                         |
+    | '------'                         |
+    +----------------------------------+
+    """
+}
