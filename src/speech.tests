@@ -1,3 +1,5 @@
+import unicode
+import ./geometry { Point }
 import ./page { Page }
 import ./sketch
 
@@ -57,4 +59,62 @@ test "a tail that has come off its balloon is reported" {
   page = page_with(["", `     \`, "     ANA"])
   expect page.warnings.map(warning => warning.message)
     == [`the line "\" isn't joined to any balloon, and is left out`]
+}
+
+// Words are joined into a description, in which every slash touches one or stands between two.
+table Written | text: Str {
+  initial     | "w"
+  name        | "ANA"
+  abbreviated | "INT."
+  bracketed   | "(day)"
+  quoted      | "'Al'"
+  trailing    | "so..."
+  hyphenated  | "B-roll"
+  number      | "24"
+  accented    | "é"
+  wide        | "夜"
+  numeral     | "٣"
+  voice_over  | "v/o"
+  video       | "a/v"
+}
+
+table Joint | text: Str {
+  space     | " "
+  tight     | "/"
+  trailing  | "/ "
+  leading   | " /"
+  spaced    | " / "
+}
+
+type MoreWords = List<(Joint, Written)> where 1 <= it.size <= 3
+
+// The margin leaves room for a balloon to lie wholly to the left of the description.
+const margin = 8
+const wide_rule = "+" + "-".repeat(50) + "+"
+
+fn wide_row(indent: Int, text: Str) -> Text { "|{unicode.pad_end(" ".repeat(indent) + text, 50)}|" }
+
+// A balloon slides along over the description and a caption under it, in its panel or the next.
+test "a description with slashes changes no balloon, and comes out whole" (
+  first: Written,
+  more: MoreWords,
+  has_border_above: Bool,
+  has_border_below: Bool,
+) {
+  description = "{first.text}{more.map(((joint, word)) => "{joint.text}{word.text}").join("")}"
+  for indent in 0..=margin + unicode.display_width(description) {
+    var lines: List<Text> = [wide_rule]
+    for line in [" BO", "  |", ".----.", "| Hi |", "'----'"] { lines.push(wide_row(indent, line)) }
+    if has_border_above { lines.push(wide_rule) }
+    lines.push(wide_row(margin, description))
+    if has_border_below { lines.push(wide_rule) }
+    for line in [".----.", "| So |", "'----'"] { lines.push(wide_row(indent, line)) }
+    lines.push(wide_rule)
+
+    page = sketch.read(lines.join("\n"))[0]
+    expect page.balloons.map(balloon => balloon.speakers) == [["BO"], []]
+    expect page.balloons.map(balloon => balloon.tail_ends) == [[Point { x: indent + 3, y: 2 }], []]
+    expect page.panels.map(panel => panel.description).join("") == description
+    expect page.warnings == []
+  }
 }
