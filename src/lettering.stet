@@ -1,5 +1,6 @@
 // Reads the writing that's loose on the page, outside balloons.
-import ./geometry { Point, east, west }
+import unicode
+import ./geometry { Point, Step, east, west }
 import ./grid { Grid }
 
 pub data Word { at: Point, width: Int, text: Text }
@@ -10,7 +11,7 @@ pub type Phrase { pub readonly words: List<Word> } where not words.is_empty()
 pub fn Phrase.at(self) -> Point { @words[0].at }
 pub fn Phrase.text(self) -> Text { @words.map(word => word.text).join(" ") }
 
-fn is_written(grid: Grid, at: Point) -> Bool {
+pub fn is_written(grid: Grid, at: Point) -> Bool {
   grid.role(at) is :free and grid.ink(at) is not :blank
 }
 
@@ -19,6 +20,27 @@ fn is_space(grid: Grid, at: Point) -> Bool { grid.role(at) is :free and grid.ink
 fn is_in_phrase(grid: Grid, at: Point) -> Bool {
   is_written(grid, at)
     or (is_space(grid, at) and is_written(grid, at.plus(west)) and is_written(grid, at.plus(east)))
+}
+
+// True if a letter or a digit is written from here on, before the next gap.
+fn starts_word(grid: Grid, from: Point, way: Step) -> Bool {
+  var at = from
+  while is_written(grid, at) {
+    characters = grid.text(at, 1).char_list()
+    if characters.any(c => unicode.is_letter(c) or unicode.is_digit(c)) { return true }
+    at = at.plus(way)
+  }
+
+  false
+}
+
+// True for a slash that touches a word, or has a word one space away on each side.
+pub fn is_slash_among_words(grid: Grid, at: Point) -> Bool {
+  if not grid.has(at) or grid.text(at, 1) != "/" { return false }
+
+  [west, east].any(side => starts_word(grid, at.plus(side), side)) or [west, east].all(side => {
+    is_space(grid, at.plus(side)) and starts_word(grid, at.toward(side, 2), side)
+  })
 }
 
 fn word_from(grid: Grid, at: Point) -> Word {
@@ -59,8 +81,8 @@ pub fn phrases(grid: Grid) -> List<Phrase> {
 pub fn Phrase.is_line_art(self, grid: Grid) -> Bool {
   @words.all(word => {
     List
-      .filled_by(word.width, column => grid.ink(word.at.toward(east, column)))
-      .all(ink => ink is :line(_) | :arrow(_))
+      .filled_by(word.width, column => word.at.toward(east, column))
+      .all(at => grid.ink(at) is :line(_) | :arrow(_) and not is_slash_among_words(grid, at))
   })
 }
 

@@ -1,20 +1,49 @@
 // Joins each balloon to its tails and its speakers.
 import ./balloons { Outline }
-import ./geometry { Rect }
+import ./geometry { Rect, east, west }
 import ./grid { Grid }
 import ./lettering
 import ./page { Balloon }
 import ./speakers
-import ./tails { Tail }
+import ./tails { Stroke, Tail }
+
+// A tail's only stroke may be writing if it's a slash, or a v that doesn't stand alone.
+fn may_be_writing(grid: Grid, tail: Tail) -> Bool {
+  [Stroke { at, .. }] = tail.strokes else return false
+  match grid.text(at, 1) {
+    "/" => true
+    "v" => [west, east].any(side => lettering.is_written(grid, at.plus(side)))
+    else => false
+  }
+}
+
+// The v in "v/o" is writing along with its slash.
+fn is_writing(grid: Grid, tail: Tail) -> Bool {
+  if not may_be_writing(grid, tail) { return false }
+
+  at = tail.tip().at
+  if grid.text(at, 1) == "/" { return lettering.is_slash_among_words(grid, at) }
+
+  [at.plus(west), at.plus(east)].any(beside => {
+    lettering.is_written(grid, beside) and lettering.is_slash_among_words(grid, beside)
+  })
+}
+
+fn mark_tails(edit grid: Grid, drawn: [Tail]) {
+  for tail in drawn {
+    for stroke in tail.strokes { grid.mark(stroke.at, :tail) }
+  }
+}
 
 // Returns each balloon's tails. None is marked until all are found, since two may run together.
 pub fn find_tails(edit grid: Grid, frames: [Rect], outlines: [Outline]) -> List<List<Tail>> {
   found = outlines.map(outline => tails.of(grid, frames, outline.rect))
-  for tail in found.flatten() {
-    for stroke in tail.strokes { grid.mark(stroke.at, :tail) }
-  }
 
-  found
+  // The sure ones go first, so that they aren't taken for part of a word beside a slash.
+  mark_tails(edit grid, found.flatten().filter(tail => not may_be_writing(grid, tail)))
+  drawn = found.map(lines => lines.filter(tail => not is_writing(grid, tail)))
+  mark_tails(edit grid, drawn.flatten())
+  drawn
 }
 
 // Returns the balloon that a tail runs into.

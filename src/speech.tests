@@ -61,6 +61,51 @@ test "a tail that has come off its balloon is reported" {
     == [`the line "\" isn't joined to any balloon, and is left out`]
 }
 
+test "a lone slash is a tail unless it touches a word, or has one a space away on each side" {
+  expect speakers_of([each("  ANA /", "  ANA /  BO", "  ANA / ...", "  ANA /!")]).size == 1
+  expect speakers_of(["  AL  / BO", "   ANA"]) == ["ANA"]
+  expect speakers_of([each("   ANA/", "      /ANA", "  ANA / BO")]) == []
+}
+
+test "a lone stroke of another character is a tail, even where it touches a word" {
+  expect speakers_of([each("   ANA\u{2571}", `    \ANA`)]) == ["ANA"]
+}
+
+test "another tail is no part of a word beside a slash" {
+  expect speakers_of([" ANA / v", "       BO"]).sorted() == ["ANA", "BO"]
+  expect speakers_of([`     /\BO`, "  ANA"]).sorted() == ["ANA", "BO"]
+}
+
+test "a border or a balloon is no part of a word beside a slash" {
+  page = sketch.read(
+    [
+      "+----+-----------------+",
+      "|    | .----.   .----. |",
+      "|Dawn|/| Hi |  /(Oh  ) |",
+      "|    | '----'   '----' |",
+      "+----+-----------------+",
+    ].join("\n")
+  )[0]
+  expect page.balloons.map(balloon => balloon.tail_ends.size) == [1, 1]
+}
+
+test "a slash at a balloon's side stays in the description" {
+  page = page_with(["", "     .----.", "Bo w/| Oh |/ANA", "     '----'"])
+  expect page.balloons[1].tail_ends == [] and page.warnings == []
+  expect page.panels[0].description == "Bo w/ /ANA"
+}
+
+test "a v that touches a slash is a letter" {
+  description = each("Ana v/ Bo", "v/v")
+  page = page_with(["   {description}"])
+  expect page.balloons[0].tail_ends == [] and page.warnings == []
+  expect page.panels[0].description == description
+}
+
+test "a word beside a slash counts, even if a v in it is taken for a tail" {
+  expect speakers_of([" Ana / v.o."]) == []
+}
+
 // Words are joined into a description, in which every slash touches one or stands between two.
 table Written | text: Str {
   initial     | "w"
