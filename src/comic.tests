@@ -244,3 +244,19 @@ test "a longer tail may brush a word" {
     +----------------------------------+
     """
 }
+
+test "a slash between two balloons doesn't cut its panel in two" {
+  drawn = """
+    +--------+ +--------+
+    | 1.     | | 2.     |
+    +--------+ +--------+
+    +-----.---.---------+
+    |     | a |         |
+    |     '---'         |
+    | 3. Bo w/ knife    |
+    |     .---.         |
+    |     | b |         |
+    +-----'---'---------+
+    """
+  expect column_of(drawn).contains("| [1.3] Bo w/ knife ")
+}
