@@ -133,6 +133,10 @@ table Joint | text: Str {
 
 type MoreWords = List<(Joint, Written)> where 1 <= it.size <= 3
 
+fn joined(first: Written, more: MoreWords) -> Text {
+  first.text + more.map(((joint, word)) => "{joint.text}{word.text}").join("")
+}
+
 // The margin leaves room for a balloon to lie wholly to the left of the description.
 const margin = 8
 const wide_rule = "+" + "-".repeat(50) + "+"
@@ -146,7 +150,7 @@ test "a description with slashes changes no balloon, and comes out whole" (
   has_border_above: Bool,
   has_border_below: Bool,
 ) {
-  description = "{first.text}{more.map(((joint, word)) => "{joint.text}{word.text}").join("")}"
+  description = joined(first, more)
   for indent in 0..=margin + unicode.display_width(description) {
     var lines: List<Text> = [wide_rule]
     for line in [" BO", "  |", ".----.", "| Hi |", "'----'"] { lines.push(wide_row(indent, line)) }
@@ -161,5 +165,33 @@ test "a description with slashes changes no balloon, and comes out whole" (
     expect page.balloons.map(balloon => balloon.tail_ends) == [[Point { x: indent + 3, y: 2 }], []]
     expect page.panels.map(panel => panel.description).join("") == description
     expect page.warnings == []
+  }
+}
+
+// Two balloons hide all of a panel's height but the description's line. The panels above have their
+// gutter in line with each of the slashes in turn, so that their sides could seem to run on.
+test "a description with slashes changes no panel" (first: Written, more: MoreWords) {
+  description = joined(first, more)
+  (corners, sides) = each(("+", "|"), ("++", "||"), ("+ +", "| |"))
+  for at, byte in description.bytes {
+    if byte != '/' { continue }
+    left = margin + unicode.display_width(description[..at])
+    split = "+{"-".repeat(left)}{corners}{"-".repeat(50 - left - corners.size)}+"
+    page = sketch.read(
+      [
+        split,
+        wide_row(left, sides),
+        split,
+        "{wide_rule[..left]}.----.{wide_rule[left + 6..]}",
+        wide_row(left - 1, "| Hi |"),
+        wide_row(left - 1, "'----'"),
+        wide_row(margin, description),
+        wide_row(left - 1, ".----."),
+        wide_row(left - 1, "| So |"),
+        "{wide_rule[..left]}'----'{wide_rule[left + 6..]}",
+      ].join("\n")
+    )[0]
+    expect page.panels.map(panel => panel.description) == ["", "", description]
+    expect page.balloons.map(balloon => balloon.tail_ends) == [[], []] and page.warnings == []
   }
 }
