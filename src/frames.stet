@@ -5,6 +5,7 @@
 import ./borders { Borders }
 import ./geometry { Point, Rect, Step, compass, east, south }
 import ./grid { Grid }
+import ./lettering
 
 // Returns where the tile's edge on that side begins, and which way it runs.
 fn edge(tile: Point, side: Step) -> (Point, Step) {
@@ -102,16 +103,20 @@ fn Reading.new(grid: Grid, take borders: Borders, drawn: [Point]) -> Reading {
   Reading { borders, frames, left_over }
 }
 
-// An inset's side may seem to run on behind a balloon, and so cut its host in two. While anything
-// is left over, this tries stopping such lines at their corners.
+// A side may seem to run on behind a balloon, and so cut another panel in two. While anything is
+// left over, this tries stopping such lines at their corners, and at slashes in the writing, which
+// look like tails that cross them.
 fn best_reading(grid: Grid) -> Reading {
   guessed = borders.find(grid)
   drawn = guessed.visible(grid)
   var best = Reading(grid, guessed, drawn)
-  for corner in best.frames.flat_map(frame => frame.corners()) {
+  if best.left_over == 0 { return best }
+
+  slashes = grid.points().filter(at => lettering.is_slash_among_words(grid, at))
+  for stop in best.frames.flat_map(frame => frame.corners()) + slashes {
     for way in compass {
-      if best.left_over == 0 or not best.borders.is_guess(grid, corner, way) { continue }
-      trial = Reading(grid, best.borders.stopped_at(grid, corner, way), drawn)
+      if best.left_over == 0 or not best.borders.is_guess(grid, stop, way) { continue }
+      trial = Reading(grid, best.borders.stopped_at(grid, stop, way), drawn)
       if trial.left_over <= best.left_over and trial.frames.size >= best.frames.size {
         best = trial
       }
