@@ -8,6 +8,9 @@ SPEC.md is a short brief. These are the choices that its owner is most likely to
 - **Are any comics read from right to left?** We assume not.
 - **Is a stack of panels to the left of a tall one ambiguous?** We say so. The gutters lead down the
   stack, but many readers go across.
+- **Should more writing be kept from being a tail?** The rule in README.md covers only a slash with no
+  second stroke. So next to a balloon, the `//` in `http://` and the `-/` in `pre-/post` can still be
+  tails, and so can slashes that line up on two lines, and the `v` in `(v.o.)`.
 
 ## Rules that must always hold
 1. Every panel and every balloon appears exactly once in the sequence.
@@ -17,6 +20,9 @@ SPEC.md is a short brief. These are the choices that its owner is most likely to
 5. Wherever my numbers run against the layout, I'm told.
 6. A box that I drew badly is reported, and never quietly left out.
 7. The column fits the phone, and none of the dialogue is cut off.
+8. A slash in my writing, by the rule in README.md, never gives a balloon a speaker or moves it to
+   another panel.
+9. A description with such a slash comes out whole, wherever the balloons lie around it.
 
 ## Other rules
 - A broken box stops the run before anything is printed, and only the first is reported. The
@@ -34,6 +40,8 @@ SPEC.md is a short brief. These are the choices that its owner is most likely to
   a warning. A tip that's drawn on a border is in the panel that it's entering.
 - A tail doesn't point through a border. One with no name gets a warning, and if its balloon has no
   other speaker, it's shown as spoken by "?".
+- Only `/` can be a written slash, and not `╱`. Borders, balloons and other tails are no part of a word
+  beside it, but a lone `v` that touches it is a letter, as in `v/o`.
 - A balloon with several tails has all their speakers, and goes where the first tail with a name
   ends, clockwise from its top left corner. There's a warning if they end in different panels.
 - Numbers are compared within a page, which may start at any number. Repeated and skipped ones get

@@ -58,6 +58,10 @@ examples/lighthouse.txt:12:34: warning: panel 1.6 is numbered 5, but the layout 
 - **A tail** is a line of `|`, `-`, `/` and `\` that leads out of a balloon, and may end in `v`, `^`, `<`
   or `>`. It may pass over or behind borders and other tails. It may also turn at a `+`, `.` or `'`,
   and then it needs the arrowhead. A balloon whose line leads to another shares that one's tail.
+- **A slash** that would be a tail's only stroke is writing if, on its own line, it touches a word or
+  has a word one space away on each side, as in `INT./EXT.`, `w/` and `day / night`. A word has a
+  letter or a digit in it, and may have punctuation. So in `ANA/` the slash is writing too: a tail
+  needs a space there, or a second stroke. One with a second stroke is a tail, whatever it touches.
 - **A speaker** is the name that a tail points at, from at most one line or two columns away. Keep
   two spaces between a name and other writing, or put only the name in capitals.
 
@@ -83,6 +87,7 @@ Given the panels, balloons and tail ends that were found on a page, it's proved 
   before it, and no other. Two lists that it passes never have the same two boxes in opposite orders.
 - In a list of the writer's numbers, the check of numbering flags just those that don't rise.
 
-The rest is only tested: finding boxes, tails and names in the text, the order that the gutters give,
-wide gutters, passing the right lists to those two checks, and printing the column and the warnings.
-The tests paint random pages with a known reading, damage them, and run 10,000 panels at once.
+The rest is only tested: finding boxes, tails and names in the text, telling a written slash from a
+tail, the order that the gutters give, wide gutters, passing the right lists to those two checks, and
+printing the column and the warnings. The tests paint random pages with a known reading, damage them,
+slide balloons past random descriptions, and run 10,000 panels at once.
