@@ -245,7 +245,8 @@ test "a longer tail may brush a word" {
     """
 }
 
-test "a slash between two balloons doesn't cut its panel in two" {
+test "a slash or a hyphen between two balloons doesn't cut its panel in two" {
+  description = each("Bo w/ knife", "Late-show w/ Bo")
   drawn = """
     +--------+ +--------+
     | 1.     | | 2.     |
@@ -253,10 +254,10 @@ test "a slash between two balloons doesn't cut its panel in two" {
     +-----.---.---------+
     |     | a |         |
     |     '---'         |
-    | 3. Bo w/ knife    |
+    | 3. {description.pad_end(15)}|
     |     .---.         |
     |     | b |         |
     +-----'---'---------+
     """
-  expect column_of(drawn).contains("| [1.3] Bo w/ knife ")
+  expect column_of(drawn).contains("| [1.3] {description} ")
 }

@@ -104,16 +104,21 @@ fn Reading.new(grid: Grid, take borders: Borders, drawn: [Point]) -> Reading {
 }
 
 // A side may seem to run on behind a balloon, and so cut another panel in two. While anything is
-// left over, this tries stopping such lines at their corners, and at slashes in the writing, which
-// look like tails that cross them.
+// left over, this tries stopping such lines at their corners, and at slashes and hyphens in the
+// writing, which look like tails that cross them.
 fn best_reading(grid: Grid) -> Reading {
   guessed = borders.find(grid)
   drawn = guessed.visible(grid)
   var best = Reading(grid, guessed, drawn)
   if best.left_over == 0 { return best }
 
-  slashes = grid.points().filter(at => lettering.is_slash_among_words(grid, at))
-  for stop in best.frames.flat_map(frame => frame.corners()) + slashes {
+  border_cells = Set.of(drawn)
+  written_lines = grid.points().filter(at => {
+    is_free_line = grid.role(at) is :free and grid.ink(at) is :line(_)
+    is_free_line and not border_cells.has(at) and lettering.is_among_words(grid, at)
+  })
+
+  for stop in best.frames.flat_map(frame => frame.corners()) + written_lines {
     for way in compass {
       if best.left_over == 0 or not best.borders.is_guess(grid, stop, way) { continue }
       trial = Reading(grid, best.borders.stopped_at(grid, stop, way), drawn)

@@ -34,13 +34,16 @@ fn starts_word(grid: Grid, from: Point, way: Step) -> Bool {
   false
 }
 
-// True for a slash that touches a word, or has a word one space away on each side.
-pub fn is_slash_among_words(grid: Grid, at: Point) -> Bool {
-  if not grid.has(at) or grid.text(at, 1) != "/" { return false }
+// True if a character touches a word, or has a word one space away on each side.
+pub fn is_among_words(grid: Grid, at: Point) -> Bool {
+  sides = [west, east]
+  if sides.any(side => starts_word(grid, at.plus(side), side)) { return true }
 
-  [west, east].any(side => starts_word(grid, at.plus(side), side)) or [west, east].all(side => {
-    is_space(grid, at.plus(side)) and starts_word(grid, at.toward(side, 2), side)
-  })
+  sides.all(side => is_space(grid, at.plus(side)) and starts_word(grid, at.toward(side, 2), side))
+}
+
+pub fn is_slash_among_words(grid: Grid, at: Point) -> Bool {
+  grid.has(at) and grid.text(at, 1) == "/" and is_among_words(grid, at)
 }
 
 fn word_from(grid: Grid, at: Point) -> Word {
