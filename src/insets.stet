@@ -5,23 +5,40 @@ import ./gutters
 
 fn shared_area(one: Rect, other: Rect) -> Int { one.overlap(other)?.area() else 0 }
 
+// An inset is wholly inside its host, or else the host is larger and has at least half of it.
+pub spec fn is_inset_of(inset: Rect, host: Rect) -> Bool {
+  (width, height) = (inset.right - inset.left, inset.bottom - inset.top)
+  width_inside = max(min(inset.right, host.right) - max(inset.left, host.left), 0)
+  height_inside = max(min(inset.bottom, host.bottom) - max(inset.top, host.top), 0)
+  is_smaller = width * height < (host.right - host.left) * (host.bottom - host.top)
+  (host.left <= inset.left
+      and inset.right <= host.right
+      and host.top <= inset.top
+      and inset.bottom <= host.bottom)
+    or (is_smaller and 2 * width_inside * height_inside >= width * height)
+}
+
 // An inset may break out of the panel around it, as long as half of it stays inside.
 fn can_host(host: Rect, inset: Rect) -> Bool {
+  claim result == is_inset_of(inset, host)
+
   host.surrounds(inset)
     or (host.area() > inset.area() and 2 * shared_area(host, inset) >= inset.area())
 }
 
-// Returns the nearest panel behind this one that it's an inset of.
+// `host` is the nearest panel behind this one that it's an inset of, or none if there's none.
+spec fn is_host_of(frames: [Rect], panel: Int, host: Int?) -> Bool {
+  require 0 <= panel < frames.size
+
+  end = host else frames.size
+  panel < end <= frames.size
+    and (host is none or (end < frames.size and is_inset_of(frames[panel], frames[end])))
+    and every nearer in panel + 1..end { not is_inset_of(frames[panel], frames[nearer]) }
+}
+
 fn host_of(frames: [Rect], panel: Int) -> Int? {
   require 0 <= panel < frames.size
-  claim if result is some(host) {
-    panel < host < frames.size and can_host(frames[host], frames[panel])
-  }
-
-  // A panel that's surrounded is always an inset, and never of a panel further back.
-  claim every other in panel + 1..frames.size {
-    if frames[other].surrounds(frames[panel]) { result is some(host) and host <= other }
-  }
+  claim is_host_of(frames, panel, result)
 
   for other in panel + 1..frames.size {
     if can_host(frames[other], frames[panel]) { return other }
@@ -36,12 +53,31 @@ pub type Hosts = List<Int?>
     if host is some(outer) { panel < outer < it.size }
   }
 
-// Every panel that's surrounded has a host, which is the surrounding panel or one in front of it.
+// Each panel has the host that the rule gives it, and no other panel has one.
 pub spec fn finds_insets(frames: [Rect], hosts: Hosts) -> Bool {
-  hosts.size == frames.size and every panel in 0..frames.size {
-    every other in panel + 1..frames.size {
-      if frames[other].surrounds(frames[panel]) { hosts[panel] is some(host) and host <= other }
-    }
+  hosts.size == frames.size
+    and every panel in 0..frames.size { is_host_of(frames, panel, hosts[panel]) }
+}
+
+// One harm would be a surrounded panel that's read apart from the panel around it.
+pub proof fn surrounded_panel_has_host(frames: [Rect], hosts: Hosts, panel: Int, other: Int) {
+  require finds_insets(frames, hosts), 0 <= panel < other < frames.size
+  claim if frames[other].surrounds(frames[panel]) { hosts[panel] is some(host) and host <= other }
+}
+
+// The other would be a panel that's swallowed by its neighbor. A host always has its inset's
+// middle, and the two overlap by more than a border.
+pub proof fn host_is_around_inset(frames: [Rect], hosts: Hosts, panel: Int) {
+  require finds_insets(frames, hosts), 0 <= panel < frames.size
+  require frames[panel].left < frames[panel].right, frames[panel].top < frames[panel].bottom
+  claim if hosts[panel] is some(host) {
+    (inset, around) = (frames[panel], frames[host])
+    2 * around.left <= inset.left + inset.right <= 2 * around.right
+      and 2 * around.top <= inset.top + inset.bottom <= 2 * around.bottom
+      and not inset.is_left_of(around)
+      and not around.is_left_of(inset)
+      and not inset.is_above(around)
+      and not around.is_above(inset)
   }
 }
 

@@ -21,6 +21,12 @@ test "an inset may break out of its host by up to half" {
   expect hosts_of([rect(16, 2, 26, 6), host]) == [none, none]
 }
 
+test "an inset that breaks out at a corner is measured by its area" {
+  host = rect(0, 0, 20, 10)
+  expect hosts_of([rect(12, 3, 22, 13), host]) == [1, none]
+  expect hosts_of([rect(13, 3, 23, 13), host]) == [none, none]
+}
+
 test "panels of one size that overlap are both ordinary panels" {
   expect hosts_of([rect(2, 1, 22, 11), rect(0, 0, 20, 10)]) == [none, none]
 }
