@@ -9,16 +9,51 @@ pub data Shot { panel: Int, balloons: List<Int> }
 pub data Sequence { page_number: Int, shots: List<Shot>, hosts: Hosts }
 
 // The point that decides a balloon's panel: the end of its tail, or the middle of a caption.
-pub fn anchor(balloon: Balloon) -> Point { balloon.tail_ends.first() else balloon.rect.middle() }
+pub fn anchor(balloon: Balloon) -> Point {
+  claim if balloon.tail_ends.first() is some(end) {
+    result == end
+  } else {
+    (2 * result.x - balloon.rect.left - balloon.rect.right).abs() <= 1
+      and (2 * result.y - balloon.rect.top - balloon.rect.bottom).abs() <= 1
+  }
+
+  balloon.tail_ends.first() else balloon.rect.middle()
+}
+
+// How far a point is outside a frame, with a line as two columns. It's 0 inside and on the border.
+spec fn distance(frame: Rect, at: Point) -> Int {
+  columns = max(frame.left - at.x, at.x - frame.right)
+  lines = max(frame.top - at.y, at.y - frame.bottom)
+  max(columns, 0) + 2 * max(lines, 0)
+}
+
+// No panel is nearer to the point than this one, and every panel in front of it is further away.
+spec fn is_nearest(frames: [Rect], panel: Int, at: Point) -> Bool {
+  0 <= panel < frames.size and every other, frame in frames {
+    distance(frames[panel], at) + Int(other < panel) <= distance(frame, at)
+  }
+}
 
 // A point in a gutter goes to the nearest panel, so that no balloon is left without one.
 fn home(frames: [Rect], at: Point) -> Int {
   claim 0 <= result < frames.size
   claim if panel_at(frames, at) is some(panel) { result == panel }
+  claim is_nearest(frames, result, at)
 
   panel_at(frames, at)
     else frames.find_min_by(frame => frame.distance_to(at))
     else panic("a page with a balloon has a panel")
+}
+
+spec fn is_from_top_left(balloons: [Balloon], order: [Int]) -> Bool {
+  if any balloon in order { not 0 <= balloon < balloons.size } { return false }
+
+  every later in 0..order.size {
+    every earlier in 0..later {
+      (first, second) = (balloons[order[earlier]].rect, balloons[order[later]].rect)
+      first.top < second.top or (first.top == second.top and first.left <= second.left)
+    }
+  }
 }
 
 // Returns the balloons whose home is this panel, from the top down and then from the left.
@@ -29,6 +64,8 @@ fn balloons_in(balloons: [Balloon], homes: [Int], panel: Int) -> List<Int> {
     result.count_of(balloon) == if homes[balloon] == panel { 1 } else { 0 }
   }
 
+  claim is_from_top_left(balloons, result)
+
   List
     .filled_by(homes.size, balloon => balloon)
     .filter(balloon => homes[balloon] == panel)
@@ -38,6 +75,7 @@ fn balloons_in(balloons: [Balloon], homes: [Int], panel: Int) -> List<Int> {
 fn shots_of(order: [Int], balloons: [Balloon], homes: [Int]) -> List<Shot> {
   require homes.size == balloons.size
   claim result.map(shot => shot.panel) == order
+  claim every shot in result { is_from_top_left(balloons, shot.balloons) }
   claim every shot in result {
     every balloon in shot.balloons { 0 <= balloon < homes.size and homes[balloon] == shot.panel }
   }
@@ -78,6 +116,15 @@ pub fn of(page: Page, page_number: Int) -> Sequence {
     }
   }
 
+  // Any balloon is in the panel that's nearest to its tail's end, or to its middle if it has no
+  // tail.
+  claim every shot in result.shots {
+    every balloon in shot.balloons {
+      is_nearest(page.frames(), shot.panel, anchor(page.balloons[balloon]))
+    }
+  }
+
+  claim every shot in result.shots { is_from_top_left(page.balloons, shot.balloons) }
   claim insets.finds_insets(page.frames(), result.hosts)
   claim insets.keeps_insets(result.hosts, result.order())
 
