@@ -138,7 +138,14 @@ pub fn of(page: Page, page_number: Int) -> Sequence {
 pub fn Sequence.order(self) -> List<Int> { @shots.map(shot => shot.panel) }
 
 // What the column and the warnings call a panel. 2.3 is the third one that's read on page 2.
+pub spec fn Sequence.label_of(self, panel: Int) -> [u8] {
+  turn = @shots.find_where(shot => shot.panel == panel) else return []
+  signed_decimal(@page_number) + "." + signed_decimal(turn + 1)
+}
+
 pub fn Sequence.label(self, panel: Int) -> Text {
+  claim result == @label_of(panel)
+
   turn = @shots.find_where(shot => shot.panel == panel) else panic("every panel has a shot")
   "{@page_number}.{turn + 1}"
 }
