@@ -8,6 +8,7 @@ import ./column { Width }
 import ./comic { NoPanels }
 import ./geometry { Point }
 import ./mistakes { Mistake }
+import ./page { Warning }
 
 // Recuts comic pages, sketched as text boxes, into one column for a phone.
 data Options {
@@ -24,12 +25,42 @@ const output_lost: u8 = 3
 // Editors can jump to a place that's written this way.
 fn place(name: Str, at: Point) -> Text { "{name}:{at.y + 1}:{at.x + 1}" }
 
+fn print_warnings(name: Str, warnings: [Warning]) {
+  claim every warning in warnings {
+    any io.print_error(line) returned _ { line.ends_with(warning.message) }
+  }
+
+  for done, warning in warnings {
+    invariant every each in warnings[..done] {
+      any io.print_error(line) returned _ { line.ends_with(each.message) }
+    }
+
+    io.print_error("{place(name, warning.at)}: warning: {warning.message}")
+  }
+}
+
+fn print_column(column: Str) fails io.Error {
+  claim if succeeds { io.printed() == column }
+
+  io.with_stdout(print => print(column))
+}
+
 fn stop(exit_code: u8, source: Str, message: Str) -> u8 {
   io.print_error("{source}: error: {message}")
   exit_code
 }
 
 fn main() -> u8 {
+  // Once a sketch has been recut, each warning is printed, and so is the column, once. Only the
+  // help can be on standard output besides.
+  claim after comic.recut returned recut {
+    print_warnings(warnings: recut.warnings) called and print_column(recut.column) called
+  }
+
+  claim print_column.calls.size <= 1
+  claim if print_column failed _ { result == output_lost }
+  claim never uses Stdout except [print_column, cli.read, cli.report]
+
   options = cli.read<Options>("recut") catch e { return cli.report(e) }
   file = options.file?.file()
   name = if file is some(named) { printf.replace_control_chars(named.text()) } else { "<stdin>" }
@@ -38,7 +69,7 @@ fn main() -> u8 {
   }
 
   text = bytes.utf8() else return stop(bad_sketch, name, "this isn't UTF-8 text")
-  recut = comic.recut(text, options.width) catch e {
+  cut = comic.recut(text, options.width) catch e {
     return match e {
       Mistake(mistake) => stop(bad_sketch, place(name, mistake.at), mistake.fault.message)
       NoPanels(_) => stop(bad_sketch, name, "there are no panels, which are boxes of +, - and |")
@@ -46,11 +77,9 @@ fn main() -> u8 {
   }
 
   // The warnings go first, so that they aren't lost if the column's reader goes away.
-  for warning in recut.warnings {
-    io.print_error("{place(name, warning.at)}: warning: {warning.message}")
-  }
+  print_warnings(name, cut.warnings)
 
-  io.with_stdout(print => print(recut.column)) catch e {
+  print_column(cut.column) catch e {
     return io.report(output_lost, "recut: the output is incomplete: {e}")
   }
 
