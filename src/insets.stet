@@ -87,10 +87,28 @@ pub fn hosts_of(frames: [Rect]) -> Hosts {
   List.filled_by(frames.size, panel => host_of(frames, panel))
 }
 
+// The panels that have the same host as this one, or that have none as it does, in the same order.
+pub spec fn siblings_of(hosts: Hosts, panels: [Int], panel: Int) -> [Int] {
+  panels.filter(other => hosts.get(other) == hosts.get(panel))
+}
+
 // Groups the panels that are read among themselves: the page's own, and the insets of each panel.
 pub fn siblings(hosts: Hosts, panels: [Int]) -> List<List<Int>> {
-  var groups = Map<Int?, List<Int>>()
-  for panel in panels { groups.get_or_insert(hosts[panel], []).push(panel) }
+  claim every panel in panels { result.has(siblings_of(hosts, panels, panel)) }
+  claim every group in result {
+    any panel in panels { group == siblings_of(hosts, panels, panel) }
+  }
+
+  groups = panels.group_by(panel => hosts[panel])
+  prove every panel in panels { 0 <= panel < hosts.size }
+  prove every panel in panels {
+    groups.get(hosts[panel]) == panels.filter(other => hosts[other] == hosts[panel])
+  }
+
+  prove every panel in panels {
+    panels.filter(other => hosts[other] == hosts[panel]) == siblings_of(hosts, panels, panel)
+  }
+
   groups.values()
 }
 

@@ -1,13 +1,59 @@
 // Words the warnings about a page's panels.
 import ./doubts
 import ./geometry { Rect }
-import ./gutters
+import ./gutters { Fork }
 import ./insets
 import ./numbering
 import ./page { Page, Panel, Warning }
 import ./sequence { Sequence, Shot }
 
+// The warning points at this panel, and begins with its label and then these words.
+spec fn says(warning: Warning, page: Page, sequence: Sequence, panel: Int, words: [u8]) -> Bool {
+  page.panels.get(panel) is some(Panel { frame, .. })
+    and warning.at.x == frame.left
+    and warning.at.y == frame.top
+    and ("panel " + sequence.label_of(panel) + " " + words).is_prefix_of(warning.message)
+}
+
+// A reader might get to `later` before `earlier`. An inset is only compared with its siblings.
+spec fn is_unclear(page: Page, sequence: Sequence, earlier: Int, later: Int) -> Bool {
+  0 <= earlier < page.panels.size
+    and 0 <= later < page.panels.size
+    and sequence.hosts.get(earlier) == sequence.hosts.get(later)
+    and not doubts.clearly_precedes(page.panels[earlier].frame, page.panels[later].frame)
+}
+
+// The warning names one of `before` that this panel really could be read ahead of.
+spec fn is_doubt(
+  warning: Warning,
+  page: Page,
+  sequence: Sequence,
+  before: [Int],
+  panel: Int,
+) -> Bool {
+  any earlier in before {
+    words = "could also be read before " + sequence.label_of(earlier) + ", as "
+    is_unclear(page, sequence, earlier, panel) and says(warning, page, sequence, panel, words)
+  }
+}
+
+// Each panel of `order` that doesn't clearly follow all of its siblings before it has a warning.
+spec fn tells_of_doubts(warnings: [Warning], page: Page, sequence: Sequence, order: [Int]) -> Bool {
+  every at, panel in order {
+    if any earlier in order[..at] { is_unclear(page, sequence, earlier, panel) } {
+      any warning in warnings { is_doubt(warning, page, sequence, order[..at], panel) }
+    }
+  }
+}
+
+spec fn is_fork(warning: Warning, page: Page, sequence: Sequence, fork: Fork) -> Bool {
+  words = "could also be read before " + sequence.label_of(fork.across) + ", as a wide gutter"
+  says(warning, page, sequence, fork.down, words)
+}
+
 fn about(page: Page, sequence: Sequence, panel: Int, rest: Str) -> Warning {
+  claim says(result, page, sequence, panel, rest)
+
   Warning {
     at: page.panels[panel].frame.top_left(),
     message: "panel {sequence.label(panel)} {rest}",
@@ -43,22 +89,108 @@ fn numbering_warnings(page: Page, sequence: Sequence) -> List<Warning> {
   warnings
 }
 
-fn sibling_warnings(page: Page, sequence: Sequence, siblings: [Int]) -> List<Warning> {
-  frames = page.frames()
-  var warnings = List<Warning>()
-  for doubt in doubts.find(siblings.map(panel => frames[panel])) {
-    (earlier, later) = (siblings[doubt.earlier], siblings[doubt.later])
-    reason = reason_for_doubt(frames[earlier], frames[later])
-    rest = "could also be read before {sequence.label(earlier)}, as {reason}"
-    warnings.push(about(page, sequence, later, rest))
+fn doubt_warnings(page: Page, sequence: Sequence, siblings: [Int]) -> List<Warning> {
+  proved require every one in siblings {
+    every other in siblings { sequence.hosts.get(one) == sequence.hosts.get(other) }
   }
 
-  for fork in gutters.forks(frames, siblings) {
-    rest = "could also be read before {sequence.label(fork.across)}, as a wide gutter leads down"
-    warnings.push(about(page, sequence, fork.down, rest))
+  claim tells_of_doubts(result, page, sequence, siblings)
+
+  // There are no false alarms.
+  claim every warning in result {
+    any at, panel in siblings { is_doubt(warning, page, sequence, siblings[..at], panel) }
+  }
+
+  frames = siblings.map(panel => page.panels[panel].frame)
+  found = doubts.find(frames)
+  warnings = found.map(doubt => {
+    reason = reason_for_doubt(frames[doubt.earlier], frames[doubt.later])
+    rest = "could also be read before {sequence.label(siblings[doubt.earlier])}, as {reason}"
+    about(page, sequence, siblings[doubt.later], rest)
+  })
+
+  prove every at, doubt in found {
+    is_doubt(warnings[at], page, sequence, siblings[..doubt.later], siblings[doubt.later])
   }
 
   warnings
+}
+
+fn fork_warnings(page: Page, sequence: Sequence, siblings: [Int]) -> List<Warning> {
+  claim every fork in gutters.forks(page.frames(), siblings) {
+    any warning in result { is_fork(warning, page, sequence, fork) }
+  }
+
+  gutters.forks(page.frames(), siblings).map(fork => {
+    rest = "could also be read before {sequence.label(fork.across)}, as a wide gutter leads down"
+    about(page, sequence, fork.down, rest)
+  })
+}
+
+fn sibling_warnings(page: Page, sequence: Sequence) -> List<Warning> {
+  claim tells_of_doubts(result, page, sequence, sequence.order())
+  claim every siblings in insets.siblings(sequence.hosts, sequence.order()) {
+    every fork in gutters.forks(page.frames(), siblings) {
+      any warning in result { is_fork(warning, page, sequence, fork) }
+    }
+  }
+
+  order = sequence.order()
+  groups = insets.siblings(sequence.hosts, order)
+  var warnings = List<Warning>()
+  for done, siblings in groups {
+    invariant every group in groups[..done] { tells_of_doubts(warnings, page, sequence, group) }
+    invariant every group in groups[..done] {
+      every fork in gutters.forks(page.frames(), group) {
+        any warning in warnings { is_fork(warning, page, sequence, fork) }
+      }
+    }
+
+    warnings.append(doubt_warnings(page, sequence, siblings))
+    warnings.append(fork_warnings(page, sequence, siblings))
+  }
+
+  prove every at, panel in order {
+    if any earlier in order[..at] { is_unclear(page, sequence, earlier, panel) } {
+      any warning in warnings { is_doubt(warning, page, sequence, order[..at], panel) }
+    }
+  } by {
+    doubt_among_siblings(warnings, page, sequence, order, at)
+  }
+
+  warnings
+}
+
+// A panel's siblings are the only panels that it can be in doubt with, so their list is enough.
+proof fn doubt_among_siblings(
+  warnings: [Warning],
+  page: Page,
+  sequence: Sequence,
+  order: [Int],
+  at: Int,
+) {
+  require 0 <= at < order.size
+  require tells_of_doubts(
+    warnings,
+    page,
+    sequence,
+    insets.siblings_of(sequence.hosts, order, order[at]),
+  )
+  claim if any earlier in order[..at] { is_unclear(page, sequence, earlier, order[at]) } {
+    any warning in warnings { is_doubt(warning, page, sequence, order[..at], order[at]) }
+  }
+
+  panel = order[at]
+  all = insets.siblings_of(sequence.hosts, order, panel)
+  before = insets.siblings_of(sequence.hosts, order[..at], panel)
+  prove order == order[..at] + [panel] + order[at + 1..]
+  prove all == before + [panel] + insets.siblings_of(sequence.hosts, order[at + 1..], panel)
+  prove all[..before.size] == before and all[before.size] == panel
+  prove every earlier in order[..at] {
+    if is_unclear(page, sequence, earlier, panel) { before.has(earlier) }
+  }
+
+  prove every earlier in before { order[..at].has(earlier) }
 }
 
 fn reason_for_doubt(earlier: Rect, later: Rect) -> Str {
@@ -79,12 +211,6 @@ fn reach_warning(page: Page, sequence: Sequence, panel: Int) -> Warning? {
   rest =
     "is an inset of {sequence.label(host)}, but could also be read with {sequence.label(other)}"
   about(page, sequence, panel, rest)
-}
-
-fn order_warnings(page: Page, sequence: Sequence) -> List<Warning> {
-  insets.siblings(sequence.hosts, sequence.order())
-      .flat_map(siblings => sibling_warnings(page, sequence, siblings))
-    + sequence.order().filter_map(panel => reach_warning(page, sequence, panel))
 }
 
 // A blank space whose corners all belong to its neighbors looks the same as a closed-off gutter.
@@ -108,7 +234,18 @@ fn gutter_warnings(page: Page, sequence: Sequence) -> List<Warning> {
 }
 
 pub fn warnings(page: Page, sequence: Sequence) -> List<Warning> {
-  order_warnings(page, sequence)
+  // Each panel that could be read sooner has a warning.
+  claim tells_of_doubts(result, page, sequence, sequence.order())
+
+  // So has each wide gutter that's found among the page's own panels, or among one panel's insets.
+  claim every siblings in insets.siblings(sequence.hosts, sequence.order()) {
+    every fork in gutters.forks(page.frames(), siblings) {
+      any warning in result { is_fork(warning, page, sequence, fork) }
+    }
+  }
+
+  sibling_warnings(page, sequence)
+    + sequence.order().filter_map(panel => reach_warning(page, sequence, panel))
     + gutter_warnings(page, sequence)
     + numbering_warnings(page, sequence)
 }

@@ -37,6 +37,17 @@ test "a blocked stack is pointed out, even if it's numbered as it's read" {
   ]) == ["panel 1.3 could also be read before 1.2, as it starts higher up"]
 }
 
+test "panels that overlap are pointed out" {
+  expect messages([
+    "+-----+",
+    "| a   |",
+    "|   +-+-----+",
+    "+---+ b     |",
+    "    |       |",
+    "    +-------+",
+  ]) == ["panel 1.2 could also be read before 1.1, as they overlap"]
+}
+
 test "a wide gutter is pointed out" {
   expect messages([
     "+---+    +---+",
