@@ -53,6 +53,13 @@ pub fn setbacks(numbers: [Number]) -> List<Int> {
 // Returns the positions of the numbers that come after a skipped one. A page may start at any
 // number, since some writers count on from the page before.
 pub fn after_skips(numbers: [Number]) -> List<Int> {
+  claim every at in result { 0 <= at < numbers.size }
+  claim every at, number in numbers {
+    result.has(at)
+      == (numbers.any(other => other.whole < number.whole)
+        and not numbers.any(other => other.whole == number.whole - 1))
+  }
+
   wholes = Set.of(numbers.map(number => number.whole))
   lowest = wholes.keys().min() else return []
   List

@@ -1,9 +1,10 @@
 // Words the warnings about a page's panels.
+part review_numbers
+
 import ./doubts
 import ./geometry { Rect }
 import ./gutters { Fork }
 import ./insets
-import ./numbering
 import ./page { Page, Panel, Warning }
 import ./sequence { Sequence, Shot }
 
@@ -58,35 +59,6 @@ fn about(page: Page, sequence: Sequence, panel: Int, rest: Str) -> Warning {
     at: page.panels[panel].frame.top_left(),
     message: "panel {sequence.label(panel)} {rest}",
   }
-}
-
-fn numbering_warnings(page: Page, sequence: Sequence) -> List<Warning> {
-  order = sequence.order()
-  numbered = order.filter(panel => page.panels[panel].number is not none)
-  numbers = order.filter_map(panel => page.panels[panel].number)
-  if numbers.is_empty() { return [] }
-
-  var warnings = List<Warning>()
-  for at in numbering.setbacks(numbers) {
-    before = "{sequence.label(numbered[at - 1])}, which is numbered {numbers[at - 1].text()}"
-    rest = "is numbered {numbers[at].text()}, but the layout puts it after {before}"
-    warnings.push(about(page, sequence, numbered[at], rest))
-  }
-
-  for at in numbering.after_skips(numbers) {
-    rest =
-      "is numbered {numbers[at].text()}, but none on its page is numbered {numbers[at].whole - 1}"
-    warnings.push(about(page, sequence, numbered[at], rest))
-  }
-
-  // Writers often count an inset as part of its host.
-  for panel in order {
-    if page.panels[panel].number is none and sequence.hosts[panel] is none {
-      warnings.push(about(page, sequence, panel, "has no number, though others on its page do"))
-    }
-  }
-
-  warnings
 }
 
 fn doubt_warnings(page: Page, sequence: Sequence, siblings: [Int]) -> List<Warning> {
@@ -243,6 +215,11 @@ pub fn warnings(page: Page, sequence: Sequence) -> List<Warning> {
       any warning in result { is_fork(warning, page, sequence, fork) }
     }
   }
+
+  // The writer's numbers are checked in the order that the column has, with the insets' among them.
+  claim tells_of_setbacks(result, page, sequence, numbered_in(page, sequence.order()))
+  claim tells_of_skips(result, page, sequence, numbered_in(page, sequence.order()))
+  claim tells_of_missing_numbers(result, page, sequence)
 
   sibling_warnings(page, sequence)
     + sequence.order().filter_map(panel => reach_warning(page, sequence, panel))
