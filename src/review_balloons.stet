@@ -7,7 +7,43 @@ import ./sequence { Sequence, Shot }
 // A balloon is named by how its text begins.
 fn quoted(balloon: Balloon) -> Text { "\"{unicode.truncate(balloon.text, 24, "...")}\"" }
 
+// The warning points at this balloon, and ends with these words.
+spec fn says(warning: Warning, balloon: Balloon, words: [u8]) -> Bool {
+  warning.at.x == balloon.rect.left
+    and warning.at.y == balloon.rect.top
+    and warning.message.ends_with(words)
+}
+
+spec fn tells(warnings: [Warning], balloon: Balloon, words: [u8]) -> Bool {
+  any warning in warnings { says(warning, balloon, words) }
+}
+
+// True if a reader might get to the balloon at `later` before one that's ahead of it.
+spec fn is_unclear(balloons: [Balloon], later: Int) -> Bool {
+  0 <= later < balloons.size and any earlier in 0..later {
+    not doubts.clearly_precedes(balloons[earlier].rect, balloons[later].rect)
+  }
+}
+
+spec fn balloons_of(page: Page, shot: Shot) -> [Balloon] {
+  shot.balloons.filter_map(balloon => page.balloons.get(balloon))
+}
+
+spec fn tells_of_doubts(warnings: [Warning], balloons: [Balloon]) -> Bool {
+  every at, balloon in balloons {
+    if is_unclear(balloons, at) { tells(warnings, balloon, ", as it's further left") }
+  }
+}
+
+spec fn tells_of_nameless_tails(warnings: [Warning], balloons: [Balloon]) -> Bool {
+  every balloon in balloons {
+    if balloon.has_nameless_tail { tells(warnings, balloon, "points at no name") }
+  }
+}
+
 fn about(balloon: Balloon, rest: Str) -> Warning {
+  claim says(result, balloon, rest)
+
   Warning { at: balloon.rect.top_left(), message: "balloon {quoted(balloon)} {rest}" }
 }
 
@@ -41,28 +77,71 @@ fn overtaking_inset(page: Page, ordered: Sequence, balloon: Balloon, insets: [Sh
   "could also be read after the balloons of inset {ordered.label(inset.panel)}"
 }
 
-pub fn warnings(page: Page, ordered: Sequence) -> List<Warning> {
+fn doubt_warnings(balloons: [Balloon]) -> List<Warning> {
+  claim tells_of_doubts(result, balloons)
+
+  // There are no false alarms.
+  claim every warning in result {
+    any at, balloon in balloons { is_unclear(balloons, at) and says(warning, balloon, "") }
+  }
+
+  doubts.find(balloons.map(balloon => balloon.rect)).map(doubt => {
+    rest = "could also be read before {quoted(balloons[doubt.earlier])}, as it's further left"
+    about(balloons[doubt.later], rest)
+  })
+}
+
+// `at` is the position of the balloon's shot.
+fn balloon_warnings(page: Page, ordered: Sequence, at: Int, balloon: Balloon) -> List<Warning> {
+  claim if balloon.has_nameless_tail { tells(result, balloon, "points at no name") }
+
   var found = List<Warning>()
-  for at, shot in ordered.shots {
-    balloons = shot.balloons.map(balloon => page.balloons[balloon])
-    for doubt in doubts.find(balloons.map(balloon => balloon.rect)) {
-      rest = "could also be read before {quoted(balloons[doubt.earlier])}, as it's further left"
-      found.push(about(balloons[doubt.later], rest))
+  if balloon.has_nameless_tail {
+    found.push(about(balloon, "has a tail that points at no name"))
+  }
+
+  if doubt_about_home(page, ordered, balloon, ordered.shots[at].panel) is some(rest) {
+    found.push(about(balloon, rest))
+  }
+
+  if overtaking_inset(page, ordered, balloon, ordered.insets_after(at)) is some(rest) {
+    found.push(about(balloon, rest))
+  }
+
+  found
+}
+
+fn shot_warnings(page: Page, ordered: Sequence, at: Int) -> List<Warning> {
+  require 0 <= at < ordered.shots.size
+  claim tells_of_doubts(result, balloons_of(page, ordered.shots[at]))
+  claim tells_of_nameless_tails(result, balloons_of(page, ordered.shots[at]))
+
+  balloons = ordered.shots[at].balloons.map(balloon => page.balloons[balloon])
+  prove balloons == balloons_of(page, ordered.shots[at])
+  var found = doubt_warnings(balloons)
+  for done, balloon in balloons {
+    invariant tells_of_doubts(found, balloons)
+    invariant tells_of_nameless_tails(found, balloons[..done])
+
+    found.append(balloon_warnings(page, ordered, at, balloon))
+  }
+
+  found
+}
+
+pub fn warnings(page: Page, ordered: Sequence) -> List<Warning> {
+  // Each balloon that could be read sooner in its panel has a warning.
+  claim every shot in ordered.shots { tells_of_doubts(result, balloons_of(page, shot)) }
+  claim every shot in ordered.shots { tells_of_nameless_tails(result, balloons_of(page, shot)) }
+
+  var found = List<Warning>()
+  for at in 0..ordered.shots.size {
+    invariant every shot in ordered.shots[..at] { tells_of_doubts(found, balloons_of(page, shot)) }
+    invariant every shot in ordered.shots[..at] {
+      tells_of_nameless_tails(found, balloons_of(page, shot))
     }
 
-    for balloon in balloons {
-      if balloon.has_nameless_tail {
-        found.push(about(balloon, "has a tail that points at no name"))
-      }
-
-      if doubt_about_home(page, ordered, balloon, shot.panel) is some(rest) {
-        found.push(about(balloon, rest))
-      }
-
-      if overtaking_inset(page, ordered, balloon, ordered.insets_after(at)) is some(rest) {
-        found.push(about(balloon, rest))
-      }
-    }
+    found.append(shot_warnings(page, ordered, at))
   }
 
   found
