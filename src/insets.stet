@@ -169,6 +169,64 @@ pub spec fn keeps_insets(hosts: Hosts, order: [Int]) -> Bool {
   }
 }
 
+// The order has each of the page's panels, once.
+pub spec fn is_an_order(hosts: Hosts, order: [Int]) -> Bool {
+  (every panel in order { 0 <= panel < hosts.size })
+    and every panel in 0..hosts.size { order.count_of(panel) == 1 }
+}
+
+proof fn within_is_transitive(hosts: Hosts, panel: Int, between: Int, outer: Int) {
+  require is_within(hosts, panel, between), is_within(hosts, between, outer)
+  decreases hosts.size - panel
+  claim is_within(hosts, panel, outer)
+
+  if panel != between and hosts[panel] is some(host) {
+    within_is_transitive(hosts, host, between, outer)
+  }
+}
+
+// What `keeps_insets` says of an inset holds at any depth.
+pub proof fn keeps_nested_insets(hosts: Hosts, order: [Int], outer_at: Int, inner_at: Int) {
+  require is_an_order(hosts, order), keeps_insets(hosts, order)
+  require 0 <= outer_at < order.size, 0 <= inner_at < order.size
+  require is_within(hosts, order[inner_at], order[outer_at])
+  decreases inner_at
+  claim outer_at <= inner_at
+  claim every at in outer_at..=inner_at { is_within(hosts, order[at], order[outer_at]) }
+
+  prove if order[inner_at] == order[outer_at] { inner_at == outer_at }
+
+  if order[inner_at] != order[outer_at] and hosts[order[inner_at]] is some(host) {
+    prove order.has(host)
+    if order.find(host) is some(host_at) {
+      keeps_nested_insets(hosts, order, outer_at, host_at)
+      prove every at in host_at..inner_at { is_within(hosts, order[at], order[outer_at]) } by {
+        within_is_transitive(hosts, order[at], host, order[outer_at])
+      }
+    }
+  }
+}
+
+// A panel's insets have all been read by the first panel whose host is neither it nor after it.
+pub proof fn family_ends(hosts: Hosts, order: [Int], at: Int, end: Int, other: Int) {
+  require is_an_order(hosts, order), keeps_insets(hosts, order)
+  require 0 <= at < end <= order.size, 0 <= other < order.size
+  require end == order.size or every member in at..end { hosts[order[end]] != order[member] }
+  claim if other != at and is_within(hosts, order[other], order[at]) { at < other < end }
+
+  if is_within(hosts, order[other], order[at]) {
+    keeps_nested_insets(hosts, order, at, other)
+    if end <= other {
+      prove order[end] != order[at]
+      prove is_within(hosts, order[end], order[at])
+      if hosts[order[end]] is some(host) {
+        prove order.has(host)
+        if order.find(host) is some(host_at) { keeps_nested_insets(hosts, order, at, host_at) }
+      }
+    }
+  }
+}
+
 // Returns all of a page's panels in reading order.
 pub fn reading_order(frames: [Rect], hosts: Hosts) -> List<Int> {
   require frames.size == hosts.size

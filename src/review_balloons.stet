@@ -1,6 +1,7 @@
 // Words the warnings about a page's balloons.
 import unicode
 import ./doubts
+import ./insets
 import ./page { Balloon, Page, Warning, panel_at }
 import ./sequence { Sequence, Shot }
 
@@ -41,6 +42,34 @@ spec fn tells_of_nameless_tails(warnings: [Warning], balloons: [Balloon]) -> Boo
   }
 }
 
+// True if the balloon doesn't clearly come before all of those in this shot.
+spec fn may_follow(page: Page, balloon: Balloon, shot: Shot) -> Bool {
+  any other in shot.balloons {
+    page.balloons.get(other) is some(drawn)
+      and not doubts.clearly_precedes(balloon.rect, drawn.rect)
+  }
+}
+
+// A host's balloon has a warning if it might be read after one in an inset, at any depth.
+spec fn tells_of_insets(
+  warnings: [Warning],
+  page: Page,
+  ordered: Sequence,
+  host: Int,
+  balloons: [Balloon],
+) -> Bool {
+  every balloon in balloons {
+    every shot in ordered.shots {
+      is_inset = shot.panel != host and insets.is_within(ordered.hosts, shot.panel, host)
+      if is_inset and may_follow(page, balloon, shot) {
+        any named in ordered.shots {
+          tells(warnings, balloon, "inset " + ordered.label_of(named.panel))
+        }
+      }
+    }
+  }
+}
+
 fn about(balloon: Balloon, rest: Str) -> Warning {
   claim says(result, balloon, rest)
 
@@ -69,8 +98,13 @@ fn doubt_about_home(page: Page, ordered: Sequence, balloon: Balloon, panel: Int)
 }
 
 // A host's balloons are all read before its insets', which is only clear if they're drawn that way.
-fn overtaking_inset(page: Page, ordered: Sequence, balloon: Balloon, insets: [Shot]) -> Text? {
-  inset = try insets.first_where(shot => {
+fn overtaking_inset(page: Page, ordered: Sequence, balloon: Balloon, shots: [Shot]) -> Text? {
+  claim (result is not none) == any shot in shots { may_follow(page, balloon, shot) }
+  claim if result is some(words) {
+    any named in ordered.shots { words.ends_with("inset " + ordered.label_of(named.panel)) }
+  }
+
+  inset = try shots.first_where(shot => {
     shot.balloons.any(other => not doubts.clearly_precedes(balloon.rect, page.balloons[other].rect))
   })
 
@@ -93,7 +127,9 @@ fn doubt_warnings(balloons: [Balloon]) -> List<Warning> {
 
 // `at` is the position of the balloon's shot.
 fn balloon_warnings(page: Page, ordered: Sequence, at: Int, balloon: Balloon) -> List<Warning> {
+  require 0 <= at < ordered.shots.size
   claim if balloon.has_nameless_tail { tells(result, balloon, "points at no name") }
+  claim tells_of_insets(result, page, ordered, ordered.shots[at].panel, [balloon])
 
   var found = List<Warning>()
   if balloon.has_nameless_tail {
@@ -115,6 +151,13 @@ fn shot_warnings(page: Page, ordered: Sequence, at: Int) -> List<Warning> {
   require 0 <= at < ordered.shots.size
   claim tells_of_doubts(result, balloons_of(page, ordered.shots[at]))
   claim tells_of_nameless_tails(result, balloons_of(page, ordered.shots[at]))
+  claim tells_of_insets(
+    result,
+    page,
+    ordered,
+    ordered.shots[at].panel,
+    balloons_of(page, ordered.shots[at]),
+  )
 
   balloons = ordered.shots[at].balloons.map(balloon => page.balloons[balloon])
   prove balloons == balloons_of(page, ordered.shots[at])
@@ -122,6 +165,7 @@ fn shot_warnings(page: Page, ordered: Sequence, at: Int) -> List<Warning> {
   for done, balloon in balloons {
     invariant tells_of_doubts(found, balloons)
     invariant tells_of_nameless_tails(found, balloons[..done])
+    invariant tells_of_insets(found, page, ordered, ordered.shots[at].panel, balloons[..done])
 
     found.append(balloon_warnings(page, ordered, at, balloon))
   }
@@ -133,12 +177,19 @@ pub fn warnings(page: Page, ordered: Sequence) -> List<Warning> {
   // Each balloon that could be read sooner in its panel has a warning.
   claim every shot in ordered.shots { tells_of_doubts(result, balloons_of(page, shot)) }
   claim every shot in ordered.shots { tells_of_nameless_tails(result, balloons_of(page, shot)) }
+  claim every shot in ordered.shots {
+    tells_of_insets(result, page, ordered, shot.panel, balloons_of(page, shot))
+  }
 
   var found = List<Warning>()
   for at in 0..ordered.shots.size {
     invariant every shot in ordered.shots[..at] { tells_of_doubts(found, balloons_of(page, shot)) }
     invariant every shot in ordered.shots[..at] {
       tells_of_nameless_tails(found, balloons_of(page, shot))
+    }
+
+    invariant every shot in ordered.shots[..at] {
+      tells_of_insets(found, page, ordered, shot.panel, balloons_of(page, shot))
     }
 
     found.append(shot_warnings(page, ordered, at))

@@ -6,7 +6,14 @@ import ./page { Balloon, Page, panel_at }
 // One panel of the sequence, with its balloons in reading order. Both are positions in the page.
 pub data Shot { panel: Int, balloons: List<Int> }
 
-pub data Sequence { page_number: Int, shots: List<Shot>, hosts: Hosts }
+// Only this module can make one, so nothing can reorder a sequence once its claims are proved.
+pub type Sequence {
+  pub readonly page_number: Int,
+  pub readonly shots: List<Shot>,
+  pub readonly hosts: Hosts,
+}
+  claim insets.is_an_order(@hosts, @shots.map(shot => shot.panel))
+  claim insets.keeps_insets(@hosts, @shots.map(shot => shot.panel))
 
 // The point that decides a balloon's panel: the end of its tail, or the middle of a caption.
 pub fn anchor(balloon: Balloon) -> Point {
@@ -126,7 +133,6 @@ pub fn of(page: Page, page_number: Int) -> Sequence {
 
   claim every shot in result.shots { is_from_top_left(page.balloons, shot.balloons) }
   claim insets.finds_insets(page.frames(), result.hosts)
-  claim insets.keeps_insets(result.hosts, result.order())
 
   frames = page.frames()
   hosts = insets.hosts_of(frames)
@@ -152,10 +158,27 @@ pub fn Sequence.label(self, panel: Int) -> Text {
 
 // Returns the insets, at any depth, of the shot at this position.
 pub fn Sequence.insets_after(self, at: Int) -> [Shot] {
+  require 0 <= at < @shots.size
+  claim every shot in @shots {
+    if shot.panel != @shots[at].panel and insets.is_within(@hosts, shot.panel, @shots[at].panel) {
+      result.has(shot)
+    }
+  }
+
+  spec order = @shots.map(shot => shot.panel)
   var family = Set.of([@shots[at].panel]), end = at + 1
   while @shots.get(end) is some(shot) and @hosts[shot.panel] is some(host) and family.has(host) {
+    invariant at < end <= @shots.size
+    invariant every member in at..end { family.has(order[member]) }
+
     family.add(shot.panel)
     end += 1
+  }
+
+  prove every other in 0..order.size {
+    if other != at and insets.is_within(@hosts, order[other], order[at]) { at < other < end }
+  } by {
+    insets.family_ends(@hosts, order, at, end, other)
   }
 
   @shots[at + 1..end]
