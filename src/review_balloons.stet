@@ -1,6 +1,7 @@
 // Words the warnings about a page's balloons.
 import unicode
 import ./doubts
+import ./geometry { Rect }
 import ./insets
 import ./page { Balloon, Page, Warning, panel_at }
 import ./sequence { Sequence, Shot }
@@ -76,6 +77,11 @@ fn about(balloon: Balloon, rest: Str) -> Warning {
   Warning { at: balloon.rect.top_left(), message: "balloon {quoted(balloon)} {rest}" }
 }
 
+// An inset hides the panels around it, so they only count if the caption sticks out onto them.
+fn lies_over(caption: Rect, frame: Rect, home: Rect) -> Bool {
+  frame.overlap(caption) is some(shared) and not (frame.surrounds(home) and home.surrounds(shared))
+}
+
 // Says why a balloon might not belong to `panel`, where it was put.
 fn doubt_about_home(page: Page, ordered: Sequence, balloon: Balloon, panel: Int) -> Text? {
   frames = page.frames()
@@ -86,9 +92,7 @@ fn doubt_about_home(page: Page, ordered: Sequence, balloon: Balloon, panel: Int)
   }
 
   other = try if is_caption {
-    frames.find_where(
-      frame => frame.overlap(balloon.rect) is not none and not frame.surrounds(frames[panel])
-    )
+    frames.find_where(frame => lies_over(balloon.rect, frame, frames[panel]))
   } else {
     balloon.tail_ends.filter_map(end => panel_at(frames, end)).first_where(each => each != panel)
   }

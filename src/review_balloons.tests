@@ -46,6 +46,27 @@ test "a balloon across a gutter is in doubt, unless one tail settles it" {
   ]) == if doubt.is_empty() { [] } else { ["balloon \"Hi\" {doubt}"] }
 }
 
+test "a caption that sticks out of an inset could belong to the host" {
+  expect messages([
+    "+---------------+",
+    "| +-------+     |",
+    "| |   .-----.   |",
+    "| |   | Hi. |   |",
+    "| |   '-----'   |",
+    "| |       |     |",
+    "| +-------+     |",
+    "+---------------+",
+  ]) == [`balloon "Hi." is put in 1.2, but could belong to 1.1, as it has no tail`]
+}
+
+test "a caption that's centered outside every panel is reported" {
+  expect messages([
+    "+---+ .----.",
+    "| a | | Hi |",
+    "+---+ '----'",
+  ]) == [`balloon "Hi" is centered outside every panel, so it's put in the nearest, 1.1`]
+}
+
 test "a host's balloon is in doubt if it's drawn after an inset's" {
   inset: List<Str> = ["|+-------+|", "|| .---. ||", "|| | i | ||", "|| '---' ||", "|+-------+|"]
   host: List<Str> = ["|  .---.  |", "|  | h |  |", "|  '---'  |"]
