@@ -1,40 +1,19 @@
 import ./mistakes { Mistake }
 import ./painter
+import ./reader
 
-// Reads the column back, as the speakers and the dialogue that follow each panel's label.
-fn script(column: Str) -> List<List<Text>> {
-  var panels = List<List<Text>>()
-  for word in column.words() {
-    if word.starts_with("[") { panels.push([]) }
-    if word.starts_with("B") or word.starts_with("N") { panels[panels.size - 1].push(word) }
-  }
-
-  panels
+fn expect_as_painted(painting: painter.Painting, text: Str) {
+  cut = recut(text, reader.width)
+  expect cut.column == reader.column(painting)
+  expect cut.warnings
+      .map(each => "{each.at.x},{each.at.y}: {each.message.cut_text(", but could").0}")
+      .sorted()
+    == reader.warnings(painting)
 }
 
-test "a random page is read as it was painted" (seed: u64) {
+test "a random page is read as it was painted, with just the warnings that are due" (seed: u64) {
   painting = painter.paint(seed)
-  cut = recut(painting.text(), 36)
-  expected = List.filled_by(painting.panels.size, panel => {
-    List
-      .filled_by(painting.homes.size, balloon => balloon)
-      .filter(balloon => painting.homes[balloon] == panel)
-      .map(balloon => "N{balloon.zero_pad(2)}: B{balloon.zero_pad(2)}")
-  })
-
-  expect script(cut.column).map(words => words.chunks(2).map(pair => pair.join(" ")).sorted())
-    == expected
-
-  // The panels were numbered in order, so any other order would have a warning of another kind.
-  expect cut.warnings.filter(warning => not warning.message.contains("could also be read")) == []
-}
-
-test "a random page has a warning for just the panels that could be read sooner" (seed: u64) {
-  painting = painter.paint(seed)
-  warned = recut(painting.text(), 36).warnings
-    .filter(warning => warning.message.starts_with("panel"))
-    .map(warning => "{warning.message.cut_text(" could also").0}")
-  expect warned.sorted() == painting.overtakers().map(panel => "panel 1.{panel + 1}").sorted()
+  expect_as_painted(painting, painting.text())
 }
 
 test "one slip of the keyboard never loses a panel or a balloon unseen" (
@@ -54,7 +33,7 @@ test "one slip of the keyboard never loses a panel or a balloon unseen" (
   }
 
   pages = sketch.read(bytes.utf8_lossy()) catch Mistake(_) { return }
-  expect pages[0].balloons.size == painting.homes.size
+  expect pages[0].balloons.size == painting.balloons.size
   if pages[0].panels.size == painting.panels.size { return }
 
   // A border that's broken next to a corner, and hangs from a balloon, is the very drawing of a

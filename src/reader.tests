@@ -1,0 +1,119 @@
+// What a painted page should be recut into, by README.md and NOTES.md. It uses none of the
+// program's code.
+import ./painter { Area, Balloon, Painting }
+
+// No painted description has to be wrapped at this width.
+pub const width = 200
+
+fn label(panel: Int) -> Text { "1.{panel + 1}" }
+
+fn balloons_in(painting: Painting, panel: Int) -> List<Balloon> {
+  painting.balloons.filter(each => each.home == panel).sorted_by(each => (each.area.y, each.area.x))
+}
+
+fn is_inset_of(painting: Painting, panel: Int, outer: Int) -> Bool {
+  painting.panels[panel].host is some(host)
+    and (host == outer or is_inset_of(painting, host, outer))
+}
+
+fn insets_of(painting: Painting, outer: Int) -> List<Int> {
+  List
+    .filled_by(painting.panels.size, panel => panel)
+    .filter(panel => is_inset_of(painting, panel, outer))
+}
+
+fn framed(painting: Painting, panel: Int, frame_width: Int) -> List<Text> {
+  host = painting.panels[panel].host
+  place = if host is some(outer) { ", inset of {label(outer)}" } else { "" }
+  var lines: List<Text> = ["[{label(panel)}{place}] {painting.panels[panel].description}"]
+  for balloon in balloons_in(painting, panel) {
+    lines.push("")
+    if balloon.speaker is some(name) { lines.push("{name}:") }
+    lines.append([".-----.", "| {balloon.text} |", "'-----'"])
+  }
+
+  if host is none {
+    for inset in insets_of(painting, panel) {
+      lines.push("")
+      lines.append(framed(painting, inset, frame_width - 4))
+    }
+  }
+
+  rule: List<Text> = ["+{"-".repeat(frame_width - 2)}+"]
+  rule + lines.map(line => "| {line.pad_end(frame_width - 4)} |") + rule
+}
+
+pub fn column(painting: Painting) -> Text {
+  var lines: List<Text> = ["== Page 1 =="]
+  for panel in 0..painting.panels.size {
+    if painting.panels[panel].host is not none { continue }
+    lines.push("")
+    lines.append(framed(painting, panel, width))
+  }
+
+  lines.join("\n") + "\n"
+}
+
+fn is_clear(first: Area, second: Area) -> Bool {
+  first.bottom() <= second.y or (first.right() <= second.x and second.y >= first.y)
+}
+
+fn about_panel(painting: Painting, panel: Int, rest: Str) -> Text {
+  area = painting.panels[panel].area
+  "{area.x},{area.y}: panel {label(panel)} {rest}"
+}
+
+fn order_warnings(painting: Painting) -> List<Text> {
+  var warnings = List<Text>()
+  for at, panel in painting.panels {
+    rival = painting.panels[..at].find_where(
+      each => each.host == panel.host and not is_clear(each.area, panel.area)
+    ) else continue
+    is_higher = panel.area.y < painting.panels[rival].area.y
+    reason = if is_higher { "it starts higher up" } else { "it's further left" }
+    warnings.push(
+      about_panel(painting, at, "could also be read before {label(rival)}, as {reason}")
+    )
+  }
+
+  warnings
+}
+
+// The panels around a caption's own only count where it leaves that one.
+fn lies_over_another(painting: Painting, caption: Balloon) -> Bool {
+  home = painting.panels[caption.home].area
+  painting.panels.any(other => {
+    other.area != home
+      and other.area.overlaps(caption.area)
+      and not (home.is_inside(other.area) and caption.area.is_inside(home))
+  })
+}
+
+fn balloon_warnings(painting: Painting, panel: Int) -> List<Text> {
+  var warnings = List<Text>()
+  balloons = balloons_in(painting, panel)
+  for at, balloon in balloons {
+    start = "{balloon.area.x},{balloon.area.y}: balloon \"{balloon.text}\""
+    if balloons[..at].first_where(each => not is_clear(each.area, balloon.area)) is some(rival) {
+      warnings.push("{start} could also be read before \"{rival.text}\", as it's further left")
+    }
+
+    if insets_of(painting, panel).first_where(inset => {
+      balloons_in(painting, inset).any(each => not is_clear(balloon.area, each.area))
+    }) is some(inset) {
+      warnings.push("{start} could also be read after the balloons of inset {label(inset)}")
+    }
+
+    if balloon.speaker is none and lies_over_another(painting, balloon) {
+      warnings.push("{start} is put in {label(panel)}")
+    }
+  }
+
+  warnings
+}
+
+// Each has its column and line, and then its message as far as any ", but could".
+pub fn warnings(painting: Painting) -> List<Text> {
+  panels = List.filled_by(painting.panels.size, panel => panel)
+  (order_warnings(painting) + panels.flat_map(panel => balloon_warnings(painting, panel))).sorted()
+}
