@@ -81,10 +81,15 @@ pub fn Borders.is_guess(self, grid: Grid, from: Point, way: Step) -> Bool {
   at != from
 }
 
-// Returns what's left if a line is taken to end at this point.
+// Returns what's left if a line is taken to end at this point. All of the guess goes, since a part
+// of it that runs between two borders wouldn't be trimmed.
 pub fn Borders.stopped_at(self, grid: Grid, at: Point, way: Step) -> Borders {
-  var rest = self
-  rest.unlink(at, way)
+  var rest = self, from = at
+  while rest.runs(from, way) {
+    rest.unlink(from, way)
+    from = from.plus(way)
+  }
+
   rest.trim(grid)
   rest
 }

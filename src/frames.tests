@@ -141,3 +141,21 @@ test "a host stays whole even if its neighbors account for all of its borders" {
     "+--+----------------+--+",
   ]).has((3, 2, 20, 10))
 }
+
+test "a guess that's taken back goes all the way, even where it runs between two other borders" {
+  expect frames_in([
+    "+-------------------------+",
+    "| +---------------------+ |",
+    "| |                     | |",
+    ".------.                | |",
+    "| A    |-------------+  | |",
+    "'------'             |  | |",
+    "| |  |               |  | |",
+    "| |  |             .------.",
+    "| |  +-------------| B    |",
+    "| |                '------'",
+    "| |                     | |",
+    "| +---------------------+ |",
+    "+-------------------------+",
+  ]) == [(5, 4, 21, 8), (2, 1, 24, 11), (0, 0, 26, 12)]
+}
