@@ -58,11 +58,24 @@ fn shows_side(grid: Grid, tiles: [Point], rect: Rect, side: Step) -> Bool {
   })
 }
 
-data Space { rect: Rect, sides_shown: List<Step> }
+data Space { rect: Rect, sides_shown: List<Step>, has_writing: Bool }
 
 // A stretch of gutter only shows the sides that face each other.
 fn Space.is_like_a_panel(self) -> Bool {
   @sides_shown.any(side => side.dx == 0) and @sides_shown.any(side => side.dy == 0)
+}
+
+// True if `inner` is inside `outer`, and has its border on that side in common with it.
+fn is_flush(outer: Rect, inner: Rect, side: Step) -> Bool {
+  outer.surrounds(inner) and inner.corners().any(corner => not outer.has(corner.plus(side)))
+}
+
+// All that shows of a host's side may be the part that it shares with one of `insets`. A gutter
+// that runs around three sides of a panel has the same shape, but nothing is written in it.
+fn Space.shows_every_side(self, insets: [Rect]) -> Bool {
+  compass.all(side => {
+    @sides_shown.has(side) or (@has_writing and insets.any(inset => is_flush(@rect, inset, side)))
+  })
 }
 
 // Returns the spaces that borders enclose, smallest first.
@@ -73,7 +86,8 @@ fn spaces(grid: Grid, borders: Borders) -> List<Space> {
     tiles = flood(grid, borders, start, edit seen) else continue
     rect = bounds(tiles)
     sides_shown = compass.filter(side => shows_side(grid, tiles, rect, side))
-    found.push(Space { rect, sides_shown })
+    has_writing = tiles.any(at => grid.role(at) is :free and grid.ink(at) is :writing)
+    found.push(Space { rect, sides_shown, has_writing })
   }
 
   found.sorted_by(space => space.rect.area())
@@ -90,9 +104,9 @@ fn is_complete(rect: Rect, borders: Borders, in_front: [Rect]) -> Bool {
 // spaces that are like a panel but have no frame.
 data Reading { borders: Borders, frames: List<Rect>, left_over: Int }
 
-fn Reading.new(grid: Grid, take borders: Borders, drawn: [Point]) -> Reading {
+fn Reading.new(grid: Grid, take borders: Borders, drawn: [Point], insets: [Rect] = []) -> Reading {
   enclosed = spaces(grid, borders).filter(space => space.is_like_a_panel())
-  var waiting = enclosed.filter(space => space.sides_shown.size == 4).map(space => space.rect)
+  var waiting = enclosed.filter(space => space.shows_every_side(insets)).map(space => space.rect)
   var frames = List<Rect>()
   while waiting.find_where(rect => is_complete(rect, borders, frames)) is some(next) {
     frames.push(waiting.remove(next))
@@ -106,12 +120,7 @@ fn Reading.new(grid: Grid, take borders: Borders, drawn: [Point]) -> Reading {
 // A side may seem to run on behind a balloon, and so cut another panel in two. While anything is
 // left over, this tries stopping such lines at their corners, and at slashes and hyphens in the
 // writing, which look like tails that cross them.
-fn best_reading(grid: Grid) -> Reading {
-  guessed = borders.find(grid)
-  drawn = guessed.visible(grid)
-  var best = Reading(grid, guessed, drawn)
-  if best.left_over == 0 { return best }
-
+fn stop_guesses(grid: Grid, take best: Reading, drawn: [Point], insets: [Rect]) -> Reading {
   border_cells = Set.of(drawn)
   written_lines = grid.points().filter(at => {
     is_free_line = grid.role(at) is :free and grid.ink(at) is :line(_)
@@ -121,7 +130,7 @@ fn best_reading(grid: Grid) -> Reading {
   for stop in best.frames.flat_map(frame => frame.corners()) + written_lines {
     for way in compass {
       if best.left_over == 0 or not best.borders.is_guess(grid, stop, way) { continue }
-      trial = Reading(grid, best.borders.stopped_at(grid, stop, way), drawn)
+      trial = Reading(grid, best.borders.stopped_at(grid, stop, way), drawn, insets)
       if trial.left_over <= best.left_over and trial.frames.size >= best.frames.size {
         best = trial
       }
@@ -129,6 +138,24 @@ fn best_reading(grid: Grid) -> Reading {
   }
 
   best
+}
+
+fn best_reading(grid: Grid) -> Reading {
+  guessed = borders.find(grid)
+  drawn = guessed.visible(grid)
+  first = Reading(grid, guessed, drawn)
+  if first.left_over == 0 { return first }
+
+  best = stop_guesses(grid, first, drawn, [])
+  if best.left_over == 0 { return best }
+
+  // Hosts that only show a side along an inset come last, since a wrong guess can cut a part of
+  // that shape off a host.
+  with_hosts = Reading(grid, guessed, drawn, best.frames)
+  if with_hosts.frames.size == first.frames.size { return best }
+
+  other = stop_guesses(grid, with_hosts, drawn, best.frames)
+  if other.left_over < best.left_over { other } else { best }
 }
 
 // Two overlapping panels that are both drawn in full enclose a third space, which is no panel.

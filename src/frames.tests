@@ -159,3 +159,33 @@ test "a guess that's taken back goes all the way, even where it runs between two
     "+-------------------------+",
   ]) == [(5, 4, 21, 8), (2, 1, 24, 11), (0, 0, 26, 12)]
 }
+
+test "a host isn't lost if all that shows of a side is shared with an inset" {
+  expect frames_in([
+    "+-+---------------+---+",
+    "| |               |   |",
+    "| +---------------+   |",
+    "| | Hall       .----. |",
+    "| |            | Hi | |",
+    "| |            '----' |",
+    "| |      +--------+   |",
+    "| |      | Eyes   |   |",
+    "| +------+--------+   |",
+    "| |               |   |",
+    "+-+---------------+---+",
+  ]).has((2, 2, 18, 8))
+}
+
+test "a gutter that runs around three sides of a panel isn't its host" {
+  expect frames_in([
+    "+-+ +-+ +-+",
+    "| | | | | |",
+    "+-+ +-+ +-+",
+    "+-+ +-+ +-+",
+    "| | | | | |",
+    "+-+ +-+ +-+",
+    "+---------+",
+    "|         |",
+    "+---------+",
+  ]).size == 7
+}
