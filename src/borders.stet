@@ -1,5 +1,5 @@
 // Works out where the panels' borders run, including the parts that balloons hide.
-import ./geometry { Point, Step, compass, east, south }
+import ./geometry { Point, Rect, Step, compass, east, north, south, west }
 import ./grid { Grid }
 
 // Each link joins a cell to a neighbor, and is kept from both ends.
@@ -45,6 +45,21 @@ fn Borders.extend_behind(edit self, grid: Grid, from: Point, way: Step) {
   while stretch_from(grid, at, way) is some(stretch) and not stretch.is_drawn {
     @link(at, way, stretch.length)
     at = at.toward(way, stretch.length)
+  }
+}
+
+// A line that goes under a panel may come out on the far side of it, behind a balloon.
+fn Borders.extend_under(edit self, grid: Grid, frame: Rect) {
+  for x in frame.left + 1..frame.right {
+    (top, bottom) = (Point { x, y: frame.top }, Point { x, y: frame.bottom })
+    if @runs(top, north) { @extend_behind(grid, bottom, south) }
+    if @runs(bottom, south) { @extend_behind(grid, top, north) }
+  }
+
+  for y in frame.top + 1..frame.bottom {
+    (left, right) = (Point { x: frame.left, y }, Point { x: frame.right, y })
+    if @runs(left, west) { @extend_behind(grid, right, east) }
+    if @runs(right, east) { @extend_behind(grid, left, west) }
   }
 }
 
@@ -101,8 +116,16 @@ pub fn Borders.visible(self, grid: Grid) -> List<Point> {
     .map(((at, _)) => at)
 }
 
-// The balloons have to be marked on the grid already.
-pub fn find(grid: Grid) -> Borders {
+// True if a line that's drawn from a corner has been taken back, since it leads nowhere.
+pub fn Borders.leaves_out_a_line(self, grid: Grid) -> Bool {
+  grid.points().any(at => {
+    grid.ink(at) is :corner
+      and compass.any(way => grid.ink(at.plus(way)).runs(way) and not @runs(at, way))
+  })
+}
+
+// The balloons have to be marked on the grid already. Lines may pass under the panels `in_front`.
+pub fn find(grid: Grid, in_front: [Rect] = []) -> Borders {
   var borders = Borders {}
   for from in grid.points() {
     if not is_joint(grid, from) { continue }
@@ -115,6 +138,7 @@ pub fn find(grid: Grid) -> Borders {
     }
   }
 
+  for frame in in_front { borders.extend_under(grid, frame) }
   borders.trim(grid)
   borders
 }

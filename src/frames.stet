@@ -140,8 +140,7 @@ fn stop_guesses(grid: Grid, take best: Reading, drawn: [Point], insets: [Rect]) 
   best
 }
 
-fn best_reading(grid: Grid) -> Reading {
-  guessed = borders.find(grid)
+fn settled_reading(grid: Grid, guessed: Borders) -> Reading {
   drawn = guessed.visible(grid)
   first = Reading(grid, guessed, drawn)
   if first.left_over == 0 { return first }
@@ -156,6 +155,16 @@ fn best_reading(grid: Grid) -> Reading {
 
   other = stop_guesses(grid, with_hosts, drawn, best.frames)
   if other.left_over < best.left_over { other } else { best }
+}
+
+// Where an inset breaks out of its host, a balloon may hide all of the host's side beyond it.
+// That's only looked for if the side's other end would be left hanging.
+fn best_reading(grid: Grid) -> Reading {
+  best = settled_reading(grid, borders.find(grid))
+  if best.left_over == 0 and not best.borders.leaves_out_a_line(grid) { return best }
+
+  other = settled_reading(grid, borders.find(grid, in_front: best.frames))
+  if other.frames.size > best.frames.size { other } else { best }
 }
 
 // Two overlapping panels that are both drawn in full enclose a third space, which is no panel.

@@ -189,3 +189,27 @@ test "a gutter that runs around three sides of a panel isn't its host" {
     "+---------+",
   ]).size == 7
 }
+
+test "a balloon may hide all of a host's side beyond an inset that breaks out of it" {
+  expect frames_in([
+    "+-------+",
+    "|       |",
+    "|  +----+--+",
+    "|  |       |",
+    "|  +----+--+",
+    "|    .----.",
+    "+----| Hi |",
+    "     '----'",
+  ]) == [(3, 2, 11, 4), (0, 0, 8, 6)]
+
+  expect frames_in([
+    "+-------+------+",
+    "|       |      |",
+    "|  +----+--+   |",
+    "|  |       |   |",
+    "|  +----+--+   |",
+    "|    .----.    |",
+    "+----| Hi |----+",
+    "     '----'",
+  ]) == [(3, 2, 11, 4), (8, 0, 15, 6), (0, 0, 8, 6)]
+}
