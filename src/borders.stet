@@ -26,6 +26,19 @@ fn is_joint(grid: Grid, at: Point) -> Bool { grid.role(at) is :balloon or grid.i
 // its corners do. The rest of it may be tails that cross it.
 data Stretch { length: Int, is_drawn: Bool }
 
+fn leads_to_joint(grid: Grid, from: Point, way: Step) -> Bool {
+  var at = from
+  while not is_joint(grid, at) and grid.ink(at) is :line(_) { at = at.plus(way) }
+  is_joint(grid, at)
+}
+
+// Unlike a tail, a border that crosses the way has a joint at each end.
+fn is_border_across(grid: Grid, at: Point, way: Step) -> Bool {
+  across = Step { dx: way.dy, dy: way.dx }
+  grid.ink(at).runs(across)
+    and [across, across.reversed()].all(side => leads_to_joint(grid, at, side))
+}
+
 fn stretch_from(grid: Grid, from: Point, way: Step) -> Stretch? {
   var length = 1, is_drawn = false
   while not is_joint(grid, from.toward(way, length)) {
@@ -36,6 +49,14 @@ fn stretch_from(grid: Grid, from: Point, way: Step) -> Stretch? {
   }
 
   shows_both_ends = [from, from.toward(way, length)].all(end => grid.role(end) is not :balloon)
+
+  // Two corners that only face each other across a border aren't joined.
+  if shows_both_ends and not is_drawn {
+    for done in 1..length {
+      if is_border_across(grid, from.toward(way, done), way) { return none }
+    }
+  }
+
   Stretch { length, is_drawn: is_drawn or shows_both_ends }
 }
 

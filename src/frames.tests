@@ -213,3 +213,19 @@ test "a balloon may hide all of a host's side beyond an inset that breaks out of
     "     '----'",
   ]) == [(3, 2, 11, 4), (8, 0, 15, 6), (0, 0, 8, 6)]
 }
+
+test "an inset's corners aren't joined to those that they face across its host's border" {
+  expect frames_in([
+    "+---+ +---+",
+    "|   | |   |",
+    "+---+ +---+",
+    "+---------+",
+    "|   +---+ |",
+    "|   |   | |",
+    "|   +---+ |",
+    "+---------+",
+    "+---+ +---+",
+    "|   | |   |",
+    "+---+ +---+",
+  ])[5..] == [(0, 3, 10, 7)]
+}
