@@ -1,22 +1,6 @@
 // Draws random pages whose right reading is known. It uses none of the program's code.
 import random
-
-pub data Area { x: Int, y: Int, width: Int, height: Int }
-
-pub fn Area.right(self) -> Int { @x + @width }
-pub fn Area.bottom(self) -> Int { @y + @height }
-fn Area.holds(self, x: Int, y: Int) -> Bool { @x < x < @right() and @y < y < @bottom() }
-fn Area.touches(self, x: Int, y: Int) -> Bool { @x <= x <= @right() and @y <= y <= @bottom() }
-
-pub fn Area.overlaps(self, other: Area) -> Bool {
-  @x < other.right() and other.x < @right() and @y < other.bottom() and other.y < @bottom()
-}
-
-pub fn Area.is_inside(self, other: Area) -> Bool {
-  other.touches(@x, @y) and other.touches(@right(), @bottom())
-}
-
-pub data Panel { area: Area, host: Int? = none, description: Text = "" }
+import ./planner { Area, Panel, page_height, page_width }
 
 // `home` is the panel that it belongs to. A caption has no speaker.
 pub data Balloon { area: Area, text: Text, speaker: Text?, home: Int }
@@ -31,64 +15,42 @@ pub type Painting {
   pub readonly balloons: List<Balloon> = [],
 }
 
-const page_width = 100
-const page_height = 54
-
 fn Painting.write(edit self, x: Int, y: Int, text: Str) {
   for at, byte in text.bytes { @canvas[y][x + at] = byte }
 }
 
-fn Painting.add_panel(edit self, area: Area, host: Int? = none) {
-  for y in area.y..=area.y + area.height {
-    for x in area.x..=area.x + area.width {
-      is_side = x == area.x or x == area.x + area.width
-      is_end = y == area.y or y == area.y + area.height
-      if @canvas[y][x] == '+' { continue }
-      if is_side or is_end {
-        @write(x, y, if not is_side { "-" } else if is_end { "+" } else { "|" })
+// An inset hides what's under it. Where two borders cross, there's a corner.
+fn Painting.draw_panel(edit self, panel: Int) {
+  area = @panels[panel].area
+  for y in area.y..=area.bottom() {
+    for x in area.x..=area.right() {
+      is_side = x == area.x or x == area.right()
+      is_end = y == area.y or y == area.bottom()
+      ink: u8 = if is_side and is_end {
+        '+'
+      } else if is_side {
+        '|'
+      } else if is_end {
+        '-'
+      } else {
+        ' '
       }
+
+      edit cell = @canvas[y][x]
+      cell = if ink == ' ' or cell == ' ' or cell == ink { ink } else { '+' }
     }
   }
 
-  @panels.push(Panel { area, host })
-  @write(area.x + 1, area.y + 1, "{@panels.size}.")
+  @write(area.x + 1, area.y + 1, "{panel + 1}.")
   for x in 1..=4 { @taken.add((area.x + x, area.y + 1)) }
-}
-
-// Cuts an area into rows, the rows into columns, and so on. One half of a split into columns is
-// left whole, so that no grid forms by chance.
-fn Painting.fill(edit self, edit rng: random.Rng, area: Area, gutter: Int) {
-  if area.height >= 22 and rng.chance(0.6) {
-    upper = rng.between(10, area.height - 12)
-    @fill(edit rng, Area { ..area, height: upper }, gutter)
-    rest = upper + gutter
-    @fill(edit rng, Area { ..area, y: area.y + rest, height: area.height - rest }, gutter)
-  } else if area.width >= 50 and rng.chance(0.8) {
-    left = Area { ..area, width: rng.between(22, area.width - 26) }
-    rest = left.width + 2 * gutter
-    right = Area { ..area, x: area.x + rest, width: area.width - rest }
-    if rng.chance(0.5) {
-      @fill(edit rng, left, gutter)
-      @add_panel(right)
-    } else {
-      @add_panel(left)
-      @fill(edit rng, right, gutter)
-    }
-  } else {
-    @add_panel(area)
-    if rng.chance(0.4) {
-      x = area.x + rng.between(2, area.width - 16)
-      y = area.y + rng.between(2, area.height - 7)
-      @add_panel(Area { x, y, width: 14, height: 6 }, @panels.size - 1)
-    }
-  }
 }
 
 // Returns the panel that's seen at a cell, unless that's on a border or in a gutter.
 fn Painting.panel_at(self, x: Int, y: Int) -> Int? {
   if @panels.any(panel => panel.area.touches(x, y) and not panel.area.holds(x, y)) { return none }
 
-  @panels.find_last_where(panel => panel.area.holds(x, y))
+  @panels.find_last_where(panel => panel.host is not none and panel.area.holds(x, y))
+    else @panels.find_where(panel => panel.area.holds(x, y))
 }
 
 fn surroundings(cells: [(Int, Int)]) -> List<(Int, Int)> {
@@ -186,13 +148,15 @@ fn Painting.try_balloon(edit self, edit rng: random.Rng) {
 
 pub fn paint(seed: u64) -> Painting {
   var rng = random.new(seed)
-  var painting = Painting { canvas: List.filled(page_height, List.filled(page_width, u8(' '))) }
-  gutter = rng.below(3)
-  painting.fill(
-    edit rng,
-    Area { x: 4, y: 2, width: page_width - 9, height: page_height - 5 },
-    gutter,
-  )
+  plan = planner.plan(edit rng)
+  canvas = List.filled(page_height, List.filled(page_width, u8(' ')))
+  var painting = Painting { canvas, panels: plan.panels }
+  for is_inset in [false, true] {
+    for at, panel in plan.panels {
+      if (panel.host is not none) == is_inset { painting.draw_panel(at) }
+    }
+  }
+
   for panel in 0..painting.panels.size { painting.describe(edit rng, panel) }
   for _ in 0..70 {
     if rng.chance(0.1) { painting.try_caption(edit rng) } else { painting.try_balloon(edit rng) }

@@ -1,6 +1,7 @@
 // What a painted page should be recut into, by README.md and NOTES.md. It uses none of the
 // program's code.
-import ./painter { Area, Balloon, Painting }
+import ./painter { Balloon, Painting }
+import ./planner { Area }
 
 // No painted description has to be wrapped at this width.
 pub const width = 200
@@ -79,13 +80,37 @@ fn order_warnings(painting: Painting) -> List<Text> {
   warnings
 }
 
+fn reach_warnings(painting: Painting) -> List<Text> {
+  var warnings = List<Text>()
+  for at, panel in painting.panels {
+    host = panel.host else continue
+    if painting.panels.any(other => {
+      other.host is none
+        and other.area.overlaps(panel.area)
+        and not other.area.overlaps(painting.panels[host].area)
+    }) {
+      warnings.push(about_panel(painting, at, "is an inset of {label(host)}"))
+    }
+  }
+
+  warnings
+}
+
 // The panels around a caption's own only count where it leaves that one.
 fn lies_over_another(painting: Painting, caption: Balloon) -> Bool {
   home = painting.panels[caption.home].area
+  tiles = List.filled_by(12, at => Area {
+    x: caption.area.x + at % 6,
+    y: caption.area.y + at / 6,
+    width: 1,
+    height: 1,
+  })
+
   painting.panels.any(other => {
-    other.area != home
-      and other.area.overlaps(caption.area)
-      and not (home.is_inside(other.area) and caption.area.is_inside(home))
+    tiles.any(
+      tile => tile.is_inside(other.area)
+        and not (home.is_inside(other.area) and tile.is_inside(home))
+    )
   })
 }
 
@@ -115,5 +140,9 @@ fn balloon_warnings(painting: Painting, panel: Int) -> List<Text> {
 // Each has its column and line, and then its message as far as any ", but could".
 pub fn warnings(painting: Painting) -> List<Text> {
   panels = List.filled_by(painting.panels.size, panel => panel)
-  (order_warnings(painting) + panels.flat_map(panel => balloon_warnings(painting, panel))).sorted()
+  (
+    order_warnings(painting)
+      + reach_warnings(painting)
+      + panels.flat_map(panel => balloon_warnings(painting, panel))
+  ).sorted()
 }
