@@ -1,6 +1,6 @@
 // Draws random pages whose right reading is known. It uses none of the program's code.
 import random
-import ./planner { Area, Panel, page_height, page_width }
+import ./planner { Area, Fork, Panel, page_height, page_width }
 
 // `home` is the panel that it belongs to. A caption has no speaker.
 pub data Balloon { area: Area, text: Text, speaker: Text?, home: Int }
@@ -12,6 +12,7 @@ pub type Painting {
   taken: Set<(Int, Int)> = Set(),
   near_writing: Set<(Int, Int)> = Set(),
   pub readonly panels: List<Panel> = [],
+  pub readonly forks: List<Fork>,
   pub readonly balloons: List<Balloon> = [],
 }
 
@@ -150,7 +151,7 @@ pub fn paint(seed: u64) -> Painting {
   var rng = random.new(seed)
   plan = planner.plan(edit rng)
   canvas = List.filled(page_height, List.filled(page_width, u8(' ')))
-  var painting = Painting { canvas, panels: plan.panels }
+  var painting = Painting { canvas, panels: plan.panels, forks: plan.forks }
   for is_inset in [false, true] {
     for at, panel in plan.panels {
       if (panel.host is not none) == is_inset { painting.draw_panel(at) }

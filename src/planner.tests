@@ -19,11 +19,20 @@ pub fn Area.is_inside(self, other: Area) -> Bool {
   other.touches(@x, @y) and other.touches(@right(), @bottom())
 }
 
+const whole_page = Area { x: 4, y: 2, width: page_width - 9, height: page_height - 5 }
+
 pub data Panel { area: Area, host: Int? = none, description: Text = "" }
+
+// A wide gutter leads a reader `down` before `across`. Both are panels.
+pub data Fork { across: Int, down: Int }
 
 // `panels` is in reading order. `gutter` is how many lines one row's top is below the last's
 // bottom.
-pub type Plan { gutter: Int, pub readonly panels: List<Panel> = [] }
+pub type Plan {
+  gutter: Int,
+  pub readonly panels: List<Panel> = [],
+  pub readonly forks: List<Fork> = [],
+}
 
 // Adds a panel, and perhaps insets, which may have their own. They leave room for its number.
 fn Plan.add(edit self, edit rng: random.Rng, area: Area, host: Int? = none) {
@@ -60,10 +69,61 @@ fn Plan.add(edit self, edit rng: random.Rng, area: Area, host: Int? = none) {
   }
 }
 
+// Returns the area from the cell `first` to the cell `last`, when `whole` is cut into a grid.
+fn span(
+  whole: Area,
+  size: (Int, Int),
+  gaps: (Int, Int),
+  first: (Int, Int),
+  last: (Int, Int),
+) -> Area {
+  (across, down) = (whole.width + gaps.0, whole.height + gaps.1)
+  (x, y) = (across * first.0 / size.0, down * first.1 / size.1)
+  Area {
+    x: whole.x + x,
+    y: whole.y + y,
+    width: across * (last.0 + 1) / size.0 - gaps.0 - x,
+    height: down * (last.1 + 1) / size.1 - gaps.1 - y,
+  }
+}
+
+// A grid is read in rows. Its gutters down the page are even, or as wide as they can be and still
+// count as even, or wider. A page has one wide grid at most, so that no two line up.
+fn Plan.add_grid(edit self, edit rng: random.Rng, area: Area) {
+  // Where panels share their borders, a gutter that's closed off at both ends would be a panel.
+  is_open = @gutter > 0 or area.y == whole_page.y
+  extra = rng.below(if is_open and @forks.is_empty() { 5 } else { 2 })
+  size = (rng.between(2, area.width / 24), rng.between(2, area.height / 12))
+  var across = 0
+  for row in 0..size.1 {
+    if row > 0 and extra >= 2 { @forks.push(Fork { across, down: @panels.size }) }
+    for column in 0..size.0 {
+      if column == 1 { across = @panels.size }
+      @add(edit rng, span(area, size, (2 * @gutter + extra, @gutter), (column, row), (column, row)))
+    }
+  }
+}
+
+// Each panel is its first and last cells in a grid of nine, in the order that NOTES.md reads them.
+const pinwheels = [
+  [((0, 0), (1, 0)), ((0, 1), (0, 2)), ((1, 1), (1, 1)), ((2, 0), (2, 1)), ((1, 2), (2, 2))],
+  [((0, 0), (0, 1)), ((1, 0), (2, 0)), ((1, 1), (1, 1)), ((0, 2), (1, 2)), ((2, 1), (2, 2))],
+]
+
+fn Plan.add_pinwheel(edit self, edit rng: random.Rng, area: Area) {
+  for (first, last) in pinwheels[rng.below(2)] {
+    @add(edit rng, span(area, (3, 3), (2 * @gutter, @gutter), first, last))
+  }
+}
+
 // Cuts an area into rows, the rows into columns, and so on. One half of a split into columns is
 // left whole, so that no grid forms by chance.
 fn Plan.fill(edit self, edit rng: random.Rng, area: Area) {
-  if area.height >= 22 and rng.chance(0.6) {
+  if area.width >= 62 and area.height >= 34 and rng.chance(0.15) {
+    @add_pinwheel(edit rng, area)
+  } else if area.width >= 50 and area.height >= 24 and rng.chance(0.15) {
+    @add_grid(edit rng, area)
+  } else if area.height >= 22 and rng.chance(0.6) {
     upper = rng.between(10, area.height - 12)
     @fill(edit rng, Area { ..area, height: upper })
     rest = upper + @gutter
@@ -108,10 +168,12 @@ fn Plan.has_break_out(self) -> Bool {
 
 pub fn plan(edit rng: random.Rng) -> Plan {
   var page = Plan { gutter: rng.below(3) }
-  page.fill(edit rng, Area { x: 4, y: 2, width: page_width - 9, height: page_height - 5 })
+  page.fill(edit rng, whole_page)
 
   // By NOTES.md, a stretch of gutter that's closed off at both ends is kept as a blank panel. So
-  // only one inset crosses a gutter, and none does where the rows touch.
+  // only one inset crosses a gutter, and none does where the rows touch or a gutter is wide.
+  if not page.forks.is_empty() { return page }
+
   for _ in 0..[8, 0, 3][page.gutter] {
     if page.gutter == 0 or not page.has_break_out() {
       page.try_break_out(edit rng, rng.below(page.panels.size))

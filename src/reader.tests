@@ -77,6 +77,11 @@ fn order_warnings(painting: Painting) -> List<Text> {
     )
   }
 
+  for fork in painting.forks {
+    rest = "could also be read before {label(fork.across)}, as a wide gutter leads down"
+    warnings.push(about_panel(painting, fork.down, rest))
+  }
+
   warnings
 }
 
