@@ -16,6 +16,23 @@ test "a random page is read as it was painted, with just the warnings that are d
   expect_as_painted(painting, painting.text())
 }
 
+test "a random page reads the same in box-drawing characters and with CR LF" (seed: u64) {
+  painting = painter.paint(seed)
+  var text = painting.text()
+  for (plain, drawn) in [
+    (".-----.", "╭─────╮"),
+    ("'-----'", "╰─────╯"),
+    ("|", "│"),
+    ("--", "──"),
+    ("+─", "┼─"),
+    ("\n", "\r\n"),
+  ] {
+    text = text.replace(plain, drawn)
+  }
+
+  expect_as_painted(painting, text)
+}
+
 test "one slip of the keyboard never loses a panel or a balloon unseen" (
   seed: u64,
   position: u16,

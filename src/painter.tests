@@ -5,13 +5,14 @@ import ./planner { Area, Fork, Panel, page_height, page_width }
 // `home` is the panel that it belongs to. A caption has no speaker.
 pub data Balloon { area: Area, text: Text, speaker: Text?, home: Int }
 
-// `panels` is in reading order, and each is numbered that way. Nothing is drawn on the cells in
-// `taken`, and no tail or name on those in `near_writing`.
+// `panels` is in reading order, and `numbers` has what's written in each. Nothing is drawn on the
+// cells in `taken`, and no tail or name on those in `near_writing`.
 pub type Painting {
   canvas: List<List<u8>>,
   taken: Set<(Int, Int)> = Set(),
   near_writing: Set<(Int, Int)> = Set(),
   pub readonly panels: List<Panel> = [],
+  pub readonly numbers: List<Int?>,
   pub readonly forks: List<Fork>,
   pub readonly balloons: List<Balloon> = [],
 }
@@ -42,7 +43,7 @@ fn Painting.draw_panel(edit self, panel: Int) {
     }
   }
 
-  @write(area.x + 1, area.y + 1, "{panel + 1}.")
+  if @numbers[panel] is some(number) { @write(area.x + 1, area.y + 1, "{number}.") }
   for x in 1..=4 { @taken.add((area.x + x, area.y + 1)) }
 }
 
@@ -86,6 +87,13 @@ fn Painting.describe(edit self, edit rng: random.Rng, panel: Int) {
     @taken.extend(cells)
     @near_writing.extend(surroundings(cells))
     lines.push(phrase)
+  }
+
+  // A panel with nothing in it may be taken for a gutter.
+  if lines.is_empty() and @numbers[panel] is none {
+    @write(area.x + 1, area.y + 1, "fog")
+    @near_writing.extend(surroundings([(area.x + 3, area.y + 1)]))
+    lines.push("fog")
   }
 
   @panels[panel].description = lines.join(" ")
@@ -147,11 +155,29 @@ fn Painting.try_balloon(edit self, edit rng: random.Rng) {
   @taken.extend(surroundings(tail + name))
 }
 
+// Half of the pages are numbered as they're read. The rest have slips.
+fn numbers_for(edit rng: random.Rng, count: Int) -> List<Int?> {
+  first = rng.between(1, 3)
+  var numbers = List.filled_by(count, panel => some(first + panel))
+  for _ in 0..rng.below(2) * rng.between(1, 3) {
+    (one, other) = (rng.below(count), rng.below(count))
+    match rng.below(4) {
+      0 => numbers.swap(one, other)
+      1 => numbers[one] = numbers[other]
+      2 => numbers[one] = rng.between(1, 40)
+      else => numbers[one] = none
+    }
+  }
+
+  numbers
+}
+
 pub fn paint(seed: u64) -> Painting {
   var rng = random.new(seed)
   plan = planner.plan(edit rng)
+  numbers = numbers_for(edit rng, plan.panels.size)
   canvas = List.filled(page_height, List.filled(page_width, u8(' ')))
-  var painting = Painting { canvas, panels: plan.panels, forks: plan.forks }
+  var painting = Painting { canvas, panels: plan.panels, numbers, forks: plan.forks }
   for is_inset in [false, true] {
     for at, panel in plan.panels {
       if (panel.host is not none) == is_inset { painting.draw_panel(at) }

@@ -85,6 +85,33 @@ fn order_warnings(painting: Painting) -> List<Text> {
   warnings
 }
 
+fn number_warnings(painting: Painting) -> List<Text> {
+  written = painting.numbers.filter_map(number => number)
+  var warnings = List<Text>(), last: (Int, Int)? = none
+  for panel, mark in painting.numbers {
+    number = mark else {
+      if painting.panels[panel].host is none and not written.is_empty() {
+        warnings.push(about_panel(painting, panel, "has no number, though others on its page do"))
+      }
+
+      continue
+    }
+
+    start = about_panel(painting, panel, "is numbered {number}, but")
+    if last is some((before, higher)) and higher >= number {
+      warnings.push("{start} the layout puts it after {label(before)}, which is numbered {higher}")
+    }
+
+    if written.min() != number and not written.has(number - 1) {
+      warnings.push("{start} none on its page is numbered {number - 1}")
+    }
+
+    last = (panel, number)
+  }
+
+  warnings
+}
+
 fn reach_warnings(painting: Painting) -> List<Text> {
   var warnings = List<Text>()
   for at, panel in painting.panels {
@@ -144,10 +171,7 @@ fn balloon_warnings(painting: Painting, panel: Int) -> List<Text> {
 
 // Each has its column and line, and then its message as far as any ", but could".
 pub fn warnings(painting: Painting) -> List<Text> {
-  panels = List.filled_by(painting.panels.size, panel => panel)
-  (
-    order_warnings(painting)
-      + reach_warnings(painting)
-      + panels.flat_map(panel => balloon_warnings(painting, panel))
-  ).sorted()
+  var due = order_warnings(painting) + reach_warnings(painting) + number_warnings(painting)
+  for panel in 0..painting.panels.size { due.append(balloon_warnings(painting, panel)) }
+  due.sorted()
 }
