@@ -33,6 +33,18 @@ test "a random page reads the same in box-drawing characters and with CR LF" (se
   expect_as_painted(painting, text)
 }
 
+fn expect_nothing_lost(damaged: Str, panels: Int, balloons: Int, speakers: [Text]) {
+  pages = sketch.read(damaged) catch Mistake(_) { return }
+  expect pages[0].balloons.size == balloons
+  if pages[0].panels.size == panels { return }
+
+  // A border that's broken next to a corner, and hangs from a balloon, is the very drawing of a
+  // tail. That has to show, as a warning or as a speaker that wasn't drawn.
+  expect pages[0].balloons.any(balloon => {
+    balloon.has_nameless_tail or balloon.speakers.any(name => not speakers.has(name))
+  })
+}
+
 test "one slip of the keyboard never loses a panel or a balloon unseen" (
   seed: u64,
   position: u16,
@@ -49,15 +61,22 @@ test "one slip of the keyboard never loses a panel or a balloon unseen" (
     :delete => _ = bytes.remove(at)
   }
 
-  pages = sketch.read(bytes.utf8_lossy()) catch Mistake(_) { return }
-  expect pages[0].balloons.size == painting.balloons.size
-  if pages[0].panels.size == painting.panels.size { return }
+  speakers = painting.balloons.filter_map(balloon => balloon.speaker)
+  expect_nothing_lost(bytes.utf8_lossy(), painting.panels.size, painting.balloons.size, speakers)
+}
 
-  // A border that's broken next to a corner, and hangs from a balloon, is the very drawing of a
-  // tail. That has to show, as a warning or as the stray letter being a speaker.
-  expect pages[0].balloons.any(balloon => {
-    balloon.has_nameless_tail or balloon.speakers.any(name => name.contains("x"))
-  })
+// Few random slips do this, so here is one of each kind.
+test "a border that hangs from a balloon shows as a stray tail" {
+  drawn = """
+    +--------+---------+
+    |{each("        ", "        x", "    Rain ").pad_end(18)}|
+    |        |         |
+    |      .----.      |
+    |      | Hi |-> BO |
+    +------'----'------+
+    """
+  expect sketch.read(drawn)[0].panels.size == 1
+  expect_nothing_lost(drawn, 2, 1, ["BO"])
 }
 
 type Slip = erase | overtype | insert | delete
