@@ -17,6 +17,22 @@ fn add_to_last(edit lines: List<Text>, text: Str) {
   prove lines[..lines.size - 1] == (old lines)[..lines.size - 1]
 }
 
+// Letters that join up, as in Devanagari or old Korean, are only parted if they'd overrun a line.
+fn first_character(word: Str, width: Int) -> Str {
+  require width >= 2  // Any one letter fits.
+  claim word.starts_with(result)
+
+  // No emoji is this long, and a very long run isn't measured again for each line.
+  var joined = unicode.first_graphemes(word.first_bytes(256), 1)
+  while unicode.display_width(joined) > width {
+    invariant word.starts_with(joined)
+
+    joined = joined.first_bytes(joined.size - 1)
+  }
+
+  joined
+}
+
 // Breaks lines at spaces, and inside a word only if it's wider than a whole line.
 fn wrap(text: Str, width: Int) -> List<Text> {
   // Nothing but spaces is ever lost, added or moved.
@@ -42,7 +58,7 @@ fn wrap(text: Str, width: Int) -> List<Text> {
     while not rest.is_empty() {
       invariant unspaced_on(lines) + unspaced(rest) == before + unspaced(word)
 
-      character = unicode.first_graphemes(rest, 1)
+      character = first_character(rest, width)
       prove rest == character + rest[character.size..]
       rest = rest[character.size..]
       columns = unicode.display_width(character)

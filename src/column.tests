@@ -46,6 +46,16 @@ table Piece | text: Str {
   wide      | "日本語"
   accented  | "Q\u{301}"
   emoji     | "🙂"
+  family    | "👩\u{200d}👩\u{200d}👧"
+  flag      | "🇯🇵"
+  heart     | "❤\u{fe0f}"
+  mark      | "\u{301}"
+  skin_tone | "\u{1f3fd}"
+  joiner    | "\u{200d}"
+  selector  | "\u{fe0f}"
+  no_break  | "\u{a0}"
+  conjunct  | "क्षि"
+  jamo      | "ᄀᄀᄀᄀ"
 }
 
 type Narrow = Int where 20 <= it <= 45
@@ -72,4 +82,9 @@ test "lines break at spaces where they can" {
   expect wrap("one two three", 7) == ["one two", "three"]
   expect wrap("a Noooooooo way", 8) == ["a", "Nooooooo", "o way"]
   expect wrap("日本語です", 7) == ["日本語", "です"]
+}
+
+test "letters that join up are parted if they're wider than a line" {
+  expect wrap("ᄀᄀᄀᄀᄀ", 8) == ["ᄀᄀᄀᄀ", "ᄀ"]
+  expect wrap("ab❤\u{fe0f}" + "\u{1f3fd}".repeat(2), 3) == ["ab", "❤\u{fe0f}\u{1f3fd}", "\u{1f3fd}"]
 }
