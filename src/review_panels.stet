@@ -52,6 +52,37 @@ spec fn is_fork(warning: Warning, page: Page, sequence: Sequence, fork: Fork) ->
   says(warning, page, sequence, fork.down, words)
 }
 
+// Each inset that lies over a panel which its host doesn't has a warning, unless that's its own
+// inset.
+spec fn tells_of_reaches(
+  warnings: [Warning],
+  page: Page,
+  sequence: Sequence,
+  order: [Int],
+) -> Bool {
+  every panel in order {
+    if reaches_out(page, sequence, panel) {
+      any warning in warnings { says(warning, page, sequence, panel, "is an inset of ") }
+    }
+  }
+}
+
+spec fn overlaps(one: Rect, other: Rect) -> Bool {
+  max(one.left, other.left) < min(one.right, other.right)
+    and max(one.top, other.top) < min(one.bottom, other.bottom)
+}
+
+spec fn reaches_out(page: Page, sequence: Sequence, panel: Int) -> Bool {
+  some(some(host)) = sequence.hosts.get(panel) else return false
+  inset = page.panels.get(panel)?.frame else return false
+  around = page.panels.get(host)?.frame else return false
+  any other in page.panels {
+    overlaps(other.frame, inset)
+      and not overlaps(other.frame, around)
+      and not inset.surrounds(other.frame)
+  }
+}
+
 fn about(page: Page, sequence: Sequence, panel: Int, rest: Str) -> Warning {
   claim says(result, page, sequence, panel, rest)
 
@@ -172,6 +203,9 @@ fn reason_for_doubt(earlier: Rect, later: Rect) -> Str {
 
 // An inset that reaches into a panel beyond its host could be read with either.
 fn reach_warning(page: Page, sequence: Sequence, panel: Int) -> Warning? {
+  claim (result is not none) == reaches_out(page, sequence, panel)
+  claim if result is some(warning) { says(warning, page, sequence, panel, "is an inset of ") }
+
   host = try sequence.hosts[panel]
   (inset, around) = (page.panels[panel].frame, page.panels[host].frame)
   other = try page.panels.find_where(each => {
@@ -215,6 +249,8 @@ pub fn warnings(page: Page, sequence: Sequence) -> List<Warning> {
       any warning in result { is_fork(warning, page, sequence, fork) }
     }
   }
+
+  claim tells_of_reaches(result, page, sequence, sequence.order())
 
   // The writer's numbers are checked in the order that the column has, with the insets' among them.
   claim tells_of_setbacks(result, page, sequence, numbered_in(page, sequence.order()))
