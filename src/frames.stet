@@ -157,13 +157,25 @@ fn settled_reading(grid: Grid, guessed: Borders) -> Reading {
   if other.left_over < best.left_over { other } else { best }
 }
 
+// True if a balloon touches the frame from outside. The outline goes clockwise.
+fn has_balloon_outside(grid: Grid, frame: Rect) -> Bool {
+  frame.outline()
+    .any(((at, way)) => grid.role(at.plus(Step { dx: way.dy, dy: -way.dx })) is :balloon)
+}
+
 // Where an inset breaks out of its host, a balloon may hide all of the host's side beyond it.
 // That's only looked for if the side's other end would be left hanging.
 fn best_reading(grid: Grid) -> Reading {
-  best = settled_reading(grid, borders.find(grid))
+  guessed = borders.find(grid)
+  best = settled_reading(grid, guessed)
+  in_front = best.frames.filter(frame => has_balloon_outside(grid, frame))
+  if in_front.is_empty() { return best }
   if best.left_over == 0 and not best.borders.leaves_out_a_line(grid) { return best }
 
-  other = settled_reading(grid, borders.find(grid, in_front: best.frames))
+  wider = borders.find(grid, in_front)
+  if wider == guessed { return best }
+
+  other = settled_reading(grid, wider)
   if other.frames.size > best.frames.size { other } else { best }
 }
 
