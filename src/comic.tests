@@ -34,7 +34,11 @@ test "a random page reads the same in box-drawing characters and with CR LF" (se
 }
 
 fn expect_nothing_lost(damaged: Str, panels: Int, balloons: Int, speakers: [Text]) {
-  pages = sketch.read(damaged) catch Mistake(_) { return }
+  pages = sketch.read(damaged) catch Mistake(mistake) {
+    expect 0 <= mistake.at.y <= damaged.lines().size
+    return
+  }
+
   expect pages[0].balloons.size == balloons
   if pages[0].panels.size == panels { return }
 
