@@ -24,11 +24,7 @@ fn first_character(word: Str, width: Int) -> Str {
 
   // No emoji is this long, and a very long run isn't measured again for each line.
   var joined = unicode.first_graphemes(word.first_bytes(256), 1)
-  while unicode.display_width(joined) > width {
-    invariant word.starts_with(joined)
-
-    joined = joined.first_bytes(joined.size - 1)
-  }
+  while unicode.display_width(joined) > width { joined = joined.first_bytes(joined.size - 1) }
 
   joined
 }

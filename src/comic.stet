@@ -51,19 +51,7 @@ fn recut_pages(pages: [Page], width: Width) -> Recut {
   for done, page in pages {
     invariant cuts.size == drawn.size
     invariant cuts.map(cut => cut.page) == pages[..done].filter(each => not is_bare(each))
-    invariant every at, cut in cuts { cut.ordered == sequence.of(cut.page, at + 1) }
     invariant writing_on(drawn) == cuts.flat_map(cut => script.of_page(cut.page, cut.ordered))
-    invariant every each in pages[..done] {
-      every warning in each.warnings { warnings.has(warning) }
-    }
-
-    invariant every cut in cuts {
-      every warning in review_panels.warnings(cut.page, cut.ordered) { warnings.has(warning) }
-    }
-
-    invariant every cut in cuts {
-      every warning in review_balloons.warnings(cut.page, cut.ordered) { warnings.has(warning) }
-    }
 
     warnings.extend(page.warnings)
     if page.panels.is_empty() and page.title.is_empty() { continue }

@@ -101,13 +101,6 @@ pub fn siblings(hosts: Hosts, panels: [Int]) -> List<List<Int>> {
 
   groups = panels.group_by(panel => hosts[panel])
   prove every panel in panels { 0 <= panel < hosts.size }
-  prove every panel in panels {
-    groups.get(hosts[panel]) == panels.filter(other => hosts[other] == hosts[panel])
-  }
-
-  prove every panel in panels {
-    panels.filter(other => hosts[other] == hosts[panel]) == siblings_of(hosts, panels, panel)
-  }
 
   groups.values()
 }
@@ -218,7 +211,6 @@ pub proof fn family_ends(hosts: Hosts, order: [Int], at: Int, end: Int, other: I
     keeps_nested_insets(hosts, order, at, other)
     if end <= other {
       prove order[end] != order[at]
-      prove is_within(hosts, order[end], order[at])
       if hosts[order[end]] is some(host) {
         prove order.has(host)
         if order.find(host) is some(host_at) { keeps_nested_insets(hosts, order, at, host_at) }

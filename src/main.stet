@@ -30,11 +30,7 @@ fn print_warnings(name: Str, warnings: [Warning]) {
     any io.print_error(line) returned _ { line.ends_with(warning.message) }
   }
 
-  for done, warning in warnings {
-    invariant every each in warnings[..done] {
-      any io.print_error(line) returned _ { line.ends_with(each.message) }
-    }
-
+  for warning in warnings {
     io.print_error("{place(name, warning.at)}: warning: {warning.message}")
   }
 }

@@ -166,13 +166,7 @@ fn shot_warnings(page: Page, ordered: Sequence, at: Int) -> List<Warning> {
   balloons = ordered.shots[at].balloons.map(balloon => page.balloons[balloon])
   prove balloons == balloons_of(page, ordered.shots[at])
   var found = doubt_warnings(balloons)
-  for done, balloon in balloons {
-    invariant tells_of_doubts(found, balloons)
-    invariant tells_of_nameless_tails(found, balloons[..done])
-    invariant tells_of_insets(found, page, ordered, ordered.shots[at].panel, balloons[..done])
-
-    found.append(balloon_warnings(page, ordered, at, balloon))
-  }
+  for balloon in balloons { found.append(balloon_warnings(page, ordered, at, balloon)) }
 
   found
 }
@@ -186,18 +180,7 @@ pub fn warnings(page: Page, ordered: Sequence) -> List<Warning> {
   }
 
   var found = List<Warning>()
-  for at in 0..ordered.shots.size {
-    invariant every shot in ordered.shots[..at] { tells_of_doubts(found, balloons_of(page, shot)) }
-    invariant every shot in ordered.shots[..at] {
-      tells_of_nameless_tails(found, balloons_of(page, shot))
-    }
-
-    invariant every shot in ordered.shots[..at] {
-      tells_of_insets(found, page, ordered, shot.panel, balloons_of(page, shot))
-    }
-
-    found.append(shot_warnings(page, ordered, at))
-  }
+  for at in 0..ordered.shots.size { found.append(shot_warnings(page, ordered, at)) }
 
   found
 }

@@ -130,7 +130,11 @@ fn missing_number_warnings(page: Page, sequence: Sequence) -> List<Warning> {
     }
 
     if page.panels[panel].number is none and sequence.hosts[panel] is none {
-      warnings.push(about(page, sequence, panel, "has no number, though others on its page do"))
+      warning = about(page, sequence, panel, "has no number, though others on its page do")
+
+      // Without this step, the proof takes a long search.
+      prove says(warning, page, sequence, panel, "has no number")
+      warnings.push(warning)
     }
   }
 
@@ -144,7 +148,6 @@ fn numbering_warnings(page: Page, sequence: Sequence) -> List<Warning> {
 
   order = sequence.order()
   numbered = order.filter_map(panel => Numbered { panel, number: try page.panels[panel].number })
-  prove numbered == numbered_in(page, order)
   if numbered.is_empty() { return [] }
 
   setback_warnings(page, sequence, numbered)

@@ -143,11 +143,6 @@ fn sibling_warnings(page: Page, sequence: Sequence) -> List<Warning> {
   var warnings = List<Warning>()
   for done, siblings in groups {
     invariant every group in groups[..done] { tells_of_doubts(warnings, page, sequence, group) }
-    invariant every group in groups[..done] {
-      every fork in gutters.forks(page.frames(), group) {
-        any warning in warnings { is_fork(warning, page, sequence, fork) }
-      }
-    }
 
     warnings.append(doubt_warnings(page, sequence, siblings))
     warnings.append(fork_warnings(page, sequence, siblings))
@@ -186,12 +181,8 @@ proof fn doubt_among_siblings(
   panel = order[at]
   all = insets.siblings_of(sequence.hosts, order, panel)
   before = insets.siblings_of(sequence.hosts, order[..at], panel)
-  prove order == order[..at] + [panel] + order[at + 1..]
   prove all == before + [panel] + insets.siblings_of(sequence.hosts, order[at + 1..], panel)
   prove all[..before.size] == before and all[before.size] == panel
-  prove every earlier in order[..at] {
-    if is_unclear(page, sequence, earlier, panel) { before.has(earlier) }
-  }
 
   prove every earlier in before { order[..at].has(earlier) }
 }

@@ -24,7 +24,6 @@ pub proof fn words_have_all_but_spaces(text: [u8]) {
   if start < text.size {
     end = text.word_end(start + 1)
     words_have_all_but_spaces(text[end..])
-    prove text == text[..start] + text[start..end] + text[end..]
   }
 }
 

@@ -168,7 +168,6 @@ pub fn Sequence.insets_after(self, at: Int) -> [Shot] {
   spec order = @shots.map(shot => shot.panel)
   var family = Set.of([@shots[at].panel]), end = at + 1
   while @shots.get(end) is some(shot) and @hosts[shot.panel] is some(host) and family.has(host) {
-    invariant at < end <= @shots.size
     invariant every member in at..end { family.has(order[member]) }
 
     family.add(shot.panel)
