@@ -88,3 +88,10 @@ test "letters that join up are parted if they're wider than a line" {
   expect wrap("ᄀᄀᄀᄀᄀ", 8) == ["ᄀᄀᄀᄀ", "ᄀ"]
   expect wrap("ab❤\u{fe0f}" + "\u{1f3fd}".repeat(2), 3) == ["ab", "❤\u{fe0f}\u{1f3fd}", "\u{1f3fd}"]
 }
+
+// The proof of the column leaves these three out, since frames are drawn with them.
+test "dialogue keeps its own +, - and |" {
+  balloon = Balloon { rect: inset, text: "-| 1 + 1 |-" }
+  expect drawn(Page { title: "", panels: [Panel { frame }], balloons: [balloon] }, 20)
+    .has("| | -| 1 + 1 |- |  |")
+}
