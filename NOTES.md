@@ -10,7 +10,7 @@ SPEC.md is a short brief. These are the choices that its owner is most likely to
   stack, but many readers go across.
 - **Should more writing be kept from being a tail?** The rule in README.md covers only a slash with no
   second stroke. So next to a balloon, the `//` in `http://` and the `-/` in `pre-/post` can still be
-  tails, and so can slashes that line up on two lines, and the `v` in `(v.o.)`.
+  tails, and so can slashes that line up on two lines, even across a gutter, and the `v` in `(v.o.)`.
 
 ## Rules that must always hold
 1. Every panel and every balloon appears exactly once in the sequence.
@@ -26,7 +26,10 @@ SPEC.md is a short brief. These are the choices that its owner is most likely to
 
 ## Other rules
 - A broken box stops the run before anything is printed, and only the first is reported. The
-  exception is a border that hangs loose from a balloon, which can't be told from a tail.
+  exception is a border that hangs loose from a balloon, which can't be told from a tail. If it points
+  at a description, that's taken for a speaker, and there's no warning.
+- A side of a host counts as showing where it's shared with an inset, if the host has writing of
+  its own.
 - Columns beside a tall panel that share a gutter are read as a grid, in rows.
 - Where no gutter runs through, as in a pinwheel, the highest panel is read first.
 - A gutter down the page is "wider" if it has more than 2n + 2 spaces, where the gutter across has n
@@ -35,7 +38,8 @@ SPEC.md is a short brief. These are the choices that its owner is most likely to
   that overlap get a warning, and so does an inset that reaches into a second panel.
 - A host and all its balloons come before its insets. There's a warning if one of those balloons
   isn't clearly before an inset's.
-- A caption belongs to the panel at its middle, with a warning if it also lies over another.
+- A caption belongs to the panel at its middle, with a warning if it also lies over another, or
+  sticks out of an inset onto its host.
 - A tail that ends outside every panel, or a caption centered there, goes to the nearest panel, with
   a warning. A tip that's drawn on a border is in the panel that it's entering.
 - A tail doesn't point through a border. One with no name gets a warning, and if its balloon has no
@@ -52,4 +56,5 @@ SPEC.md is a short brief. These are the choices that its owner is most likely to
 - A blank panel whose corners all belong to its neighbors is kept, with a warning that it may be a
   gutter.
 - A page with neither panels nor a title isn't counted. A balloon on a page with no panels is an error.
+- A word is only broken if it's wider than a line, and so is a run of letters that join up.
 - Tabs stop at every eighth column, and control characters are shown as U+FFFD.

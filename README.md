@@ -78,16 +78,51 @@ down through.
 
 ## What's proved, and what's tested
 
-Given the panels, balloons and tail ends that were found on a page, it's proved that:
-- Every panel and every balloon is in the sequence exactly once.
-- A balloon whose tail ends in a panel is put in that panel, or in the front one if there are several.
-- A panel that's surrounded by one behind it is an inset. An inset comes after its host, with
-  nothing between them but that host's other insets and theirs.
-- In a list of boxes, the check for ambiguity flags every box that doesn't clearly follow all those
-  before it, and no other. Two lists that it passes never have the same two boxes in opposite orders.
-- In a list of the writer's numbers, the check of numbering flags just those that don't rise.
+The proofs start from what was found in the text: each page's panels from front to back, with their
+numbers and descriptions, and its balloons with their speakers and tail ends. They don't rule out a
+crash. From there, this is proved.
 
-The rest is only tested: finding boxes, tails and names in the text, telling a written slash from a
-tail, the order that the gutters give, wide gutters, passing the right lists to those two checks, and
-printing the column and the warnings. The tests paint random pages with a known reading, damage them,
-slide balloons past random descriptions, and run 10,000 panels at once.
+**The sequence**
+- Every panel and every balloon is in it exactly once.
+- A balloon whose tail ends in a panel is put in that panel, or in the front one if there are several.
+  A caption goes by its middle. If that point is in no panel, it's put in the nearest.
+- A panel's balloons are in order from the top, and then from the left.
+- A panel is an inset just when one behind it surrounds it, or is larger and has at least half of it.
+  Its host is the first such panel, and always overlaps it and has its middle.
+- An inset comes after its host, with nothing between them but that host's other insets and theirs.
+
+**The column**
+- Apart from spaces, line breaks, `+`, `-` and `|`, it has exactly this, for each page that has a
+  panel or a title: the title, and then in the sequence's order each panel's label and description and
+  each of its balloons, with their speakers and words. So each is printed once, and nothing else is.
+- Wrapping a text changes only its spaces.
+- That column is what's written to standard output, once, or else the exit code isn't 0. Only `--help`
+  and the like write anything else there.
+
+**The warnings.** Each of these gets one, at its own place, and it's written to standard error:
+- A panel that doesn't clearly follow all those before it, among the page's own panels or among one
+  host's insets. So does a balloon, among its panel's. This check flags nothing else, and two orders
+  that it passes never have the same two boxes the opposite way round.
+- A host's balloon that doesn't clearly come before all those of its insets, at any depth.
+- An inset that reaches into a panel which its host doesn't overlap, unless it surrounds that panel.
+- Each wide gutter that's found, and each balloon that's found to have a tail with no name.
+- A number that doesn't rise above the one before it in the column, so that two panels are never read
+  against their numbers in silence. So does a number after a skipped one, and a panel with no number
+  on a page that has some, unless it's an inset.
+
+**The rest is only tested:**
+- Finding boxes, tails, names and numbers in the text, which panel is in front, and which of a
+  balloon's tails counts. That includes reporting a broken box, and telling a slash from a tail.
+- The order that the gutters give, and finding wide gutters.
+- That the column fits its width, how it's framed, and that a `+`, `-` or `|` in a text is kept.
+- The other warnings, most of each one's wording, printing its line and column, and that there are
+  no other false alarms.
+- Reading the file and the options.
+
+The tests paint random pages with a known reading, and expect the exact column and warnings. Those
+have descriptions, captions, wrong numbers, grids, wide gutters, pinwheels, and insets that nest or
+break out. The tests also damage them, slide balloons past random descriptions, and run 10,000 panels.
+
+**Known to fail.** Where balloons hide much of a border, the guess at what's behind them can be wrong.
+In a run of 100,000 random pages, four were refused, and one gained a blank panel, with a warning. In
+80,000 slips of the keyboard, one turned a page into another valid drawing, and so merged two panels.
