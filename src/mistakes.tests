@@ -67,3 +67,44 @@ test "a side that misses both of its corners is reported at the first" {
     "+------+",
   ]) fails Mistake { at: Point { x: 7, y: 0 }, fault: :loose_corner }
 }
+
+fn warned_at(lines: [Str]) -> List<(Int, Int)> {
+  sketch.read(lines.join("\n"))[0].warnings.map(warning => (warning.at.x, warning.at.y))
+}
+
+test "a + that no second border meets is reported, since two panels may have run together" {
+  expect warned_at([
+    "+------+-------+",
+    "| Dawn  | Dusk |",
+    "+------+-------+",
+  ]).has((7, 0))
+
+  expect warned_at(["+------+", "| Dawn |", "+      +", "| Dusk |", "+------+"]) == [(0, 2), (7, 2)]
+  expect warned_at([
+    "+--------+---------+",
+    "|    Rain          |",
+    "|        |         |",
+    "|      .----.      |",
+    "|      | Hi |-> BO |",
+    "+------'----'------+",
+  ]) == [(9, 0)]
+}
+
+test "a shared border that has no + at either end is reported" {
+  expect warned_at([
+    "+-------------------+",
+    "| 1. Dawn | 2. Dusk |",
+    "| is grey | is red  |",
+    "+-------------------+",
+  ]) == [(10, 1)]
+}
+
+test "a + where a tail crosses a border isn't reported, and nor is a | in a description" {
+  expect warned_at([
+    "+--------+ +--------+",
+    "| .----. | | AL | CY|",
+    "| | Hi |-+-+--> BO  |",
+    "| '----' | |        |",
+    "+--------+ +--------+",
+  ]) == []
+}
