@@ -33,20 +33,19 @@ test "a random page reads the same in box-drawing characters and with CR LF" (se
   expect_as_painted(painting, text)
 }
 
-fn expect_nothing_lost(damaged: Str, panels: Int, balloons: Int, speakers: [Text]) {
+fn expect_nothing_lost(damaged: Str, panels: Int, balloons: Int) {
   pages = sketch.read(damaged) catch Mistake(mistake) {
     expect 0 <= mistake.at.y <= damaged.lines().size
     return
   }
 
   expect pages[0].balloons.size == balloons
-  if pages[0].panels.size == panels { return }
 
   // A border that's broken next to a corner, and hangs from a balloon, is the very drawing of a
-  // tail. That has to show, as a warning or as a speaker that wasn't drawn.
-  expect pages[0].balloons.any(balloon => {
-    balloon.has_nameless_tail or balloon.speakers.any(name => not speakers.has(name))
-  })
+  // tail. The panels may then run together, but not without a warning.
+  expect pages[0].panels.size == panels
+    or not pages[0].warnings.is_empty()
+    or pages[0].balloons.any(balloon => balloon.has_nameless_tail)
 }
 
 test "one slip of the keyboard never loses a panel or a balloon unseen" (
@@ -65,12 +64,11 @@ test "one slip of the keyboard never loses a panel or a balloon unseen" (
     :delete => _ = bytes.remove(at)
   }
 
-  speakers = painting.balloons.filter_map(balloon => balloon.speaker)
-  expect_nothing_lost(bytes.utf8_lossy(), painting.panels.size, painting.balloons.size, speakers)
+  expect_nothing_lost(bytes.utf8_lossy(), painting.panels.size, painting.balloons.size)
 }
 
 // Few random slips do this, so here is one of each kind.
-test "a border that hangs from a balloon shows as a stray tail" {
+test "a border that hangs from a balloon gets a warning" {
   drawn = """
     +--------+---------+
     |{each("        ", "        x", "    Rain ").pad_end(18)}|
@@ -80,10 +78,49 @@ test "a border that hangs from a balloon shows as a stray tail" {
     +------'----'------+
     """
   expect sketch.read(drawn)[0].panels.size == 1
-  expect_nothing_lost(drawn, 2, 1, ["BO"])
+  expect_nothing_lost(drawn, 2, 1)
 }
 
 type Slip = erase | overtype | insert | delete
+
+type Fate = kept | erased | overtyped | too_early | too_late
+type Fates = List<Fate> where 1 <= it.size <= 4
+
+// Each cell of a short shared border has its own fate, and either + may be missing too.
+test "two panels never run together in silence" (fates: Fates, ends: (Bool, Bool), is_stack: Bool) {
+  // Otherwise nothing is left to show that there were two.
+  has_first_end = ends.0 or (not ends.1 and fates.any(fate => fate != :kept))
+  var lines: List<Text> = [rule(has_first_end)]
+  for fate in fates {
+    lines.push(match fate {
+      :kept => "| abc | def |"
+      :erased => "| abc   def |"
+      :overtyped => "| abc x def |"
+      :too_early => "| abc|  def |"
+      :too_late => "| abc  |def |"
+    })
+  }
+
+  lines.push(rule(ends.1))
+  if is_stack { lines = transposed(lines) }
+  expect_nothing_lost(lines.join("\n"), 2, 0)
+}
+
+fn rule(has_corner: Bool) -> Str {
+  if has_corner { "+-----+-----+" } else { "+-----------+" }
+}
+
+fn transposed(lines: [Text]) -> List<Text> {
+  List.filled_by(lines[0].size, x => {
+    lines
+      .map(line => match line[x] {
+        '|' => "-"
+        '-' => "|"
+        else => "{Char(line[x])}"
+      })
+      .join("")
+  })
+}
 
 type Mark = Int where 0 <= it < 16
 
