@@ -108,3 +108,15 @@ test "a + where a tail crosses a border isn't reported, and nor is a | in a desc
     "+--------+ +--------+",
   ]) == []
 }
+
+test "a line that runs off the top or the left of the file is reported at its last cell" {
+  expect read(["+---+", "| | |", "+-+-+"]) fails Mistake {
+    at: Point { x: 2, y: 0 },
+    fault: :broken_line,
+  }
+
+  expect read(["+--+", "|  |", "|--+", "|  |", "+--+"]) fails Mistake {
+    at: Point { x: 0, y: 2 },
+    fault: :broken_line,
+  }
+}
