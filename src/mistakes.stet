@@ -32,7 +32,10 @@ fn is_unused_rim(grid: Grid, at: Point) -> Bool {
 fn break_in(grid: Grid, corner: Point, way: Step) -> Point? {
   var at = corner.plus(way)
   while grid.role(at) is not :balloon and grid.ink(at) is :line(_) { at = at.plus(way) }
-  if grid.role(at) is :balloon or grid.ink(at) is :corner { none } else { at }
+  if grid.role(at) is :balloon or grid.ink(at) is :corner { return none }
+
+  // A line may run right off the top or the left of the file.
+  Point { x: max(at.x, 0), y: max(at.y, 0) }
 }
 
 fn is_loose(grid: Grid, corner: Point) -> Bool {
