@@ -25,9 +25,10 @@ SPEC.md is a short brief. These are the choices that its owner is most likely to
 9. A description with such a slash comes out whole, wherever the balloons lie around it.
 
 ## Other rules
-- A broken box stops the run before anything is printed, and only the first is reported. The
-  exception is a border that hangs loose from a balloon, which can't be told from a tail. If it points
-  at a description, that's taken for a speaker, and there's no warning.
+- A broken box stops the run before anything is printed, and only the first is reported.
+- A shared border may be broken so that one whole frame is left around both panels. They're then read
+  as one, with a warning at each `+` that no second border or tail meets, and at a `|` line that runs
+  from border to border. A piece that hangs from a balloon is also taken for its tail.
 - A side of a host counts as showing where it's shared with an inset, if the host has writing of
   its own.
 - Columns beside a tall panel that share a gutter are read as a grid, in rows.

@@ -8,6 +8,7 @@ import ./lettering
 import ./mistakes { Mistake }
 import ./numbering
 import ./page { Page, Panel, Warning, panel_at }
+import ./seams
 import ./speech
 
 // A panel's number has to be the first thing that's written in it.
@@ -59,6 +60,7 @@ fn read_page(title: Str, take grid: Grid) -> Page {
   }
 
   var page = Page { title, panels: rects.map(frame => Panel { frame }) }
+  page.warnings = seams.warnings(grid, rects)
   number_panels(edit page, edit grid)
   page.balloons = speech.attribute(edit grid, rects, outlines, tails)
   describe_panels(edit page, grid)
