@@ -195,3 +195,16 @@ test "a description with slashes changes no panel" (first: Written, more: MoreWo
     expect page.balloons.map(balloon => balloon.tail_ends) == [[], []] and page.warnings == []
   }
 }
+
+test "a tail that has come loose is reported, even if it's on its name's line" {
+  (line, stray) =
+    each(("| Oh | --> ANA", "-->"), ("| Oh |--- ---> ANA", "--->"), ("| Oh | -ANA", "-"))
+  expect page_with(["", ".----.", line, "'----'"]).warnings.map(warning => warning.message)
+    == ["the line \"{stray}\" isn't joined to any balloon, and is taken for writing"]
+}
+
+test "a dash or a bracket in a description isn't a loose tail" {
+  description = each("- rain", "Wait--", "Roof - night --", "<sigh>", "Zoom -> door", "van of Liv")
+  page = page_with(["", description])
+  expect page.warnings == [] and page.panels[0].description == description
+}
