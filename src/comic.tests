@@ -2,13 +2,17 @@ import ./mistakes { Mistake }
 import ./painter
 import ./reader
 
+// Returns the warnings as `reader.warnings` words them.
+fn summaries(cut: Recut) -> List<Text> {
+  cut.warnings
+    .map(each => "{each.at.x},{each.at.y}: {each.message.cut_text(", but could").0}")
+    .sorted()
+}
+
 fn expect_as_painted(painting: painter.Painting, text: Str) {
   cut = recut(text, reader.width)
   expect cut.column == reader.column(painting)
-  expect cut.warnings
-      .map(each => "{each.at.x},{each.at.y}: {each.message.cut_text(", but could").0}")
-      .sorted()
-    == reader.warnings(painting)
+  expect summaries(cut) == reader.warnings(painting)
 }
 
 test "a random page is read as it was painted, with just the warnings that are due" (seed: u64) {
@@ -79,6 +83,18 @@ test "a border that hangs from a balloon gets a warning" {
     """
   expect sketch.read(drawn)[0].panels.size == 1
   expect_nothing_lost(drawn, 2, 1)
+}
+
+test "a gap in a tail never changes the column in silence" (seed: u64, first: u8) {
+  painting = painter.paint(seed)
+  due = reader.warnings(painting)
+  for at in Int(first) % 16..painting.strokes.size by 16 {
+    (x, y) = painting.strokes[at]
+    var lines = painting.text().lines().map(line => copy line.bytes)
+    lines[y][x] = ' '
+    cut = recut(lines.map(line => line.utf8_lossy()).join("\n"), reader.width) catch _ { continue }
+    expect cut.column == reader.column(painting) or summaries(cut).any(each => not due.has(each))
+  }
 }
 
 type Slip = erase | overtype | insert | delete

@@ -6,7 +6,7 @@ import ./planner { Area, Fork, Panel, page_height, page_width }
 pub data Balloon { area: Area, text: Text, speaker: Text?, home: Int }
 
 // `panels` is in reading order, and `numbers` has what's written in each. Nothing is drawn on the
-// cells in `taken`, and no tail or name on those in `near_writing`.
+// cells in `taken`, and no tail or name on those in `near_writing`. `strokes` has the tails' cells.
 pub type Painting {
   canvas: List<List<u8>>,
   taken: Set<(Int, Int)> = Set(),
@@ -15,6 +15,7 @@ pub type Painting {
   pub readonly numbers: List<Int?>,
   pub readonly forks: List<Fork>,
   pub readonly balloons: List<Balloon> = [],
+  pub readonly strokes: List<(Int, Int)> = [],
 }
 
 fn Painting.write(edit self, x: Int, y: Int, text: Str) {
@@ -148,7 +149,9 @@ fn Painting.try_balloon(edit self, edit rng: random.Rng) {
   @add_balloon(x, y, speaker, home)
   is_over_borders = rng.chance(0.5)
   for (cx, cy) in tail {
-    if is_over_borders or @canvas[cy][cx] == ' ' { @write(cx, cy, stroke) }
+    if not is_over_borders and @canvas[cy][cx] != ' ' { continue }
+    @write(cx, cy, stroke)
+    @strokes.push((cx, cy))
   }
 
   @write(name_x, name_y, speaker)
