@@ -11,11 +11,17 @@ pub type Phrase { pub readonly words: List<Word> } where not words.is_empty()
 pub fn Phrase.at(self) -> Point { @words[0].at }
 pub fn Phrase.text(self) -> Text { @words.map(word => word.text).join(" ") }
 
+// The phrase's last cell.
+pub fn Phrase.end(self) -> Point {
+  last = @words[@words.size - 1]
+  last.at.toward(east, last.width - 1)
+}
+
 pub fn is_written(grid: Grid, at: Point) -> Bool {
   grid.role(at) is :free and grid.ink(at) is not :blank
 }
 
-fn is_space(grid: Grid, at: Point) -> Bool { grid.role(at) is :free and grid.ink(at) is :blank }
+pub fn is_space(grid: Grid, at: Point) -> Bool { grid.role(at) is :free and grid.ink(at) is :blank }
 
 fn is_in_phrase(grid: Grid, at: Point) -> Bool {
   is_written(grid, at)

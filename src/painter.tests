@@ -6,7 +6,8 @@ import ./planner { Area, Fork, Panel, page_height, page_width }
 pub data Balloon { area: Area, text: Text, speaker: Text?, home: Int }
 
 // `panels` is in reading order, and `numbers` has what's written in each. Nothing is drawn on the
-// cells in `taken`, and no tail or name on those in `near_writing`. `strokes` has the tails' cells.
+// cells in `taken`, and no tail or name on those in `near_writing`. `strokes` has the cells of
+// each tail that has more than one.
 pub type Painting {
   canvas: List<List<u8>>,
   taken: Set<(Int, Int)> = Set(),
@@ -148,12 +149,9 @@ fn Painting.try_balloon(edit self, edit rng: random.Rng) {
   speaker = "N{@balloons.size.zero_pad(2)}"
   @add_balloon(x, y, speaker, home)
   is_over_borders = rng.chance(0.5)
-  for (cx, cy) in tail {
-    if not is_over_borders and @canvas[cy][cx] != ' ' { continue }
-    @write(cx, cy, stroke)
-    @strokes.push((cx, cy))
-  }
-
+  strokes = tail.filter(((cx, cy)) => is_over_borders or @canvas[cy][cx] == ' ')
+  for (cx, cy) in strokes { @write(cx, cy, stroke) }
+  if strokes.size > 1 { @strokes.extend(strokes) }
   @write(name_x, name_y, speaker)
   @taken.extend(surroundings(tail + name))
 }

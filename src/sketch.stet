@@ -10,6 +10,7 @@ import ./numbering
 import ./page { Page, Panel, Warning, panel_at }
 import ./seams
 import ./speech
+import ./strays
 
 // A panel's number has to be the first thing that's written in it.
 fn number_panels(edit page: Page, edit grid: Grid) {
@@ -60,8 +61,8 @@ fn read_page(title: Str, take grid: Grid) -> Page {
   }
 
   var page = Page { title, panels: rects.map(frame => Panel { frame }) }
-  page.warnings = seams.warnings(grid, rects)
   number_panels(edit page, edit grid)
+  page.warnings = seams.warnings(grid, rects) + strays.warnings(grid)
   page.balloons = speech.attribute(edit grid, rects, outlines, tails)
   describe_panels(edit page, grid)
   page
