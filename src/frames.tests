@@ -229,3 +229,15 @@ test "an inset's corners aren't joined to those that they face across its host's
     "+---+ +---+",
   ])[5..] == [(0, 3, 10, 7)]
 }
+
+test "a balloon may bulge over a border that's at the end of its lines" {
+  spaces = each("", " ")
+  expect frames_in([
+    "+--------+",
+    "|        |",
+    "|   .---.{spaces}",
+    "|  ( Hi  )",
+    "|   '---'{spaces}",
+    "+--------+",
+  ]) == [(0, 0, 9, 5)]
+}

@@ -75,3 +75,19 @@ test "a tail may turn as soon as it leaves, and cross borders at junctions" {
     "└────────┘ └──────┘",
   ]) == [(13, 4)]
 }
+
+test "a tail needn't be drawn in a gutter, even if that's an empty line" {
+  expect ends_in([
+    "+--------+",
+    "| .----. |",
+    "| | Hi | |",
+    "| '----' |",
+    "|   |    |",
+    "+--------+",
+    each("", "          "),
+    "+--------+",
+    "|   |    |",
+    "|  ANA   |",
+    "+--------+",
+  ]) == [(4, 8)]
+}
