@@ -37,6 +37,11 @@ test "a random page reads the same in box-drawing characters and with CR LF" (se
   expect_as_painted(painting, text)
 }
 
+test "a random page reads the same with spaces at the ends of its lines" (seed: u64, spaces: u8) {
+  painting = painter.paint(seed)
+  expect_as_painted(painting, painting.text().replace("\n", " ".repeat(Int(spaces)) + "\n"))
+}
+
 fn expect_nothing_lost(damaged: Str, panels: Int, balloons: Int) {
   pages = sketch.read(damaged) catch Mistake(mistake) {
     expect 0 <= mistake.at.y <= damaged.lines().size

@@ -105,9 +105,16 @@ fn body_at(x: Int, y: Int) -> List<(Int, Int)> {
   List.filled_by(21, at => (x + at % 7, y + at / 7))
 }
 
+// Every third balloon has sides that bulge.
 fn Painting.add_balloon(edit self, x: Int, y: Int, speaker: Text?, home: Int) {
   text = "B{@balloons.size.zero_pad(2)}"
-  for at, line in [".-----.", "| {text} |", "'-----'"] { @write(x, y + at, line) }
+  lines: List<Text> = if @balloons.size % 3 == 2 {
+    [" .---. ", "( {text} )", " '---' "]
+  } else {
+    [".-----.", "| {text} |", "'-----'"]
+  }
+
+  for at, line in lines { @write(x, y + at, line) }
   @balloons.push(Balloon { area: Area { x, y, width: 6, height: 2 }, text, speaker, home })
   @taken.extend(surroundings(body_at(x, y)))
 }
@@ -117,6 +124,18 @@ fn Painting.try_caption(edit self, edit rng: random.Rng) {
   if body_at(x, y).any(cell => @taken.has(cell)) { return }
 
   if @panel_at(x + 3, y + 1) is some(home) { @add_balloon(x, y, none, home) }
+}
+
+// Returns the cells of a tail that show. Once it's behind a border, it may skip the gutters too.
+fn Painting.behind_borders(self, tail: [(Int, Int)], skips_gutters: Bool) -> List<(Int, Int)> {
+  var shown = List<(Int, Int)>(), is_behind = false
+  for (x, y) in tail {
+    is_gutter = not @panels.any(panel => panel.area.touches(x, y))
+    is_behind = @canvas[y][x] != ' ' or (is_behind and is_gutter and skips_gutters)
+    if not is_behind { shown.push((x, y)) }
+  }
+
+  shown
 }
 
 // Puts a balloon anywhere, even over borders and corners, unless it would spoil what's there.
@@ -149,7 +168,7 @@ fn Painting.try_balloon(edit self, edit rng: random.Rng) {
   speaker = "N{@balloons.size.zero_pad(2)}"
   @add_balloon(x, y, speaker, home)
   is_over_borders = rng.chance(0.5)
-  strokes = tail.filter(((cx, cy)) => is_over_borders or @canvas[cy][cx] == ' ')
+  strokes = if is_over_borders { tail } else { @behind_borders(tail, rng.chance(0.5)) }
   for (cx, cy) in strokes { @write(cx, cy, stroke) }
   if strokes.size > 1 { @strokes.extend(strokes) }
   @write(name_x, name_y, speaker)
