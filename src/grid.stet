@@ -47,9 +47,10 @@ type Row { text: Text, cells: List<Cell> }
 // Rows keep their own lengths, so that one long line doesn't widen all the others.
 pub type Grid { first_line: Int, rows: List<Row> }
 
+// Every row ends with one space, however many were typed. A balloon that bulges has a corner there.
 fn Row.new(line: Str) -> Row {
   var text = "", cells = List<Cell>()
-  for character in unicode.graphemes(line) {
+  for character in unicode.graphemes(line.trim_end()) {
     if character == "\t" {
       for _ in 0..tab_width - cells.size % tab_width {
         cells.push(Cell { offset: text.size, ink: :blank })
@@ -69,7 +70,8 @@ fn Row.new(line: Str) -> Row {
     text.add(shown)
   }
 
-  Row { text, cells }
+  cells.push(Cell { offset: text.size, ink: :blank })
+  Row { text: text + " ", cells }
 }
 
 // `first_line` is where the page starts in its file, so that every point names a place in the file.
@@ -80,6 +82,7 @@ pub fn Grid.new(lines: [Str], first_line: Int = 0) -> Grid {
 fn Grid.cell(self, at: Point) -> Cell? { (try @rows.get(at.y - @first_line)).cells.get(at.x) }
 
 pub fn Grid.has(self, at: Point) -> Bool { @cell(at) is not none }
+pub fn Grid.has_line(self, y: Int) -> Bool { 0 <= y - @first_line < @rows.size }
 
 // The paper goes on in every direction, blank and free.
 pub fn Grid.ink(self, at: Point) -> Ink { @cell(at)?.ink else :blank }

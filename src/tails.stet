@@ -44,7 +44,9 @@ fn straight_on(grid: Grid, frames: [Rect], from: Point, way: Step) -> Stroke? {
       else => false
     }
 
-    is_gutter = is_behind and ink is :blank and grid.has(at) and panel_at(frames, at) is none
+    // A gutter across the page may be an empty line.
+    is_on_page = if way.dy == 0 { grid.has(at) } else { grid.has_line(at.y) }
+    is_gutter = is_behind and ink is :blank and is_on_page and panel_at(frames, at) is none
     if not is_crossed and not is_gutter { break }
     is_behind = true
     at = at.plus(way)
