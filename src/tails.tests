@@ -91,3 +91,16 @@ test "a tail needn't be drawn in a gutter, even if that's an empty line" {
     "+--------+",
   ]) == [(4, 8)]
 }
+
+test "an arrowhead may be drawn on a border" {
+  expect ends_in([
+    "+--------+ +------+",
+    "| .----. | |      |",
+    "| | Hi |---> ANA  |",
+    "| '----' | |      |",
+    "|   |    | +------+",
+    "+---v----+",
+    "|   BO   |",
+    "+--------+",
+  ]) == [(4, 6), (12, 2)]
+}
