@@ -141,13 +141,13 @@ fn Painting.behind_borders(self, tail: [(Int, Int)], skips_gutters: Bool) -> Lis
 // Puts a balloon anywhere, even over borders and corners, unless it would spoil what's there.
 fn Painting.try_balloon(edit self, edit rng: random.Rng) {
   (x, y) = (rng.below(page_width - 7), rng.below(page_height - 3))
-  (start_x, start_y, dx, dy, stroke) = [
-    (x + 3, y + 3, 0, 1, "|"),
-    (x + 3, y - 1, 0, -1, "|"),
-    (x + 7, y + 1, 1, 0, "-"),
-    (x - 1, y + 1, -1, 0, "-"),
-    (x + 3, y + 3, 1, 1, `\`),
-    (x + 3, y + 3, -1, 1, "/"),
+  (start_x, start_y, dx, dy, stroke, arrowhead) = [
+    (x + 3, y + 3, 0, 1, "|", "v"),
+    (x + 3, y - 1, 0, -1, "|", "^"),
+    (x + 7, y + 1, 1, 0, "-", ">"),
+    (x - 1, y + 1, -1, 0, "-", "<"),
+    (x + 3, y + 3, 1, 1, `\`, `\`),
+    (x + 3, y + 3, -1, 1, "/", "/"),
   ][rng.below(6)]
   length = rng.between(1, 12)
   tail = List.filled_by(length, at => (start_x + dx * at, start_y + dy * at))
@@ -161,15 +161,19 @@ fn Painting.try_balloon(edit self, edit rng: random.Rng) {
 
   // A tail may cross a border, but not run along one or through a corner.
   if tail.any(((cx, cy)) => [u8('+'), stroke[0]].has(@canvas[cy][cx])) { return }
-  if (name + [(tip_x, tip_y)]).any(((cx, cy)) => @canvas[cy][cx] != ' ') { return }
-  home = @panel_at(tip_x, tip_y) else return
-  if @panel_at(name_x, name_y) != home { return }
+  if name.any(((cx, cy)) => @canvas[cy][cx] != ' ') { return }
+
+  // Its tip may be on the border of the panel that it's entering.
+  home = @panel_at(name_x, name_y) else return
+  if @canvas[tip_y][tip_x] == ' ' and @panel_at(tip_x, tip_y) != home { return }
 
   speaker = "N{@balloons.size.zero_pad(2)}"
   @add_balloon(x, y, speaker, home)
   is_over_borders = rng.chance(0.5)
-  strokes = if is_over_borders { tail } else { @behind_borders(tail, rng.chance(0.5)) }
+  var strokes = if is_over_borders { copy tail } else { @behind_borders(tail, rng.chance(0.5)) }
+  strokes.push_unique((tip_x, tip_y))
   for (cx, cy) in strokes { @write(cx, cy, stroke) }
+  if rng.chance(0.5) { @write(tip_x, tip_y, arrowhead) }
   if strokes.size > 1 { @strokes.extend(strokes) }
   @write(name_x, name_y, speaker)
   @taken.extend(surroundings(tail + name))
