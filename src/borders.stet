@@ -28,7 +28,7 @@ data Stretch { length: Int, is_drawn: Bool }
 
 fn leads_to_joint(grid: Grid, from: Point, way: Step) -> Bool {
   var at = from
-  while not is_joint(grid, at) and grid.ink(at) is :line(_) { at = at.plus(way) }
+  while not is_joint(grid, at) and grid.ink(at).lets_through(way) { at = at.plus(way) }
   is_joint(grid, at)
 }
 
@@ -43,7 +43,7 @@ fn stretch_from(grid: Grid, from: Point, way: Step) -> Stretch? {
   var length = 1, is_drawn = false
   while not is_joint(grid, from.toward(way, length)) {
     ink = grid.ink(from.toward(way, length))
-    if ink is not :line(_) { return none }
+    if not ink.lets_through(way) { return none }
     if ink.runs(way) { is_drawn = true }
     length += 1
   }

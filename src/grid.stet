@@ -38,6 +38,12 @@ pub fn Ink.runs(self, way: Step) -> Bool {
   self is :line(along) and (along == way or along == way.reversed())
 }
 
+// A line that goes this way carries on under any other line, and under an arrowhead that crosses
+// it.
+pub fn Ink.lets_through(self, way: Step) -> Bool {
+  self is :line(_) or (self is :arrow(toward) and toward.dot(way) == 0)
+}
+
 // What a cell has turned out to be part of. Whatever stays free is a panel's description.
 pub type Role = free | balloon | border | tail | label
 

@@ -31,7 +31,7 @@ fn is_unused_rim(grid: Grid, at: Point) -> Bool {
 // Follows a line from a corner, and returns where it stops short of anything that could end it.
 fn break_in(grid: Grid, corner: Point, way: Step) -> Point? {
   var at = corner.plus(way)
-  while grid.role(at) is not :balloon and grid.ink(at) is :line(_) { at = at.plus(way) }
+  while grid.role(at) is not :balloon and grid.ink(at).lets_through(way) { at = at.plus(way) }
   if grid.role(at) is :balloon or grid.ink(at) is :corner { return none }
 
   // A line may run right off the top or the left of the file.
