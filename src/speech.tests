@@ -208,3 +208,8 @@ test "a dash or a bracket in a description isn't a loose tail" {
   page = page_with(["", description])
   expect page.warnings == [] and page.panels[0].description == description
 }
+
+test "an arrowhead that has come off its tail isn't a name" {
+  page = page_with(["     |", "", "     v", "    ANA"])
+  expect page.balloons[0].speakers == [] and page.warnings.size == 1
+}
