@@ -57,6 +57,7 @@ pub fn name(grid: Grid, frames: [Rect], tail: Tail) -> Name? {
     phrase = lettering.phrase_at(grid, at) else continue
     if panel_at(frames, at) != panel_at(frames, tail.end(frames)) { continue }
     if not phrase.text().char_list().any(c => unicode.is_letter(c) or c.is_digit()) { continue }
+    if phrase.is_line_art(grid) { continue }
 
     pointed_at = phrase.words.count(word => word.at.x <= at.x) - 1
     return name_in(phrase, pointed_at)
