@@ -120,3 +120,15 @@ test "a line that runs off the top or the left of the file is reported at its la
     fault: :broken_line,
   }
 }
+
+test "a broken border is reported if it could be a tail that leaves through a corner" {
+  expect warned_at([
+    "+----------------------+",
+    "| +---------+          |",
+    "| |   .----.|          |",
+    "| |   | Hi ||          |",
+    "+-+---'----'+-----x+---+",
+    "|           |      |   |",
+    "+-----------+------+---+",
+  ]) == [(12, 4)]
+}
