@@ -27,8 +27,9 @@ SPEC.md is a short brief. These are the choices that its owner is most likely to
 ## Other rules
 - A broken box stops the run before anything is printed, and only the first is reported.
 - A shared border may be broken so that one whole frame is left around both panels. They're then read
-  as one, with a warning at each `+` that no second border or tail meets, and at a `|` line that runs
-  from border to border. A piece that hangs from a balloon is also taken for its tail.
+  as one, with a warning at each `+` that no second border or tail meets, at a corner that a tail
+  runs through, and at a `|` line that runs from border to border. A piece that hangs from a balloon
+  is also taken for its tail.
 - A side of a host counts as showing where it's shared with an inset, if the host has writing of
   its own.
 - Columns beside a tall panel that share a gutter are read as a grid, in rows.

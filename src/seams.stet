@@ -4,8 +4,16 @@ import ./geometry { Point, Rect, compass, north, south }
 import ./grid { Grid }
 import ./page { Warning }
 
-// Returns each + on a border where no two sides meet, and no tail crosses.
-fn spare_corners(grid: Grid, frames: [Rect]) -> List<Point> {
+fn about(at: Point, sign: Str) -> Warning {
+  Warning { at, message: "{sign}, so two panels may have run together" }
+}
+
+fn has_tail(grid: Grid, corner: Point) -> Bool {
+  compass.any(way => grid.role(corner.plus(way)) is :tail and grid.ink(corner.plus(way)).runs(way))
+}
+
+// A + on a border is either where two sides meet, or where a tail crosses.
+fn odd_corners(grid: Grid, frames: [Rect]) -> List<Warning> {
   var on_ends = Set<Point>(), on_sides = Set<Point>()
   for frame in frames {
     for (at, _) in frame.outline() {
@@ -15,9 +23,16 @@ fn spare_corners(grid: Grid, frames: [Rect]) -> List<Point> {
     }
   }
 
-  on_ends.union(on_sides).keys().filter(at => {
-    on_ends.has(at) != on_sides.has(at) and not compass.any(way => grid.role(at.plus(way)) is :tail)
-  })
+  var found = List<Warning>()
+  for at in on_ends.union(on_sides) {
+    match (on_ends.has(at) and on_sides.has(at), has_tail(grid, at)) {
+      (false, false) => found.push(about(at, "no other border meets this +"))
+      (true, true) => found.push(about(at, "a line from this corner is taken for a tail"))
+      else => {}
+    }
+  }
+
+  found
 }
 
 // True if a line runs from just under one border down to another. Unlike a line across the page,
@@ -32,15 +47,8 @@ fn starts_divider(grid: Grid, top: Point) -> Bool {
 
 // The frames and the tails have to be marked on the grid.
 pub fn warnings(grid: Grid, frames: [Rect]) -> List<Warning> {
-  corners = spare_corners(grid, frames).map(at => Warning {
-    at,
-    message: "no other border meets this +, so two panels may have run together",
-  })
-
-  dividers = grid.points().filter(at => starts_divider(grid, at)).map(at => Warning {
-    at,
-    message: "this line has no + at its ends, so two panels may have run together",
-  })
-
-  (corners + dividers).sorted_by(warning => (warning.at.y, warning.at.x))
+  dividers = grid.points()
+    .filter(at => starts_divider(grid, at))
+    .map(at => about(at, "this line has no + at its ends"))
+  (odd_corners(grid, frames) + dividers).sorted_by(warning => (warning.at.y, warning.at.x))
 }
