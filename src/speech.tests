@@ -213,3 +213,14 @@ test "an arrowhead that has come off its tail isn't a name" {
   page = page_with(["     |", "", "     v", "    ANA"])
   expect page.balloons[0].speakers == [] and page.warnings.size == 1
 }
+
+test "the only name in capitals is the speaker, and the rest of its sentence is kept" {
+  (sentence, name) = each(
+    ("Enter ANA, running.", "ANA"),
+    ("BOT 12 runs.", "BOT 12"),
+    ("  MARA, 30s, waits.", "MARA"),
+    ("   ANA. A storm brews.", "ANA"),
+  )
+  page = page_with(["     |", sentence])
+  expect page.balloons[0].speakers == [name] and page.panels[0].description == sentence.trim()
+}
