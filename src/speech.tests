@@ -224,3 +224,19 @@ test "the only name in capitals is the speaker, and the rest of its sentence is 
   page = page_with(["     |", sentence])
   expect page.balloons[0].speakers == [name] and page.panels[0].description == sentence.trim()
 }
+
+test "a name in a sentence is the same from every column that points at it" {
+  before = each("Enter ", "Rain. ", "In 1985 ", "")
+  name = each("ANA", "OLD TOM", "DR. OH", "GUARD 2", "GUARD A", "NO. 6", "ÉVA")
+  after = each(" runs", ", 30s, waits", "; 9 of them", ". A storm", ", I think")
+  sentence = before + name + after
+  for column in before.size - 1..=before.size + name.char_count() {
+    var lines: List<Text> = [wide_rule]
+    for line in [".----.", "| Hi |", "'----'", " |"] {
+      lines.push(wide_row(margin + column - 1, line))
+    }
+
+    page = sketch.read((lines + [wide_row(margin, sentence), wide_rule]).join("\n"))[0]
+    expect page.balloons[0].speakers == [name] and page.panels[0].description == sentence
+  }
+}
