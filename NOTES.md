@@ -46,6 +46,8 @@ SPEC.md is a short brief. These are the choices that its owner is most likely to
   a warning. A tip that's drawn on a border is in the panel that it's entering.
 - A tail doesn't point through a border. One with no name gets a warning, and if its balloon has no
   other speaker, it's shown as spoken by "?".
+- A name in capitals includes a number after it, as in `GUARD 2`, but not past a comma. If a tail
+  points at a word that isn't in capitals, the name is all the writing up to the next two spaces.
 - Only `/` can be a written slash, and not `╱`. Borders, balloons and other tails are no part of a word
   beside it, but a lone `v` that touches it is a letter, as in `v/o`.
 - A balloon with several tails has all their speakers, and goes where the first tail with a name

@@ -28,17 +28,41 @@ fn is_capitals(word: Word) -> Bool {
     and not word.text.char_list().any(c => unicode.is_lower(c))
 }
 
-// In "Enter GUARD 2, running", the name is the words in capitals, with any number after them. If
-// the tail points at some other word, the name is the whole phrase.
-fn name_in(phrase: Phrase, pointed_at: Int) -> Name {
-  words = phrase.words
-  var from = 0, to = words.size
-  if is_capitals(words[pointed_at]) {
-    from = pointed_at
-    to = pointed_at + 1
-    while from > 0 and is_capitals(words[from - 1]) { from -= 1 }
-    while to < words.size and (is_capitals(words[to]) or words[to].text[0].is_digit()) { to += 1 }
+// True if a word goes on with the name that's just before it. The 30 in "ANA, 30, waits" doesn't,
+// and nor does the A in "ANA. A storm".
+fn continues_name(words: [Word], at: Int) -> Bool {
+  (before, word) = (words[at - 1].text, words[at])
+  mark = before[before.size - 1]
+  if not is_capitals(word) {
+    return word.text[0].is_digit() and (mark == '.' or not punctuation.has(mark))
   }
+
+  starts_clause =
+    word.text is "A" | "I" and words.get(at + 1) is some(next) and not is_capitals(next)
+  not (starts_clause and punctuation.has(mark))
+}
+
+// Returns each run of words in capitals, with any number after them, as its start and end.
+fn capital_runs(words: [Word]) -> List<(Int, Int)> {
+  var runs = List<(Int, Int)>()
+  for at, word in words {
+    if runs.last() is some((from, to)) and to == at and continues_name(words, at) {
+      runs[runs.size - 1] = (from, at + 1)
+    } else if is_capitals(word) {
+      runs.push((at, at + 1))
+    }
+  }
+
+  runs
+}
+
+// In "Enter GUARD 2, running", the name is GUARD 2 if the tail points at that, or at a space beside
+// it. If it points at some other word, the name is the whole phrase.
+fn name_in(phrase: Phrase, column: Int) -> Name {
+  words = phrase.words
+  (from, to) = capital_runs(words).first_where(((first, end)) => {
+    words[first].at.x - 1 <= column <= words[end - 1].at.x + words[end - 1].width
+  }) else (0, words.size)
 
   text = words[from..to].map(word => word.text).join(" ")
   Name {
@@ -59,8 +83,7 @@ pub fn name(grid: Grid, frames: [Rect], tail: Tail) -> Name? {
     if not phrase.text().char_list().any(c => unicode.is_letter(c) or c.is_digit()) { continue }
     if phrase.is_line_art(grid) { continue }
 
-    pointed_at = phrase.words.count(word => word.at.x <= at.x) - 1
-    return name_in(phrase, pointed_at)
+    return name_in(phrase, at.x)
   }
 
   none
