@@ -240,3 +240,8 @@ test "a name in a sentence is the same from every column that points at it" {
     expect page.balloons[0].speakers == [name] and page.panels[0].description == sentence
   }
 }
+
+test "a balloon that's joined to two others has both of their speakers" {
+  page = page_with(["", "     .-. .-. .-.", "AL <-|a|-|b|-|c|-> BO", "     '-' '-' '-'"])
+  expect page.balloons[1..].map(balloon => balloon.speakers) == [["AL"], ["BO", "AL"], ["BO"]]
+}
