@@ -52,6 +52,7 @@ SPEC.md is a short brief. These are the choices that its owner is most likely to
   beside it, but a lone `v` that touches it is a letter, as in `v/o`.
 - A balloon with several tails has all their speakers, and goes where the first tail with a name
   ends, clockwise from its top left corner. There's a warning if they end in different panels.
+  One with no tail of its own has those of all the balloons that it's joined to, the nearest first.
 - Numbers are compared within a page, which may start at any number. Repeated and skipped ones get
   a warning. So does a missing one, unless it's an inset's or the page has none at all.
 - The column shows its own labels in place of the writer's numbers, and doesn't repeat a speaker's

@@ -54,15 +54,30 @@ fn joined_to(grid: Grid, outlines: [Outline], tail: Tail) -> Int? {
   outlines.find_where(outline => outline.rect.has(ahead))
 }
 
-// A balloon whose only tails lead to other balloons goes on with what they say, so it takes their
-// tail and their speakers.
-fn share_tails(edit spoken: List<Balloon>, joins: [(Int, Int)]) {
-  while joins.first_where(((from, to)) => {
-    spoken[from].tail_ends.is_empty() and not spoken[to].tail_ends.is_empty()
-  }) is some((heir, source)) {
-    spoken[heir].tail_ends = spoken[source].tail_ends
-    spoken[heir].speakers = spoken[source].speakers
+// Returns the balloons with tails that `heir` leads to, directly or through others that have none.
+// `joins` has the balloons that each one's lines run into.
+fn sources_of(spoken: [Balloon], joins: [List<Int>], heir: Int) -> List<Int> {
+  var reached: List<Int> = [heir], seen = Set.of([heir]), done = 0
+  while reached.get(done) is some(balloon) {
+    done += 1
+    if not spoken[balloon].tail_ends.is_empty() { continue }
+    reached.extend(joins[balloon].filter(other => not seen.has(other)))
+    seen.extend(joins[balloon])
   }
+
+  reached.filter(balloon => not spoken[balloon].tail_ends.is_empty())
+}
+
+// A balloon whose only tails lead to other balloons goes on with what they say, so it takes their
+// tails and their speakers. As with its own, a tail with a name comes first.
+fn with_shared_tails(spoken: [Balloon], joins: [List<Int>], at: Int) -> Balloon {
+  var balloon = Balloon { ..spoken[at], tail_ends: [], speakers: [] }
+  for source in sources_of(spoken, joins, at).sorted_by(each => spoken[each].speakers.is_empty()) {
+    balloon.tail_ends.extend(spoken[source].tail_ends)
+    for name in spoken[source].speakers { balloon.speakers.push_unique(name) }
+  }
+
+  balloon
 }
 
 // Names that stand alone are marked, so that they don't turn up in the descriptions as well.
@@ -72,12 +87,13 @@ pub fn attribute(
   outlines: [Outline],
   all_tails: [List<Tail>],
 ) -> List<Balloon> {
-  var spoken = List<Balloon>(), labels = List<lettering.Word>(), joins = List<(Int, Int)>()
+  var spoken = List<Balloon>(), labels = List<lettering.Word>()
+  var joins = List.filled(outlines.size, List<Int>())
   for at, outline in outlines {
     var balloon = Balloon { rect: outline.rect, text: outline.text }
     for tail in all_tails[at] {
       if joined_to(grid, outlines, tail) is some(other) and other != at {
-        joins.push((at, other))
+        joins[at].push_unique(other)
         continue
       }
 
@@ -99,7 +115,6 @@ pub fn attribute(
     spoken.push(balloon)
   }
 
-  share_tails(edit spoken, joins)
   for word in labels { lettering.mark_label(edit grid, word) }
-  spoken
+  List.filled_by(spoken.size, at => with_shared_tails(spoken, joins, at))
 }
