@@ -39,3 +39,8 @@ test "the gutter between two balloons isn't a third" {
     "--'---'------'---'--",
   ]).map(outline => outline.text) == ["A", "B"]
 }
+
+test "dialogue that fills a ( ) balloon keeps its first and last characters" {
+  text = each("--no, I--", "(sighing)")
+  expect found_in([" .-------.", "({text})", " '-------'"]).map(outline => outline.text) == [text]
+}
