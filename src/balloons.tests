@@ -44,3 +44,19 @@ test "dialogue that fills a ( ) balloon keeps its first and last characters" {
   text = each("--no, I--", "(sighing)")
   expect found_in([" .-------.", "({text})", " '-------'"]).map(outline => outline.text) == [text]
 }
+
+type Letter = Int where 0 <= it < 14
+type Line = List<Letter> where 3 <= it.size <= 6
+
+test "a balloon has just what's written between its sides" (letters: Line, bulges: Bool) {
+  line = letters.map(letter => "{Char(`a -+|/\()<>v.'`[letter])}").join("")
+  rim = "-".repeat(line.size - 2)
+  lines: List<Text> = if bulges {
+    [" .{rim}.", "({line})", " '{rim}'"]
+  } else {
+    [".-{rim}-.", "|{line}|", "'-{rim}-'"]
+  }
+
+  expect found_in(lines.map(each => each[..])).map(outline => outline.text)
+    == [line.words().list().join(" ")]
+}
