@@ -30,6 +30,14 @@ fn close(grid: Grid, start: Point, right: Int, bulge: Int) -> Rect? {
   none
 }
 
+// Dialogue that fills a ( ) balloon may begin and end with what could be straight sides.
+fn is_in_brackets(grid: Grid, start: Point, right: Int) -> Bool {
+  [(start.x - 1, "("), (right + 1, ")")].all(((x, bracket)) => {
+    at = Point { x, y: start.y + 1 }
+    grid.has(at) and grid.text(at, 1) == bracket
+  })
+}
+
 // Returns where the top rim that begins at `start` ends.
 fn top_rim_end(grid: Grid, start: Point) -> Point? {
   if grid.ink(start) is not :top_round or not grid.ink(start.plus(east)).runs(east) { return none }
@@ -74,7 +82,8 @@ pub fn find(edit grid: Grid) -> List<Outline> {
     // The space between two balloons on the same borders has round corners too.
     if rim_ends.has(start) { continue }
     end = top_rim_end(grid, start) else continue
-    for bulge in [0, 1] {
+    bulges = if is_in_brackets(grid, start, end.x) { [1, 0] } else { [0, 1] }
+    for bulge in bulges {
       rect = close(grid, start, end.x, bulge) else continue
       cover(edit grid, rect, bulge)
       outlines.push(Outline { rect, text: text_in(grid, rect) })
