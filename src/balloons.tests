@@ -60,3 +60,13 @@ test "a balloon has just what's written between its sides" (letters: Line, bulge
   expect found_in(lines.map(each => each[..])).map(outline => outline.text)
     == [line.words().list().join(" ")]
 }
+
+test "no-break and full-width spaces that pad a balloon are no part of its dialogue" {
+  pad = each("\u{a0}\u{a0}", "\u{3000}")
+  expect found_in([
+    ".-----------.",
+    "|{pad}Quoi\u{a0}? {pad}|",
+    "|{pad}Oh.{pad}{pad}{pad}|",
+    "'-----------'",
+  ]).map(outline => outline.text) == ["Quoi\u{a0}? Oh."]
+}
