@@ -1,4 +1,5 @@
 // Finds the balloons, which are boxes with round corners. They lie on top of everything else.
+import unicode
 import ./geometry { Point, Rect, east }
 import ./grid { Grid, Ink }
 import ./mistakes { Mistake }
@@ -51,14 +52,15 @@ fn top_rim_end(grid: Grid, start: Point) -> Point? {
   end
 }
 
+// A no-break or full-width space is only kept where it joins two words.
 fn text_in(grid: Grid, rect: Rect) -> Text {
   var words = List<Text>()
   for y in rect.top + 1..rect.bottom {
     line = grid.text(Point { x: rect.left + 1, y }, rect.right - rect.left - 1)
-    for word in line.words() { words.push(word) }
+    for word in line.words() { words.push(unicode.trim(word)) }
   }
 
-  words.join(" ")
+  words.filter(word => not word.is_empty()).join(" ")
 }
 
 fn cover(edit grid: Grid, rect: Rect, bulge: Int) {
