@@ -32,3 +32,8 @@ test "headings split the pages, whatever the line endings" {
   expect pages.map(page => page.panels.size) == [0, 1, 1]
   expect pages[2].panels[0].frame.top == 5
 }
+
+test "a direction mark doesn't push a border out of line" {
+  page = only_page(["+------+", "| Da\u{200e}wn |", "+------+"])
+  expect page.panels[0].description == "Dawn"
+}
