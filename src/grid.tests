@@ -26,3 +26,12 @@ test "there's blank paper around the sketch" {
 test "control characters can't reach the terminal" {
   expect Grid(["a\u{1b}b"]).text(at(0), 3) == "a\u{fffd}b"
 }
+
+test "no character shifts what follows it from where a terminal shows it" {
+  for code in u32(0xa0)..0x3100 {
+    character = Char.of(code) else continue
+    if character is '\u{2028}' | '\u{2029}' { continue }  // These are control characters.
+    before = "a{character}b"
+    expect Grid(["{before}|"]).ink(at(unicode.display_width(before))).runs(north)
+  }
+}
