@@ -64,4 +64,5 @@ SPEC.md is a short brief. These are the choices that its owner is most likely to
   gutter.
 - A page with neither panels nor a title isn't counted. A balloon on a page with no panels is an error.
 - A word is only broken if it's wider than a line, and so is a run of letters that join up.
-- Tabs stop at every eighth column, and control characters are shown as U+FFFD.
+- Tabs stop at every eighth column, and control characters are shown as U+FFFD. Invisible direction
+  marks in a drawing are dropped.

@@ -53,10 +53,17 @@ type Row { text: Text, cells: List<Cell> }
 // Rows keep their own lengths, so that one long line doesn't widen all the others.
 pub type Grid { first_line: Int, rows: List<Row> }
 
+// These take no column, and aren't safe to print.
+fn is_direction_mark(character: Char) -> Bool {
+  character is '\u{61c}' | '\u{200e}' | '\u{200f}' | '\u{202a}'..='\u{202e}'
+    | '\u{2066}'..='\u{2069}'
+}
+
 // Every row ends with one space, however many were typed. A balloon that bulges has a corner there.
 fn Row.new(line: Str) -> Row {
   var text = "", cells = List<Cell>()
   for character in unicode.graphemes(line.trim_end()) {
+    if character.char_list().all(each => is_direction_mark(each)) { continue }
     if character == "\t" {
       for _ in 0..tab_width - cells.size % tab_width {
         cells.push(Cell { offset: text.size, ink: :blank })
