@@ -36,3 +36,9 @@ expect_text err 'no such file or folder'
 
 expect_exit 0 "$PROGRAM" --help
 expect_text out usage
+
+# Lost warnings are lost output, though the column is still written.
+if [ -w /dev/full ]; then
+  expect_exit 3 sh -c '"$0" "$1" 2> /dev/full' "$PROGRAM" "$examples/lighthouse.txt"
+  diff "$examples/lighthouse.out" out
+fi
