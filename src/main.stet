@@ -53,6 +53,11 @@ fn main() -> u8 {
     print_warnings(warnings: recut.warnings) called and print_column(recut.column) called
   }
 
+  // Unless it was asked for help, it only exits with 0 if all of that was written.
+  claim if result == 0 and cli.report never called {
+    print_column returned _ and every Stderr.write returned outcome { outcome is :done }
+  }
+
   claim print_column.calls.size <= 1
   claim if print_column failed _ { result == output_lost }
   claim never uses Stdout except [print_column, cli.read, cli.report]
