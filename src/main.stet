@@ -25,14 +25,24 @@ const output_lost: u8 = 3
 // Editors can jump to a place that's written this way.
 fn place(name: Str, at: Point) -> Text { "{name}:{at.y + 1}:{at.x + 1}" }
 
-fn print_warnings(name: Str, warnings: [Warning]) {
-  claim every warning in warnings {
-    any io.print_error(line) returned _ { line.ends_with(warning.message) }
+// Returns false if any of them was lost. Their text has no control characters.
+fn print_warnings(name: Str, warnings: [Warning]) -> Bool {
+  claim if result {
+    every warning in warnings {
+      any Stderr.write(line) returned :done { line.ends_with(warning.message + "\n") }
+    }
+  }
+
+  claim if result {
+    every Stderr.write returned outcome { outcome is :done }
   }
 
   for warning in warnings {
-    io.print_error("{place(name, warning.at)}: warning: {warning.message}")
+    line = "{place(name, warning.at)}: warning: {warning.message}\n"
+    if Stderr.write(line) is not :done { return false }
   }
+
+  true
 }
 
 fn print_column(column: Str) fails io.Error {
@@ -42,6 +52,8 @@ fn print_column(column: Str) fails io.Error {
 }
 
 fn stop(exit_code: u8, source: Str, message: Str) -> u8 {
+  claim result == exit_code
+
   io.print_error("{source}: error: {message}")
   exit_code
 }
@@ -58,6 +70,7 @@ fn main() -> u8 {
     print_column returned _ and every Stderr.write returned outcome { outcome is :done }
   }
 
+  claim if print_warnings returned false { result != 0 }
   claim print_column.calls.size <= 1
   claim if print_column failed _ { result == output_lost }
   claim never uses Stdout except [print_column, cli.read, cli.report]
@@ -78,11 +91,11 @@ fn main() -> u8 {
   }
 
   // The warnings go first, so that they aren't lost if the column's reader goes away.
-  print_warnings(name, cut.warnings)
+  has_warned = print_warnings(name, cut.warnings)
 
   print_column(cut.column) catch e {
     return io.report(output_lost, "recut: the output is incomplete: {e}")
   }
 
-  0
+  if has_warned { 0 } else { output_lost }
 }

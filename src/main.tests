@@ -72,3 +72,10 @@ test "a reader that goes away ends the tool with 141" with scenarios {
     expect process.wait_for_exit(1m) == 141
   })
 }
+
+test "a warning can't carry a control character to the terminal" with scenarios {
+  with_tool(() => {
+    expect run_command("", input: "+-+ \u{1b}c\n|a|\n+-+\n").stderr
+      == "<stdin>:1:5: warning: \"\u{fffd}c\" is outside every panel, and is left out\n"
+  })
+}
