@@ -28,3 +28,22 @@ awk 'BEGIN {
 [ ! -s err ]
 [ "$(grep -c '^| \[' out)" = 10000 ]
 [ "$(grep -c '^| A:' out)" = 10000 ]
+
+# In each of these 1,000 rows, a guess at what the balloons hide has to be taken back.
+awk 'BEGIN {
+  for (row = 0; row < 1000; row++) {
+    print "+--.---.---------+"
+    print "|  | A |         |"
+    print "|  `---`         |"
+    print "|    +------+    |"
+    print "|    |      |    |"
+    print "|    +------+    |"
+    print "|         .---.  |"
+    print "|         | B |  |"
+    print "+---------`---`--+"
+    print ""
+  }
+}' > scroll
+timeout 30 "$PROGRAM" scroll > out 2> err
+[ "$(grep -c '^| \[' out)" = 1000 ]
+[ "$(grep -c '^| | \[' out)" = 1000 ]
