@@ -186,18 +186,25 @@ fn is_overlap(rect: Rect, rects: [Rect]) -> Bool {
   cornered.any(one => around.any(other => one.overlap(other) == rect))
 }
 
-// Marks the cells that frames are drawn with, and returns the frames from front to back. An inset
-// is in front of the panel around it. The balloons have to be marked on the grid already.
-pub fn find(edit grid: Grid) -> List<Rect> {
-  Reading { borders: lines, frames: found, .. } = best_reading(grid)
-  for frame in found {
+fn mark_borders(edit grid: Grid, reading: Reading) {
+  for frame in reading.frames {
     for (at, way) in frame.outline() {
       is_own_ink = grid.ink(at) is :corner or grid.ink(at).runs(way)
-      if lines.runs(at, way) or lines.runs(at, way.reversed()) {
+      if reading.borders.runs(at, way) or reading.borders.runs(at, way.reversed()) {
         if is_own_ink and grid.role(at) is :free { grid.mark(at, :border) }
       }
     }
   }
+}
 
-  found.filter(frame => not is_overlap(frame, found))
+// Marks the cells that frames are drawn with, and returns the frames from front to back. An inset
+// is in front of the panel around it. The balloons have to be marked on the grid already.
+pub fn find(edit grid: Grid) -> List<Rect> {
+  // Each band is read alone, so that taking back a guess doesn't read the whole page again.
+  readings = grid.bands().map(band => best_reading(band))
+  for reading in readings { mark_borders(edit grid, reading) }
+
+  readings.flat_map(
+    reading => reading.frames.filter(frame => not is_overlap(frame, reading.frames))
+  )
 }

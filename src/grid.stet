@@ -105,6 +105,21 @@ pub fn Grid.mark(edit self, at: Point, role: Role) {
   @rows[at.y - @first_line].cells[at.x].role = role
 }
 
+// Cuts the page at its empty lines, which no box can cross.
+pub fn Grid.bands(self) -> List<Grid> {
+  var bands = List<Grid>(), start = 0
+  for end in 0..=@rows.size {
+    if @rows.get(end) is some(row) and not row.text.is_blank() { continue }
+    if start < end {
+      bands.push(Grid { first_line: @first_line + start, rows: copy @rows[start..end] })
+    }
+
+    start = end + 1
+  }
+
+  bands
+}
+
 // Lists every cell, line by line.
 pub fn Grid.points(self) -> List<Point> {
   var points = List<Point>()
