@@ -29,9 +29,9 @@ awk 'BEGIN {
 [ "$(grep -c '^| \[' out)" = 10000 ]
 [ "$(grep -c '^| A:' out)" = 10000 ]
 
-# In each of these 1,000 rows, a guess at what the balloons hide has to be taken back.
+# In each of these 3,000 rows, a guess at what the balloons hide has to be taken back.
 awk 'BEGIN {
-  for (row = 0; row < 1000; row++) {
+  for (row = 0; row < 3000; row++) {
     print "+--.---.---------+"
     print "|  | A |         |"
     print "|  `---`         |"
@@ -45,5 +45,5 @@ awk 'BEGIN {
   }
 }' > scroll
 timeout 30 "$PROGRAM" scroll > out 2> err
-[ "$(grep -c '^| \[' out)" = 1000 ]
-[ "$(grep -c '^| | \[' out)" = 1000 ]
+[ "$(grep -c '^| \[' out)" = 3000 ]
+[ "$(grep -c '^| | \[' out)" = 3000 ]
