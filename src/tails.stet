@@ -32,6 +32,14 @@ fn stroke_at(grid: Grid, at: Point, way: Step) -> Stroke? {
   Stroke { at, way: try ways.first_where(each => each.dot(way) > 0) }
 }
 
+// A gutter across the page may be an empty line, so it goes as far to each side as the panels do.
+fn is_in_gutter(grid: Grid, frames: [Rect], at: Point) -> Bool {
+  grid.has_line(at.y)
+    and frames.any(frame => frame.left <= at.x)
+    and frames.any(frame => at.x <= frame.right)
+    and panel_at(frames, at) is none
+}
+
 // A tail that goes straight on may pass behind borders and other tails, and needn't be drawn in the
 // gutters.
 fn straight_on(grid: Grid, frames: [Rect], from: Point, way: Step) -> Stroke? {
@@ -44,9 +52,7 @@ fn straight_on(grid: Grid, frames: [Rect], from: Point, way: Step) -> Stroke? {
       else => false
     }
 
-    // A gutter across the page may be an empty line.
-    is_on_page = if way.dy == 0 { grid.has(at) } else { grid.has_line(at.y) }
-    is_gutter = is_behind and ink is :blank and is_on_page and panel_at(frames, at) is none
+    is_gutter = is_behind and ink is :blank and is_in_gutter(grid, frames, at)
     if not is_crossed and not is_gutter { break }
     is_behind = true
     at = at.plus(way)
