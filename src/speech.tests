@@ -204,7 +204,16 @@ test "a tail that has come loose is reported, even if it's on its name's line" {
 }
 
 test "a dash or a bracket in a description isn't a loose tail" {
-  description = each("- rain", "Wait--", "Roof - night --", "<sigh>", "Zoom -> door", "van of Liv")
+  description = each(
+    "- rain",
+    "Wait--",
+    "Roof - night --",
+    "<sigh>",
+    "<<Oui>>",
+    "Bo ^_^",
+    "Zoom -> door",
+    "van of Liv",
+  )
   page = page_with(["", description])
   expect page.warnings == [] and page.panels[0].description == description
 }

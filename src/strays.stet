@@ -30,7 +30,7 @@ fn stray_at(grid: Grid, end: Point, inward: Step) -> Warning? {
 
   at = if inward == east { end } else { end.toward(west, width - 1) }
   text = grid.text(at, width)
-  is_punctuation = text is "-" | "--" | "<" | ">"
+  is_punctuation = text is "-" | "--" or text.bytes.all(byte => byte is '<' | '>' | '^')
   if is_punctuation and not is_near_speech(grid, end, inward.reversed()) { return none }
 
   Warning {
