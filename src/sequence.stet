@@ -133,6 +133,7 @@ pub fn of(page: Page, page_number: Int) -> Sequence {
 
   claim every shot in result.shots { is_from_top_left(page.balloons, shot.balloons) }
   claim insets.finds_insets(page.frames(), result.hosts)
+  claim result.page_number == page_number
 
   frames = page.frames()
   hosts = insets.hosts_of(frames)
