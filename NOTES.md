@@ -11,6 +11,22 @@ SPEC.md is a short brief. These are the choices that its owner is most likely to
 - **Should more writing be kept from being a tail?** The rule in README.md covers only a slash with no
   second stroke. So next to a balloon, the `//` in `http://` and the `-/` in `pre-/post` can still be
   tails, and so can slashes that line up on two lines, even across a gutter, and the `v` in `(v.o.)`.
+  So can a `\` or a `|`. Under a caption, `Sign: http://a.b` makes it speech by `Sign: http`, and the
+  lines `Ana w/ baby` and `Bo w/ knife` make it speech by `Bo w`, both with no warning. `(v.o.)` loses
+  its `v`, with a warning. The alternative is that no tail may begin inside a word.
+- **Should a tail warn if it points at a sentence?** If it points at a word that isn't in capitals, all
+  of the phrase is the speaker and leaves the description, as `BO's hand shakes` does. We don't warn,
+  since `Old man` and `BO's mother` look the same.
+- **Is a year a panel's number?** `1985. A cold night` is numbered 1985, so the year isn't printed. The
+  alternative is that a number has three digits at most.
+- **Is a mark in a balloon's outline a tail?** We say no, so `'--v--'` over a name is a caption, with no
+  warning. The alternative is a tail that ends there.
+- **May a tail be drawn with a `+` at each crossing?** A `+` means that borders meet, so two such tails
+  across one gutter, or one across a whole panel, close a box, and the sketch is refused. Two tails that
+  cross at a `+` turn there. The alternative is to follow lines with arrowheads before any borders.
+- **Is a line between two balloons a border, if both lie over a panel's borders?** We say so, and it
+  cuts that panel in two. The alternative is that it joins the balloons, and that a border needs a `+`
+  that shows.
 
 ## Rules that must always hold
 1. Every panel and every balloon appears exactly once in the sequence.

@@ -9,7 +9,8 @@ the layout disagrees with the writer's numbers.
     tmp/recut examples/lighthouse.txt --width 28   # the column is 36 wide unless you say
 
 The column goes to standard output, and warnings go to standard error. The exit code is 0 even with
-warnings, 1 for a broken sketch, 2 for a wrong option or an unreadable file, and 3 if output was lost.
+warnings, 1 for a broken sketch, 2 for a wrong option or an unreadable file, and 3 if the column or
+a warning couldn't be written.
 
 ## Drawing a page
 
@@ -99,7 +100,8 @@ crash. From there, this is proved.
 - That column is what's written to standard output, once, or else the exit code isn't 0. Only `--help`
   and the like write anything else there.
 
-**The warnings.** Each of these gets one, at its own place, and it's written to standard error:
+**The warnings.** Each of these gets one, at its own place. It's written to standard error, or else
+the exit code isn't 0.
 - A panel that doesn't clearly follow all those before it, among the page's own panels or among one
   host's insets. So does a balloon, among its panel's. This check flags nothing else, and two orders
   that it passes never have the same two boxes the opposite way round.
@@ -112,7 +114,8 @@ crash. From there, this is proved.
 
 **The rest is only tested:**
 - Finding boxes, tails, names and numbers in the text, which panel is in front, and which of a
-  balloon's tails counts. That includes reporting a broken box, and telling a slash from a tail.
+  balloon's tails counts. That includes reporting a broken box or a loose tail, and telling a slash
+  from a tail.
 - The order that the gutters give, and finding wide gutters.
 - That the column fits its width, how it's framed, and that a `+`, `-` or `|` in a text is kept.
 - The other warnings, most of each one's wording, printing its line and column, and that there are
@@ -120,9 +123,15 @@ crash. From there, this is proved.
 - Reading the file and the options.
 
 The tests paint random pages with a known reading, and expect the exact column and warnings. Those
-have descriptions, captions, wrong numbers, grids, wide gutters, pinwheels, and insets that nest or
-break out. The tests also damage them, slide balloons past random descriptions, and run 10,000 panels.
+have descriptions, captions, arrowheads, wrong numbers, grids, wide gutters, pinwheels, and insets that
+nest or break out. The tests also damage their borders and tails, slide balloons past random
+descriptions, and run 10,000 panels.
 
-**Known to fail.** Where balloons hide much of a border, the guess at what's behind them can be wrong.
-In a run of 100,000 random pages, four were refused, and one gained a blank panel, with a warning. In
-80,000 slips of the keyboard, one turned a page into another valid drawing, and so merged two panels.
+**Known to fail.**
+- Where balloons hide much of a border, or lie in line between two corners, the guess at what's behind
+  them can be wrong. Of 100,000 random pages, seven were refused, and one gained a blank panel, with a
+  warning.
+- A slip can turn a page into another valid drawing. Of 80,000, four merged two panels with no warning
+  of that. A letter typed over a border between two balloons reads as a name with two tails, and one
+  typed between two corners reads as writing. Numbering the panels will usually show it.
+- Many such guesses are slow if there's no empty line between the rows: 400 rows of them take about 15 s.
