@@ -338,3 +338,129 @@ test "a slash or a hyphen between two balloons doesn't cut its panel in two" {
     """
   expect column_of(drawn).contains("| [1.3] {description} ")
 }
+
+test "a v in a description doesn't turn a caption into speech" {
+  drawn = """
+    +------------------------+ +------------------------+
+    | .-------------.        | | .-------------.        |
+    | | Years later |        | | | The big day |        |
+    | '-------------'        | | '-------------'        |
+    | 1. Ana (v.o.) talks    | | 2. Ana v. Bo           |
+    +------------------------+ +------------------------+
+    """
+  expect column_of(drawn) == """
+    == Page 1 ==
+
+    +----------------------------------+
+    | [1.1] Ana (v.o.) talks           |
+    |                                  |
+    | .-------------.                  |
+    | | Years later |                  |
+    | '-------------'                  |
+    +----------------------------------+
+
+    +----------------------------------+
+    | [1.2] Ana v. Bo                  |
+    |                                  |
+    | .-------------.                  |
+    | | The big day |                  |
+    | '-------------'                  |
+    +----------------------------------+
+    """
+}
+
+test "a web address or a hyphen beside a slash doesn't turn a caption into speech" {
+  drawn = """
+    +-----------------------+ +------------------+ +------------------+
+    | 1. ref http://x.org/a | | .-------------.  | | .-------------.  |
+    | .-------------.       | | | Next day    |  | | | Long before |  |
+    | | Years later |       | | '-------------'  | | '-------------'  |
+    | '-------------'       | | 2. On http://a.b | | 3. pre-/post war |
+    +-----------------------+ +------------------+ +------------------+
+    """
+  expect column_of(drawn) == """
+    == Page 1 ==
+
+    +----------------------------------+
+    | [1.1] ref http://x.org/a         |
+    |                                  |
+    | .-------------.                  |
+    | | Years later |                  |
+    | '-------------'                  |
+    +----------------------------------+
+
+    +----------------------------------+
+    | [1.2] On http://a.b              |
+    |                                  |
+    | .----------.                     |
+    | | Next day |                     |
+    | '----------'                     |
+    +----------------------------------+
+
+    +----------------------------------+
+    | [1.3] pre-/post war              |
+    |                                  |
+    | .-------------.                  |
+    | | Long before |                  |
+    | '-------------'                  |
+    +----------------------------------+
+    """
+}
+
+test "slashes that line up in a description don't turn a caption into speech" {
+  drawn = """
+    +--------------------------+
+    | .-------------.          |
+    | | Years later |          |
+    | '-------------'          |
+    | Ana w/ baby              |
+    | Bo w/ knife              |
+    +--------------------------+
+    """
+  expect column_of(drawn) == """
+    == Page 1 ==
+
+    +----------------------------------+
+    | [1.1] Ana w/ baby Bo w/ knife    |
+    |                                  |
+    | .-------------.                  |
+    | | Years later |                  |
+    | '-------------'                  |
+    +----------------------------------+
+    """
+}
+
+test "a dash or a backslash that touches its name is a tail, and so is a v on its own" {
+  drawn = """
+    +--------------------------------------+
+    | 1. Three friends                     |
+    |      .-----.    .-----.   .-----.    |
+    | ANA--| Hi. |    | Oh. |   | No. |    |
+    |      '-----'    '-----'   '-----'    |
+    |                    \\BO       v       |
+    |                              CY      |
+    +--------------------------------------+
+    """
+  expect column_of(drawn) == """
+    == Page 1 ==
+
+    +----------------------------------+
+    | [1.1] Three friends              |
+    |                                  |
+    | ANA:                             |
+    | .-----.                          |
+    | | Hi. |                          |
+    | '-----'                          |
+    |                                  |
+    | BO:                              |
+    | .-----.                          |
+    | | Oh. |                          |
+    | '-----'                          |
+    |                                  |
+    | CY:                              |
+    | .-----.                          |
+    | | No. |                          |
+    | '-----'                          |
+    +----------------------------------+
+    """
+}
