@@ -64,15 +64,8 @@ fn surroundings(cells: [(Int, Int)]) -> List<(Int, Int)> {
 // These have every character that a drawing is made of, where it's only writing.
 const phrases = [
   "rain", "A wet roof.", "Bo w/ knife", "day / night", "INT./EXT.", "well-lit", "(dusk)", "it's 9",
-  "over a van", "so...", "2 + 2", "'Al' waits",
+  "over a van", "so...", "2 + 2", "'Al' waits", "Ana (v.o.)", "Al v. Bo", "http://a.b", "pre-/post",
 ]
-
-// By README.md, a slash is a tail if it has a second stroke, even one that's across a gutter.
-fn Painting.lines_up_with_slash(self, x: Int, y: Int) -> Bool {
-  List
-    .filled_by(33, at => (x + at / 3 - 5 + at % 3 - 1, y - at / 3 + 5))
-    .any(((cx, cy)) => @canvas.get(cy)?.get(cx) == '/')
-}
 
 // Writes on some of a panel's lines, from the top down.
 fn Painting.describe(edit self, edit rng: random.Rng, panel: Int) {
@@ -84,7 +77,6 @@ fn Painting.describe(edit self, edit rng: random.Rng, panel: Int) {
     x = rng.between(area.x + 1, area.right() - phrase.size)
     cells = List.filled_by(phrase.size, at => (x + at, y))
     if cells.any(((cx, cy)) => @taken.has((cx, cy)) or @panel_at(cx, cy) != panel) { continue }
-    if phrase.find('/') is some(at) and @lines_up_with_slash(x + at, y) { continue }
     @write(x, y, phrase)
     @taken.extend(cells)
     @near_writing.extend(surroundings(cells))

@@ -106,7 +106,7 @@ test "a word beside a slash counts, even if a v in it is taken for a tail" {
   expect speakers_of([" Ana / v.o."]) == []
 }
 
-// Words are joined into a description, in which every slash touches one or stands between two.
+// Words are joined into a description, in which every slash and every v is in writing.
 table Written | text: Str {
   initial     | "w"
   name        | "ANA"
@@ -121,6 +121,10 @@ table Written | text: Str {
   numeral     | "٣"
   voice_over  | "v/o"
   video       | "a/v"
+  dotted      | "v.o."
+  aside       | "(v.o.)"
+  verses      | "vv."
+  vehicle     | "van"
 }
 
 table Joint | text: Str {
@@ -129,6 +133,12 @@ table Joint | text: Str {
   trailing  | "/ "
   leading   | " /"
   spaced    | " / "
+  address   | "://"
+  prefix    | "-/"
+  doubled   | " // "
+  dashed    | " -/ "
+  versus    | " v "
+  court     | " v. "
 }
 
 type MoreWords = List<(Joint, Written)> where 1 <= it.size <= 3
@@ -139,12 +149,15 @@ fn joined(first: Written, more: MoreWords) -> Text {
 
 // The margin leaves room for a balloon to lie wholly to the left of the description.
 const margin = 8
-const wide_rule = "+" + "-".repeat(50) + "+"
+const wide = 60
+const wide_rule = "+" + "-".repeat(wide) + "+"
 
-fn wide_row(indent: Int, text: Str) -> Text { "|{unicode.pad_end(" ".repeat(indent) + text, 50)}|" }
+fn wide_row(indent: Int, text: Str) -> Text {
+  "|{unicode.pad_end(" ".repeat(indent) + text, wide)}|"
+}
 
 // A balloon slides along over the description and a caption under it, in its panel or the next.
-test "a description with slashes changes no balloon, and comes out whole" (
+test "a description with strokes in it changes no balloon, and comes out whole" (
   first: Written,
   more: MoreWords,
   has_border_above: Bool,
@@ -168,6 +181,31 @@ test "a description with slashes changes no balloon, and comes out whole" (
   }
 }
 
+// The second line slides along under the first, so that their strokes line up in every way.
+test "two lines of description change no caption, and come out whole" (
+  upper: (Written, Joint, Written),
+  lower: (Written, Joint, Written),
+  has_border_between: Bool,
+) {
+  first = joined(upper.0, [(upper.1, upper.2)])
+  second = joined(lower.0, [(lower.1, lower.2)])
+  rim = "-".repeat(wide - 2)
+  caption = [".{rim}.", "|{"So".pad_end(rim.size)}|", "'{rim}'"].map(line => wide_row(0, line))
+  for indent in 0..=2 * 18 {
+    var lines: List<Text> = [wide_rule]
+    lines.extend(caption)
+    lines.push(wide_row(18, first))
+    if has_border_between { lines.push(wide_rule) }
+    lines.push(wide_row(indent, second))
+    lines.extend(caption)
+    lines.push(wide_rule)
+
+    page = sketch.read(lines.join("\n"))[0]
+    expect page.balloons.map(balloon => balloon.tail_ends) == [[], []] and page.warnings == []
+    expect page.panels.map(panel => panel.description).join(" ") == "{first} {second}"
+  }
+}
+
 // Two balloons hide all of a panel's height but the description's line. The panels above have their
 // gutter in line with each of the slashes in turn, so that their sides could seem to run on.
 test "a description with slashes changes no panel" (first: Written, more: MoreWords) {
@@ -176,7 +214,7 @@ test "a description with slashes changes no panel" (first: Written, more: MoreWo
   for at, byte in description.bytes {
     if byte != '/' { continue }
     left = margin + unicode.display_width(description[..at])
-    split = "+{"-".repeat(left)}{corners}{"-".repeat(50 - left - corners.size)}+"
+    split = "+{"-".repeat(left)}{corners}{"-".repeat(wide - left - corners.size)}+"
     page = sketch.read(
       [
         split,
