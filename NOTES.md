@@ -8,12 +8,6 @@ SPEC.md is a short brief. These are the choices that its owner is most likely to
 - **Are any comics read from right to left?** We assume not.
 - **Is a stack of panels to the left of a tall one ambiguous?** We say so. The gutters lead down the
   stack, but many readers go across.
-- **Should more writing be kept from being a tail?** The rule in README.md covers only a slash with no
-  second stroke. So next to a balloon, the `//` in `http://` and the `-/` in `pre-/post` can still be
-  tails, and so can slashes that line up on two lines, even across a gutter, and the `v` in `(v.o.)`.
-  So can a `\` or a `|`. Under a caption, `Sign: http://a.b` makes it speech by `Sign: http`, and the
-  lines `Ana w/ baby` and `Bo w/ knife` make it speech by `Bo w`, both with no warning. `(v.o.)` loses
-  its `v`, with a warning. The alternative is that no tail may begin inside a word.
 - **Should a tail warn if it points at a sentence?** If it points at a word that isn't in capitals, all
   of the phrase is the speaker and leaves the description, as `BO's hand shakes` does. We don't warn,
   since `Old man` and `BO's mother` look the same.
@@ -36,9 +30,8 @@ SPEC.md is a short brief. These are the choices that its owner is most likely to
 5. Wherever my numbers run against the layout, I'm told.
 6. A box that I drew badly is reported, and never quietly left out.
 7. The column fits the phone, and none of the dialogue is cut off.
-8. A slash in my writing, by the rule in README.md, never gives a balloon a speaker or moves it to
-   another panel.
-9. A description with such a slash comes out whole, wherever the balloons lie around it.
+8. My writing, by the rule in README.md, never gives a balloon a speaker or moves it to another panel.
+9. That writing comes out whole, wherever the balloons lie.
 
 ## Other rules
 - A broken box stops the run before anything is printed, and only the first is reported.
@@ -64,8 +57,9 @@ SPEC.md is a short brief. These are the choices that its owner is most likely to
   other speaker, it's shown as spoken by "?".
 - A name in capitals includes a number after it, as in `GUARD 2`, but not past a comma. If a tail
   points at a word that isn't in capitals, the name is all the writing up to the next two spaces.
-- Only `/` can be a written slash, and not `╱`. Borders, balloons and other tails are no part of a word
-  beside it, but a lone `v` that touches it is a letter, as in `v/o`.
+- A line that starts with `╱` or `↓` is never writing. One that starts with a `v` that touches a `/` is,
+  as in `v/`, unless that slash is part of a tail. So are two lines that are each in writing unless the
+  other is a tail, as in `vv`.
 - A balloon with several tails has all their speakers, and goes where the first tail with a name
   ends, clockwise from its top left corner. There's a warning if they end in different panels.
   One with no tail of its own has those of all the balloons that it's joined to, the nearest first.

@@ -59,10 +59,15 @@ examples/lighthouse.txt:12:34: warning: panel 1.6 is numbered 5, but the layout 
 - **A tail** is a line of `|`, `-`, `/` and `\` that leads out of a balloon, and may end in `v`, `^`, `<`
   or `>`. It may pass over or behind borders and other tails. It may also turn at a `+`, `.` or `'`,
   and then it needs the arrowhead. A balloon whose line leads to another shares that one's tail.
-- **A slash** that would be a tail's only stroke is writing if, on its own line, it touches a word or
-  has a word one space away on each side, as in `INT./EXT.`, `w/` and `day / night`. A word has a
-  letter or a digit in it, and may have punctuation. So in `ANA/` the slash is writing too: a tail
-  needs a space there, or a second stroke. One with a second stroke is a tail, whatever it touches.
+- **Writing** next to a balloon isn't its tail. A line that leaves a balloon with `/` or `v` is no tail
+  if all its strokes are in writing, as in `w/`, `day / night`, `http://`, `pre-/post` and `Ana v. Bo`.
+  - A stroke's **run** is the unbroken characters around it on its own line of text. Spaces, borders,
+    balloons and other tails end a run. The stroke is in writing if its run has another letter or a
+    digit, or has a word one space away on each side. A word has a letter or a digit in it, and may
+    have punctuation. So in `ANA/` the slash is writing too: a tail needs a space there, or a second
+    stroke that's clear of the writing.
+  - **The limit:** every other line is a tail, even in writing. That includes one that starts with
+    `\`, `|` or `-`, so keep those in a description a space or a line away from any balloon.
 - **A speaker** is the name that a tail points at, from at most one line or two columns away. Keep
   two spaces between a name and other writing, or put only the name in capitals.
 
@@ -114,7 +119,7 @@ the exit code isn't 0.
 
 **The rest is only tested:**
 - Finding boxes, tails, names and numbers in the text, which panel is in front, and which of a
-  balloon's tails counts. That includes reporting a broken box or a loose tail, and telling a slash
+  balloon's tails counts. That includes reporting a broken box or a loose tail, and telling writing
   from a tail.
 - The order that the gutters give, and finding wide gutters.
 - That the column fits its width, how it's framed, and that a `+`, `-` or `|` in a text is kept.

@@ -40,16 +40,30 @@ fn starts_word(grid: Grid, from: Point, way: Step) -> Bool {
   false
 }
 
-// True if a character touches a word, or has a word one space away on each side.
-pub fn is_among_words(grid: Grid, at: Point) -> Bool {
-  sides = [west, east]
-  if sides.any(side => starts_word(grid, at.plus(side), side)) { return true }
+// A character's run is the unbroken writing around it. True if that has some other letter or digit.
+fn is_in_word(grid: Grid, at: Point) -> Bool {
+  [west, east].any(side => starts_word(grid, at.plus(side), side))
+}
 
-  sides.all(side => is_space(grid, at.plus(side)) and starts_word(grid, at.toward(side, 2), side))
+// True if a word is one space beyond that end of a character's run.
+fn has_word_beside(grid: Grid, at: Point, side: Step) -> Bool {
+  var gap = at.plus(side)
+  while is_written(grid, gap) { gap = gap.plus(side) }
+  is_space(grid, gap) and starts_word(grid, gap.plus(side), side)
+}
+
+pub fn is_among_words(grid: Grid, at: Point) -> Bool {
+  is_in_word(grid, at) or [west, east].all(side => has_word_beside(grid, at, side))
+}
+
+fn is_slash(grid: Grid, at: Point) -> Bool { is_written(grid, at) and grid.text(at, 1) == "/" }
+
+pub fn touches_slash(grid: Grid, at: Point) -> Bool {
+  [west, east].any(side => is_slash(grid, at.plus(side)))
 }
 
 pub fn is_slash_among_words(grid: Grid, at: Point) -> Bool {
-  grid.has(at) and grid.text(at, 1) == "/" and is_among_words(grid, at)
+  is_slash(grid, at) and is_among_words(grid, at)
 }
 
 fn word_from(grid: Grid, at: Point) -> Word {

@@ -1,32 +1,20 @@
 // Joins each balloon to its tails and its speakers.
 import ./balloons { Outline }
-import ./geometry { Rect, east, west }
+import ./geometry { Rect }
 import ./grid { Grid }
 import ./lettering
 import ./page { Balloon }
 import ./speakers
-import ./tails { Stroke, Tail }
+import ./tails { Tail }
 
-// A tail's only stroke may be writing if it's a slash, or a v that doesn't stand alone.
-fn may_be_writing(grid: Grid, tail: Tail) -> Bool {
-  [Stroke { at, .. }] = tail.strokes else return false
-  match grid.text(at, 1) {
-    "/" => true
-    "v" => [west, east].any(side => lettering.is_written(grid, at.plus(side)))
-    else => false
-  }
-}
+// A line that leaves its balloon with a / or a v is no tail if all its strokes are in writing. A v
+// that touches a slash is what makes a word of "v/", so it's writing along with that slash.
+fn is_writing(grid: Grid, line: Tail) -> Bool {
+  first = line.strokes[0].at
+  if grid.text(first, 1) is not "/" | "v" { return false }
 
-// The v in "v/o" is writing along with its slash.
-fn is_writing(grid: Grid, tail: Tail) -> Bool {
-  if not may_be_writing(grid, tail) { return false }
-
-  at = tail.tip().at
-  if grid.text(at, 1) == "/" { return lettering.is_slash_among_words(grid, at) }
-
-  [at.plus(west), at.plus(east)].any(beside => {
-    lettering.is_written(grid, beside) and lettering.is_slash_among_words(grid, beside)
-  })
+  line.strokes.all(stroke => lettering.is_among_words(grid, stroke.at))
+    or (grid.text(first, 1) == "v" and lettering.touches_slash(grid, first))
 }
 
 fn mark_tails(edit grid: Grid, drawn: [Tail]) {
@@ -35,15 +23,24 @@ fn mark_tails(edit grid: Grid, drawn: [Tail]) {
   }
 }
 
+// Marks and returns the lines that aren't writing. A tail is no part of a word beside another
+// line, so marking it may show that one to be a tail too.
+fn keep_tails(edit grid: Grid, found: [List<Tail>]) -> List<List<Tail>> {
+  var unsure = found.flatten()
+  loop {
+    sure = unsure.filter(line => not is_writing(grid, line))
+    if sure.is_empty() { break }
+    unsure.retain(line => is_writing(grid, line))
+    mark_tails(edit grid, sure)
+  }
+
+  found.map(lines => lines.filter(line => not is_writing(grid, line)))
+}
+
 // Returns each balloon's tails. None is marked until all are found, since two may run together.
 pub fn find_tails(edit grid: Grid, frames: [Rect], outlines: [Outline]) -> List<List<Tail>> {
   found = outlines.map(outline => tails.of(grid, frames, outline.rect))
-
-  // The sure ones go first, so that they aren't taken for part of a word beside a slash.
-  mark_tails(edit grid, found.flatten().filter(tail => not may_be_writing(grid, tail)))
-  drawn = found.map(lines => lines.filter(tail => not is_writing(grid, tail)))
-  mark_tails(edit grid, drawn.flatten())
-  drawn
+  keep_tails(edit grid, found)
 }
 
 // Returns the balloon that a tail runs into.

@@ -76,6 +76,16 @@ test "another tail is no part of a word beside a slash" {
   expect speakers_of([`     /\BO`, "  ANA"]).sorted() == ["ANA", "BO"]
 }
 
+test "a line is a tail if any of its strokes is clear of the writing" {
+  expect speakers_of(["    w/", "    /", " ANA"]) == ["ANA"]
+  expect speakers_of(["     /", " ANA/"]) == ["ANA"]
+  expect speakers_of(["     //fog", "    //", "  ANA"]) == ["ANA"]
+}
+
+test "a line that starts with any other stroke is a tail, even in writing" {
+  expect speakers_of([each(`  AL \ BO`, "  AL | BO", `   AL\ BO`), "     ANA"]) == ["ANA"]
+}
+
 test "a border or a balloon is no part of a word beside a slash" {
   page = sketch.read(
     [
@@ -96,13 +106,13 @@ test "a slash at a balloon's side stays in the description" {
 }
 
 test "a v that touches a slash is a letter" {
-  description = each("Ana v/ Bo", "v/v")
+  description = each("Ana v/ Bo", "v/v", "Ana v/", "/v Bo")
   page = page_with(["   {description}"])
   expect page.balloons[0].tail_ends == [] and page.warnings == []
   expect page.panels[0].description == description
 }
 
-test "a word beside a slash counts, even if a v in it is taken for a tail" {
+test "a word beside a slash counts, even if it begins with a v" {
   expect speakers_of([" Ana / v.o."]) == []
 }
 
