@@ -464,3 +464,28 @@ test "a dash or a backslash that touches its name is a tail, and so is a v on it
     +----------------------------------+
     """
 }
+
+test "a tail may point at the v in a word" {
+  drawn = """
+    +--------------------------+
+    | 1. An empty road         |
+    | .-------------.          |
+    | | I was nine. |          |
+    | '-------------'          |
+    |        |                 |
+    |   ANA (v.o.)             |
+    +--------------------------+
+    """
+  expect column_of(drawn) == """
+    == Page 1 ==
+
+    +----------------------------------+
+    | [1.1] An empty road              |
+    |                                  |
+    | ANA (v.o.):                      |
+    | .-------------.                  |
+    | | I was nine. |                  |
+    | '-------------'                  |
+    +----------------------------------+
+    """
+}
