@@ -216,6 +216,29 @@ test "two lines of description change no caption, and come out whole" (
   }
 }
 
+// Each v that's in a word gets a tail in turn, from above or from below.
+test "a tail stops before the v in a word, and its speaker is whole" (
+  first: Written,
+  more: MoreWords,
+) {
+  description = joined(first, more)
+  (stroke, dx, dy) = each(("|", 0, 1), (`\`, 1, 1), ("/", -1, 1), ("|", 0, -1))
+  for at, byte in description.bytes {
+    if byte != 'v'
+        or [" v ", " v. "].any(alone => description[max(at - 1, 0)..].starts_with(alone)) {
+      continue
+    }
+
+    x = margin + unicode.display_width(description[..at])
+    balloon = [".----.", "| Hi |", "'----'"].map(line => wide_row(x - 2 * dx - 2, line))
+    rows = [wide_row(x - 2 * dx, stroke), wide_row(x - dx, stroke), wide_row(margin, description)]
+    inside = if dy > 0 { balloon + rows } else { rows.reversed() + balloon }
+    page = sketch.read("{wide_rule}\n{inside.join("\n")}\n{wide_rule}")[0]
+    expect page.balloons[0].speakers == [description.trim_chars(".")] and page.warnings == []
+    expect page.balloons[0].tail_ends == [Point { x: x - dx + 1, y: if dy > 0 { 5 } else { 2 } }]
+  }
+}
+
 // Two balloons hide all of a panel's height but the description's line. The panels above have their
 // gutter in line with each of the slashes in turn, so that their sides could seem to run on.
 test "a description with slashes changes no panel" (first: Written, more: MoreWords) {
