@@ -66,8 +66,11 @@ examples/lighthouse.txt:12:34: warning: panel 1.6 is numbered 5, but the layout 
     digit, or has a word one space away on each side. A word has a letter or a digit in it, and may
     have punctuation. So in `ANA/` the slash is writing too: a tail needs a space there, or a second
     stroke that's clear of the writing.
+  - A `v` whose run has another letter or a digit is never an arrowhead. A tail stops before it and
+    points at that word, as in `ANA (v.o.)`.
   - **The limit:** every other line is a tail, even in writing. That includes one that starts with
-    `\`, `|` or `-`, so keep those in a description a space or a line away from any balloon.
+    `\`, `|` or `-`, so keep those in a description a space or a line away from any balloon. And a real
+    tail that runs into a stroke in writing, such as those in `w/` and `Ana v. Bo`, may take it.
 - **A speaker** is the name that a tail points at, from at most one line or two columns away. Keep
   two spaces between a name and other writing, or put only the name in capitals.
 

@@ -105,6 +105,11 @@ pub fn Grid.mark(edit self, at: Point, role: Role) {
   @rows[at.y - @first_line].cells[at.x].role = role
 }
 
+// From now on, the cell can't be part of a drawing.
+pub fn Grid.read_as_letter(edit self, at: Point) {
+  @rows[at.y - @first_line].cells[at.x].ink = :writing
+}
+
 // Cuts the page at its empty lines, which no box can cross.
 pub fn Grid.bands(self) -> List<Grid> {
   var bands = List<Grid>(), start = 0

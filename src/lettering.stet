@@ -66,6 +66,16 @@ pub fn is_slash_among_words(grid: Grid, at: Point) -> Bool {
   is_slash(grid, at) and is_among_words(grid, at)
 }
 
+// Such a v is never an arrowhead.
+pub fn is_v_in_word(grid: Grid, at: Point) -> Bool {
+  grid.has(at) and grid.text(at, 1) == "v" and is_in_word(grid, at)
+}
+
+// True if a character's run goes on to a letter or a digit on that side, or a word comes next.
+pub fn has_word_toward(grid: Grid, at: Point, side: Step) -> Bool {
+  starts_word(grid, at.plus(side), side) or has_word_beside(grid, at, side)
+}
+
 fn word_from(grid: Grid, at: Point) -> Word {
   var width = 1
   while is_written(grid, at.toward(east, width)) { width += 1 }
@@ -103,9 +113,11 @@ pub fn phrases(grid: Grid) -> List<Phrase> {
 // True if a phrase is only lines and arrowheads, as a tail is when it has come off its balloon.
 pub fn Phrase.is_line_art(self, grid: Grid) -> Bool {
   @words.all(word => {
-    List
-      .filled_by(word.width, column => word.at.toward(east, column))
-      .all(at => grid.ink(at) is :line(_) | :arrow(_) and not is_slash_among_words(grid, at))
+    List.filled_by(word.width, column => word.at.toward(east, column)).all(at => {
+      grid.ink(at) is :line(_) | :arrow(_)
+        and not is_slash_among_words(grid, at)
+        and not is_v_in_word(grid, at)
+    })
   })
 }
 

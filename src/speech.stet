@@ -1,7 +1,7 @@
 // Joins each balloon to its tails and its speakers.
 import ./balloons { Outline }
 import ./geometry { Rect }
-import ./grid { Grid }
+import ./grid { Grid, Role }
 import ./lettering
 import ./page { Balloon }
 import ./speakers
@@ -17,9 +17,9 @@ fn is_writing(grid: Grid, line: Tail) -> Bool {
     or (grid.text(first, 1) == "v" and lettering.touches_slash(grid, first))
 }
 
-fn mark_tails(edit grid: Grid, drawn: [Tail]) {
-  for tail in drawn {
-    for stroke in tail.strokes { grid.mark(stroke.at, :tail) }
+fn mark_lines(edit grid: Grid, lines: [Tail], role: Role) {
+  for line in lines {
+    for stroke in line.strokes { grid.mark(stroke.at, role) }
   }
 }
 
@@ -31,7 +31,7 @@ fn keep_tails(edit grid: Grid, found: [List<Tail>]) -> List<List<Tail>> {
     sure = unsure.filter(line => not is_writing(grid, line))
     if sure.is_empty() { break }
     unsure.retain(line => is_writing(grid, line))
-    mark_tails(edit grid, sure)
+    mark_lines(edit grid, sure, :tail)
   }
 
   found.map(lines => lines.filter(line => not is_writing(grid, line)))
@@ -39,8 +39,19 @@ fn keep_tails(edit grid: Grid, found: [List<Tail>]) -> List<List<Tail>> {
 
 // Returns each balloon's tails. None is marked until all are found, since two may run together.
 pub fn find_tails(edit grid: Grid, frames: [Rect], outlines: [Outline]) -> List<List<Tail>> {
-  found = outlines.map(outline => tails.of(grid, frames, outline.rect))
-  keep_tails(edit grid, found)
+  loop {
+    found = outlines.map(outline => tails.of(grid, frames, outline.rect))
+    drawn = keep_tails(edit grid, found)
+
+    // Other tails end a word, so only now does it show if a line has run into a letter v. It's then
+    // followed again, since it may bend there.
+    tips = found.flatten().filter(line => line.strokes.size > 1).map(line => line.tip().at)
+    letters = tips.filter(at => lettering.is_v_in_word(grid, at))
+    if letters.is_empty() { return drawn }
+
+    mark_lines(edit grid, drawn.flatten(), :free)
+    for at in letters { grid.read_as_letter(at) }
+  }
 }
 
 // Returns the balloon that a tail runs into.

@@ -116,6 +116,28 @@ test "a word beside a slash counts, even if it begins with a v" {
   expect speakers_of([" Ana / v.o."]) == []
 }
 
+test "a v is still an arrowhead if only other tails join it to a letter" {
+  expect speakers_of(["     ||", "     vv", "    ANA"]) == ["ANA"]
+  expect speakers_of(["    ||", `    v\BO`, "   AL"]).sorted() == ["AL", "BO"]
+}
+
+test "a tail bends past the v in a word, as it does past any other letter" {
+  expect speakers_of([`     \`, `      \--> ANA`, each("      (v.o.)", "      (o.s.)")]) == ["ANA"]
+  expect speakers_of(["      /smoke", each("   t.v|", "   t.x|"), "      |", "     ANA"]) == ["ANA"]
+  expect speakers_of(["     |", "    /vapor", "   /", "ANA"]) == ["ANA"]
+}
+
+test "a slash stays in writing when a tail points at the v beside it" {
+  page = page_with(["        |", "        |", "  Ana / v.o.", "  .----.", "  | So |", "  '----'"])
+  expect page.balloons.map(balloon => balloon.speakers) == [["Ana / v.o"], []]
+}
+
+test "a word of nothing but v's isn't a loose line" {
+  page = page_with([each("     vv", "                vv")])
+  expect page.balloons[0].tail_ends == [] and page.warnings == []
+  expect page.panels[0].description == "vv"
+}
+
 // Words are joined into a description, in which every slash and every v is in writing.
 table Written | text: Str {
   initial     | "w"

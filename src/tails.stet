@@ -1,6 +1,7 @@
 // Follows each balloon's tail, around bends and across borders, to where it ends.
 import ./geometry { Point, Rect, Step, compass, directions, east, south, west }
 import ./grid { Grid }
+import ./lettering
 import ./page { panel_at }
 
 // One character of a tail, and the way that the tail is going as it leaves it.
@@ -78,10 +79,19 @@ fn elbow(grid: Grid, frames: [Rect], from: Stroke) -> Stroke? {
   Stroke { at, way }
 }
 
+// A tail that points at the v in "INT./van" stops before it, and doesn't turn aside along the
+// slash.
+fn joins_v_to_word(grid: Grid, at: Point, ahead: Point) -> Bool {
+  at.y == ahead.y
+    and lettering.is_v_in_word(grid, ahead)
+    and lettering.has_word_toward(grid, at, if at.x < ahead.x { west } else { east })
+}
+
 fn bend(grid: Grid, from: Stroke) -> Stroke? {
   for side in directions {
     if side.dot(from.way) <= 0 { continue }
     next = stroke_at(grid, from.at.plus(side), from.way) else continue
+    if joins_v_to_word(grid, next.at, from.at.plus(from.way)) { continue }
     if next.way.dot(side) > 0 { return next }
   }
 
