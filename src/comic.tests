@@ -164,10 +164,10 @@ test "a scribble is recut or refused, and never crashes" (marks: List<(Mark, Mar
   expect cut.column.contains("[1.1]")
 }
 
-// Returns the column of a sketch that has no warnings.
-fn column_of(drawn: Str) -> Text {
+// Returns the column of a sketch that has just these warnings.
+fn column_of(drawn: Str, due: [Text] = []) -> Text {
   cut = recut(drawn, 36)
-  expect cut.warnings == []
+  expect cut.warnings.map(each => "{each.at.x},{each.at.y}: {each.message}") == due
   cut.column.trim_end()
 }
 
@@ -486,6 +486,44 @@ test "a tail may point at the v in a word" {
     | .-------------.                  |
     | | I was nine. |                  |
     | '-------------'                  |
+    +----------------------------------+
+    """
+}
+
+test "a year is part of the description, and a long number needs a #" {
+  drawn = """
+    +--------------------+ +--------+
+    | 1985. A cold night | | 1986   |
+    +--------------------+ +--------+
+    ==
+    +------------+ +------------+ +------------+
+    | 999. Dawn  | | #1001 Noon | | #1000 Dusk |
+    +------------+ +------------+ +------------+
+    """
+  due = "30,4: panel 2.3 is numbered 1000, but the layout puts it after 2.2, which is numbered 1001"
+  expect column_of(drawn, [due]) == """
+    == Page 1 ==
+
+    +----------------------------------+
+    | [1.1] 1985. A cold night         |
+    +----------------------------------+
+
+    +----------------------------------+
+    | [1.2] 1986                       |
+    +----------------------------------+
+
+    == Page 2 ==
+
+    +----------------------------------+
+    | [2.1] Dawn                       |
+    +----------------------------------+
+
+    +----------------------------------+
+    | [2.2] Noon                       |
+    +----------------------------------+
+
+    +----------------------------------+
+    | [2.3] Dusk                       |
     +----------------------------------+
     """
 }
