@@ -13,6 +13,9 @@ const digits = ascii_set("0123456789")
 
 // Reads "3.", "3)", "3:" or "#3". A plain "3" has to stand alone, or it could be "3 days later".
 pub fn parse(word: Str, stands_alone: Bool) -> Number? {
+  // A word that opens with a year is never a number, so it stays in the description.
+  claim if word.size >= 4 and every at in 0..4 { '0' <= word[at] <= '9' } { result is none }
+
   bare = word.strip_prefix("#")
     else word.strip_suffix(".")
     else word.strip_suffix(")")

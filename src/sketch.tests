@@ -37,3 +37,27 @@ test "a direction mark doesn't push a border out of line" {
   page = only_page(["+------+", "| Da\u{200e}wn |", "+------+"])
   expect page.panels[0].description == "Dawn"
 }
+
+type Digit = Int where 0 <= it <= 9
+type Digits = List<Digit> where 1 <= it.size <= 6
+
+// A caption slides along under the line, which has nothing else in it or goes on as a sentence.
+test "the digits that open a panel are either a short number or kept whole" (
+  digits: Digits,
+  indent: Digit,
+) {
+  whole = digits.map(digit => "{digit}").join("")
+  (mark, rest) = each(("", ""), (".", ""), (".", " A cold night"), (")", " Rain"), ("b:", " Rain"))
+  line = "{whole}{mark}{rest}"
+  caption = [".----.", "| So |", "'----'"].map(each => " ".repeat(indent) + each)
+  rule: List<Text> = ["+{"-".repeat(24)}+"]
+  inside = [line] + caption
+  [panel] = read((rule + inside.map(each => "|{each.pad_end(24)}|") + rule).join("\n"))[0].panels
+    else panic("there's one panel")
+
+  if digits.size <= 3 {
+    expect panel.number?.whole == whole.to_int() and panel.description == rest.trim()
+  } else {
+    expect panel.number is none and panel.description == line
+  }
+}
