@@ -11,8 +11,6 @@ SPEC.md is a short brief. These are the choices that its owner is most likely to
 - **Should a tail warn if it points at a sentence?** If it points at a word that isn't in capitals, all
   of the phrase is the speaker and leaves the description, as `BO's hand shakes` does. We don't warn,
   since `Old man` and `BO's mother` look the same.
-- **Is a year a panel's number?** `1985. A cold night` is numbered 1985, so the year isn't printed. The
-  alternative is that a number has three digits at most.
 - **Is a mark in a balloon's outline a tail?** We say no, so `'--v--'` over a name is a caption, with no
   warning. The alternative is a tail that ends there.
 - **May a tail be drawn with a `+` at each crossing?** A `+` means that borders meet, so two such tails
@@ -31,7 +29,7 @@ SPEC.md is a short brief. These are the choices that its owner is most likely to
 6. A box that I drew badly is reported, and never quietly left out.
 7. The column fits the phone, and none of the dialogue is cut off.
 8. My writing, by the rule in README.md, never gives a balloon a speaker or moves it to another panel.
-9. That writing comes out whole, wherever the balloons lie.
+9. That writing, and a year that opens a description, come out whole, wherever the balloons lie.
 
 ## Other rules
 - A broken box stops the run before anything is printed, and only the first is reported.

@@ -53,7 +53,8 @@ examples/lighthouse.txt:12:34: warning: panel 1.6 is numbered 5, but the layout 
 - **A panel** is a rectangle of `-` and `|`, with a `+` wherever borders meet. Panels may have
   gutters or share borders, and some of each side has to show. One inside another is an **inset**.
 - **A number** is the first thing written in a panel: `3.`, `3)`, `3:`, `#3`, or `3` standing alone.
-  `3a` works too. Any other writing describes the panel.
+  `3a` works too. It has three digits at most unless it starts with `#`, so `1985.` isn't one. Any
+  other writing describes the panel.
 - **A balloon** has `.` for its top corners, `'` for its bottom ones, and sides of `|` or `( )`. It may
   cover borders and corners, but not another balloon. With no tail, it's a caption.
 - **A tail** is a line of `|`, `-`, `/` and `\` that leads out of a balloon, and may end in `v`, `^`, `<`
@@ -119,6 +120,9 @@ the exit code isn't 0.
 - A number that doesn't rise above the one before it in the column, so that two panels are never read
   against their numbers in silence. So does a number after a skipped one, and a panel with no number
   on a page that has some, unless it's an inset.
+
+**Years.** A word that opens with four digits is never read as a panel's number. That it then reaches
+the description is only tested.
 
 **The rest is only tested:**
 - Finding boxes, tails, names and numbers in the text, which panel is in front, and which of a

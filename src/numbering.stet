@@ -10,6 +10,7 @@ fn Number.is_before(self, other: Number) -> Bool {
 }
 
 const digits = ascii_set("0123456789")
+const max_digits = 3  // A longer number could be a year, so it needs a #.
 
 // Reads "3.", "3)", "3:" or "#3". A plain "3" has to stand alone, or it could be "3 days later".
 pub fn parse(word: Str, stands_alone: Bool) -> Number? {
@@ -24,6 +25,8 @@ pub fn parse(word: Str, stands_alone: Bool) -> Number? {
 
   label = bare else word
   end = label.skip(0, digits)
+  if end > max_digits and not word.starts_with("#") { return none }
+
   letter = label[end..]
   if letter.size > 1 or not letter.bytes.all(byte => byte.is_letter()) { return none }
 

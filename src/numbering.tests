@@ -6,6 +6,8 @@ test "a number is marked as one, or stands alone" {
   expect parse(each("12.", "12)", "12:", "#12"), false) == Number { whole: 12 }
   expect parse("12B", true) == Number { whole: 12, letter: "b" }
   expect parse("12", false) is none
+  expect parse("#1985", false) == Number { whole: 1985 }
+  expect parse("#99999999999999999999", true) is none
   expect parse(each("3rd", "9:30", "-1", "#", ".", "A.", "3é", "99999999999999999999."), true)
     is none
 }
