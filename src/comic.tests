@@ -527,3 +527,28 @@ test "a year is part of the description, and a long number needs a #" {
     +----------------------------------+
     """
 }
+
+test "a sentence that's taken for a speaker gets a warning" {
+  drawn = """
+    +--------------------------+
+    | .--------------.         |
+    | | Who's there? |         |
+    | '--------------'         |
+    |         |                |
+    |  BO's hand shakes        |
+    +--------------------------+
+    """
+  due = `2,1: balloon "Who's there?" has a tail that may point at a sentence, which is taken for its speaker`
+  expect column_of(drawn, [due]) == """
+    == Page 1 ==
+
+    +----------------------------------+
+    | [1.1]                            |
+    |                                  |
+    | BO's hand shakes:                |
+    | .--------------.                 |
+    | | Who's there? |                 |
+    | '--------------'                 |
+    +----------------------------------+
+    """
+}
