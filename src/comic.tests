@@ -552,3 +552,42 @@ test "a sentence that's taken for a speaker gets a warning" {
     +----------------------------------+
     """
 }
+
+table Spelled | text: Str {
+  name        | "ANA"
+  title       | "DR."
+  possessive  | "BO's"
+  capitalized | "Old"
+  plain       | "hand"
+  accented    | "été,"
+}
+
+type Sentence = List<Spelled> where 1 <= it.size <= 5
+
+// The tail points at each letter in turn.
+test "three words or more never leave a description in silence, unless they're in capitals" (
+  sentence: Sentence,
+) {
+  line = sentence.map(word => word.text).join(" ")
+  var start = 0
+  for word in sentence {
+    for column in start..start + word.text.char_count() {
+      balloon = [".----.", "| Hi |", "'----'", " |"].map(each => " ".repeat(column) + each)
+      cut = recut(in_panel(balloon + [" {line}"]), 200)
+      if sentence.size >= 3 and word is not :name | :title {
+        expect cut.column.contains("| {line.trim_chars(ascii_set(".,"))}:")
+        expect cut.warnings.map(each => (each.at.x, each.at.y)) == [(column + 1, 1)]
+        expect cut.warnings[0].message.contains("may point at a sentence")
+      } else {
+        expect cut.warnings == []
+      }
+    }
+
+    start += word.text.char_count() + 1
+  }
+}
+
+fn in_panel(lines: [Text]) -> Text {
+  edge: List<Text> = ["+{"-".repeat(40)}+"]
+  (edge + lines.map(line => "|{line.pad_end(40)}|") + edge).join("\n")
+}
