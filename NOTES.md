@@ -8,9 +8,6 @@ SPEC.md is a short brief. These are the choices that its owner is most likely to
 - **Are any comics read from right to left?** We assume not.
 - **Is a stack of panels to the left of a tall one ambiguous?** We say so. The gutters lead down the
   stack, but many readers go across.
-- **Should a tail warn if it points at a sentence?** If it points at a word that isn't in capitals, all
-  of the phrase is the speaker and leaves the description, as `BO's hand shakes` does. We don't warn,
-  since `Old man` and `BO's mother` look the same.
 - **Is a mark in a balloon's outline a tail?** We say no, so `'--v--'` over a name is a caption, with no
   warning. The alternative is a tail that ends there.
 - **May a tail be drawn with a `+` at each crossing?** A `+` means that borders meet, so two such tails
@@ -53,8 +50,9 @@ SPEC.md is a short brief. These are the choices that its owner is most likely to
   a warning. A tip that's drawn on a border is in the panel that it's entering.
 - A tail doesn't point through a border. One with no name gets a warning, and if its balloon has no
   other speaker, it's shown as spoken by "?".
-- A name in capitals includes a number after it, as in `GUARD 2`, but not past a comma. If a tail
-  points at a word that isn't in capitals, the name is all the writing up to the next two spaces.
+- A name in capitals includes a number after it, as in `GUARD 2`, but not past a comma.
+- Only words with a letter or a digit count toward a sentence, so `Ana & Bo` is two. A balloon gets that
+  warning once, and only for a tail of its own.
 - A line that starts with `╱` or `↓` is never writing. One that starts with a `v` that touches a `/` is,
   as in `v/`, unless that slash is part of a tail. So are two lines that are each in writing unless the
   other is a tail, as in `vv`.

@@ -73,7 +73,10 @@ examples/lighthouse.txt:12:34: warning: panel 1.6 is numbered 5, but the layout 
     `\`, `|` or `-`, so keep those in a description a space or a line away from any balloon. And a real
     tail that runs into a stroke in writing, such as those in `w/` and `Ana v. Bo`, may take it.
 - **A speaker** is the name that a tail points at, from at most one line or two columns away. Keep
-  two spaces between a name and other writing, or put only the name in capitals.
+  two spaces between a name and other writing, or put only the name in capitals. If the tail points at
+  a word that isn't in capitals, all the writing up to the next two spaces is the speaker, and leaves
+  the description. There's a warning if that's three words or more, as in `BO's hand shakes`.
+  - **The limit:** two words get no warning, since `Ana stands` looks just like `Old man`.
 
 Box-drawing characters (`┌─┐`, `╭─╮`, `→`) work too. Columns count as they look in a terminal.
 
@@ -116,7 +119,8 @@ the exit code isn't 0.
   that it passes never have the same two boxes the opposite way round.
 - A host's balloon that doesn't clearly come before all those of its insets, at any depth.
 - An inset that reaches into a panel which its host doesn't overlap, unless it surrounds that panel.
-- Each wide gutter that's found, and each balloon that's found to have a tail with no name.
+- Each wide gutter that's found.
+- Each balloon that's found to have a tail with no name, or one that may point at a sentence.
 - A number that doesn't rise above the one before it in the column, so that two panels are never read
   against their numbers in silence. So does a number after a skipped one, and a panel with no number
   on a page that has some, unless it's an inset.

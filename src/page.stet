@@ -11,6 +11,7 @@ pub data Balloon {
   tail_ends: List<Point> = [],
   speakers: List<Text> = [],
   has_nameless_tail: Bool = false,
+  may_point_at_sentence: Bool = false,
 }
 
 // The panels are listed from front to back, and elsewhere a panel is named by its position here.

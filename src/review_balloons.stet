@@ -37,10 +37,14 @@ spec fn tells_of_doubts(warnings: [Warning], balloons: [Balloon]) -> Bool {
   }
 }
 
-spec fn tells_of_nameless_tails(warnings: [Warning], balloons: [Balloon]) -> Bool {
-  every balloon in balloons {
-    if balloon.has_nameless_tail { tells(warnings, balloon, "points at no name") }
-  }
+// Each doubt that was found about who speaks a balloon has its warning.
+spec fn tells_of_speaker(warnings: [Warning], balloon: Balloon) -> Bool {
+  (not balloon.has_nameless_tail or tells(warnings, balloon, "points at no name"))
+    and (not balloon.may_point_at_sentence or tells(warnings, balloon, "taken for its speaker"))
+}
+
+spec fn tells_of_speakers(warnings: [Warning], balloons: [Balloon]) -> Bool {
+  every balloon in balloons { tells_of_speaker(warnings, balloon) }
 }
 
 // True if the balloon doesn't clearly come before all of those in this shot.
@@ -129,17 +133,29 @@ fn doubt_warnings(balloons: [Balloon]) -> List<Warning> {
   })
 }
 
-// `at` is the position of the balloon's shot.
-fn balloon_warnings(page: Page, ordered: Sequence, at: Int, balloon: Balloon) -> List<Warning> {
-  require 0 <= at < ordered.shots.size
-  claim if balloon.has_nameless_tail { tells(result, balloon, "points at no name") }
-  claim tells_of_insets(result, page, ordered, ordered.shots[at].panel, [balloon])
+fn speaker_warnings(balloon: Balloon) -> List<Warning> {
+  claim tells_of_speaker(result, balloon)
 
   var found = List<Warning>()
   if balloon.has_nameless_tail {
     found.push(about(balloon, "has a tail that points at no name"))
   }
 
+  if balloon.may_point_at_sentence {
+    rest = "has a tail that may point at a sentence, which is taken for its speaker"
+    found.push(about(balloon, rest))
+  }
+
+  found
+}
+
+// `at` is the position of the balloon's shot.
+fn balloon_warnings(page: Page, ordered: Sequence, at: Int, balloon: Balloon) -> List<Warning> {
+  require 0 <= at < ordered.shots.size
+  claim tells_of_speaker(result, balloon)
+  claim tells_of_insets(result, page, ordered, ordered.shots[at].panel, [balloon])
+
+  var found = speaker_warnings(balloon)
   if doubt_about_home(page, ordered, balloon, ordered.shots[at].panel) is some(rest) {
     found.push(about(balloon, rest))
   }
@@ -154,7 +170,7 @@ fn balloon_warnings(page: Page, ordered: Sequence, at: Int, balloon: Balloon) ->
 fn shot_warnings(page: Page, ordered: Sequence, at: Int) -> List<Warning> {
   require 0 <= at < ordered.shots.size
   claim tells_of_doubts(result, balloons_of(page, ordered.shots[at]))
-  claim tells_of_nameless_tails(result, balloons_of(page, ordered.shots[at]))
+  claim tells_of_speakers(result, balloons_of(page, ordered.shots[at]))
   claim tells_of_insets(
     result,
     page,
@@ -174,7 +190,7 @@ fn shot_warnings(page: Page, ordered: Sequence, at: Int) -> List<Warning> {
 pub fn warnings(page: Page, ordered: Sequence) -> List<Warning> {
   // Each balloon that could be read sooner in its panel has a warning.
   claim every shot in ordered.shots { tells_of_doubts(result, balloons_of(page, shot)) }
-  claim every shot in ordered.shots { tells_of_nameless_tails(result, balloons_of(page, shot)) }
+  claim every shot in ordered.shots { tells_of_speakers(result, balloons_of(page, shot)) }
   claim every shot in ordered.shots {
     tells_of_insets(result, page, ordered, shot.panel, balloons_of(page, shot))
   }

@@ -86,3 +86,28 @@ test "a border that has broken off its corner is reported, as a tail that points
     "+---'----'------+",
   ]) == [`balloon "Hi" has a tail that points at no name`]
 }
+
+test "a sentence is reported once, at the balloon whose tails point at it" {
+  expect messages([
+    "+----------------------+",
+    "| .---.  .----------.  |",
+    "| | a |--| b        |  |",
+    "| '---'  '----------'  |",
+    "|         |       |    |",
+    "|       the old man    |",
+    "+----------------------+",
+  ]) == [`balloon "b" has a tail that may point at a sentence, which is taken for its speaker`]
+}
+
+test "two words, or a name in capitals, aren't taken for a sentence" {
+  name = each("Old man", "Ana stands", "Ana & Bo", "BIG OLD TOM", "A NO. 6 walks in")
+  expect messages([
+    "+------------------+",
+    "| .------.         |",
+    "| | Hi   |         |",
+    "| '------'         |",
+    "|       |          |",
+    "| {name.pad_end(17)}|",
+    "+------------------+",
+  ]) == []
+}

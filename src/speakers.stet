@@ -7,7 +7,7 @@ import ./page { panel_at }
 import ./tails { Tail }
 
 // `label` has the words if the name stands alone, and is empty if it's part of a sentence.
-pub data Name { text: Text, label: List<Word> }
+pub data Name { text: Text, label: List<Word>, may_be_sentence: Bool }
 
 // Where a name may be, from the tail's tip, nearest first.
 fn reach(way: Step) -> List<Step> {
@@ -26,6 +26,10 @@ fn reach(way: Step) -> List<Step> {
 fn is_capitals(word: Word) -> Bool {
   word.text.char_list().any(c => unicode.is_upper(c))
     and not word.text.char_list().any(c => unicode.is_lower(c))
+}
+
+fn has_letter_or_digit(text: Str) -> Bool {
+  text.char_list().any(c => unicode.is_letter(c) or c.is_digit())
 }
 
 // True if a word goes on with the name that's just before it. The 30 in "ANA, 30, waits" doesn't,
@@ -60,14 +64,16 @@ fn capital_runs(words: [Word]) -> List<(Int, Int)> {
 // it. If it points at some other word, the name is the whole phrase.
 fn name_in(phrase: Phrase, column: Int) -> Name {
   words = phrase.words
-  (from, to) = capital_runs(words).first_where(((first, end)) => {
+  capitals = capital_runs(words).first_where(((first, end)) => {
     words[first].at.x - 1 <= column <= words[end - 1].at.x + words[end - 1].width
-  }) else (0, words.size)
+  })
 
+  (from, to) = capitals else (0, words.size)
   text = words[from..to].map(word => word.text).join(" ")
   Name {
     text: text.trim_chars(punctuation),
     label: if to - from == words.size { words } else { [] },
+    may_be_sentence: capitals is none and words.count(word => has_letter_or_digit(word.text)) >= 3,
   }
 }
 
@@ -80,7 +86,7 @@ pub fn name(grid: Grid, frames: [Rect], tail: Tail) -> Name? {
     at = tip.at.plus(offset)
     phrase = lettering.phrase_at(grid, at) else continue
     if panel_at(frames, at) != panel_at(frames, tail.end(frames)) { continue }
-    if not phrase.text().char_list().any(c => unicode.is_letter(c) or c.is_digit()) { continue }
+    if not has_letter_or_digit(phrase.text()) { continue }
     if phrase.is_line_art(grid) { continue }
 
     return name_in(phrase, at.x)

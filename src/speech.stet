@@ -116,6 +116,7 @@ pub fn attribute(
         balloon.tail_ends.swap(0, balloon.tail_ends.size - 1)
       }
 
+      if name.may_be_sentence { balloon.may_point_at_sentence = true }
       balloon.speakers.push_unique(name.text)
       labels.extend(name.label)
     }
