@@ -591,3 +591,27 @@ fn in_panel(lines: [Text]) -> Text {
   edge: List<Text> = ["+{"-".repeat(40)}+"]
   (edge + lines.map(line => "|{line.pad_end(40)}|") + edge).join("\n")
 }
+
+test "a caption with a notch in its outline gets a warning" {
+  drawn = """
+    +--------------------------+
+    | .--------------.         |
+    | | Who's there? |         |
+    | '-----v--------'         |
+    |      ANA                 |
+    +--------------------------+
+    """
+  due =
+    `2,1: balloon "Who's there?" has a mark in its outline but no tail, and is taken for a caption`
+  expect column_of(drawn, [due]) == """
+    == Page 1 ==
+
+    +----------------------------------+
+    | [1.1] ANA                        |
+    |                                  |
+    | .--------------.                 |
+    | | Who's there? |                 |
+    | '--------------'                 |
+    +----------------------------------+
+    """
+}
