@@ -615,3 +615,51 @@ test "a caption with a notch in its outline gets a warning" {
     +----------------------------------+
     """
 }
+
+table Notch  | text: Str {
+  down       | "v"
+  up         | "^"
+  left       | "<"
+  right      | ">"
+  rising     | "/"
+  falling    | `\`
+  drawn_down | "↓"
+  drawn_fall | "\u{2572}"
+}
+
+// The places for a mark, as columns and lines from the first corner. A side is the column outside
+// the corner if the balloon bulges.
+table Spot     | x: Int | y: Int {
+  top          | 3      | 0
+  top_end      | 4      | 0
+  left_side    | 0      | 1
+  right_side   | 5      | 2
+  bottom_start | 1      | 3
+  bottom       | 3      | 3
+}
+
+// The same marks are in the balloon's words, where they mean nothing.
+test "a balloon with marks in its outline is never a caption in silence" (
+  notches: List<(Spot, Notch)>,
+  bulges: Bool,
+  has_tail: Bool,
+) {
+  shape = if bulges {
+    [" .----. ", "(  v/  )", "(  <>  )", " '----' "]
+  } else {
+    [" .----. ", " | v/ | ", " | <> | ", " '----' "]
+  }
+
+  var cells = shape.map(line => line.char_list().map(character => "{character}"))
+  for (spot, notch) in notches {
+    outward = if bulges and spot is :left_side | :right_side { (spot.x - 1).sign() } else { 0 }
+    cells[spot.y][1 + spot.x + outward] = notch.text
+  }
+
+  below: List<Text> = [if has_tail { "   |" } else { "" }, "  ANA"]
+  cut = recut(in_panel(cells.map(line => line.join("")) + below), 36)
+  due = `balloon "v/ <>" has a mark in its outline but no tail, and is taken for a caption`
+  expect cut.column.contains("ANA:") == has_tail
+  expect cut.warnings.map(each => each.message)
+    == if has_tail or notches.is_empty() { [] } else { [due] }
+}
