@@ -8,8 +8,6 @@ SPEC.md is a short brief. These are the choices that its owner is most likely to
 - **Are any comics read from right to left?** We assume not.
 - **Is a stack of panels to the left of a tall one ambiguous?** We say so. The gutters lead down the
   stack, but many readers go across.
-- **Is a mark in a balloon's outline a tail?** We say no, so `'--v--'` over a name is a caption, with no
-  warning. The alternative is a tail that ends there.
 - **May a tail be drawn with a `+` at each crossing?** A `+` means that borders meet, so two such tails
   across one gutter, or one across a whole panel, close a box, and the sketch is refused. Two tails that
   cross at a `+` turn there. The alternative is to follow lines with arrowheads before any borders.
@@ -46,6 +44,7 @@ SPEC.md is a short brief. These are the choices that its owner is most likely to
   isn't clearly before an inset's.
 - A caption belongs to the panel at its middle, with a warning if it also lies over another, or
   sticks out of an inset onto its host.
+- Box-drawing arrows and slants in a caption's outline get the same warning as `v` and `/`.
 - A tail that ends outside every panel, or a caption centered there, goes to the nearest panel, with
   a warning. A tip that's drawn on a border is in the panel that it's entering.
 - A tail doesn't point through a border. One with no name gets a warning, and if its balloon has no

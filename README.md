@@ -56,7 +56,8 @@ examples/lighthouse.txt:12:34: warning: panel 1.6 is numbered 5, but the layout 
   `3a` works too. It has three digits at most unless it starts with `#`, so `1985.` isn't one. Any
   other writing describes the panel.
 - **A balloon** has `.` for its top corners, `'` for its bottom ones, and sides of `|` or `( )`. It may
-  cover borders and corners, but not another balloon. With no tail, it's a caption.
+  cover borders and corners, but not another balloon. With no tail, it's a caption. A mark in its
+  outline, as in `'--v--'`, is no tail, so a caption with `v`, `^`, `<`, `>`, `/` or `\` there gets a warning.
 - **A tail** is a line of `|`, `-`, `/` and `\` that leads out of a balloon, and may end in `v`, `^`, `<`
   or `>`. It may pass over or behind borders and other tails. It may also turn at a `+`, `.` or `'`,
   and then it needs the arrowhead. A balloon whose line leads to another shares that one's tail.
@@ -120,7 +121,8 @@ the exit code isn't 0.
 - A host's balloon that doesn't clearly come before all those of its insets, at any depth.
 - An inset that reaches into a panel which its host doesn't overlap, unless it surrounds that panel.
 - Each wide gutter that's found.
-- Each balloon that's found to have a tail with no name, or one that may point at a sentence.
+- Each balloon that's found to have a tail with no name, or one that may point at a sentence, and each
+  caption that's found to have a mark in its outline.
 - A number that doesn't rise above the one before it in the column, so that two panels are never read
   against their numbers in silence. So does a number after a skipped one, and a panel with no number
   on a page that has some, unless it's an inset.

@@ -4,7 +4,7 @@ import ./geometry { Point, Rect, east }
 import ./grid { Grid, Ink }
 import ./mistakes { Mistake }
 
-pub data Outline { rect: Rect, text: Text }
+pub data Outline { rect: Rect, text: Text, has_notch: Bool = false }
 
 // The outline may open or change where a tail leaves it, so it needn't be all one character.
 fn can_be_rim(ink: Ink) -> Bool { ink is not :writing }
@@ -63,14 +63,27 @@ fn text_in(grid: Grid, rect: Rect) -> Text {
   words.filter(word => not word.is_empty()).join(" ")
 }
 
+// Something else may be drawn in the corners that a bulging balloon leaves open.
+fn is_open(rect: Rect, bulge: Int, at: Point) -> Bool {
+  bulge > 0 and [rect.top, rect.bottom].has(at.y) and [rect.left, rect.right].has(at.x)
+}
+
+// A notch is an arrowhead or a slanting line in the outline, which may have been meant for a tail.
+fn has_notch(grid: Grid, rect: Rect, bulge: Int) -> Bool {
+  rect.outline().any(((at, _)) => {
+    not is_open(rect, bulge, at) and match grid.ink(at) {
+      :arrow(_) => true
+      :line(along) => along.dx != 0 and along.dy != 0
+      else => false
+    }
+  })
+}
+
 fn cover(edit grid: Grid, rect: Rect, bulge: Int) {
   for y in rect.top..=rect.bottom {
     for x in rect.left..=rect.right {
       at = Point { x, y }
-
-      // Something else may be drawn in the corners that a bulging balloon leaves open.
-      is_open = bulge > 0 and [rect.top, rect.bottom].has(y) and [rect.left, rect.right].has(x)
-      if is_open and (not grid.has(at) or grid.ink(at) is not :blank) { continue }
+      if is_open(rect, bulge, at) and (not grid.has(at) or grid.ink(at) is not :blank) { continue }
       if grid.role(at) is :balloon { fail Mistake { at, fault: :balloons_overlap } }
       grid.mark(at, :balloon)
     }
@@ -88,7 +101,8 @@ pub fn find(edit grid: Grid) -> List<Outline> {
     for bulge in bulges {
       rect = close(grid, start, end.x, bulge) else continue
       cover(edit grid, rect, bulge)
-      outlines.push(Outline { rect, text: text_in(grid, rect) })
+      text = text_in(grid, rect)
+      outlines.push(Outline { rect, text, has_notch: has_notch(grid, rect, bulge) })
       rim_ends.add(end)
       break
     }

@@ -10,6 +10,7 @@ pub data Balloon {
   text: Text,
   tail_ends: List<Point> = [],
   speakers: List<Text> = [],
+  has_notch: Bool = false,
   has_nameless_tail: Bool = false,
   may_point_at_sentence: Bool = false,
 }

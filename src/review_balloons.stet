@@ -39,8 +39,10 @@ spec fn tells_of_doubts(warnings: [Warning], balloons: [Balloon]) -> Bool {
 
 // Each doubt that was found about who speaks a balloon has its warning.
 spec fn tells_of_speaker(warnings: [Warning], balloon: Balloon) -> Bool {
+  is_notched_caption = balloon.has_notch and balloon.tail_ends.is_empty()
   (not balloon.has_nameless_tail or tells(warnings, balloon, "points at no name"))
     and (not balloon.may_point_at_sentence or tells(warnings, balloon, "taken for its speaker"))
+    and (not is_notched_caption or tells(warnings, balloon, "taken for a caption"))
 }
 
 spec fn tells_of_speakers(warnings: [Warning], balloons: [Balloon]) -> Bool {
@@ -144,6 +146,10 @@ fn speaker_warnings(balloon: Balloon) -> List<Warning> {
   if balloon.may_point_at_sentence {
     rest = "has a tail that may point at a sentence, which is taken for its speaker"
     found.push(about(balloon, rest))
+  }
+
+  if balloon.has_notch and balloon.tail_ends.is_empty() {
+    found.push(about(balloon, "has a mark in its outline but no tail, and is taken for a caption"))
   }
 
   found

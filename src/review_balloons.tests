@@ -111,3 +111,29 @@ test "two words, or a name in capitals, aren't taken for a sentence" {
     "+------------------+",
   ]) == []
 }
+
+test "a notch is only reported if the balloon has no tail, not even a shared one" {
+  (tail, is_reported) = each(("-> ANA", false), ("      ", true))
+  expect messages([
+    "+--------------------+",
+    "| .---.  .---.       |",
+    "| | a |--| b |{tail} |",
+    "| '-v-'  '---'       |",
+    "+--------------------+",
+  ])
+    == if is_reported {
+      [`balloon "a" has a mark in its outline but no tail, and is taken for a caption`]
+    } else {
+      []
+    }
+}
+
+test "a slash in the open corner of a ( ) balloon is no notch" {
+  expect messages([
+    "+--------------+",
+    "|      .---.   |",
+    "|     (  a  )  |",
+    "| Bo w/'---'   |",
+    "+--------------+",
+  ]) == []
+}

@@ -98,7 +98,7 @@ pub fn attribute(
   var spoken = List<Balloon>(), labels = List<lettering.Word>()
   var joins = List.filled(outlines.size, List<Int>())
   for at, outline in outlines {
-    var balloon = Balloon { rect: outline.rect, text: outline.text }
+    var balloon = Balloon { rect: outline.rect, text: outline.text, has_notch: outline.has_notch }
     for tail in all_tails[at] {
       if joined_to(grid, outlines, tail) is some(other) and other != at {
         joins[at].push_unique(other)
