@@ -663,3 +663,20 @@ test "a balloon with marks in its outline is never a caption in silence" (
   expect cut.warnings.map(each => each.message)
     == if has_tail or notches.is_empty() { [] } else { [due] }
 }
+
+test "a slash in line with the corners above and below doesn't have the page refused" {
+  drawn = """
+    +------+-------+
+    | 1.   | 2.    |
+    +------+-------+
+    +----.----.----+
+    |3.  | Hi |    |
+    |    '----'    |
+    |  Bo w/ Al    |
+    +--------------+
+    +------+-------+
+    | 4.   | 5.    |
+    +------+-------+
+    """
+  expect column_of(drawn).contains("| [1.3] Bo w/ Al ")
+}
