@@ -262,29 +262,30 @@ test "a tail stops before the v in a word, and its speaker is whole" (
 }
 
 // Two balloons hide all of a panel's height but the description's line. The panels above have their
-// gutter in line with each of the slashes in turn, so that their sides could seem to run on.
+// gutter in line with each of the slashes in turn, so that their sides could seem to run on, and
+// perhaps to meet those of panels below.
 test "a description with slashes changes no panel" (first: Written, more: MoreWords) {
   description = joined(first, more)
   (corners, sides) = each(("+", "|"), ("++", "||"), ("+ +", "| |"))
+  has_row_below = each(false, true)
   for at, byte in description.bytes {
     if byte != '/' { continue }
     left = margin + unicode.display_width(description[..at])
     split = "+{"-".repeat(left)}{corners}{"-".repeat(wide - left - corners.size)}+"
-    page = sketch.read(
-      [
-        split,
-        wide_row(left, sides),
-        split,
-        "{wide_rule[..left]}.----.{wide_rule[left + 6..]}",
-        wide_row(left - 1, "| Hi |"),
-        wide_row(left - 1, "'----'"),
-        wide_row(margin, description),
-        wide_row(left - 1, ".----."),
-        wide_row(left - 1, "| So |"),
-        "{wide_rule[..left]}'----'{wide_rule[left + 6..]}",
-      ].join("\n")
-    )[0]
-    expect page.panels.map(panel => panel.description) == ["", "", description]
+    row: List<Text> = [split, wide_row(left, sides), split]
+    middle: List<Text> = [
+      "{wide_rule[..left]}.----.{wide_rule[left + 6..]}",
+      wide_row(left - 1, "| Hi |"),
+      wide_row(left - 1, "'----'"),
+      wide_row(margin, description),
+      wide_row(left - 1, ".----."),
+      wide_row(left - 1, "| So |"),
+      "{wide_rule[..left]}'----'{wide_rule[left + 6..]}",
+    ]
+
+    page = sketch.read((row + middle + if has_row_below { row } else { [] }).join("\n"))[0]
+    blanks = List<Text>.filled(if has_row_below { 4 } else { 2 }, "")
+    expect page.panels.map(panel => panel.description) == blanks + [description]
     expect page.balloons.map(balloon => balloon.tail_ends) == [[], []] and page.warnings == []
   }
 }
