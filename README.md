@@ -147,9 +147,9 @@ descriptions, and run 10,000 panels.
 
 **Known to fail.**
 - Where balloons hide much of a border, or lie in line between two corners, the guess at what's behind
-  them can be wrong. Of 100,000 random pages, seven were refused, and one gained a blank panel, with a
-  warning.
-- A slip can turn a page into another valid drawing. Of 80,000, four merged two panels with no warning
+  them can be wrong. Of 100,000 random pages, eight were refused, and two were misread, with
+  warnings.
+- A slip can turn a page into another valid drawing. Of 80,000, two merged two panels with no warning
   of that. A letter typed over a border between two balloons reads as a name with two tails, and one
   typed between two corners reads as writing. Numbering the panels will usually show it.
 - Many such guesses are slow if there's no empty line between the rows: 400 rows of them take about 15 s.

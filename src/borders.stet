@@ -105,27 +105,37 @@ fn Borders.trim(edit self, grid: Grid) {
   }
 }
 
-// True if a line goes behind a balloon here and never comes out, so that it's only a guess.
-pub fn Borders.is_guess(self, grid: Grid, from: Point, way: Step) -> Bool {
-  var at = from
+// Returns the cells that a line goes on to from here, up to the first one where it shows.
+fn Borders.until_shown(self, grid: Grid, from: Point, way: Step) -> List<Point> {
+  var cells = List<Point>(), at = from
   while @runs(at, way) {
     at = at.plus(way)
-    is_drawn = grid.ink(at) is :corner or grid.ink(at).runs(way)
-    if is_drawn and grid.role(at) is not :balloon { return false }
+    cells.push(at)
+    if shows(grid, at, way) { break }
   }
 
-  at != from
+  cells
+}
+
+fn shows(grid: Grid, at: Point, way: Step) -> Bool {
+  grid.role(at) is not :balloon and (grid.ink(at) is :corner or grid.ink(at).runs(way))
+}
+
+// True if a line goes behind a balloon here and never comes out, so that it's only a guess.
+pub fn Borders.is_guess(self, grid: Grid, from: Point, way: Step) -> Bool {
+  @until_shown(grid, from, way).last() is some(end) and not shows(grid, end, way)
+}
+
+// True if a line goes behind a balloon here, whether it comes out or not.
+pub fn Borders.is_hidden(self, grid: Grid, from: Point, way: Step) -> Bool {
+  @until_shown(grid, from, way).any(at => grid.role(at) is :balloon)
 }
 
 // Returns what's left if a line is taken to end at this point. All of the guess goes, since a part
 // of it that runs between two borders wouldn't be trimmed.
 pub fn Borders.stopped_at(self, grid: Grid, at: Point, way: Step) -> Borders {
-  var rest = self, from = at
-  while rest.runs(from, way) {
-    rest.unlink(from, way)
-    from = from.plus(way)
-  }
-
+  var rest = self
+  for cell in @until_shown(grid, at, way) { rest.unlink(cell, way.reversed()) }
   rest.trim(grid)
   rest
 }

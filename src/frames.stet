@@ -129,7 +129,12 @@ fn stop_guesses(grid: Grid, take best: Reading, drawn: [Point], insets: [Rect]) 
 
   for stop in best.frames.flat_map(frame => frame.corners()) + written_lines {
     for way in compass {
-      if best.left_over == 0 or not best.borders.is_guess(grid, stop, way) { continue }
+      if best.left_over == 0 { return best }
+
+      // A slash may also lie between two corners, where the line would seem to come out again.
+      is_doubtful = best.borders.is_guess(grid, stop, way)
+        or (lettering.is_slash_among_words(grid, stop) and best.borders.is_hidden(grid, stop, way))
+      if not is_doubtful { continue }
       trial = Reading(grid, best.borders.stopped_at(grid, stop, way), drawn, insets)
       if trial.left_over <= best.left_over and trial.frames.size >= best.frames.size {
         best = trial
