@@ -1,19 +1,10 @@
 # Notes
 
 ## Open questions
-SPEC.md is a short brief. These are the choices that its owner is most likely to want changed.
-- **What does a sketch look like?** No sample was given, so the notation in README.md is our own.
-- **Who wins when the layout and the writer's numbers disagree?** The layout does, even where it's
-  ambiguous, since a reader of the page never sees the numbers. There's a warning either way.
-- **Are any comics read from right to left?** We assume not.
-- **Is a stack of panels to the left of a tall one ambiguous?** We say so. The gutters lead down the
-  stack, but many readers go across.
-- **May a tail be drawn with a `+` at each crossing?** A `+` means that borders meet, so two such tails
-  across one gutter, or one across a whole panel, close a box, and the sketch is refused. Two tails that
-  cross at a `+` turn there. The alternative is to follow lines with arrowheads before any borders.
-- **Is a line between two balloons a border, if both lie over a panel's borders?** We say so, and it
-  cuts that panel in two. The alternative is that it joins the balloons, and that a border needs a `+`
-  that shows.
+- **May a real tail take a stroke out of my writing?** One that starts with `|` and points at the `v` of
+  `Ana v. Bo`, or at the slash of `w/`, takes that for its last stroke, since every other tail was to
+  stay as it is. So rules 8 and 9 are about lines that start with `/` or `v`, and about a `v` in a word.
+  The alternative is that a tail stops before any stroke in writing.
 
 ## Rules that must always hold
 1. Every panel and every balloon appears exactly once in the sequence.
@@ -34,6 +25,8 @@ SPEC.md is a short brief. These are the choices that its owner is most likely to
   is also taken for its tail.
 - A side of a host counts as showing where it's shared with an inset, if the host has writing of
   its own.
+- The layout wins over the writer's numbers, even where it's ambiguous. Pages are read from left to
+  right, and a stack of panels to the left of a tall one is ambiguous.
 - Columns beside a tall panel that share a gutter are read as a grid, in rows.
 - Where no gutter runs through, as in a pinwheel, the highest panel is read first.
 - A gutter down the page is "wider" if it has more than 2n + 2 spaces, where the gutter across has n
@@ -47,6 +40,7 @@ SPEC.md is a short brief. These are the choices that its owner is most likely to
 - Box-drawing arrows and slants in a caption's outline get the same warning as `v` and `/`.
 - A tail that ends outside every panel, or a caption centered there, goes to the nearest panel, with
   a warning. A tip that's drawn on a border is in the panel that it's entering.
+- A tail that turns at a corner needs an arrowhead of its own, even if it points at the `v` in a word.
 - A tail doesn't point through a border. One with no name gets a warning, and if its balloon has no
   other speaker, it's shown as spoken by "?".
 - A name in capitals includes a number after it, as in `GUARD 2`, but not past a comma.

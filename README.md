@@ -79,6 +79,13 @@ examples/lighthouse.txt:12:34: warning: panel 1.6 is numbered 5, but the layout 
   the description. There's a warning if that's three words or more, as in `BO's hand shakes`.
   - **The limit:** two words get no warning, since `Ana stands` looks just like `Old man`.
 
+Two drawings can be taken for borders:
+- **A `+` where a tail crosses something** means that borders meet. Two such tails across one gutter,
+  or one across a whole panel, close a box, and two tails that cross at a `+` turn there. So draw a
+  tail straight over what it crosses, as in `---->`, or behind it, as in `--|-|->`, with no `+`.
+- **A line between two balloons that both lie over borders** is a border, and cuts their panel in two.
+  So keep one of the two clear of every border, or leave the line out and give each its own tail.
+
 Box-drawing characters (`┌─┐`, `╭─╮`, `→`) work too. Columns count as they look in a terminal.
 
 ## How it reads
