@@ -716,3 +716,20 @@ test "two balloons share a speaker in one panel, if one is clear of the borders 
   shown = column_of(drawn)
   expect shown.count("AL:") == 2 and not shown.contains("[1.2]")
 }
+
+test "a slash and a hyphen in line with both sides of a gutter don't have the page refused" {
+  drawn = """
+    +-------+ +------+
+    | 1.    | | 2.   |
+    +-------+ +------+
+    +-----.-----.----+
+    |3.   | Hi  |    |
+    |     '-----'    |
+    |  (day)/B-roll  |
+    +----------------+
+    +-------+ +------+
+    | 4.    | | 5.   |
+    +-------+ +------+
+    """
+  expect column_of(drawn).contains("| [1.3] (day)/B-roll ")
+}

@@ -117,24 +117,18 @@ fn Reading.new(grid: Grid, take borders: Borders, drawn: [Point], insets: [Rect]
   Reading { borders, frames, left_over }
 }
 
-// A side may seem to run on behind a balloon, and so cut another panel in two. While anything is
-// left over, this tries stopping such lines at their corners, and at slashes and hyphens in the
-// writing, which look like tails that cross them.
-fn stop_guesses(grid: Grid, take best: Reading, drawn: [Point], insets: [Rect]) -> Reading {
-  border_cells = Set.of(drawn)
-  written_lines = grid.points().filter(at => {
-    is_free_line = grid.role(at) is :free and grid.ink(at) is :line(_)
-    is_free_line and not border_cells.has(at) and lettering.is_among_words(grid, at)
-  })
-
-  for stop in best.frames.flat_map(frame => frame.corners()) + written_lines {
+// While anything is left over, this tries stopping each doubtful line at one of `stops`.
+fn stop_lines(
+  grid: Grid,
+  take best: Reading,
+  drawn: [Point],
+  insets: [Rect],
+  stops: [Point],
+  is_doubtful: fn(Borders, Point, Step) -> Bool,
+) -> Reading {
+  for stop in stops {
     for way in compass {
-      if best.left_over == 0 { return best }
-
-      // A slash may also lie between two corners, where the line would seem to come out again.
-      is_doubtful = best.borders.is_guess(grid, stop, way)
-        or (lettering.is_slash_among_words(grid, stop) and best.borders.is_hidden(grid, stop, way))
-      if not is_doubtful { continue }
+      if best.left_over == 0 or not is_doubtful(best.borders, stop, way) { continue }
       trial = Reading(grid, best.borders.stopped_at(grid, stop, way), drawn, insets)
       if trial.left_over <= best.left_over and trial.frames.size >= best.frames.size {
         best = trial
@@ -143,6 +137,34 @@ fn stop_guesses(grid: Grid, take best: Reading, drawn: [Point], insets: [Rect]) 
   }
 
   best
+}
+
+// A side may seem to run on behind a balloon, and so cut another panel in two. This tries stopping
+// such lines at their corners, and at slashes and hyphens in the writing, which look like tails
+// that cross them.
+fn stop_guesses(grid: Grid, take first: Reading, drawn: [Point], insets: [Rect]) -> Reading {
+  border_cells = Set.of(drawn)
+  written_lines = grid.points().filter(at => {
+    is_free_line = grid.role(at) is :free and grid.ink(at) is :line(_)
+    is_free_line and not border_cells.has(at) and lettering.is_among_words(grid, at)
+  })
+
+  stops = first.frames.flat_map(frame => frame.corners()) + written_lines
+  best =
+    stop_lines(grid, first, drawn, insets, stops, (lines, at, way) => lines.is_guess(grid, at, way))
+  if best.left_over == 0 { return best }
+
+  // Writing may also lie between two corners, where the line seems to come out again. But so does a
+  // real border that a tail crosses beside its name, so this has to do better to count.
+  other = stop_lines(
+    grid,
+    best,
+    drawn,
+    insets,
+    written_lines,
+    (lines, at, way) => lines.is_hidden(grid, at, way),
+  )
+  if other.left_over < best.left_over { other } else { best }
 }
 
 fn settled_reading(grid: Grid, guessed: Borders) -> Reading {
