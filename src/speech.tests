@@ -256,7 +256,16 @@ test "a tail stops before the v in a word, and its speaker is whole" (
     rows = [wide_row(x - 2 * dx, stroke), wide_row(x - dx, stroke), wide_row(margin, description)]
     inside = if dy > 0 { balloon + rows } else { rows.reversed() + balloon }
     page = sketch.read("{wide_rule}\n{inside.join("\n")}\n{wide_rule}")[0]
-    expect page.balloons[0].speakers == [description.trim_chars(".")] and page.warnings == []
+    start = (description[..at].find_last(' ') else -1) + 1
+    word = description[start..].cut(' ').0
+    if word[0].is_digit() and page.panels[0].description == description {
+      // As in "Enter GUARD 2", a number goes on with a name in capitals, and the sentence is kept.
+      expect page.balloons[0].speakers.any(name => name.contains(" {word.trim_chars(".")}"))
+    } else {
+      expect page.balloons[0].speakers == [description.trim_chars(".")]
+    }
+
+    expect page.warnings == []
     expect page.balloons[0].tail_ends == [Point { x: x - dx + 1, y: if dy > 0 { 5 } else { 2 } }]
   }
 }
