@@ -132,6 +132,12 @@ test "a slash stays in writing when a tail points at the v beside it" {
   expect page.balloons.map(balloon => balloon.speakers) == [["Ana / v.o"], []]
 }
 
+test "a v in a number after a name is part of that name" {
+  page = page_with(["        |", "INT. 24/v/o at dusk"])
+  expect page.balloons[0].speakers == ["INT. 24/v/o"]
+  expect page.panels[0].description == "INT. 24/v/o at dusk"
+}
+
 test "a word of nothing but v's isn't a loose line" {
   page = page_with([each("     vv", "                vv")])
   expect page.balloons[0].tail_ends == [] and page.warnings == []
