@@ -1,21 +1,24 @@
 # Notes
 
 ## Open questions
-- **May a real tail take a stroke out of my writing?** One that starts with `|` and points at the `v` of
-  `Ana v. Bo`, or at the slash of `w/`, takes that for its last stroke, since every other tail was to
-  stay as it is. So rules 8 and 9 are about lines that start with `/` or `v`, and about a `v` in a word.
-  The alternative is that a tail stops before any stroke in writing.
+- **Should a balloon's `1.` in an inset be reported if its host's balloons have higher numbers?** With
+  `--by-numbers` it isn't, since it may be counting afresh. So a writer who counts through the page, and
+  means the inset to speak first, sees the host's balloon first, with no warning if it's clearly drawn first.
 
 ## Rules that must always hold
 1. Every panel and every balloon appears exactly once in the sequence.
 2. A balloon belongs to the panel where its tail ends, even if most of it lies elsewhere.
 3. An inset stays with the panel that surrounds it.
-4. An order that could be read two ways is always pointed out.
-5. Wherever my numbers run against the layout, I'm told.
+4. An order that could be read two ways is always pointed out, unless I've settled it with `--by-numbers`.
+5. Wherever my numbers run against the layout, I'm told. With `--by-numbers`, that's wherever they
+   overrule a clear layout, or can't be followed.
 6. A box that I drew badly is reported, and never quietly left out.
 7. The column fits the phone, and none of the dialogue is cut off.
 8. My writing, by the rule in README.md, never gives a balloon a speaker or moves it to another panel.
 9. That writing, and a year that opens a description, come out whole, wherever the balloons lie.
+   But a real tail may take a stroke out of writing, as README.md says.
+10. With `--by-numbers`, two in one group that have different numbers come out lower first. A group is
+    a page's own panels, one panel's insets, or one panel's balloons. Rules 1 to 3 hold whatever the numbers.
 
 ## Other rules
 - A broken box stops the run before anything is printed, and only the first is reported.
@@ -25,8 +28,8 @@
   is also taken for its tail.
 - A side of a host counts as showing where it's shared with an inset, if the host has writing of
   its own.
-- The layout wins over the writer's numbers, even where it's ambiguous. Pages are read from left to
-  right, and a stack of panels to the left of a tall one is ambiguous.
+- Without `--by-numbers`, the layout wins over the writer's numbers, even where it's ambiguous. Pages
+  are read from left to right, and a stack of panels to the left of a tall one is ambiguous.
 - Columns beside a tall panel that share a gutter are read as a grid, in rows.
 - Where no gutter runs through, as in a pinwheel, the highest panel is read first.
 - A gutter down the page is "wider" if it has more than 2n + 2 spaces, where the gutter across has n
@@ -34,7 +37,7 @@
 - A smaller panel is an inset if at least half of it is inside a larger one behind it. Other panels
   that overlap get a warning, and so does an inset that reaches into a second panel.
 - A host and all its balloons come before its insets. There's a warning if one of those balloons
-  isn't clearly before an inset's.
+  isn't clearly before an inset's, unless `--by-numbers` settles the two.
 - A caption belongs to the panel at its middle, with a warning if it also lies over another, or
   sticks out of an inset onto its host.
 - Box-drawing arrows and slants in a caption's outline get the same warning as `v` and `/`.
@@ -52,8 +55,13 @@
 - A balloon with several tails has all their speakers, and goes where the first tail with a name
   ends, clockwise from its top left corner. There's a warning if they end in different panels.
   One with no tail of its own has those of all the balloons that it's joined to, the nearest first.
-- Numbers are compared within a page, which may start at any number. Repeated and skipped ones get
+- Panels' numbers are compared within a page, which may start at any number. Repeated and skipped ones get
   a warning. So does a missing one, unless it's an inset's or the page has none at all.
+- A no-break or full-width space ends a balloon's number, as it does a panel's. Anything that follows
+  counts as more words, so `2. ...` is numbered.
+- A balloon may start the count afresh if it's its panel's first with a number, even after some with none.
+- A wide gutter gets no warning once the numbers have put the lower of its two panels first. If those two
+  aren't settled, the upper one is in doubt instead.
 - The column shows its own labels in place of the writer's numbers, and doesn't repeat a speaker's
   name in the description unless it's part of a sentence.
 - Writing outside every panel, and lines that are joined to nothing, are left out with a warning.
