@@ -67,9 +67,9 @@ fn recut_pages(pages: [Page], width: Width) -> Recut {
 }
 
 // Fails with a Mistake or with NoPanels.
-pub fn recut(text: Str, width: Width) -> Recut {
+pub fn recut(text: Str, width: Width, by_numbers: Bool = false) -> Recut {
   // A sketch that reads is only refused if it has no panels.
-  claim if sketch.read(text) returns pages {
+  claim if sketch.read(text, by_numbers) returns pages {
     if pages.all(page => page.panels.is_empty()) {
       fails NoPanels
     } else {
@@ -79,7 +79,7 @@ pub fn recut(text: Str, width: Width) -> Recut {
     fails
   }
 
-  pages = sketch.read(text)
+  pages = sketch.read(text, by_numbers)
   if pages.all(page => page.panels.is_empty()) { fail NoPanels {} }
 
   recut_pages(pages, width)

@@ -2,6 +2,7 @@
 // from front to back, and a panel is named by its position in that list.
 import ./geometry { Rect }
 import ./gutters
+import ./numbering { Number }
 
 fn shared_area(one: Rect, other: Rect) -> Int { one.overlap(other)?.area() else 0 }
 
@@ -106,12 +107,13 @@ pub fn siblings(hosts: Hosts, panels: [Int]) -> List<List<Int>> {
 }
 
 // Returns each panel's turn among its siblings.
-fn turns_of(frames: [Rect], hosts: Hosts) -> List<Int> {
+fn turns_of(frames: [Rect], hosts: Hosts, ranks: [Number?]) -> List<Int> {
   claim result.size == frames.size
 
   var turns = List.filled(frames.size, 0)
   for group in siblings(hosts, List.filled_by(frames.size, panel => panel)) {
-    for turn, panel in gutters.reading_order(frames, group) { turns[panel] = turn }
+    order = numbering.arrange(gutters.reading_order(frames, group), ranks)
+    for turn, panel in order { turns[panel] = turn }
   }
 
   turns
@@ -220,13 +222,13 @@ pub proof fn family_ends(hosts: Hosts, order: [Int], at: Int, end: Int, other: I
 }
 
 // Returns all of a page's panels in reading order.
-pub fn reading_order(frames: [Rect], hosts: Hosts) -> List<Int> {
-  require frames.size == hosts.size
+pub fn reading_order(frames: [Rect], hosts: Hosts, ranks: [Number?]) -> List<Int> {
+  require frames.size == hosts.size, ranks.size == hosts.size
   claim result.size == frames.size and every panel in result { 0 <= panel < frames.size }
   claim every panel in 0..frames.size { result.count_of(panel) == 1 }
   claim keeps_insets(hosts, result)
 
-  turns = turns_of(frames, hosts)
+  turns = turns_of(frames, hosts, ranks)
   sections = sections_of(hosts, turns)
 
   // Whatever sorts between section 2 and section 2.5 begins with 2, so insets stay together.

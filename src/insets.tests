@@ -1,12 +1,22 @@
 import ./layouts { letters }
 
 fn rect(left: Int, top: Int, right: Int, bottom: Int) -> Rect { Rect { left, top, right, bottom } }
-fn order_of(frames: [Rect]) -> Text { letters(reading_order(frames, hosts_of(frames))) }
+
+fn order_of(frames: [Rect], numbers: [Int] = []) -> Text {
+  ranks = List.filled_by(frames.size, panel => numbers.get(panel).map(whole => Number { whole }))
+  letters(reading_order(frames, hosts_of(frames), ranks))
+}
 
 test "insets follow their host, before the panel beside it" {
   frames = [rect(11, 6, 15, 9), rect(2, 6, 8, 9), rect(22, 0, 30, 10), rect(0, 0, 20, 10)]
   expect hosts_of(frames) == [3, 3, none, none]
   expect order_of(frames) == "dbac"
+}
+
+test "numbers reorder siblings, and insets move with their host whatever their own numbers" {
+  frames = [rect(11, 6, 15, 9), rect(2, 6, 8, 9), rect(22, 0, 30, 10), rect(0, 0, 20, 10)]
+  expect order_of(frames, [1, 2, 3, 4]) == "cdab"
+  expect order_of(frames, [9, 8, 2, 1]) == "dbac"
 }
 
 test "an inset may have an inset" {

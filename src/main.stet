@@ -1,4 +1,4 @@
-// recut [FILE] [--width N]
+// recut [FILE] [--width N] [--by-numbers]
 //
 // Prints the column on standard output, and warnings and errors on standard error.
 import cli
@@ -14,9 +14,12 @@ import ./page { Warning }
 data Options {
   file: cli.FileOrDash?,  // the sketch, or else standard input
   width: Width = 36,      // the column's width in characters
+  by_numbers: Bool,       // read panels and balloons in the order of their numbers
 }
 
-Options is cli.Cli { file as "FILE", width as "-w --width" }
+Options is cli.Cli {
+  file as "FILE", width as "-w --width", by_numbers as "--by-numbers"
+}
 
 const bad_sketch: u8 = 1
 const unreadable: u8 = 2
@@ -83,7 +86,7 @@ fn main() -> u8 {
   }
 
   text = bytes.utf8() else return stop(bad_sketch, name, "this isn't UTF-8 text")
-  cut = comic.recut(text, options.width) catch e {
+  cut = comic.recut(text, options.width, options.by_numbers) catch e {
     return match e {
       Mistake(mistake) => stop(bad_sketch, place(name, mistake.at), mistake.fault.message)
       NoPanels(_) => stop(bad_sketch, name, "there are no panels, which are boxes of +, - and |")

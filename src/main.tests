@@ -79,3 +79,11 @@ test "a warning can't carry a control character to the terminal" with scenarios 
       == "<stdin>:1:5: warning: \"\u{fffd}c\" is outside every panel, and is left out\n"
   })
 }
+
+test "panels are only read by their numbers with --by-numbers" with scenarios {
+  with_tool(() => {
+    input = "+------+------+\n| 2. b | 1. a |\n+------+------+\n"
+    expect run_command("", input: input).stdout.contains("[1.1] b")
+    expect run_command("--by-numbers", input: input).stdout.contains("[1.1] a")
+  })
+}

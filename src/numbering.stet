@@ -3,6 +3,8 @@
 // Such as 3, or 3a, which comes after 3 and before 4.
 pub data Number { whole: Int, letter: Text = "" }
 
+pub Number is Ordered
+
 pub fn Number.text(self) -> Text { "{@whole}{@letter}" }
 
 fn Number.is_before(self, other: Number) -> Bool {
@@ -31,6 +33,24 @@ pub fn parse(word: Str, stands_alone: Bool) -> Number? {
   if letter.size > 1 or not letter.bytes.all(byte => byte.is_letter()) { return none }
 
   Number { whole: try label[..end].to_int(), letter: letter.lower_ascii() }
+}
+
+// Reorders a group, whose members are positions in `numbers`. Those with no number keep their
+// places, and the others fill the rest, lowest first. Equal numbers keep their order.
+pub fn arrange(group: [Int], numbers: [Number?]) -> List<Int> {
+  numbered = group.filter(each => numbers[each] is not none)
+  rising = numbered.sorted_by(each => numbers[each] else panic("it has a number"))
+  var arranged = List<Int>(), used = 0
+  for member in group {
+    if numbers[member] is none {
+      arranged.push(member)
+    } else {
+      arranged.push(rising[used])
+      used += 1
+    }
+  }
+
+  arranged
 }
 
 // Returns the positions of the numbers that don't rise above the one before.

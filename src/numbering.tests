@@ -1,3 +1,5 @@
+import ./layouts { letters }
+
 fn numbers(text: Str) -> List<Number> {
   text.words().map(word => parse(word, true) else panic("it's a number"))
 }
@@ -21,3 +23,18 @@ test "a skipped number is found in any order" {
   expect after_skips(numbers(each("", "5 6 7", "3 1 2", "1 2a 3"))) == []
   expect after_skips(numbers("4 1 2")) == [0]
 }
+
+// Each word is the number of a, b, c and so on, or is a dash for none.
+fn arranged(text: Str) -> Text {
+  written = text.words().map(word => parse(word, true))
+  letters(arrange(List.filled_by(written.size, at => at), written))
+}
+
+test "numbers are arranged lowest first, around those that have none" {
+  expect arranged("") == ""
+  expect arranged("- - -") == "abc"
+  expect arranged("10 9b 9A 9") == "dcba"
+  expect arranged("3 - 1 - 2") == "cbeda"
+}
+
+test "equal numbers keep their order" { expect arranged("2 1 02 - 1") == "beadc" }

@@ -21,11 +21,22 @@ pub data Page {
   panels: List<Panel>,
   balloons: List<Balloon> = [],
   warnings: List<Warning> = [],
+  by_numbers: Bool = false,  // whether the writer's numbers settle the order
 }
 
 pub data Warning { at: Point, message: Text }
 
 pub fn Page.frames(self) -> List<Rect> { @panels.map(panel => panel.frame) }
+
+// A panel's rank is its number, if the page is read by numbers. Otherwise it has no say in the
+// order.
+pub fn Page.rank(self, panel: Panel) -> Number? {
+  claim result == if @by_numbers { panel.number } else { none }
+
+  if @by_numbers { panel.number } else { none }
+}
+
+pub fn Page.ranks(self) -> List<Number?> { @panels.map(panel => @rank(panel)) }
 
 // Returns the panel that's seen at a point, which is the one in front if there are several.
 pub fn panel_at(frames: [Rect], at: Point) -> Int? {

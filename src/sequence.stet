@@ -138,7 +138,7 @@ pub fn of(page: Page, page_number: Int) -> Sequence {
   frames = page.frames()
   hosts = insets.hosts_of(frames)
   homes = page.balloons.map(balloon => home(frames, anchor(balloon)))
-  shots = shots_of(insets.reading_order(frames, hosts), page.balloons, homes)
+  shots = shots_of(insets.reading_order(frames, hosts, page.ranks()), page.balloons, homes)
   Sequence { page_number, shots, hosts }
 }
 

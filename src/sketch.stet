@@ -51,7 +51,7 @@ fn describe_panels(edit page: Page, grid: Grid) {
 }
 
 // Each stage marks the cells that it uses, and the next one reads what's left.
-fn read_page(title: Str, take grid: Grid) -> Page {
+fn read_page(title: Str, take grid: Grid, by_numbers: Bool) -> Page {
   outlines = balloons.find(edit grid)
   rects = frames.find(edit grid)
   tails = speech.find_tails(edit grid, rects, outlines)
@@ -60,7 +60,7 @@ fn read_page(title: Str, take grid: Grid) -> Page {
     fail Mistake { at: outline.rect.top_left(), fault: :no_panel }
   }
 
-  var page = Page { title, panels: rects.map(frame => Panel { frame }) }
+  var page = Page { title, panels: rects.map(frame => Panel { frame }), by_numbers }
   number_panels(edit page, edit grid)
   page.warnings = seams.warnings(grid, rects) + strays.warnings(grid)
   page.balloons = speech.attribute(edit grid, rects, outlines, tails)
@@ -78,16 +78,16 @@ fn heading(line: Str) -> Text? {
 }
 
 // Fails with the first Mistake in the drawing.
-pub fn read(text: Str) -> List<Page> {
+pub fn read(text: Str, by_numbers: Bool = false) -> List<Page> {
   lines = text.trim_prefix("\u{feff}").lines()
   var pages = List<Page>(), title = "", start = 0
   for at, line in lines {
     next_title = heading(line) else continue
-    pages.push(read_page(title, Grid(lines[start..at], start)))
+    pages.push(read_page(title, Grid(lines[start..at], start), by_numbers))
     title = next_title
     start = at + 1
   }
 
-  pages.push(read_page(title, Grid(lines[start..], start)))
+  pages.push(read_page(title, Grid(lines[start..], start), by_numbers))
   pages
 }
