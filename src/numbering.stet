@@ -1,4 +1,4 @@
-// The numbers that the writer gave the panels, and how they compare with the layout.
+// The numbers that the writer gave the panels and balloons, and how they compare with the layout.
 
 // Such as 3, or 3a, which comes after 3 and before 4.
 pub data Number { whole: Int, letter: Text = "" }
@@ -9,6 +9,16 @@ pub fn Number.text(self) -> Text { "{@whole}{@letter}" }
 
 fn Number.is_before(self, other: Number) -> Bool {
   @whole < other.whole or (@whole == other.whole and @letter < other.letter)
+}
+
+// True if both are numbers, and the first is the lower.
+pub fn rises(first: Number?, second: Number?) -> Bool {
+  claim result
+    == (first is some(one)
+      and second is some(other)
+      and (one.whole, one.letter) < (other.whole, other.letter))
+
+  first is some(one) and second is some(other) and one.is_before(other)
 }
 
 const digits = ascii_set("0123456789")

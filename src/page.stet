@@ -4,10 +4,12 @@ import ./numbering { Number }
 
 pub data Panel { frame: Rect, number: Number? = none, description: Text = "" }
 
-// A balloon with no tail is a caption. If it has several, the first says where it belongs.
+// A balloon with no tail is a caption. If it has several, the first says where it belongs. It
+// only has a number if its page is read by numbers.
 pub data Balloon {
   rect: Rect,
   text: Text,
+  number: Number? = none,
   tail_ends: List<Point> = [],
   speakers: List<Text> = [],
   has_notch: Bool = false,

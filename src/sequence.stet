@@ -1,6 +1,7 @@
 // Puts a page's panels and balloons into one sequence.
 import ./geometry { Point, Rect }
 import ./insets { Hosts }
+import ./numbering { Number }
 import ./page { Balloon, Page, panel_at }
 
 // One panel of the sequence, with its balloons in reading order. Both are positions in the page.
@@ -52,37 +53,45 @@ fn home(frames: [Rect], at: Point) -> Int {
     else panic("a page with a balloon has a panel")
 }
 
-spec fn is_from_top_left(balloons: [Balloon], order: [Int]) -> Bool {
+// Balloons with different numbers are lowest first. Those with the same number, or with none, are
+// from the top down and then from the left.
+spec fn is_in_order(balloons: [Balloon], order: [Int]) -> Bool {
   if any balloon in order { not 0 <= balloon < balloons.size } { return false }
 
   every later in 0..order.size {
     every earlier in 0..later {
-      (first, second) = (balloons[order[earlier]].rect, balloons[order[later]].rect)
-      first.top < second.top or (first.top == second.top and first.left <= second.left)
+      (first, second) = (balloons[order[earlier]], balloons[order[later]])
+      if first.number == second.number {
+        (first.rect.top, first.rect.left) <= (second.rect.top, second.rect.left)
+      } else {
+        not numbering.rises(second.number, first.number)
+      }
     }
   }
 }
 
-// Returns the balloons whose home is this panel, from the top down and then from the left.
-fn balloons_in(balloons: [Balloon], homes: [Int], panel: Int) -> List<Int> {
+// Returns the balloons whose home is this panel, in reading order.
+fn balloons_in(balloons: [Balloon], numbers: [Number?], homes: [Int], panel: Int) -> List<Int> {
   require homes.size == balloons.size
+  proved require numbers == balloons.map(balloon => balloon.number)
   claim every balloon in result { 0 <= balloon < homes.size and homes[balloon] == panel }
   claim every balloon in 0..homes.size {
     result.count_of(balloon) == if homes[balloon] == panel { 1 } else { 0 }
   }
 
-  claim is_from_top_left(balloons, result)
+  claim is_in_order(balloons, result)
 
-  List
+  drawn = List
     .filled_by(homes.size, balloon => balloon)
     .filter(balloon => homes[balloon] == panel)
     .sorted_by(balloon => (balloons[balloon].rect.top, balloons[balloon].rect.left))
+  numbering.arrange(drawn, numbers)
 }
 
 fn shots_of(order: [Int], balloons: [Balloon], homes: [Int]) -> List<Shot> {
   require homes.size == balloons.size
   claim result.map(shot => shot.panel) == order
-  claim every shot in result { is_from_top_left(balloons, shot.balloons) }
+  claim every shot in result { is_in_order(balloons, shot.balloons) }
   claim every shot in result {
     every balloon in shot.balloons { 0 <= balloon < homes.size and homes[balloon] == shot.panel }
   }
@@ -91,9 +100,10 @@ fn shots_of(order: [Int], balloons: [Balloon], homes: [Int]) -> List<Shot> {
     result.sum(shot => shot.balloons.count_of(balloon)) == order.count_of(homes[balloon])
   }
 
+  numbers = balloons.map(balloon => balloon.number)
   var shots = List<Shot>()
   for panel in order {
-    shots.push(Shot { panel, balloons: balloons_in(balloons, homes, panel) })
+    shots.push(Shot { panel, balloons: balloons_in(balloons, numbers, homes, panel) })
   }
 
   shots
@@ -131,7 +141,7 @@ pub fn of(page: Page, page_number: Int) -> Sequence {
     }
   }
 
-  claim every shot in result.shots { is_from_top_left(page.balloons, shot.balloons) }
+  claim every shot in result.shots { is_in_order(page.balloons, shot.balloons) }
   claim insets.finds_insets(page.frames(), result.hosts)
   claim result.page_number == page_number
 

@@ -2,8 +2,8 @@ import ./mistakes
 import ./sketch
 
 // Gives each shot as its description and then its balloons.
-fn shots_in(lines: [Str]) -> List<Text> {
-  page = sketch.read(lines.join("\n"))[0]
+fn shots_in(lines: [Str], by_numbers: Bool = false) -> List<Text> {
+  page = sketch.read(lines.join("\n"), by_numbers)[0]
   of(page, 1).shots.map(shot => {
     texts = shot.balloons.map(balloon => page.balloons[balloon].text)
     "{page.panels[shot.panel].description}: {texts.join(" ")}"
@@ -58,6 +58,19 @@ test "balloons are read from the top, and then from the left" {
     "| '---'        |",
     "+--------------+",
   ]) == [": 1 2 3"]
+}
+
+test "numbers reorder a panel's balloons, but never move one to another panel" {
+  expect shots_in(
+    [
+      "+-------------------------------+ +----------+",
+      "| .------.  .------.  .-------. | | .------. |",
+      "| | 9. a |  | b    |  | 2a. c | | | | 1. d | |",
+      "| '------'  '------'  '-------' | | '------' |",
+      "+-------------------------------+ +----------+",
+    ],
+    by_numbers: true,
+  ) == [": c b a", ": d"]
 }
 
 test "a balloon needs a page with a panel" {

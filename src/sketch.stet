@@ -7,7 +7,7 @@ import ./grid { Grid }
 import ./lettering
 import ./mistakes { Mistake }
 import ./numbering
-import ./page { Page, Panel, Warning, panel_at }
+import ./page { Balloon, Page, Panel, Warning, panel_at }
 import ./seams
 import ./speech
 import ./strays
@@ -26,6 +26,13 @@ fn number_panels(edit page: Page, edit grid: Grid) {
     page.panels[panel].number = number
     lettering.mark_label(edit grid, first)
   }
+}
+
+// A balloon's number is its first word, if more follow.
+fn number_balloon(edit balloon: Balloon) {
+  [first, _, ..] = unicode.words(balloon.text) else return
+  balloon.number = numbering.parse(first, false) else return
+  balloon.text = unicode.trim(balloon.text.trim_prefix(first))
 }
 
 // Whatever writing hasn't been given another meaning describes the panel that it's in.
@@ -64,6 +71,10 @@ fn read_page(title: Str, take grid: Grid, by_numbers: Bool) -> Page {
   number_panels(edit page, edit grid)
   page.warnings = seams.warnings(grid, rects) + strays.warnings(grid)
   page.balloons = speech.attribute(edit grid, rects, outlines, tails)
+  if by_numbers {
+    for edit balloon in page.balloons { number_balloon(edit balloon) }
+  }
+
   describe_panels(edit page, grid)
   page
 }

@@ -61,3 +61,26 @@ test "the digits that open a panel are either a short number or kept whole" (
     expect panel.number is none and panel.description == line
   }
 }
+
+// Returns the number and the text of a balloon that has these two lines.
+fn numbered(first: Str, second: Str = "", by_numbers: Bool = true) -> (Text?, Text) {
+  inside = [first, second].map(line => "||{unicode.pad_end(line, 20)}||")
+  rim = "-".repeat(20)
+  lines = ["+-{rim}-+", "|.{rim}.|"] + inside + ["|'{rim}'|", "+-{rim}-+"]
+  balloon = read(lines.join("\n"), by_numbers)[0].balloons[0]
+  (balloon.number?.text(), balloon.text)
+}
+
+test "a balloon's first word is its number, if it's written like a panel's and more follow" {
+  (word, number) =
+    each(("2.", "2"), ("2)", "2"), ("2:", "2"), ("#2", "2"), ("2A.", "2a"), ("#1985", "1985"))
+  words = each("Go", "...", "10. 9. 8.", "Quoi\u{a0}?")
+  expect numbered("{word}{each(" ", "   ", "\u{a0}", "\u{3000}")}{words}") == (number, words)
+  expect numbered(word, words) == (number, words)
+  expect numbered(word, words, by_numbers: false) == (none, "{word} {words}")
+}
+
+test "any other first word stays in its balloon" {
+  text = each("", "7.", "#7", "2 men", "2a men", "1985. Rain", "9:30 sharp", "2.Go on", "So 2. Go")
+  expect numbered(text) == (none, text)
+}
