@@ -65,3 +65,258 @@ test "without the option, a balloon's number is only more words" {
     +----------------------------------+
     """
 }
+
+test "panels' numbers settle a stack beside a tall panel either way, and a wide gutter" {
+  drawn = """
+    +----------------+ +----------------+
+    | 1. The door    | | 2. Bo falls    |
+    +----------------+ |                |
+    +----------------+ |                |
+    | 3. The floor   | |                |
+    +----------------+ +----------------+
+    ==
+    +----------------+ +----------------+
+    | 1. The door    | | 3. Bo falls    |
+    +----------------+ |                |
+    +----------------+ |                |
+    | 2. The floor   | |                |
+    +----------------+ +----------------+
+    ==
+    +----------+      +----------+
+    | 1. Dawn  |      | 2. Noon  |
+    +----------+      +----------+
+    +----------+      +----------+
+    | 3. Dusk  |      | 4. Night |
+    +----------+      +----------+
+    """
+  expect column_of(drawn) == """
+    == Page 1 ==
+
+    +----------------------------------+
+    | [1.1] The door                   |
+    +----------------------------------+
+
+    +----------------------------------+
+    | [1.2] Bo falls                   |
+    +----------------------------------+
+
+    +----------------------------------+
+    | [1.3] The floor                  |
+    +----------------------------------+
+
+    == Page 2 ==
+
+    +----------------------------------+
+    | [2.1] The door                   |
+    +----------------------------------+
+
+    +----------------------------------+
+    | [2.2] The floor                  |
+    +----------------------------------+
+
+    +----------------------------------+
+    | [2.3] Bo falls                   |
+    +----------------------------------+
+
+    == Page 3 ==
+
+    +----------------------------------+
+    | [3.1] Dawn                       |
+    +----------------------------------+
+
+    +----------------------------------+
+    | [3.2] Noon                       |
+    +----------------------------------+
+
+    +----------------------------------+
+    | [3.3] Dusk                       |
+    +----------------------------------+
+
+    +----------------------------------+
+    | [3.4] Night                      |
+    +----------------------------------+
+    """
+}
+
+test "a reply that's drawn higher follows its question, in each panel afresh" {
+  drawn = """
+    +-------------------------------------------+
+    | 1. A fork in the road                     |
+    |                         .----------.      |
+    | .---------------.       | 2. Left! |      |
+    | | 1. Which way? |       '----------'      |
+    | '---------------'          |              |
+    |    |                      BO              |
+    |   ANA                                     |
+    +-------------------------------------------+
+    +-------------------------------------------+
+    | 2. Later                                  |
+    |                         .---------.       |
+    | .----------.            | 1a) No. |       |
+    | | #1 Sure? |            '---------'       |
+    | '----------'               |              |
+    |    |                      BO              |
+    |   ANA                                     |
+    +-------------------------------------------+
+    """
+  expect column_of(drawn) == """
+    == Page 1 ==
+
+    +----------------------------------+
+    | [1.1] A fork in the road         |
+    |                                  |
+    | ANA:                             |
+    | .------------.                   |
+    | | Which way? |                   |
+    | '------------'                   |
+    |                                  |
+    | BO:                              |
+    | .-------.                        |
+    | | Left! |                        |
+    | '-------'                        |
+    +----------------------------------+
+
+    +----------------------------------+
+    | [1.2] Later                      |
+    |                                  |
+    | ANA:                             |
+    | .-------.                        |
+    | | Sure? |                        |
+    | '-------'                        |
+    |                                  |
+    | BO:                              |
+    | .-----.                          |
+    | | No. |                          |
+    | '-----'                          |
+    +----------------------------------+
+    """
+}
+
+test "numbers order a panel's insets, which still come before the next panel" {
+  drawn = """
+    +---------------------------------+ +-------------+
+    | 1. The hall                     | | 2. The yard |
+    |                                 | |             |
+    |                 +------------+  | |             |
+    | +------------+  | 4. A lock  |  | |             |
+    | | 3. A key   |  |            |  | |             |
+    | +------------+  |            |  | |             |
+    |                 +------------+  | |             |
+    +---------------------------------+ +-------------+
+    """
+  due: List<Text> = [
+    `panel 1.4 is numbered 2, but the layout puts it after 1.3, which is numbered 4`,
+  ]
+  expect column_of(drawn, due) == """
+    == Page 1 ==
+
+    +----------------------------------+
+    | [1.1] The hall                   |
+    |                                  |
+    | +------------------------------+ |
+    | | [1.2, inset of 1.1] A key    | |
+    | +------------------------------+ |
+    |                                  |
+    | +------------------------------+ |
+    | | [1.3, inset of 1.1] A lock   | |
+    | +------------------------------+ |
+    +----------------------------------+
+
+    +----------------------------------+
+    | [1.4] The yard                   |
+    +----------------------------------+
+    """
+}
+
+test "a caption with no number keeps its place, and is in doubt with its neighbors" {
+  drawn = """
+    +-----------------------------------------------------------+
+    | The launch                                                |
+    |                     .-------------.     .--------------.  |
+    | .--------------.    | 2: Lift off |     | 3 days to go |  |
+    | | 1: 10. 9. 8. |    '-------------'     '--------------'  |
+    | '--------------'                                          |
+    |                                                           |
+    |                                                           |
+    +-----------------------------------------------------------+
+    +-----------------------------------------------------------+
+    | The wall                                                  |
+    | .------------.      .----.                                |
+    | | 1985. Rain |      | 7. |                                |
+    | '------------'      '----'                                |
+    +-----------------------------------------------------------+
+    """
+  due: List<Text> = [
+    `balloon "Lift off" could also be read before "3 days to go", as it's further left`,
+    `balloon "3 days to go" could also be read before "10. 9. 8.", as it starts higher up`,
+  ]
+  expect column_of(drawn, due) == """
+    == Page 1 ==
+
+    +----------------------------------+
+    | [1.1] The launch                 |
+    |                                  |
+    | .-----------.                    |
+    | | 10. 9. 8. |                    |
+    | '-----------'                    |
+    |                                  |
+    | .--------------.                 |
+    | | 3 days to go |                 |
+    | '--------------'                 |
+    |                                  |
+    | .----------.                     |
+    | | Lift off |                     |
+    | '----------'                     |
+    +----------------------------------+
+
+    +----------------------------------+
+    | [1.2] The wall                   |
+    |                                  |
+    | .------------.                   |
+    | | 1985. Rain |                   |
+    | '------------'                   |
+    |                                  |
+    | .----.                           |
+    | | 7. |                           |
+    | '----'                           |
+    +----------------------------------+
+    """
+}
+
+test "numbers settle a host's balloon with its inset's" {
+  drawn = """
+    +---------------------------------------------+
+    | 1. The street                               |
+    |                     +---------------------+ |
+    |                     | A phone             | |
+    |                     |  .---------.        | |
+    | .-----------.       |  | 2. Run. |        | |
+    | | 1. Hello? |       |  '---------'        | |
+    | '-----------'       |     |               | |
+    |    |                |    BO               | |
+    |   ANA               |                     | |
+    |                     +---------------------+ |
+    +---------------------------------------------+
+    """
+  expect column_of(drawn) == """
+    == Page 1 ==
+
+    +----------------------------------+
+    | [1.1] The street                 |
+    |                                  |
+    | ANA:                             |
+    | .--------.                       |
+    | | Hello? |                       |
+    | '--------'                       |
+    |                                  |
+    | +------------------------------+ |
+    | | [1.2, inset of 1.1] A phone  | |
+    | |                              | |
+    | | BO:                          | |
+    | | .------.                     | |
+    | | | Run. |                     | |
+    | | '------'                     | |
+    | +------------------------------+ |
+    +----------------------------------+
+    """
+}

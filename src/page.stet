@@ -1,4 +1,5 @@
 // What's on a page, once its drawing has been understood.
+import ./doubts { Placed }
 import ./geometry { Point, Rect }
 import ./numbering { Number }
 
@@ -39,6 +40,12 @@ pub fn Page.rank(self, panel: Panel) -> Number? {
 }
 
 pub fn Page.ranks(self) -> List<Number?> { @panels.map(panel => @rank(panel)) }
+
+pub fn Page.placed(self, panel: Panel) -> Placed {
+  Placed { rect: panel.frame, rank: @rank(panel) }
+}
+
+pub fn Balloon.placed(self) -> Placed { Placed { rect: @rect, rank: @number } }
 
 // Returns the panel that's seen at a point, which is the one in front if there are several.
 pub fn panel_at(frames: [Rect], at: Point) -> Int? {

@@ -23,7 +23,7 @@ spec fn tells(warnings: [Warning], balloon: Balloon, words: [u8]) -> Bool {
 // True if a reader might get to the balloon at `later` before one that's ahead of it.
 spec fn is_unclear(balloons: [Balloon], later: Int) -> Bool {
   0 <= later < balloons.size and any earlier in 0..later {
-    not doubts.clearly_precedes(balloons[earlier].rect, balloons[later].rect)
+    doubts.is_in_doubt(balloons[earlier].placed(), balloons[later].placed())
   }
 }
 
@@ -33,7 +33,11 @@ spec fn balloons_of(page: Page, shot: Shot) -> [Balloon] {
 
 spec fn tells_of_doubts(warnings: [Warning], balloons: [Balloon]) -> Bool {
   every at, balloon in balloons {
-    if is_unclear(balloons, at) { tells(warnings, balloon, ", as it's further left") }
+    if is_unclear(balloons, at) {
+      tells(warnings, balloon, ", as it's further left")
+        or (balloons[..at].any(earlier => balloon.rect.top < earlier.rect.top)
+          and tells(warnings, balloon, ", as it starts higher up"))
+    }
   }
 }
 
@@ -49,11 +53,10 @@ spec fn tells_of_speakers(warnings: [Warning], balloons: [Balloon]) -> Bool {
   every balloon in balloons { tells_of_speaker(warnings, balloon) }
 }
 
-// True if the balloon doesn't clearly come before all of those in this shot.
+// True if the balloon is in doubt with any of those in this shot.
 spec fn may_follow(page: Page, balloon: Balloon, shot: Shot) -> Bool {
   any other in shot.balloons {
-    page.balloons.get(other) is some(drawn)
-      and not doubts.clearly_precedes(balloon.rect, drawn.rect)
+    page.balloons.get(other) is some(drawn) and doubts.is_in_doubt(balloon.placed(), drawn.placed())
   }
 }
 
@@ -107,15 +110,17 @@ fn doubt_about_home(page: Page, ordered: Sequence, balloon: Balloon, panel: Int)
   "is put in {ordered.label(panel)}, but could belong to {ordered.label(other)}, as {reason}"
 }
 
-// A host's balloons are all read before its insets', which is only clear if they're drawn that way.
+// A host's balloons are all read before its insets', which is only clear if they're drawn or
+// numbered that way.
 fn overtaking_inset(page: Page, ordered: Sequence, balloon: Balloon, shots: [Shot]) -> Text? {
   claim (result is not none) == any shot in shots { may_follow(page, balloon, shot) }
   claim if result is some(words) {
     any named in ordered.shots { words.ends_with("inset " + ordered.label_of(named.panel)) }
   }
 
+  placed = balloon.placed()
   inset = try shots.first_where(shot => {
-    shot.balloons.any(other => not doubts.clearly_precedes(balloon.rect, page.balloons[other].rect))
+    shot.balloons.any(other => doubts.is_in_doubt(placed, page.balloons[other].placed()))
   })
 
   "could also be read after the balloons of inset {ordered.label(inset.panel)}"
@@ -129,9 +134,15 @@ fn doubt_warnings(balloons: [Balloon]) -> List<Warning> {
     any at, balloon in balloons { is_unclear(balloons, at) and says(warning, balloon, "") }
   }
 
-  doubts.find(balloons.map(balloon => balloon.rect)).map(doubt => {
-    rest = "could also be read before {quoted(balloons[doubt.earlier])}, as it's further left"
-    about(balloons[doubt.later], rest)
+  doubts.find(balloons.map(balloon => balloon.placed())).map(doubt => {
+    (earlier, later) = (balloons[doubt.earlier], balloons[doubt.later])
+    reason = if later.rect.top < earlier.rect.top {
+      "it starts higher up"
+    } else {
+      "it's further left"
+    }
+
+    about(later, "could also be read before {quoted(earlier)}, as {reason}")
   })
 }
 

@@ -21,7 +21,7 @@ spec fn is_unclear(page: Page, sequence: Sequence, earlier: Int, later: Int) -> 
   0 <= earlier < page.panels.size
     and 0 <= later < page.panels.size
     and sequence.hosts.get(earlier) == sequence.hosts.get(later)
-    and not doubts.clearly_precedes(page.panels[earlier].frame, page.panels[later].frame)
+    and doubts.is_in_doubt(page.placed(page.panels[earlier]), page.placed(page.panels[later]))
 }
 
 // The warning names one of `before` that this panel really could be read ahead of.
@@ -38,7 +38,7 @@ spec fn is_doubt(
   }
 }
 
-// Each panel of `order` that doesn't clearly follow all of its siblings before it has a warning.
+// Each panel of `order` that's in doubt with a sibling before it has a warning.
 spec fn tells_of_doubts(warnings: [Warning], page: Page, sequence: Sequence, order: [Int]) -> Bool {
   every at, panel in order {
     if any earlier in order[..at] { is_unclear(page, sequence, earlier, panel) } {
@@ -50,6 +50,22 @@ spec fn tells_of_doubts(warnings: [Warning], page: Page, sequence: Sequence, ord
 spec fn is_fork(warning: Warning, page: Page, sequence: Sequence, fork: Fork) -> Bool {
   words = "could also be read before " + sequence.label_of(fork.across) + ", as a wide gutter"
   says(warning, page, sequence, fork.down, words)
+}
+
+// Each wide gutter has a warning, unless the numbers have settled its two panels or swapped them.
+spec fn tells_of_forks(
+  warnings: [Warning],
+  page: Page,
+  sequence: Sequence,
+  siblings: [Int],
+) -> Bool {
+  every fork in gutters.forks(page.frames(), siblings) {
+    is_settled =
+      numbering.rises(page.panels.get(fork.across)?.number, page.panels.get(fork.down)?.number)
+    is_swapped = siblings.first_where(each => each == fork.across or each == fork.down) == fork.down
+    (page.by_numbers and (is_settled or is_swapped))
+      or any warning in warnings { is_fork(warning, page, sequence, fork) }
+  }
 }
 
 // Each inset that lies over a panel which its host doesn't has a warning, unless that's its own
@@ -104,10 +120,10 @@ fn doubt_warnings(page: Page, sequence: Sequence, siblings: [Int]) -> List<Warni
     any at, panel in siblings { is_doubt(warning, page, sequence, siblings[..at], panel) }
   }
 
-  frames = siblings.map(panel => page.panels[panel].frame)
-  found = doubts.find(frames)
+  boxes = siblings.map(panel => page.placed(page.panels[panel]))
+  found = doubts.find(boxes)
   warnings = found.map(doubt => {
-    reason = reason_for_doubt(frames[doubt.earlier], frames[doubt.later])
+    reason = reason_for_doubt(boxes[doubt.earlier].rect, boxes[doubt.later].rect)
     rest = "could also be read before {sequence.label(siblings[doubt.earlier])}, as {reason}"
     about(page, sequence, siblings[doubt.later], rest)
   })
@@ -119,12 +135,20 @@ fn doubt_warnings(page: Page, sequence: Sequence, siblings: [Int]) -> List<Warni
   warnings
 }
 
-fn fork_warnings(page: Page, sequence: Sequence, siblings: [Int]) -> List<Warning> {
-  claim every fork in gutters.forks(page.frames(), siblings) {
-    any warning in result { is_fork(warning, page, sequence, fork) }
-  }
+// The numbers may settle a fork's two panels, or swap them. A reader is then already led down, and
+// the upper panel gets whichever warning is due for being read late.
+fn is_answered(page: Page, siblings: [Int], fork: Fork) -> Bool {
+  if not page.by_numbers { return false }
 
-  gutters.forks(page.frames(), siblings).map(fork => {
+  numbering.rises(page.panels[fork.across].number, page.panels[fork.down].number)
+    or siblings.first_where(each => each == fork.across or each == fork.down) == fork.down
+}
+
+fn fork_warnings(page: Page, sequence: Sequence, siblings: [Int]) -> List<Warning> {
+  claim tells_of_forks(result, page, sequence, siblings)
+
+  forks = gutters.forks(page.frames(), siblings)
+  forks.filter(fork => not is_answered(page, siblings, fork)).map(fork => {
     rest = "could also be read before {sequence.label(fork.across)}, as a wide gutter leads down"
     about(page, sequence, fork.down, rest)
   })
@@ -133,9 +157,7 @@ fn fork_warnings(page: Page, sequence: Sequence, siblings: [Int]) -> List<Warnin
 fn sibling_warnings(page: Page, sequence: Sequence) -> List<Warning> {
   claim tells_of_doubts(result, page, sequence, sequence.order())
   claim every siblings in insets.siblings(sequence.hosts, sequence.order()) {
-    every fork in gutters.forks(page.frames(), siblings) {
-      any warning in result { is_fork(warning, page, sequence, fork) }
-    }
+    tells_of_forks(result, page, sequence, siblings)
   }
 
   order = sequence.order()
@@ -236,9 +258,7 @@ pub fn warnings(page: Page, sequence: Sequence) -> List<Warning> {
 
   // So has each wide gutter that's found among the page's own panels, or among one panel's insets.
   claim every siblings in insets.siblings(sequence.hosts, sequence.order()) {
-    every fork in gutters.forks(page.frames(), siblings) {
-      any warning in result { is_fork(warning, page, sequence, fork) }
-    }
+    tells_of_forks(result, page, sequence, siblings)
   }
 
   claim tells_of_reaches(result, page, sequence, sequence.order())

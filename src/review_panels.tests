@@ -1,7 +1,7 @@
 import ./sketch
 
-fn messages(lines: [Str]) -> List<Text> {
-  page = sketch.read(lines.join("\n"))[0]
+fn messages(lines: [Str], by_numbers: Bool = false) -> List<Text> {
+  page = sketch.read(lines.join("\n"), by_numbers)[0]
   warnings(page, sequence.of(page, 1)).map(warning => warning.message)
 }
 
@@ -86,4 +86,25 @@ test "a blank space between shared borders may be a gutter, but one at the edge 
   expect row_of("a", "", "c")
     == ["panel 1.2 is blank and has no corner of its own, so it may be a gutter"]
   expect row_of("", "b", "") == []
+}
+
+// Four panels, with a wide gutter down between them. Each has one character of `marks`, by rows.
+fn wide_grid(marks: Str) -> List<Text> {
+  rule = "+---+    +---+"
+  rows = [marks[..2], marks[2..]].map(row => "| {row[..1]} |    | {row[1..]} |")
+  messages([rule, rows[0], rule, rule, rows[1], rule], by_numbers: true)
+    .filter(message => not message.contains("has no number"))
+}
+
+test "a wide gutter is settled by the two panels that it names, and by no others" {
+  expect wide_grid("a12d") == []
+  expect wide_grid(each("1bc2", "12c3", "abcd"))
+    == ["panel 1.3 could also be read before 1.2, as a wide gutter leads down"]
+}
+
+test "if the panel below a wide gutter is already read first, the one above it is in doubt" {
+  expect wide_grid("2b13").filter(message => message.contains("could also")) == [
+    "panel 1.2 could also be read before 1.1, as it starts higher up",
+    "panel 1.3 could also be read before 1.2, as it's further left",
+  ]
 }
