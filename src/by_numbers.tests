@@ -320,3 +320,30 @@ test "numbers settle a host's balloon with its inset's" {
     +----------------------------------+
     """
 }
+
+test "numbers that overrule a clear row win, with a warning for each panel that's read late" {
+  drawn = """
+    +-----------+ +-----------+ +-----------+
+    | 10. Dusk  | | 9a. Noon  | | 9. Dawn   |
+    +-----------+ +-----------+ +-----------+
+    """
+  due: List<Text> = [
+    `panel 1.3 is numbered 10, but the layout puts it before 1.1, which is numbered 9`,
+    `panel 1.2 is numbered 9a, but the layout puts it before 1.1, which is numbered 9`,
+  ]
+  expect column_of(drawn, due) == """
+    == Page 1 ==
+
+    +----------------------------------+
+    | [1.1] Dawn                       |
+    +----------------------------------+
+
+    +----------------------------------+
+    | [1.2] Noon                       |
+    +----------------------------------+
+
+    +----------------------------------+
+    | [1.3] Dusk                       |
+    +----------------------------------+
+    """
+}

@@ -31,6 +31,14 @@ pub fn is_in_doubt(first: Placed, second: Placed) -> Bool {
   not clearly_precedes(first.rect, second.rect) and not is_settled(first, second)
 }
 
+// True if the numbers put `first` first, though `second` is drawn clearly before it.
+pub fn is_overruled(first: Placed, second: Placed) -> Bool {
+  claim result
+    == (clearly_precedes(second.rect, first.rect) and numbering.rises(first.rank, second.rank))
+
+  clearly_precedes(second.rect, first.rect) and is_settled(first, second)
+}
+
 // Returns a doubt for each box that could be read sooner, with the first box that it could jump.
 pub fn find(order: [Placed]) -> List<Doubt> {
   // No unclear pair is missed.

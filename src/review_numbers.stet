@@ -37,6 +37,29 @@ pub spec fn tells_of_setbacks(
   }
 }
 
+// The numbers have put `before` ahead of a sibling that's drawn clearly before it.
+spec fn overrules(page: Page, sequence: Sequence, before: Numbered, this: Numbered) -> Bool {
+  page.panels.get(before.panel) is some(first)
+    and page.panels.get(this.panel) is some(second)
+    and sequence.hosts.get(before.panel) == sequence.hosts.get(this.panel)
+    and doubts.is_overruled(page.placed(first), page.placed(second))
+}
+
+// So has each panel whose number puts it after a sibling that it's drawn clearly before.
+spec fn tells_of_overruling(
+  warnings: [Warning],
+  page: Page,
+  sequence: Sequence,
+  numbered: [Numbered],
+) -> Bool {
+  every at, this in numbered {
+    if numbered[..at].first_where(each => overrules(page, sequence, each, this)) is some(before) {
+      words = "the layout puts it before " + sequence.label_of(before.panel) + ","
+      any warning in warnings { is_about_number(warning, page, sequence, this, words) }
+    }
+  }
+}
+
 // So has each number that isn't the page's lowest, if no panel has the one just below it.
 spec fn tells_of_skips(
   warnings: [Warning],
@@ -107,6 +130,25 @@ fn setback_warnings(page: Page, sequence: Sequence, numbered: [Numbered]) -> Lis
   })
 }
 
+fn overruling_warnings(page: Page, sequence: Sequence, numbered: [Numbered]) -> List<Warning> {
+  claim tells_of_overruling(result, page, sequence, numbered)
+
+  if not page.by_numbers { return [] }
+
+  boxes = numbered.map(each => (page.placed(page.panels[each.panel]), sequence.hosts[each.panel]))
+  var warnings = List<Warning>()
+  for at, (box, host) in boxes {
+    earlier = boxes[..at].find_where(
+      ((other, other_host)) => doubts.is_overruled(other, box) and other_host == host
+    ) else continue
+    before = numbered[earlier]
+    rest = "the layout puts it before {sequence.label(before.panel)}, which is numbered {before.number.text()}"
+    warnings.push(about_number(page, sequence, numbered[at], rest))
+  }
+
+  warnings
+}
+
 fn skip_warnings(page: Page, sequence: Sequence, numbered: [Numbered]) -> List<Warning> {
   claim tells_of_skips(result, page, sequence, numbered)
 
@@ -143,6 +185,7 @@ fn missing_number_warnings(page: Page, sequence: Sequence) -> List<Warning> {
 
 fn numbering_warnings(page: Page, sequence: Sequence) -> List<Warning> {
   claim tells_of_setbacks(result, page, sequence, numbered_in(page, sequence.order()))
+  claim tells_of_overruling(result, page, sequence, numbered_in(page, sequence.order()))
   claim tells_of_skips(result, page, sequence, numbered_in(page, sequence.order()))
   claim tells_of_missing_numbers(result, page, sequence)
 
@@ -151,6 +194,7 @@ fn numbering_warnings(page: Page, sequence: Sequence) -> List<Warning> {
   if numbered.is_empty() { return [] }
 
   setback_warnings(page, sequence, numbered)
+    + overruling_warnings(page, sequence, numbered)
     + skip_warnings(page, sequence, numbered)
     + missing_number_warnings(page, sequence)
 }

@@ -265,6 +265,7 @@ pub fn warnings(page: Page, sequence: Sequence) -> List<Warning> {
 
   // The writer's numbers are checked in the order that the column has, with the insets' among them.
   claim tells_of_setbacks(result, page, sequence, numbered_in(page, sequence.order()))
+  claim tells_of_overruling(result, page, sequence, numbered_in(page, sequence.order()))
   claim tells_of_skips(result, page, sequence, numbered_in(page, sequence.order()))
   claim tells_of_missing_numbers(result, page, sequence)
 

@@ -108,3 +108,32 @@ test "if the panel below a wide gutter is already read first, the one above it i
     "panel 1.3 could also be read before 1.2, as it's further left",
   ]
 }
+
+test "numbers that run down a wide gutter overrule the rows" {
+  expect wide_grid("1324")
+    == ["panel 1.3 is numbered 3, but the layout puts it before 1.2, which is numbered 2"]
+}
+
+test "an inset is only said to overrule its siblings" {
+  expect messages(
+    [
+      "+---------------+",
+      "| 1             |",
+      "| +---+   +---+ |",
+      "| | 4 |   | 3 | |",
+      "| +---+   +---+ |",
+      "+---------------+",
+      "+---------------+",
+      "| 0             |",
+      "| +---+         |",
+      "| | 2 |         |",
+      "| +---+         |",
+      "+---------------+",
+    ],
+    by_numbers: true,
+  ).filter(message => message.contains("before"))
+    == [
+      "panel 1.3 is numbered 1, but the layout puts it before 1.1, which is numbered 0",
+      "panel 1.5 is numbered 4, but the layout puts it before 1.4, which is numbered 3",
+    ]
+}
