@@ -127,6 +127,20 @@ pub spec fn is_within(hosts: Hosts, panel: Int, outer: Int) -> Bool {
     or (0 <= panel < hosts.size and hosts[panel] is some(host) and is_within(hosts, host, outer))
 }
 
+// Works out `is_within`, which only claims can use.
+pub fn encloses(hosts: Hosts, outer: Int, panel: Int) -> Bool {
+  claim result == is_within(hosts, panel, outer)
+
+  var inner = panel
+  while inner != outer {
+    invariant is_within(hosts, inner, outer) == is_within(hosts, panel, outer)
+
+    inner = hosts[inner] else return false
+  }
+
+  true
+}
+
 // Numbers a panel as a book numbers its sections, by its hosts' turns and then its own. Each turn
 // is paired with its panel.
 type Section = List<(Int, Int)>

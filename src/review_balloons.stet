@@ -1,4 +1,6 @@
 // Words the warnings about a page's balloons.
+part review_balloon_numbers
+
 import unicode
 import ./doubts
 import ./geometry { Rect }
@@ -212,7 +214,9 @@ pub fn warnings(page: Page, ordered: Sequence) -> List<Warning> {
     tells_of_insets(result, page, ordered, shot.panel, balloons_of(page, shot))
   }
 
-  var found = List<Warning>()
+  claim tells_of_overruling(result, page, ordered, numbered_in(page, ordered.shots))
+
+  var found = numbering_warnings(page, ordered)
   for at in 0..ordered.shots.size { found.append(shot_warnings(page, ordered, at)) }
 
   found

@@ -1,7 +1,7 @@
 import ./sketch
 
-fn messages(lines: [Str]) -> List<Text> {
-  page = sketch.read(lines.join("\n"))[0]
+fn messages(lines: [Str], by_numbers: Bool = false) -> List<Text> {
+  page = sketch.read(lines.join("\n"), by_numbers)[0]
   warnings(page, sequence.of(page, 1)).map(warning => warning.message)
 }
 
@@ -136,4 +136,60 @@ test "a slash in the open corner of a ( ) balloon is no notch" {
     "| Bo w/'---'   |",
     "+--------------+",
   ]) == []
+}
+
+test "a balloon that the numbers hold back is reported once, with the first that it's drawn before" {
+  expect messages(
+    [
+      "+----------------------------+",
+      "| .------. .------. .------. |",
+      "| | 5. c | | 2. b | | 1. a | |",
+      "| '------' '------' '------' |",
+      "+----------------------------+",
+    ],
+    by_numbers: true,
+  )
+    == [
+      `balloon "b" is numbered 2, but the layout puts it before "a", which is numbered 1`,
+      `balloon "c" is numbered 5, but the layout puts it before "a", which is numbered 1`,
+    ]
+}
+
+test "an inset's balloon that's drawn clearly first names its host's, at any depth" {
+  expect messages(
+    [
+      "+---------------------------+",
+      "| +-----------------------+ |",
+      "| | +-------------------+ | |",
+      "| | | .------. .------. | | |",
+      "| | | | 3. c | | 2. b | | | |",
+      "| | | '------' '------' | | |",
+      "| | +-------------------+ | |",
+      "| +-----------------------+ |",
+      "| .------.                  |",
+      "| | 1. a |                  |",
+      "| '------'                  |",
+      "+---------------------------+",
+    ],
+    by_numbers: true,
+  )
+    == [
+      `balloon "b" is numbered 2, but the layout puts it before "a", which is numbered 1`,
+      `balloon "c" is numbered 3, but the layout puts it before "a", which is numbered 1`,
+    ]
+}
+
+test "balloons in panels side by side aren't compared" {
+  expect messages(
+    [
+      "+----------+ +----------+",
+      "|          | | .------. |",
+      "|          | | | 2. b | |",
+      "| .------. | | '------' |",
+      "| | 1. a | | |          |",
+      "| '------' | |          |",
+      "+----------+ +----------+",
+    ],
+    by_numbers: true,
+  ) == []
 }

@@ -1,0 +1,94 @@
+// Words the warnings about the numbers that the writer gave the balloons.
+part of review_balloons
+
+import ./numbering { Number }
+
+// A balloon that has a number, and the panel that it's in.
+pub data Numbered { balloon: Int, panel: Int, number: Number }
+
+// The page's balloons that have numbers, in the column's order.
+spec fn numbered_in(page: Page, shots: [Shot]) -> [Numbered] {
+  shots.flat_map(shot => shot.balloons.filter_map(balloon => {
+    Numbered { balloon, panel: shot.panel, number: try page.balloons.get(balloon)?.number }
+  }))
+}
+
+// The warning points at `this`, and says on which side of `other` the layout puts it.
+spec fn compares(
+  warning: Warning,
+  page: Page,
+  this: Numbered,
+  side: [u8],
+  other: Numbered,
+) -> Bool {
+  balloon = page.balloons.get(this.balloon) else return false
+  named = page.balloons.get(other.balloon) else return false
+  words = "is numbered "
+    + signed_decimal(this.number.whole)
+    + this.number.letter
+    + ", but the layout puts it "
+    + side
+    + " "
+    + quoted(named)
+    + ", which is numbered "
+    + signed_decimal(other.number.whole)
+    + other.number.letter
+  says(warning, balloon, words)
+}
+
+// The numbers have put `before` ahead of a balloon that's drawn clearly before it, in the same
+// panel or in one of its insets.
+spec fn overrules(page: Page, ordered: Sequence, before: Numbered, this: Numbered) -> Bool {
+  page.balloons.get(before.balloon) is some(first)
+    and page.balloons.get(this.balloon) is some(second)
+    and insets.is_within(ordered.hosts, this.panel, before.panel)
+    and doubts.is_overruled(first.placed(), second.placed())
+}
+
+// Each balloon that's read late for that reason has a warning, which names the first such one.
+spec fn tells_of_overruling(
+  warnings: [Warning],
+  page: Page,
+  ordered: Sequence,
+  numbered: [Numbered],
+) -> Bool {
+  every at, this in numbered {
+    if numbered[..at].first_where(each => overrules(page, ordered, each, this)) is some(before) {
+      any warning in warnings { compares(warning, page, this, "before", before) }
+    }
+  }
+}
+
+fn about_number(page: Page, this: Numbered, side: Str, other: Numbered) -> Warning {
+  claim compares(result, page, this, side, other)
+
+  named = "{quoted(page.balloons[other.balloon])}, which is numbered {other.number.text()}"
+  rest = "is numbered {this.number.text()}, but the layout puts it {side} {named}"
+  about(page.balloons[this.balloon], rest)
+}
+
+fn overruling_warnings(page: Page, ordered: Sequence, numbered: [Numbered]) -> List<Warning> {
+  claim tells_of_overruling(result, page, ordered, numbered)
+
+  boxes = numbered.map(each => (page.balloons[each.balloon].placed(), each.panel))
+  var warnings = List<Warning>()
+  for at, (box, panel) in boxes {
+    earlier = boxes[..at].find_where(((other, outer)) => {
+      doubts.is_overruled(other, box) and insets.encloses(ordered.hosts, outer, panel)
+    }) else continue
+
+    warnings.push(about_number(page, numbered[at], "before", numbered[earlier]))
+  }
+
+  warnings
+}
+
+fn numbering_warnings(page: Page, ordered: Sequence) -> List<Warning> {
+  claim tells_of_overruling(result, page, ordered, numbered_in(page, ordered.shots))
+
+  numbered = ordered.shots.flat_map(shot => shot.balloons.filter_map(balloon => {
+    Numbered { balloon, panel: shot.panel, number: try page.balloons[balloon].number }
+  }))
+
+  overruling_warnings(page, ordered, numbered)
+}
