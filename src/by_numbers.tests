@@ -347,3 +347,47 @@ test "numbers that overrule a clear row win, with a warning for each panel that'
     +----------------------------------+
     """
 }
+
+test "a balloon stays where its tail ends, though its number then can't be followed" {
+  drawn = """
+    +-----------------------+ +-------------------------+
+    | 1. The hall           | | 2. The stairs           |
+    |                       | |  .----------.           |
+    |       ANA <----------------| 3. Stop! |           |
+    |                       | |  '----------'           |
+    |                       | |                         |
+    | .-------------.       | |                         |
+    | | 1. Midnight |       | |  .------------.         |
+    | '-------------'       | |  | 2. A creak |         |
+    |                       | |  '------------'         |
+    +-----------------------+ +-------------------------+
+    """
+  due: List<Text> = [
+    `balloon "Stop!" is numbered 3, but the layout puts it before "Midnight", which is numbered 1`,
+    `balloon "A creak" is numbered 2, but the layout puts it after "Stop!", which is numbered 3`,
+  ]
+  expect column_of(drawn, due) == """
+    == Page 1 ==
+
+    +----------------------------------+
+    | [1.1] The hall                   |
+    |                                  |
+    | .----------.                     |
+    | | Midnight |                     |
+    | '----------'                     |
+    |                                  |
+    | ANA:                             |
+    | .-------.                        |
+    | | Stop! |                        |
+    | '-------'                        |
+    +----------------------------------+
+
+    +----------------------------------+
+    | [1.2] The stairs                 |
+    |                                  |
+    | .---------.                      |
+    | | A creak |                      |
+    | '---------'                      |
+    +----------------------------------+
+    """
+}

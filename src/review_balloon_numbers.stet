@@ -59,6 +59,17 @@ spec fn tells_of_overruling(
   }
 }
 
+// So has each number that doesn't rise above the one before it, unless it's its panel's first, and
+// is 1 or 1a.
+spec fn tells_of_setbacks(warnings: [Warning], page: Page, numbered: [Numbered]) -> Bool {
+  every at in 1..numbered.size {
+    (before, this) = (numbered[at - 1], numbered[at])
+    (before.number.whole, before.number.letter) < (this.number.whole, this.number.letter)
+      or (before.panel != this.panel and this.number.whole == 1 and this.number.letter is "" | "a")
+      or any warning in warnings { compares(warning, page, this, "after", before) }
+  }
+}
+
 fn about_number(page: Page, this: Numbered, side: Str, other: Numbered) -> Warning {
   claim compares(result, page, this, side, other)
 
@@ -83,12 +94,26 @@ fn overruling_warnings(page: Page, ordered: Sequence, numbered: [Numbered]) -> L
   warnings
 }
 
+// Balloons may be counted afresh in each panel.
+fn starts_afresh(before: Numbered, this: Numbered) -> Bool {
+  before.panel != this.panel and this.number.whole == 1 and this.number.letter is "" | "a"
+}
+
+fn setback_warnings(page: Page, numbered: [Numbered]) -> List<Warning> {
+  claim tells_of_setbacks(result, page, numbered)
+
+  numbering.setbacks(numbered.map(each => each.number))
+    .filter(at => not starts_afresh(numbered[at - 1], numbered[at]))
+    .map(at => about_number(page, numbered[at], "after", numbered[at - 1]))
+}
+
 fn numbering_warnings(page: Page, ordered: Sequence) -> List<Warning> {
   claim tells_of_overruling(result, page, ordered, numbered_in(page, ordered.shots))
+  claim tells_of_setbacks(result, page, numbered_in(page, ordered.shots))
 
   numbered = ordered.shots.flat_map(shot => shot.balloons.filter_map(balloon => {
     Numbered { balloon, panel: shot.panel, number: try page.balloons[balloon].number }
   }))
 
-  overruling_warnings(page, ordered, numbered)
+  overruling_warnings(page, ordered, numbered) + setback_warnings(page, numbered)
 }

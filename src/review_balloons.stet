@@ -215,6 +215,7 @@ pub fn warnings(page: Page, ordered: Sequence) -> List<Warning> {
   }
 
   claim tells_of_overruling(result, page, ordered, numbered_in(page, ordered.shots))
+  claim tells_of_setbacks(result, page, numbered_in(page, ordered.shots))
 
   var found = numbering_warnings(page, ordered)
   for at in 0..ordered.shots.size { found.append(shot_warnings(page, ordered, at)) }

@@ -193,3 +193,43 @@ test "balloons in panels side by side aren't compared" {
     by_numbers: true,
   ) == []
 }
+
+// Two panels side by side, each with two captions. These are a, b, c and d, with these numbers.
+fn counted(numbers: [Str]) -> List<Text> {
+  texts = List.filled_by(4, at => "| {numbers[at].pad_end(3)} {"abcd"[at..at + 1]} |")
+  rule = "+---------------------+---------------------+"
+  messages(
+    [
+      rule,
+      "| .-------. .-------. | .-------. .-------. |",
+      "| {texts[0]} {texts[1]} | {texts[2]} {texts[3]} |",
+      "| '-------' '-------' | '-------' '-------' |",
+      rule,
+    ],
+    by_numbers: true,
+  )
+}
+
+test "balloons may be counted through the page or afresh, with numbers missing or skipped" {
+  expect counted(
+    each(
+      ["1.", "2.", "3.", "4."],
+      ["1.", "2.", "1.", "2."],
+      ["1.", "2.", "1a.", "1b."],
+      ["1.", "", "", "1."],
+      ["5.", "", "9.", ""],
+    )
+  ) == []
+}
+
+test "any other balloon number that doesn't rise is reported" {
+  number = each("2", "1b", "0")
+  expect counted(["2.", "", "{number}.", "3."]) == [
+    `balloon "c" is numbered ` + number + `, but the layout puts it after "a", which is numbered 2`,
+  ]
+}
+
+test "only a panel's first number may start afresh" {
+  expect counted(["1.", "2.", "1.", "1."])
+    == [`balloon "d" is numbered 1, but the layout puts it after "c", which is numbered 1`]
+}
