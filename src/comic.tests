@@ -10,13 +10,18 @@ fn summaries(cut: Recut) -> List<Text> {
 }
 
 fn expect_as_painted(painting: painter.Painting, text: Str) {
-  cut = recut(text, reader.width)
+  cut = recut(text, reader.width, painting.by_numbers)
   expect cut.column == reader.column(painting)
   expect summaries(cut) == reader.warnings(painting)
 }
 
 test "a random page is read as it was painted, with just the warnings that are due" (seed: u64) {
   painting = painter.paint(seed)
+  expect_as_painted(painting, painting.text())
+}
+
+test "a random page is read by its numbers, with just the warnings that are due" (seed: u64) {
+  painting = painter.paint(seed, by_numbers: true)
   expect_as_painted(painting, painting.text())
 }
 

@@ -3,7 +3,7 @@ import random
 import ./planner { Area, Fork, Panel, page_height, page_width }
 
 // `home` is the panel that it belongs to. A caption has no speaker.
-pub data Balloon { area: Area, text: Text, speaker: Text?, home: Int }
+pub data Balloon { area: Area, text: Text, speaker: Text?, home: Int, number: Int? = none }
 
 // `panels` is in reading order, and `numbers` has what's written in each. Nothing is drawn on the
 // cells in `taken`, and no tail or name on those in `near_writing`. `strokes` has the cells of
@@ -17,6 +17,7 @@ pub type Painting {
   pub readonly forks: List<Fork>,
   pub readonly balloons: List<Balloon> = [],
   pub readonly strokes: List<(Int, Int)> = [],
+  pub readonly by_numbers: Bool,
 }
 
 fn Painting.write(edit self, x: Int, y: Int, text: Str) {
@@ -191,12 +192,57 @@ fn numbers_for(edit rng: random.Rng, count: Int) -> List<Int?> {
   numbers
 }
 
-pub fn paint(seed: u64) -> Painting {
+// Makes room for a number by dropping the B and the margins, as in "|#3 07|".
+fn Painting.number_balloon(edit self, at: Int, number: Int) {
+  balloon = Balloon { ..@balloons[at], text: at.zero_pad(2), number }
+  @write(balloon.area.x + 1, balloon.area.y + 1, "#{number} {balloon.text}")
+  @balloons[at] = balloon
+}
+
+// Returns the positions of one group's numbers, in the order that --by-numbers reads them.
+pub fn by_lowest(numbers: [Int?]) -> List<Int> {
+  var waiting = copy numbers, order = List<Int>()
+  for place, number in numbers {
+    lowest = waiting.filter_map(each => each).min()
+    next = if number is none { place } else { waiting.find(lowest) else panic("one is waiting") }
+    waiting[next] = none
+    order.push(next)
+  }
+
+  order
+}
+
+// Returns a host's insets, or the page's own panels, by their numbers and each followed by its own.
+fn Painting.family_by_numbers(self, host: Int?) -> List<Int> {
+  group = List.filled_by(@panels.size, at => at).filter(at => @panels[at].host == host)
+  by_lowest(group.map(panel => @numbers[panel])).flat_map(at => {
+    panel: List<Int> = [group[at]]
+    panel + @family_by_numbers(group[at])
+  })
+}
+
+fn Painting.reorder_panels(edit self) {
+  order = @family_by_numbers(none)
+  turns = List.filled_by(order.size, panel => order.find(panel) else panic("each has a turn"))
+  @panels =
+    order.map(at => Panel { ..@panels[at], host: @panels[at].host.map(host => turns[host]) })
+  @numbers = order.map(at => @numbers[at])
+  @forks = @forks.map(fork => Fork { across: turns[fork.across], down: turns[fork.down] })
+  for edit balloon in @balloons { balloon.home = turns[balloon.home] }
+}
+
+// Half of the pages that are read by numbers have them in any order, with many missing or repeated.
+pub fn paint(seed: u64, by_numbers: Bool = false) -> Painting {
   var rng = random.new(seed)
   plan = planner.plan(edit rng)
-  numbers = numbers_for(edit rng, plan.panels.size)
+  numbers = if by_numbers and rng.chance(0.5) {
+    plan.panels.map(_ => if rng.chance(0.7) { rng.between(1, 9) } else { none })
+  } else {
+    numbers_for(edit rng, plan.panels.size)
+  }
+
   canvas = List.filled(page_height, List.filled(page_width, u8(' ')))
-  var painting = Painting { canvas, panels: plan.panels, numbers, forks: plan.forks }
+  var painting = Painting { canvas, panels: plan.panels, numbers, forks: plan.forks, by_numbers }
   for is_inset in [false, true] {
     for at, panel in plan.panels {
       if (panel.host is not none) == is_inset { painting.draw_panel(at) }
@@ -206,6 +252,14 @@ pub fn paint(seed: u64) -> Painting {
   for panel in 0..painting.panels.size { painting.describe(edit rng, panel) }
   for _ in 0..70 {
     if rng.chance(0.1) { painting.try_caption(edit rng) } else { painting.try_balloon(edit rng) }
+  }
+
+  if by_numbers {
+    for at in 0..painting.balloons.size {
+      if rng.chance(0.7) { painting.number_balloon(at, rng.below(6)) }
+    }
+
+    painting.reorder_panels()
   }
 
   painting

@@ -9,7 +9,10 @@ pub const width = 200
 fn label(panel: Int) -> Text { "1.{panel + 1}" }
 
 fn balloons_in(painting: Painting, panel: Int) -> List<Balloon> {
-  painting.balloons.filter(each => each.home == panel).sorted_by(each => (each.area.y, each.area.x))
+  drawn = painting.balloons
+    .filter(each => each.home == panel)
+    .sorted_by(each => (each.area.y, each.area.x))
+  painter.by_lowest(drawn.map(each => each.number)).map(at => drawn[at])
 }
 
 fn is_inset_of(painting: Painting, panel: Int, outer: Int) -> Bool {
@@ -30,7 +33,8 @@ fn framed(painting: Painting, panel: Int, frame_width: Int) -> List<Text> {
   for balloon in balloons_in(painting, panel) {
     lines.push("")
     if balloon.speaker is some(name) { lines.push("{name}:") }
-    lines.append([".-----.", "| {balloon.text} |", "'-----'"])
+    rim = "-".repeat(balloon.text.size + 2)
+    lines.append([".{rim}.", "| {balloon.text} |", "'{rim}'"])
   }
 
   if host is none {
@@ -59,6 +63,27 @@ fn is_clear(first: Area, second: Area) -> Bool {
   first.bottom() <= second.y or (first.right() <= second.x and second.y >= first.y)
 }
 
+fn is_settled(first: Int?, second: Int?) -> Bool {
+  first is some(lower) and second is some(higher) and lower < higher
+}
+
+fn are_panels_settled(painting: Painting, first: Int, second: Int) -> Bool {
+  painting.by_numbers and is_settled(painting.numbers[first], painting.numbers[second])
+}
+
+fn is_in_doubt(first: Balloon, second: Balloon) -> Bool {
+  not is_settled(first.number, second.number) and not is_clear(first.area, second.area)
+}
+
+fn reason(first: Area, second: Area) -> Str {
+  if second.y < first.y { "it starts higher up" } else { "it's further left" }
+}
+
+fn against(number: Int?, side: Str, name: Str, other: Int?) -> Text {
+  (some(own), some(named)) = (number, other) else panic("both have numbers")
+  "is numbered {own}, but the layout puts it {side} {name}, which is numbered {named}"
+}
+
 fn about_panel(painting: Painting, panel: Int, rest: Str) -> Text {
   area = painting.panels[panel].area
   "{area.x},{area.y}: panel {label(panel)} {rest}"
@@ -67,17 +92,25 @@ fn about_panel(painting: Painting, panel: Int, rest: Str) -> Text {
 fn order_warnings(painting: Painting) -> List<Text> {
   var warnings = List<Text>()
   for at, panel in painting.panels {
-    rival = painting.panels[..at].find_where(
-      each => each.host == panel.host and not is_clear(each.area, panel.area)
-    ) else continue
-    is_higher = panel.area.y < painting.panels[rival].area.y
-    reason = if is_higher { "it starts higher up" } else { "it's further left" }
-    warnings.push(
-      about_panel(painting, at, "could also be read before {label(rival)}, as {reason}")
-    )
+    before =
+      List.filled_by(at, each => each).filter(each => painting.panels[each].host == panel.host)
+    settled = before.filter(each => are_panels_settled(painting, each, at))
+    if before.first_where(
+      each => not settled.has(each) and not is_clear(painting.panels[each].area, panel.area)
+    ) is some(rival) {
+      why = reason(painting.panels[rival].area, panel.area)
+      warnings.push(about_panel(painting, at, "could also be read before {label(rival)}, as {why}"))
+    }
+
+    if settled.first_where(each => is_clear(panel.area, painting.panels[each].area))
+        is some(rival) {
+      rest = against(painting.numbers[at], "before", label(rival), painting.numbers[rival])
+      warnings.push(about_panel(painting, at, rest))
+    }
   }
 
   for fork in painting.forks {
+    if fork.down < fork.across or are_panels_settled(painting, fork.across, fork.down) { continue }
     rest = "could also be read before {label(fork.across)}, as a wide gutter leads down"
     warnings.push(about_panel(painting, fork.down, rest))
   }
@@ -146,17 +179,53 @@ fn lies_over_another(painting: Painting, caption: Balloon) -> Bool {
   })
 }
 
+fn about_balloon(balloon: Balloon) -> Text {
+  "{balloon.area.x},{balloon.area.y}: balloon \"{balloon.text}\""
+}
+
+fn balloon_against(balloon: Balloon, side: Str, other: Balloon) -> Text {
+  rest = against(balloon.number, side, "\"{other.text}\"", other.number)
+  "{about_balloon(balloon)} {rest}"
+}
+
+fn balloon_number_warnings(painting: Painting) -> List<Text> {
+  var warnings = List<Text>(), seen = List<Balloon>()
+  for panel in 0..painting.panels.size {
+    for at, balloon in balloons_in(painting, panel).filter(each => each.number is not none) {
+      if seen.first_where(each => {
+        (each.home == panel or is_inset_of(painting, panel, each.home))
+          and is_settled(each.number, balloon.number)
+          and is_clear(balloon.area, each.area)
+      }) is some(rival) {
+        warnings.push(balloon_against(balloon, "before", rival))
+      }
+
+      is_afresh = at == 0 and balloon.number == 1
+      if seen.last() is some(last)
+          and not is_afresh
+          and not is_settled(last.number, balloon.number) {
+        warnings.push(balloon_against(balloon, "after", last))
+      }
+
+      seen.push(balloon)
+    }
+  }
+
+  warnings
+}
+
 fn balloon_warnings(painting: Painting, panel: Int) -> List<Text> {
   var warnings = List<Text>()
   balloons = balloons_in(painting, panel)
   for at, balloon in balloons {
-    start = "{balloon.area.x},{balloon.area.y}: balloon \"{balloon.text}\""
-    if balloons[..at].first_where(each => not is_clear(each.area, balloon.area)) is some(rival) {
-      warnings.push("{start} could also be read before \"{rival.text}\", as it's further left")
+    start = about_balloon(balloon)
+    if balloons[..at].first_where(each => is_in_doubt(each, balloon)) is some(rival) {
+      why = reason(rival.area, balloon.area)
+      warnings.push("{start} could also be read before \"{rival.text}\", as {why}")
     }
 
     if insets_of(painting, panel).first_where(inset => {
-      balloons_in(painting, inset).any(each => not is_clear(balloon.area, each.area))
+      balloons_in(painting, inset).any(each => is_in_doubt(balloon, each))
     }) is some(inset) {
       warnings.push("{start} could also be read after the balloons of inset {label(inset)}")
     }
@@ -173,5 +242,6 @@ fn balloon_warnings(painting: Painting, panel: Int) -> List<Text> {
 pub fn warnings(painting: Painting) -> List<Text> {
   var due = order_warnings(painting) + reach_warnings(painting) + number_warnings(painting)
   for panel in 0..painting.panels.size { due.append(balloon_warnings(painting, panel)) }
+  due.append(balloon_number_warnings(painting))
   due.sorted()
 }
