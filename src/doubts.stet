@@ -86,3 +86,12 @@ pub proof fn silence_means_one_order(
       or is_settled(other[c], other[d])
   }
 }
+
+// Another harm would be numbers that go against a clear layout in silence. However such a pair is
+// numbered, it's either in doubt or overruled, and never both.
+pub proof fn clear_layout_is_never_ignored(first: Placed, second: Placed) {
+  require every box in [first.rect, second.rect] { box.left < box.right and box.top < box.bottom }
+  claim if clearly_precedes(second.rect, first.rect) {
+    is_in_doubt(first, second) != is_overruled(first, second)
+  }
+}

@@ -11,10 +11,19 @@ fn Axis.end(self, frame: Rect) -> Int {
   if self is :rows { frame.bottom } else { frame.right }
 }
 
+spec fn is_in(parts: [List<Int>], panel: Int) -> Bool {
+  any part in parts { part.has(panel) }
+}
+
 // Splits a group of panels at every gutter that runs all the way through it.
 fn split(frames: [Rect], group: [Int], axis: Axis) -> List<List<Int>> {
+  claim every panel: Int { is_in(result, panel) == group.has(panel) }
+
   var bands = List<List<Int>>(), reach = 0
-  for panel in group.sorted_by(each => axis.start(frames[each])) {
+  in_line = group.sorted_by(each => axis.start(frames[each]))
+  for at, panel in in_line {
+    invariant every each: Int { is_in(bands, each) == in_line[..at].has(each) }
+
     frame = frames[panel]
     if bands.is_empty() or axis.start(frame) >= reach {
       bands.push([panel])
@@ -31,8 +40,12 @@ fn split(frames: [Rect], group: [Int], axis: Axis) -> List<List<Int>> {
 // Joins neighboring columns that share a gutter, so that a grid beside a tall panel is still read
 // in rows.
 fn join_grids(frames: [Rect], columns: [List<Int>]) -> List<List<Int>> {
+  claim every panel: Int { is_in(result, panel) == is_in(columns, panel) }
+
   var blocks = List<List<Int>>()
-  for column in columns {
+  for at, column in columns {
+    invariant every panel: Int { is_in(blocks, panel) == is_in(columns[..at], panel) }
+
     if blocks.last() is some(block) and split(frames, block + column, :rows).size > 1 {
       blocks[blocks.size - 1].extend(column)
     } else {
@@ -45,6 +58,8 @@ fn join_grids(frames: [Rect], columns: [List<Int>]) -> List<List<Int>> {
 
 // Cuts a group of two or more panels into smaller ones, which are read one after another.
 fn cut(frames: [Rect], group: [Int]) -> List<List<Int>> {
+  claim every panel: Int { is_in(result, panel) == group.has(panel) }
+
   rows = split(frames, group, :rows)
   if rows.size > 1 { return rows }
 
@@ -58,9 +73,18 @@ fn cut(frames: [Rect], group: [Int]) -> List<List<Int>> {
 
 // Returns the panels of `group`, which are positions in `frames`, in the order that they're read.
 pub fn reading_order(frames: [Rect], group: [Int]) -> List<Int> {
+  claim every panel: Int { result.has(panel) == group.has(panel) }
+
   if group.size <= 1 { return copy group }
 
-  cut(frames, group).flat_map(part => reading_order(frames, part))
+  parts = cut(frames, group)
+  order = parts.flat_map(part => reading_order(frames, part))
+  prove every panel in order { is_in(parts, panel) }
+  prove every part in parts {
+    every panel in part { order.has(panel) }
+  }
+
+  order
 }
 
 // A place where a reader might go `down` a column before going `across` the row. Both are panels.

@@ -108,15 +108,66 @@ pub fn siblings(hosts: Hosts, panels: [Int]) -> List<List<Int>> {
 
 // Returns each panel's turn among its siblings.
 fn turns_of(frames: [Rect], hosts: Hosts, ranks: [Number?]) -> List<Int> {
+  require frames.size == hosts.size, ranks.size == hosts.size
   claim result.size == frames.size
+  claim every one in 0..hosts.size {
+    every other in 0..hosts.size {
+      if hosts[one] == hosts[other] and numbering.rises(ranks[one], ranks[other]) {
+        result[one] < result[other]
+      }
+    }
+  }
 
   var turns = List.filled(frames.size, 0)
-  for group in siblings(hosts, List.filled_by(frames.size, panel => panel)) {
-    order = numbering.arrange(gutters.reading_order(frames, group), ranks)
-    for turn, panel in order { turns[panel] = turn }
+  groups = siblings(hosts, List.filled_by(frames.size, panel => panel))
+  for done, group in groups {
+    invariant turns.size == frames.size
+    invariant every each in groups[..done] { follows_ranks(each, ranks, turns) }
+
+    drawn = gutters.reading_order(frames, group)
+    order = numbering.arrange(drawn, ranks)
+    prove every panel: Int { order.has(panel) == group.has(panel) }
+    spec before = turns
+    for turn, panel in order {
+      invariant turns.size == frames.size
+      invariant every each in order[..turn] {
+        0 <= turns[each] < turn and order[turns[each]] == each
+      }
+
+      invariant every each in 0..frames.size { order.has(each) or turns[each] == before[each] }
+
+      turns[panel] = turn
+    }
+
+    prove every one in group {
+      0 <= one < frames.size and 0 <= turns[one] < order.size and order[turns[one]] == one
+    }
+
+    prove every one in group {
+      every other in group {
+        if turns[other] < turns[one] {
+          numbering.may_precede(drawn, ranks, order[turns[other]], order[turns[one]])
+        }
+      }
+    }
+
+    prove follows_ranks(group, ranks, turns)
+    prove every each in groups[..done] {
+      each == group or every panel in each { not group.has(panel) }
+    }
   }
 
   turns
+}
+
+spec fn follows_ranks(group: [Int], ranks: [Number?], turns: [Int]) -> Bool {
+  every one in group {
+    every other in group {
+      0 <= one < min(ranks.size, turns.size)
+        and 0 <= other < min(ranks.size, turns.size)
+        and if numbering.rises(ranks[one], ranks[other]) { turns[one] < turns[other] }
+    }
+  }
 }
 
 // True if `panel` is `outer`, or is an inset of it at any depth.
@@ -173,6 +224,17 @@ pub spec fn keeps_insets(hosts: Hosts, order: [Int]) -> Bool {
     every inset_at, inset in order {
       if 0 <= inset < hosts.size and hosts[inset] == host {
         host_at < inset_at and every at in host_at..inset_at { is_within(hosts, order[at], host) }
+      }
+    }
+  }
+}
+
+// Of two siblings that have different numbers, the lower is read first.
+pub spec fn is_lowest_first(hosts: Hosts, ranks: [Number?], order: [Int]) -> Bool {
+  every at, later in order {
+    every earlier in order[..at] {
+      if hosts.get(earlier) == hosts.get(later) {
+        not numbering.rises(ranks.get(later) else none, ranks.get(earlier) else none)
       }
     }
   }
@@ -241,6 +303,7 @@ pub fn reading_order(frames: [Rect], hosts: Hosts, ranks: [Number?]) -> List<Int
   claim result.size == frames.size and every panel in result { 0 <= panel < frames.size }
   claim every panel in 0..frames.size { result.count_of(panel) == 1 }
   claim keeps_insets(hosts, result)
+  claim is_lowest_first(hosts, ranks, result)
 
   turns = turns_of(frames, hosts, ranks)
   sections = sections_of(hosts, turns)

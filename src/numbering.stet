@@ -45,19 +45,75 @@ pub fn parse(word: Str, stands_alone: Bool) -> Number? {
   Number { whole: try label[..end].to_int(), letter: letter.lower_ascii() }
 }
 
+// `first` may come before `second`: it hasn't a higher number, and if it has the same number, or if
+// neither has one, it was before it in the group.
+pub spec fn may_precede(group: [Int], numbers: [Number?], first: Int, second: Int) -> Bool {
+  0 <= first < numbers.size
+    and 0 <= second < numbers.size
+    and if numbers[first] == numbers[second] {
+      appears_before(group, first, second)
+    } else {
+      not rises(numbers[second], numbers[first])
+    }
+}
+
 // Reorders a group, whose members are positions in `numbers`. Those with no number keep their
 // places, and the others fill the rest, lowest first. Equal numbers keep their order.
 pub fn arrange(group: [Int], numbers: [Number?]) -> List<Int> {
+  proved require every member in group { 0 <= member < numbers.size }
+  claim result.size == group.size
+  claim every member: Int { result.count_of(member) == group.count_of(member) }
+  claim every at, member in group {
+    if numbers[member] is none { result[at] == member }
+  }
+
+  claim every later in 0..result.size {
+    every earlier in 0..later { may_precede(group, numbers, result[earlier], result[later]) }
+  }
+
   numbered = group.filter(each => numbers[each] is not none)
   rising = numbered.sorted_by(each => numbers[each] else panic("it has a number"))
+  prove every member in rising { 0 <= member < numbers.size and numbers[member] is not none }
+  prove every later in 0..rising.size {
+    every earlier in 0..later { may_precede(group, numbers, rising[earlier], rising[later]) }
+  }
+
   var arranged = List<Int>(), used = 0
-  for member in group {
+  for at, member in group {
+    invariant arranged.size == at and 0 <= used <= rising.size
+    invariant used == group[..at].count(each => numbers[each] is not none)
+    invariant every each: Int {
+      arranged.count_of(each)
+        == rising[..used].count_of(each)
+          + group[..at].filter(other => numbers[other] is none).count_of(each)
+    }
+
+    invariant every done in 0..at {
+      if numbers[group[done]] is none {
+        arranged[done] == group[done]
+      } else {
+        rising[..used].has(arranged[done])
+      }
+    }
+
+    invariant every later in 0..at {
+      every earlier in 0..later {
+        may_precede(group, numbers, arranged[earlier], arranged[later])
+      }
+    }
+
     if numbers[member] is none {
       arranged.push(member)
     } else {
       arranged.push(rising[used])
       used += 1
     }
+  }
+
+  prove used == rising.size
+  prove every each: Int {
+    rising.count_of(each) + group.filter(other => numbers[other] is none).count_of(each)
+      == group.count_of(each)
   }
 
   arranged

@@ -34,14 +34,16 @@ pub fn Page.frames(self) -> List<Rect> { @panels.map(panel => panel.frame) }
 // A panel's rank is its number, if the page is read by numbers. Otherwise it has no say in the
 // order.
 pub fn Page.rank(self, panel: Panel) -> Number? {
-  claim result == if @by_numbers { panel.number } else { none }
-
   if @by_numbers { panel.number } else { none }
 }
 
 pub fn Page.ranks(self) -> List<Number?> { @panels.map(panel => @rank(panel)) }
 
 pub fn Page.placed(self, panel: Panel) -> Placed {
+  // Claims about doubts use this, so it mustn't let a number settle anything unasked.
+  claim result.rect == panel.frame
+  claim result.rank == if @by_numbers { panel.number } else { none }
+
   Placed { rect: panel.frame, rank: @rank(panel) }
 }
 

@@ -84,6 +84,8 @@ fn overruling_warnings(page: Page, ordered: Sequence, numbered: [Numbered]) -> L
   boxes = numbered.map(each => (page.balloons[each.balloon].placed(), each.panel))
   var warnings = List<Warning>()
   for at, (box, panel) in boxes {
+    invariant tells_of_overruling(warnings, page, ordered, numbered[..at])
+
     earlier = boxes[..at].find_where(((other, outer)) => {
       doubts.is_overruled(other, box) and insets.encloses(ordered.hosts, outer, panel)
     }) else continue

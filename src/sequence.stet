@@ -142,6 +142,10 @@ pub fn of(page: Page, page_number: Int) -> Sequence {
   }
 
   claim every shot in result.shots { is_in_order(page.balloons, shot.balloons) }
+  claim if page.by_numbers {
+    insets.is_lowest_first(result.hosts, page.panels.map(panel => panel.number), result.order())
+  }
+
   claim insets.finds_insets(page.frames(), result.hosts)
   claim result.page_number == page_number
 
