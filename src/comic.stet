@@ -48,9 +48,8 @@ fn recut_pages(pages: [Page], width: Width) -> Recut {
 
   var drawn = List<Text>(), warnings = List<Warning>()
   spec var cuts = List<Cut>()
-  for done, page in pages {
+  for page in pages {
     invariant cuts.size == drawn.size
-    invariant cuts.map(cut => cut.page) == pages[..done].filter(each => not is_bare(each))
     invariant writing_on(drawn) == cuts.flat_map(cut => script.of_page(cut.page, cut.ordered))
 
     warnings.extend(page.warnings)

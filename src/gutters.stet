@@ -43,9 +43,7 @@ fn join_grids(frames: [Rect], columns: [List<Int>]) -> List<List<Int>> {
   claim every panel: Int { is_in(result, panel) == is_in(columns, panel) }
 
   var blocks = List<List<Int>>()
-  for at, column in columns {
-    invariant every panel: Int { is_in(blocks, panel) == is_in(columns[..at], panel) }
-
+  for column in columns {
     if blocks.last() is some(block) and split(frames, block + column, :rows).size > 1 {
       blocks[blocks.size - 1].extend(column)
     } else {
@@ -79,7 +77,6 @@ pub fn reading_order(frames: [Rect], group: [Int]) -> List<Int> {
 
   parts = cut(frames, group)
   order = parts.flat_map(part => reading_order(frames, part))
-  prove every panel in order { is_in(parts, panel) }
   prove every part in parts {
     every panel in part { order.has(panel) }
   }

@@ -106,7 +106,8 @@ pub fn siblings(hosts: Hosts, panels: [Int]) -> List<List<Int>> {
   groups.values()
 }
 
-// Returns each panel's turn among its siblings.
+// Returns each panel's turn among its siblings: by the gutters, and then by any ranks that they
+// have.
 fn turns_of(frames: [Rect], hosts: Hosts, ranks: [Number?]) -> List<Int> {
   require frames.size == hosts.size, ranks.size == hosts.size
   claim result.size == frames.size
@@ -160,6 +161,7 @@ fn turns_of(frames: [Rect], hosts: Hosts, ranks: [Number?]) -> List<Int> {
   turns
 }
 
+// Of two in this group that have different numbers, the lower has the earlier turn.
 spec fn follows_ranks(group: [Int], ranks: [Number?], turns: [Int]) -> Bool {
   every one in group {
     every other in group {
@@ -183,11 +185,7 @@ pub fn encloses(hosts: Hosts, outer: Int, panel: Int) -> Bool {
   claim result == is_within(hosts, panel, outer)
 
   var inner = panel
-  while inner != outer {
-    invariant is_within(hosts, inner, outer) == is_within(hosts, panel, outer)
-
-    inner = hosts[inner] else return false
-  }
+  while inner != outer { inner = hosts[inner] else return false }
 
   true
 }

@@ -96,6 +96,7 @@ pub fn arrange(group: [Int], numbers: [Number?]) -> List<Int> {
       }
     }
 
+    // Each numbered place takes the lowest number that's left, so what's filled stays in order.
     invariant every later in 0..at {
       every earlier in 0..later {
         may_precede(group, numbers, arranged[earlier], arranged[later])

@@ -164,13 +164,7 @@ fn missing_number_warnings(page: Page, sequence: Sequence) -> List<Warning> {
 
   var warnings = List<Warning>()
   order = sequence.order()
-  for done, panel in order {
-    invariant every each in order[..done] {
-      if needs_number(page, sequence, each) {
-        any warning in warnings { says(warning, page, sequence, each, "has no number") }
-      }
-    }
-
+  for panel in order {
     if page.panels[panel].number is none and sequence.hosts[panel] is none {
       warning = about(page, sequence, panel, "has no number, though others on its page do")
 

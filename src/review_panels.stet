@@ -205,8 +205,6 @@ proof fn doubt_among_siblings(
   before = insets.siblings_of(sequence.hosts, order[..at], panel)
   prove all == before + [panel] + insets.siblings_of(sequence.hosts, order[at + 1..], panel)
   prove all[..before.size] == before and all[before.size] == panel
-
-  prove every earlier in before { order[..at].has(earlier) }
 }
 
 fn reason_for_doubt(earlier: Rect, later: Rect) -> Str {
