@@ -29,6 +29,24 @@ awk 'BEGIN {
 [ "$(grep -c '^| \[' out)" = 10000 ]
 [ "$(grep -c '^| A:' out)" = 10000 ]
 
+# The numbers of these 10,000 panels, and of their balloons, all run backward.
+awk 'BEGIN {
+  split("+----------------+ ,| #%-13d | ,| .-----------.  | ,| | #%-5d Hi |  | ,| `-----------`  | ,+----------------+ ", part, ",")
+  for (line = 0; line < 600; line++) {
+    for (column = 0; column < 100; column++) {
+      number = 10000 - int(line / 6) * 100 - column
+      if (line % 6 == 1 || line % 6 == 3) printf part[line % 6 + 1], number
+      else printf "%s", part[line % 6 + 1]
+    }
+    print ""
+  }
+}' > backward
+"$PROGRAM" backward --by-numbers > out 2> err
+[ "$(grep -c '^| \[' out)" = 10000 ]
+[ "$(grep -c '^| | Hi |' out)" = 10000 ]
+[ "$(grep -c 'but the layout puts it before 1.1, which is numbered 1$' err)" = 9999 ]
+[ "$(wc -l < err)" -eq 9999 ]
+
 # In each of these 3,000 rows, a guess at what the balloons hide has to be taken back.
 awk 'BEGIN {
   for (row = 0; row < 3000; row++) {

@@ -24,6 +24,11 @@ diff "$examples/lighthouse.out" out
 expect_text err ':12:34: warning: panel 1.6 could also be read before 1.5'
 expect_text err ':12:34: warning: panel 1.6 is numbered 5'
 
+# Its numbers settle the order that was in doubt.
+expect_exit 0 "$PROGRAM" --by-numbers "$examples/lighthouse.txt"
+expect_text out '[1.5] The lamp blazes.'
+diff /dev/null err
+
 printf -- '+------+\n| Dawn  |\n+------+\n' > broken
 expect_exit 1 "$PROGRAM" broken
 expect_text err 'broken:1:8: error: only one line meets this +'
