@@ -7,6 +7,7 @@ the layout disagrees with the writer's numbers.
     stet build -o tmp/recut
     tmp/recut examples/lighthouse.txt              # with no file, it reads standard input
     tmp/recut examples/lighthouse.txt --width 28   # the column is 36 wide unless you say
+    tmp/recut examples/lighthouse.txt --by-numbers # your numbers settle the order
 
 The column goes to standard output, and warnings go to standard error. The exit code is 0 even with
 warnings, 1 for a broken sketch, 2 for a wrong option or an unreadable file, and 3 if the column or
@@ -97,17 +98,49 @@ An order is clear if the first box is wholly above the second, or is wholly to i
 second doesn't start higher. Anything else gets a warning, and so do rows that a wider gutter runs
 down through.
 
+## Reading by your numbers
+
+With `--by-numbers`, your numbers settle the order. The lighthouse then has its lamp blaze before Tom
+strikes the match, with no warnings.
+
+- **A balloon's or caption's number** is its first word, if more words follow and it's written like a
+  panel's: `2.`, `2)`, `2:`, `#2` or `2a.`. A bare `2` isn't one, nor is `1985.`. It's left out of the
+  column and of quotations in warnings. Without the option, it's only more words.
+  - **The limit:** dialogue such as `10. 9. 8.` needs a number before it, as in `1: 10. 9. 8.`, or its
+    first word is taken for one.
+- **Each group is ordered on its own:** a page's own panels, one panel's insets, and one panel's
+  balloons. Those with no number keep the places that the layout gives them. The others fill the
+  rest, lowest first, and equal numbers keep the layout's order. A host and its balloons still come
+  before its insets, which move with it. Labels such as 1.2 count in the new order.
+- **A pair is settled** if both have numbers, and the one that's read first has the lower. It gets no
+  "could also be read" warning, and every other pair is judged as above, in the new order. The pairs
+  are two in one group, a host's balloon with one in its insets, and the two panels that a wide
+  gutter's warning names.
+- **If the later of a settled pair is drawn clearly first,** the numbers still win. That box gets one
+  warning, which names the first such box in the column:
+
+      panel 1.2 is numbered 2, but the layout puts it before 1.1, which is numbered 1
+
+- **Panel numbers** that are missing, are skipped or don't rise in the column still get their warnings.
+- **Balloons may be counted** through a page, or afresh in each panel, and numbers may be missing or
+  skipped. One that doesn't rise above the one before it on its page gets a warning, unless it's its
+  panel's first, and is 1 or 1a:
+
+      balloon "Left!" is numbered 2, but the layout puts it after "Now?", which is numbered 3
+
 ## What's proved, and what's tested
 
 The proofs start from what was found in the text: each page's panels from front to back, with their
-numbers and descriptions, and its balloons with their speakers and tail ends. They don't rule out a
-crash. From there, this is proved.
+numbers and descriptions, and its balloons with their numbers, speakers and tail ends. They don't
+rule out a crash. From there, this is proved, with or without `--by-numbers` unless it says.
 
 **The sequence**
 - Every panel and every balloon is in it exactly once.
 - A balloon whose tail ends in a panel is put in that panel, or in the front one if there are several.
   A caption goes by its middle. If that point is in no panel, it's put in the nearest.
-- A panel's balloons are in order from the top, and then from the left.
+- A panel's balloons that have no number, or the same one, are in order from the top, and then from
+  the left.
+- With `--by-numbers`, two in one group that have different numbers come out lower first.
 - A panel is an inset just when one behind it surrounds it, or is larger and has at least half of it.
   Its host is the first such panel, and always overlaps it and has its middle.
 - An inset comes after its host, with nothing between them but that host's other insets and theirs.
@@ -122,17 +155,23 @@ crash. From there, this is proved.
 
 **The warnings.** Each of these gets one, at its own place. It's written to standard error, or else
 the exit code isn't 0.
-- A panel that doesn't clearly follow all those before it, among the page's own panels or among one
-  host's insets. So does a balloon, among its panel's. This check flags nothing else, and two orders
-  that it passes never have the same two boxes the opposite way round.
-- A host's balloon that doesn't clearly come before all those of its insets, at any depth.
+- A panel that doesn't clearly follow one before it, among the page's own panels or among one host's
+  insets, unless the two are settled. So does a balloon, among its panel's. This check flags nothing
+  else, and two orders that it passes never have the same two boxes the opposite way round, unless
+  one of them has that pair settled.
+- A host's balloon that doesn't clearly come before one in its insets, at any depth, unless the two
+  are settled.
+- The later of a settled pair, if it's drawn clearly before the earlier. The warning names the first
+  such box. So the numbers never turn a clear pair round in silence.
 - An inset that reaches into a panel which its host doesn't overlap, unless it surrounds that panel.
-- Each wide gutter that's found.
+- Each wide gutter that's found, unless `--by-numbers` has settled its two panels or swapped them.
 - Each balloon that's found to have a tail with no name, or one that may point at a sentence, and each
   caption that's found to have a mark in its outline.
-- A number that doesn't rise above the one before it in the column, so that two panels are never read
-  against their numbers in silence. So does a number after a skipped one, and a panel with no number
-  on a page that has some, unless it's an inset.
+- A balloon's number that doesn't rise above the one before it on its page, unless it starts its
+  panel afresh at 1 or 1a.
+- A panel's number that doesn't rise above the one before it in the column, so that two panels are
+  never read against their numbers in silence. So does a number after a skipped one, and a panel with
+  no number on a page that has some, unless it's an inset.
 
 **Years.** A word that opens with four digits is never read as a panel's number. That it then reaches
 the description is only tested.
@@ -140,8 +179,10 @@ the description is only tested.
 **The rest is only tested:**
 - Finding boxes, tails, names and numbers in the text, which panel is in front, and which of a
   balloon's tails counts. That includes reporting a broken box or a loose tail, and telling writing
-  from a tail.
+  from a tail. It also includes taking a number off a balloon's words, and only with `--by-numbers`.
 - The order that the gutters give, and finding wide gutters.
+- That boxes with no number keep their places in the column, and panels with equal numbers their
+  order. Both are proved only of the step that reorders one group.
 - That the column fits its width, how it's framed, and that a `+`, `-` or `|` in a text is kept.
 - The other warnings, most of each one's wording, printing its line and column, and that there are
   no other false alarms.
@@ -149,8 +190,8 @@ the description is only tested.
 
 The tests paint random pages with a known reading, and expect the exact column and warnings. Those
 have descriptions, captions, arrowheads, wrong numbers, grids, wide gutters, pinwheels, and insets that
-nest or break out. The tests also damage their borders and tails, slide balloons past random
-descriptions, and run 10,000 panels.
+nest or break out. Some are read by their numbers, which are shuffled, repeated or missing. The tests
+also damage their borders and tails, slide balloons past random descriptions, and run 10,000 panels.
 
 **Known to fail.**
 - Where balloons hide much of a border, or lie in line between two corners, the guess at what's behind
