@@ -1,9 +1,9 @@
 # Notes
 
 ## Open questions
-- **Should a balloon's `1.` in an inset be reported if its host's balloons have higher numbers?** With
-  `--by-numbers` it isn't, since it may be counting afresh. So a writer who counts through the page, and
-  means the inset to speak first, sees the host's balloon first, with no warning if it's clearly drawn first.
+- **Should bubbles that have come loose get a warning, as a loose line does?** They don't, since they're
+  no trail and an `o` may be writing. They stay in the description, and a trail with a gap in it may take
+  the next bubble for its speaker, as a line that pointed at an `o` would.
 
 ## Rules that must always hold
 1. Every panel and every balloon appears exactly once in the sequence.
@@ -19,6 +19,8 @@
    But a real tail may take a stroke out of writing, as README.md says.
 10. With `--by-numbers`, two in one group that have different numbers come out lower first. A group is
     a page's own panels, one panel's insets, or one panel's balloons. Rules 1 to 3 hold whatever the numbers.
+11. Every thought is marked as one in the column, and no speech or caption is.
+12. A balloon with a trail gets the panel and the speaker that a line in the trail's place would give it.
 
 ## Other rules
 - A broken box stops the run before anything is printed, and only the first is reported.
@@ -55,6 +57,13 @@
 - A balloon with several tails has all their speakers, and goes where the first tail with a name
   ends, clockwise from its top left corner. There's a warning if they end in different panels.
   One with no tail of its own has those of all the balloons that it's joined to, the nearest first.
+- A trail's first bubble may touch its balloon just at a corner. If the trail doesn't then point back at
+  that balloon, and does at another, it's only the other's.
+- A trail may start behind a border, and pass behind a line at right angles, as a line may. Two of its
+  bubbles have to show. A line may pass behind one bubble.
+- A trail doesn't fork. It goes straight on if it can, and the other bubbles stay in the description.
+- A balloon with a tail of its own is a thought or not by its own tails, whatever it's joined to.
+- A `(thought)` that's written in a speaker's name is only more of that name.
 - Panels' numbers are compared within a page, which may start at any number. Repeated and skipped ones get
   a warning. So does a missing one, unless it's an inset's or the page has none at all.
 - A no-break or full-width space ends a balloon's number, as it does a panel's. Anything that follows
