@@ -119,7 +119,8 @@ fn spoken(balloon: Balloon, width: Int) -> List<Text> {
   if balloon.tail_ends.is_empty() { return bubble }
 
   speakers = if balloon.speakers.is_empty() { "?" } else { balloon.speakers.join(" & ") }
-  wrap("{speakers}:", width) + bubble
+  heading = if balloon.is_thought { "{speakers} (thought):" } else { "{speakers}:" }
+  wrap(heading, width) + bubble
 }
 
 fn contents(page: Page, sequence: Sequence, shot: Shot, width: Int) -> List<Text> {

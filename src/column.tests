@@ -37,6 +37,31 @@ test "speech has its speakers, and a caption has none" {
     """
 }
 
+test "a thought is marked once, after its speakers, and that line wraps" {
+  balloons: List<Balloon> = [
+    Balloon { rect: inset, text: "Oh", tail_ends, speakers: ["ANA", "BO"], is_thought: true },
+    Balloon { rect: inset, text: "Hm", tail_ends, is_thought: true },
+  ]
+  expect drawn(Page { title: "", panels: [Panel { frame }], balloons }, 20).join("\n") == """
+    == Page 1 ==
+
+    +------------------+
+    | [1.1]            |
+    |                  |
+    | ANA & BO         |
+    | (thought):       |
+    | .----.           |
+    | | Oh |           |
+    | '----'           |
+    |                  |
+    | ? (thought):     |
+    | .----.           |
+    | | Hm |           |
+    | '----'           |
+    +------------------+
+    """
+}
+
 // Only the dialogue has any of these characters.
 table Piece | text: Str {
   space     | " "

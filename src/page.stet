@@ -13,6 +13,7 @@ pub data Balloon {
   number: Number? = none,
   tail_ends: List<Point> = [],
   speakers: List<Text> = [],
+  is_thought: Bool = false,  // whether it has tails, and all are trails of bubbles
   has_notch: Bool = false,
   has_nameless_tail: Bool = false,
   may_point_at_sentence: Bool = false,

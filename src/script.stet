@@ -38,7 +38,7 @@ pub proof fn lines_ignore_spaces(lines: [Text]) {
   }
 }
 
-// Who says it, and then what's said, between the balloon's top and bottom corners.
+// Who says or thinks it, and then what's said, between the balloon's top and bottom corners.
 pub spec fn of_balloon(balloon: Balloon) -> [u8] {
   speakers = if balloon.speakers.is_empty() {
     writing("?")
@@ -46,7 +46,8 @@ pub spec fn of_balloon(balloon: Balloon) -> [u8] {
     writing(balloon.speakers.join(" & "))
   }
 
-  heading = if balloon.tail_ends.is_empty() { [] } else { speakers + [':'] }
+  mark = if balloon.is_thought { writing("(thought)") } else { [] }
+  heading = if balloon.tail_ends.is_empty() { [] } else { speakers + mark + [':'] }
   heading + ['.', '.'] + writing(balloon.text) + ['\'', '\'']
 }
 
