@@ -7,7 +7,7 @@ import ./mistakes { Mistake }
 pub data Outline { rect: Rect, text: Text, has_notch: Bool = false }
 
 // The outline may open or change where a tail leaves it, so it needn't be all one character.
-fn can_be_rim(ink: Ink) -> Bool { ink is not :writing }
+fn can_be_rim(ink: Ink) -> Bool { ink is not :writing | :bubble }
 fn can_be_side(ink: Ink) -> Bool { ink is :bracket | :line(_) | :corner | :arrow(_) }
 
 fn is_bottom_rim(grid: Grid, left: Int, right: Int, y: Int) -> Bool {

@@ -86,7 +86,7 @@ fn spaces(grid: Grid, borders: Borders) -> List<Space> {
     tiles = flood(grid, borders, start, edit seen) else continue
     rect = bounds(tiles)
     sides_shown = compass.filter(side => shows_side(grid, tiles, rect, side))
-    has_writing = tiles.any(at => grid.role(at) is :free and grid.ink(at) is :writing)
+    has_writing = tiles.any(at => grid.role(at) is :free and grid.ink(at) is :writing | :bubble)
     found.push(Space { rect, sides_shown, has_writing })
   }
 

@@ -14,6 +14,7 @@ pub type Ink =
   | top_round
   | bottom_round
   | bracket
+  | bubble
   | line(Step)  // It runs this way, and the opposite way.
   | arrow(Step)
 
@@ -23,6 +24,7 @@ table ink_of(character: Str) -> Ink {
   "." or "╭" or "╮"             => :top_round
   "'" or "`" or "╰" or "╯"      => :bottom_round
   "(" or ")"                    => :bracket
+  "o"                           => :bubble
   "-" or "─"                    => :line(Step { dx: 1, dy: 0 })
   "|" or "│"                    => :line(Step { dx: 0, dy: 1 })
   "\\" or "\u{2572}"            => :line(Step { dx: 1, dy: 1 })

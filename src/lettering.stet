@@ -23,6 +23,10 @@ pub fn is_written(grid: Grid, at: Point) -> Bool {
 
 pub fn is_space(grid: Grid, at: Point) -> Bool { grid.role(at) is :free and grid.ink(at) is :blank }
 
+pub fn stands_alone(grid: Grid, at: Point) -> Bool {
+  not [west, east].any(side => is_written(grid, at.plus(side)))
+}
+
 fn is_in_phrase(grid: Grid, at: Point) -> Bool {
   is_written(grid, at)
     or (is_space(grid, at) and is_written(grid, at.plus(west)) and is_written(grid, at.plus(east)))

@@ -1,17 +1,18 @@
 // Joins each balloon to its tails and its speakers.
 import ./balloons { Outline }
-import ./geometry { Rect }
+import ./geometry { Point, Rect }
 import ./grid { Grid, Role }
 import ./lettering
 import ./page { Balloon }
 import ./speakers
 import ./tails { Tail }
 
-// A line that leaves its balloon with a / or a v is no tail if all its strokes are in writing. A v
-// that touches a slash is what makes a word of "v/", so it's writing along with that slash.
+// A line that leaves its balloon with a /, a v or an o is no tail if all its strokes are in
+// writing. A v that touches a slash is what makes a word of "v/", so it's writing along with that
+// slash.
 fn is_writing(grid: Grid, line: Tail) -> Bool {
   first = line.strokes[0].at
-  if grid.text(first, 1) is not "/" | "v" { return false }
+  if grid.text(first, 1) is not "/" | "v" | "o" { return false }
 
   line.strokes.all(stroke => lettering.is_among_words(grid, stroke.at))
     or (grid.text(first, 1) == "v" and lettering.touches_slash(grid, first))
@@ -37,16 +38,30 @@ fn keep_tails(edit grid: Grid, found: [List<Tail>]) -> List<List<Tail>> {
   found.map(lines => lines.filter(line => not is_writing(grid, line)))
 }
 
+fn lines_and_trails(grid: Grid, frames: [Rect], outlines: [Outline]) -> List<List<Tail>> {
+  trails = tails.trails_of(grid, outlines.map(outline => outline.rect))
+  List.filled_by(outlines.size, at => tails.of(grid, frames, outlines[at].rect, trails[at]))
+}
+
+// Returns the o's in trails that touch other writing, once the tails are marked.
+fn false_bubbles(grid: Grid, found: [Tail]) -> List<Point> {
+  found
+    .filter(tail => tail.is_trail)
+    .flat_map(trail => trail.strokes.map(bubble => bubble.at))
+    .filter(at => not lettering.stands_alone(grid, at))
+}
+
 // Returns each balloon's tails. None is marked until all are found, since two may run together.
 pub fn find_tails(edit grid: Grid, frames: [Rect], outlines: [Outline]) -> List<List<Tail>> {
   loop {
-    found = outlines.map(outline => tails.of(grid, frames, outline.rect))
+    found = lines_and_trails(grid, frames, outlines)
     drawn = keep_tails(edit grid, found)
 
-    // Other tails end a word, so only now does it show if a line has run into a letter v. It's then
-    // followed again, since it may bend there.
+    // Other tails end a word, so only now does it show if a line has run into a letter v, or a
+    // trail into a letter o. It's then followed again, since it may bend there.
     tips = found.flatten().filter(line => line.strokes.size > 1).map(line => line.tip().at)
-    letters = tips.filter(at => lettering.is_v_in_word(grid, at))
+    letters =
+      tips.filter(at => lettering.is_v_in_word(grid, at)) + false_bubbles(grid, found.flatten())
     if letters.is_empty() { return drawn }
 
     mark_lines(edit grid, drawn.flatten(), :free)
@@ -80,7 +95,9 @@ fn sources_of(spoken: [Balloon], joins: [List<Int>], heir: Int) -> List<Int> {
 // tails and their speakers. As with its own, a tail with a name comes first.
 fn with_shared_tails(spoken: [Balloon], joins: [List<Int>], at: Int) -> Balloon {
   var balloon = Balloon { ..spoken[at], tail_ends: [], speakers: [] }
-  for source in sources_of(spoken, joins, at).sorted_by(each => spoken[each].speakers.is_empty()) {
+  sources = sources_of(spoken, joins, at)
+  balloon.is_thought = not sources.is_empty() and sources.all(each => spoken[each].is_thought)
+  for source in sources.sorted_by(each => spoken[each].speakers.is_empty()) {
     balloon.tail_ends.extend(spoken[source].tail_ends)
     for name in spoken[source].speakers { balloon.speakers.push_unique(name) }
   }
@@ -105,6 +122,7 @@ pub fn attribute(
         continue
       }
 
+      balloon.is_thought = tail.is_trail and (balloon.is_thought or balloon.tail_ends.is_empty())
       balloon.tail_ends.push(tail.end(frames))
       name = speakers.name(grid, frames, tail) else {
         balloon.has_nameless_tail = true

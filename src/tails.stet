@@ -1,4 +1,6 @@
 // Follows each balloon's tail, around bends and across borders, to where it ends.
+part trails
+
 import ./geometry { Point, Rect, Step, compass, directions, east, south, west }
 import ./grid { Grid }
 import ./lettering
@@ -7,11 +9,15 @@ import ./page { panel_at }
 // One character of a tail, and the way that the tail is going as it leaves it.
 pub data Stroke { at: Point, way: Step }
 
-pub type Tail { pub readonly strokes: List<Stroke> } where not strokes.is_empty()
+// A tail is a line, or else a trail of bubbles.
+pub type Tail { pub readonly strokes: List<Stroke>, pub readonly is_trail: Bool = false }
+  where not strokes.is_empty()
 
 pub fn Tail.tip(self) -> Stroke { @strokes[@strokes.size - 1] }
 
-fn is_writing(grid: Grid, at: Point) -> Bool { grid.role(at) is :free and grid.ink(at) is :writing }
+fn is_writing(grid: Grid, at: Point) -> Bool {
+  grid.role(at) is :free and grid.ink(at) is :writing | :bubble
+}
 
 // The slash in "and/or" and the v in "over" are no part of a tail.
 fn is_drawn(grid: Grid, at: Point) -> Bool {
@@ -124,11 +130,16 @@ fn first_stroke(grid: Grid, frames: [Rect], from: Point, way: Step) -> Stroke? {
   elbow(grid, frames, Stroke { at: from, way })
 }
 
-// Returns the lines that lead out of a balloon. The frames have to be marked on the grid.
-pub fn of(grid: Grid, frames: [Rect], balloon: Rect) -> List<Tail> {
+// Returns the lines that lead out of a balloon, with its trails among them, clockwise from its top
+// left corner. The frames have to be marked on the grid.
+pub fn of(grid: Grid, frames: [Rect], balloon: Rect, trails: [Trail] = []) -> List<Tail> {
   var tails = List<Tail>()
   for (from, _) in balloon.outline() {
     for way in directions {
+      if trails.first_where(each => each.exit == Stroke { at: from, way }) is some(trail) {
+        tails.push(trail.tail)
+      }
+
       first = first_stroke(grid, frames, from, way) else continue
       if tails.any(tail => tail.strokes.has(first)) { continue }
       if follow(grid, frames, first) is some(tail) { tails.push(tail) }

@@ -1,0 +1,194 @@
+// Whole sketches that have trails of bubbles.
+import ./comic
+import ./page { Page }
+import ./sketch
+
+// Returns the column of a sketch that has just these warnings.
+fn column_of(drawn: Str, due: [Text] = []) -> Text {
+  cut = comic.recut(drawn, 36)
+  expect cut.warnings.map(each => each.message) == due
+  cut.column.trim_end()
+}
+
+// Reads a panel that has a balloon at the top, and these lines under it.
+fn page_with(lines: [Str]) -> Page {
+  rule = "+" + "-".repeat(30) + "+"
+  inside = ["1.", "   .-------.", "   | Hello |", "   '-------'"] + lines
+  sketch.read(([rule] + inside.map(line => "|{line.pad_end(30)}|") + [rule]).join("\n"))[0]
+}
+
+// Says who speaks or thinks each balloon.
+fn voices(page: Page) -> List<Text> {
+  page.balloons.map(balloon => {
+    names = if balloon.speakers.is_empty() { "nobody" } else { balloon.speakers.join(" & ") }
+    match (balloon.tail_ends.is_empty(), balloon.is_thought) {
+      (true, false) => "caption"
+      (false, false) => "{names} says"
+      (_, true) => "{names} thinks"
+    }
+  })
+}
+
+// Returns the voices and then the description, of a panel that has no warnings of its own.
+fn reading_of(lines: [Str]) -> List<Text> {
+  page = page_with(lines)
+  expect page.warnings == []
+  voices(page) + page.panels.map(panel => panel.description)
+}
+
+test "a balloon with a trail is a thought, among speech and captions" {
+  drawn = """
+    +-------------------------------------------------+
+    | 1. The kitchen                                  |
+    |                                                 |
+    | .----------.   .--------------.  .----------.   |
+    | | I swear. |   ( He is lying. )  | Midnight |   |
+    | '----------'   '--------------'  '----------'   |
+    |     |               o                           |
+    |    BO                o                          |
+    |                       ANA                       |
+    +-------------------------------------------------+
+    """
+  expect column_of(drawn) == """
+    == Page 1 ==
+
+    +----------------------------------+
+    | [1.1] The kitchen                |
+    |                                  |
+    | BO:                              |
+    | .----------.                     |
+    | | I swear. |                     |
+    | '----------'                     |
+    |                                  |
+    | ANA (thought):                   |
+    | .--------------.                 |
+    | | He is lying. |                 |
+    | '--------------'                 |
+    |                                  |
+    | .----------.                     |
+    | | Midnight |                     |
+    | '----------'                     |
+    +----------------------------------+
+    """
+}
+
+test "two trails make one thought, and a trail with a line makes speech" {
+  drawn = """
+    +---------------------------------------------+
+    | The cellar                                  |
+    |                                             |
+    |     ANA                  CY                 |
+    |      o                   o                  |
+    |      o                   o                  |
+    | .------------.      .------------.          |
+    | | Not again. |      | After you. |          |
+    | '------------'      '------------'          |
+    |        o                 |                  |
+    |       o                  v                  |
+    |     BO                  DEE                 |
+    +---------------------------------------------+
+    """
+  expect column_of(drawn) == """
+    == Page 1 ==
+
+    +----------------------------------+
+    | [1.1] The cellar                 |
+    |                                  |
+    | ANA & BO (thought):              |
+    | .------------.                   |
+    | | Not again. |                   |
+    | '------------'                   |
+    |                                  |
+    | CY & DEE:                        |
+    | .------------.                   |
+    | | After you. |                   |
+    | '------------'                   |
+    +----------------------------------+
+    """
+}
+
+test "a trail that points at no name gets a tail's warning" {
+  drawn = """
+    +------------------------+
+    | The dark               |
+    |                        |
+    |   .-------------.      |
+    |   | Where am I? |      |
+    |   '-------------'      |
+    |        o               |
+    |        o               |
+    |                        |
+    |                        |
+    |                        |
+    +------------------------+
+    """
+  expect column_of(drawn, [`balloon "Where am I?" has a tail that points at no name`]) == """
+    == Page 1 ==
+
+    +----------------------------------+
+    | [1.1] The dark                   |
+    |                                  |
+    | ? (thought):                     |
+    | .-------------.                  |
+    | | Where am I? |                  |
+    | '-------------'                  |
+    +----------------------------------+
+    """
+}
+
+test "a single bubble and capital O's are description" {
+  drawn = """
+    +----------------------------------+
+    | The hall                         |
+    |                                  |
+    |   .------.      .--------.       |
+    |   | Hmm. |      | Later. |       |
+    |   '------'      '--------'       |
+    |      o              O            |
+    |                     O            |
+    +----------------------------------+
+    """
+  expect column_of(drawn) == """
+    == Page 1 ==
+
+    +----------------------------------+
+    | [1.1] The hall o O O             |
+    |                                  |
+    | .------.                         |
+    | | Hmm. |                         |
+    | '------'                         |
+    |                                  |
+    | .--------.                       |
+    | | Later. |                       |
+    | '--------'                       |
+    +----------------------------------+
+    """
+}
+
+test "a trail may wind, and points the way of its last step" {
+  expect reading_of(["      o", "       o", "      o", "  ANA   BO"]) == ["ANA thinks", "BO"]
+  expect reading_of(["      o", "     o", "      o", "  ANA   BO"]) == ["BO thinks", "ANA"]
+}
+
+test "bubbles that go sideways, skip a column or start a line away are no trail" {
+  expect reading_of(["     o o o ANA"]) == ["caption", "o o o ANA"]
+  expect reading_of(["     o", "       o", "      ANA"]) == ["caption", "o o ANA"]
+  expect reading_of(["", "     o", "     o", "    ANA"]) == ["caption", "o o ANA"]
+}
+
+test "a trail goes straight on at a fork" {
+  expect reading_of(["      o", "       o", "      o o", "         ANA"]) == ["ANA thinks", "o"]
+}
+
+test "an o that touches other writing is a letter, and a trail stops before it" {
+  word = each("Tom", "Bo", "w/o", "v/o", "(v.o.)", "vo", "oo", "o'", "B-o", "(o)")
+  line = " ".repeat(7 - (word.find('o') else panic("each has one"))) + word
+  expect reading_of([line, line, "      ANA"]) == ["caption", "{word} {word} ANA"]
+  expect reading_of(["       o", line]) == ["caption", "o {word}"]
+  expect reading_of(["       o", "       o", line]) == ["{word.trim_chars(".")} thinks", ""]
+}
+
+test "o's are writing if each has a word one space away on each side" {
+  expect reading_of([" Ana o Bo", "  sol o luna"]) == ["caption", "Ana o Bo sol o luna"]
+  expect reading_of(["Rain o fog", "     o", "    ANA"]) == ["ANA thinks", "Rain fog"]
+}
