@@ -192,3 +192,104 @@ test "o's are writing if each has a word one space away on each side" {
   expect reading_of([" Ana o Bo", "  sol o luna"]) == ["caption", "Ana o Bo sol o luna"]
   expect reading_of(["Rain o fog", "     o", "    ANA"]) == ["ANA thinks", "Rain fog"]
 }
+
+test "joined balloons share a thought, whatever joins them" {
+  drawn = """
+    +------------------------------+
+    | The lamp                     |
+    |                              |
+    |   .-------------.            |
+    |   | 1. So dark. |            |
+    |   '-------------'            |
+    |        o                     |
+    |        o                     |
+    |   .-------------.            |
+    |   | 2. So cold. |            |
+    |   '-------------'            |
+    |        |                     |
+    |   .-------------.            |
+    |   | 3. So late. |            |
+    |   '-------------'            |
+    |        o                     |
+    |         o                    |
+    |         o                    |
+    |      OLD TOM                 |
+    +------------------------------+
+    """
+  expect comic.recut(drawn, 20, by_numbers: true).column.trim_end() == """
+    == Page 1 ==
+
+    +------------------+
+    | [1.1] The lamp   |
+    |                  |
+    | OLD TOM          |
+    | (thought):       |
+    | .----------.     |
+    | | So dark. |     |
+    | '----------'     |
+    |                  |
+    | OLD TOM          |
+    | (thought):       |
+    | .----------.     |
+    | | So cold. |     |
+    | '----------'     |
+    |                  |
+    | OLD TOM          |
+    | (thought):       |
+    | .----------.     |
+    | | So late. |     |
+    | '----------'     |
+    +------------------+
+    """
+  expect comic.recut(drawn, 20, by_numbers: true).warnings == []
+}
+
+test "a trail that only joins two balloons makes no thought" {
+  joined = ["     o", "     o", "   .---.", "   | b |", "   '---'"]
+  expect reading_of(joined) == ["caption", "caption", ""]
+  expect reading_of(joined + ["     |", "    ANA"]) == ["ANA says", "ANA says", ""]
+}
+
+test "lines and trails are taken in one round, clockwise" {
+  expect reading_of(["    o     |", "    o     |", "   AL     BO"]) == ["BO & AL says", ""]
+  expect reading_of(["    |     o", "    |     o", "   AL     BO"]) == ["BO & AL says", ""]
+}
+
+type Mark = nothing | line | trail
+
+table stroke_of(mark: Mark) -> Str {
+  :nothing => " "
+  :line    => "|"
+  :trail   => "o"
+}
+
+// Each balloon in a stack has two places for a tail, and one for a join to the next.
+data Link { tails: (Mark, Mark), join: Mark }
+type Stack = List<Link> where 1 <= it.size <= 5
+
+fn Link.own(self) -> List<Mark> { [@tails.0, @tails.1].filter(mark => mark != :nothing) }
+
+test "a balloon is a thought just if it has tails, its own or shared, and all are trails" (
+  stack: Stack,
+) {
+  var lines = List<Text>()
+  for at, link in stack {
+    join = if at + 1 < stack.size { stroke_of(link.join) } else { " " }
+    strokes = " {stroke_of(link.tails.0)}   {stroke_of(link.tails.1)}   {join}"
+    lines.append([".---------.", "|    a    |", "'---------'", strokes, strokes])
+    lines.append([" AL  BO  {join}", "         {join}"])
+  }
+
+  page = page_with(["", ""] + lines.map(line => line[..]))
+  for at, balloon in page.balloons[1..] {
+    marks = List.filled_by(stack.size, other => other).flat_map(other => {
+      (upper, lower) = (min(at, other), max(at, other))
+      is_source = stack[upper..lower].all(link => link.join != :nothing)
+        and stack[upper..=lower].count(link => not link.own().is_empty()) == 1
+      if is_source { stack[other].own() } else { [] }
+    })
+
+    expect balloon.tail_ends.size == marks.size
+    expect balloon.is_thought == (not marks.is_empty() and not marks.has(:line))
+  }
+}
