@@ -39,7 +39,7 @@ fn keep_tails(edit grid: Grid, found: [List<Tail>]) -> List<List<Tail>> {
 }
 
 fn lines_and_trails(grid: Grid, frames: [Rect], outlines: [Outline]) -> List<List<Tail>> {
-  trails = tails.trails_of(grid, outlines.map(outline => outline.rect))
+  trails = tails.trails_of(grid, frames, outlines.map(outline => outline.rect))
   List.filled_by(outlines.size, at => tails.of(grid, frames, outlines[at].rect, trails[at]))
 }
 

@@ -48,8 +48,8 @@ fn is_in_gutter(grid: Grid, frames: [Rect], at: Point) -> Bool {
 }
 
 // A tail that goes straight on may pass behind borders and other tails, and needn't be drawn in the
-// gutters.
-fn straight_on(grid: Grid, frames: [Rect], from: Point, way: Step) -> Stroke? {
+// gutters. Returns where it has to show next.
+fn next_in_sight(grid: Grid, frames: [Rect], from: Point, way: Step) -> Point {
   var at = from.plus(way), is_behind = false
   loop {
     ink = grid.ink(at)
@@ -60,13 +60,16 @@ fn straight_on(grid: Grid, frames: [Rect], from: Point, way: Step) -> Stroke? {
     }
 
     is_gutter = is_behind and ink is :blank and is_in_gutter(grid, frames, at)
-    if not is_crossed and not is_gutter { break }
+    if not is_crossed and not is_gutter { return at }
     is_behind = true
     at = at.plus(way)
   }
+}
 
+fn straight_on(grid: Grid, frames: [Rect], from: Point, way: Step) -> Stroke? {
+  at = next_in_sight(grid, frames, from, way)
   stroke = try stroke_at(grid, at, way)
-  if is_behind and stroke.way != way { none } else { stroke }
+  if at != from.plus(way) and stroke.way != way { none } else { stroke }
 }
 
 fn is_elbow(grid: Grid, at: Point) -> Bool {

@@ -1,5 +1,6 @@
 // Whole sketches that have trails of bubbles.
 import ./comic
+import ./mistakes { Mistake }
 import ./page { Page }
 import ./sketch
 
@@ -292,4 +293,116 @@ test "a balloon is a thought just if it has tails, its own or shared, and all ar
     expect balloon.tail_ends.size == marks.size
     expect balloon.is_thought == (not marks.is_empty() and not marks.has(:line))
   }
+}
+
+test "a trail passes behind borders, and takes its balloon to where it ends" {
+  drawn = """
+    +------------------------+
+    | 1. The sky             |
+    |                        |
+    |     .-----------.      |
+    |     | More rain |      |
+    |     '-----------'      |
+    |           o            |
+    +------------------------+
+
+    +------------------------+
+    | 2. Hut    o            |
+    |           o            |
+    |          ANA           |
+    +------------------------+
+    """
+  expect column_of(drawn) == """
+    == Page 1 ==
+
+    +----------------------------------+
+    | [1.1] The sky                    |
+    +----------------------------------+
+
+    +----------------------------------+
+    | [1.2] Hut                        |
+    |                                  |
+    | ANA (thought):                   |
+    | .-----------.                    |
+    | | More rain |                    |
+    | '-----------'                    |
+    +----------------------------------+
+    """
+}
+
+test "a bubble that's drawn on a border breaks it" {
+  drawn = """
+    +--------+
+    | .----. |
+    | | Hm | |
+    | '----' |
+    |   o    |
+    +---o----+
+    |  ANA   |
+    +--------+
+    """
+  expect sketch.read(drawn) fails Mistake { fault: :broken_line, .. }
+}
+
+test "a trail may start behind a border, if two bubbles show and it goes straight on" {
+  (second, voice) = each(("  o", "ANA thinks"), ("   o", "caption"), ("", "caption"))
+  drawn = """
+    +--------+
+    | .----. |
+    | | Hm | |
+    | '----' |
+    +--------+
+    |  o     |
+    |{second.pad_end(8)}|
+    | ANA    |
+    +--------+
+    """
+
+  expect voices(sketch.read(drawn)[0]) == [voice]
+}
+
+test "a trail doesn't stray behind a border to the one beside it" {
+  drawn = """
+    +------+------+
+    |.----.|.----.|
+    || Hm ||| Oh ||
+    |'----'|'----'|
+    |     o|o     |
+    |     o|o     |
+    |    o | o    |
+    | ANA  |  BO  |
+    +------+------+
+    """
+  expect voices(sketch.read(drawn)[0]) == ["ANA thinks", "BO thinks"]
+}
+
+test "a trail may start just off a corner, whichever way it goes on" {
+  expect reading_of(["  o", " o", "AL"]) == ["AL thinks", ""]
+  expect reading_of(["  o", "  o", " AL"]) == ["AL thinks", ""]
+  expect reading_of(["  o", "   o", "    AL"]) == ["AL thinks", ""]
+  expect reading_of([" o", " o", " AL"]) == ["caption", "o o AL"]
+}
+
+test "a trail that passes a caption's corner leaves it a caption" {
+  expect reading_of(["     o", "      o", "  .---.ANA", "  | b |", "  '---'"])
+    == ["ANA thinks", "caption", ""]
+  expect reading_of(["     o.---.", "     o| b |", "     o'---'", "     o", "     o", "    ANA"])
+    == ["ANA thinks", "caption", ""]
+}
+
+test "a trail from behind a border joins the balloon that it runs into" {
+  drawn = """
+    +-------------+
+    | .----.      |
+    | | Hm |      |
+    | '----'      |
+    +-------------+
+    |   o         |
+    |   o         |
+    | .----.      |
+    | | Oh |-> AL |
+    | '----'      |
+    +-------------+
+    """
+  expect voices(sketch.read(drawn)[0]) == ["AL says", "AL says"]
 }

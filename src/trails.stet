@@ -18,11 +18,16 @@ fn bubble_beside(grid: Grid, from: Point, way: Step) -> Stroke? {
   if is_bubble(grid, from.plus(way)) { Stroke { at: from.plus(way), way } } else { none }
 }
 
+fn bubble_ahead(grid: Grid, frames: [Rect], from: Point, way: Step) -> Stroke? {
+  at = next_in_sight(grid, frames, from, way)
+  if is_bubble(grid, at) { Stroke { at, way } } else { none }
+}
+
 // A bubble has no way of its own, so it has that of the step that led to it.
-fn follow_bubbles(grid: Grid, first: Stroke, second: Stroke) -> Tail {
+fn follow_bubbles(grid: Grid, frames: [Rect], first: Stroke, second: Stroke) -> Tail {
   var strokes: List<Stroke> = [first, second], last = second
   loop {
-    last = bubble_beside(grid, last.at, last.way)
+    last = bubble_ahead(grid, frames, last.at, last.way)
       else onward(last.way.dy).filter_map(way => bubble_beside(grid, last.at, way)).first()
       else break
     strokes.push(last)
@@ -31,19 +36,28 @@ fn follow_bubbles(grid: Grid, first: Stroke, second: Stroke) -> Tail {
   Tail { strokes, is_trail: true }
 }
 
+fn Trail.first_gap(self) -> Int { (@tail.strokes[1].at.y - @tail.strokes[0].at.y).abs() }
 fn Trail.bends(self) -> Int { @tail.strokes.chunks_by(stroke => stroke.way).size - 1 }
 
-// Of the trails that could begin at one bubble, only the straightest counts.
-fn trails_from(grid: Grid, balloon: Rect) -> List<Trail> {
+// True if a trail starts right beside its balloon, and its first step points back at it.
+fn Trail.is_direct(self) -> Bool {
+  @tail.strokes[0].at == @exit.at.plus(@exit.way) and @tail.strokes[1].way == @exit.way
+}
+
+// Of the trails that could begin at one bubble, only one counts. Its second bubble is the nearest,
+// and then it's the straightest.
+fn trails_from(grid: Grid, frames: [Rect], balloon: Rect) -> List<Trail> {
   var found = List<Trail>()
   for (y, dy) in [(balloon.top, -1), (balloon.bottom, 1)] {
     for way in onward(dy) {
       for x in balloon.left..=balloon.right {
         exit = Stroke { at: Point { x, y }, way }
-        first = bubble_beside(grid, exit.at, way) else continue
+        first = bubble_ahead(grid, frames, exit.at, way) else continue
+        starts_behind = first.at != exit.at.plus(way)
         for turn in onward(dy) {
-          second = bubble_beside(grid, first.at, turn) else continue
-          found.push(Trail { exit, tail: follow_bubbles(grid, first, second) })
+          if starts_behind and turn != way { continue }
+          second = bubble_ahead(grid, frames, first.at, turn) else continue
+          found.push(Trail { exit, tail: follow_bubbles(grid, frames, first, second) })
         }
       }
     }
@@ -51,10 +65,22 @@ fn trails_from(grid: Grid, balloon: Rect) -> List<Trail> {
 
   found
     .group_by(trail => trail.tail.strokes[0].at)
-    .filter_map((_, rivals) => rivals.min_by(trail => trail.bends()))
+    .filter_map((_, rivals) => rivals.min_by(trail => (trail.first_gap(), trail.bends())))
 }
 
-// Returns each balloon's trails.
-pub fn trails_of(grid: Grid, balloons: [Rect]) -> List<List<Trail>> {
-  balloons.map(balloon => trails_from(grid, balloon))
+// Returns each balloon's trails. The frames have to be marked on the grid.
+pub fn trails_of(grid: Grid, frames: [Rect], balloons: [Rect]) -> List<List<Trail>> {
+  // Looking behind borders is slow on a large page, and most pages have no bubbles.
+  if not grid.points().any(at => is_bubble(grid, at)) { return List.filled(balloons.size, []) }
+
+  found = balloons.map(balloon => trails_from(grid, frames, balloon))
+  direct = found.flatten().filter(trail => trail.is_direct()).flat_map(trail => trail.tail.strokes)
+  taken = Map.of(direct, bubble => (bubble.at, bubble.way))
+
+  // Any other trail that starts in a direct one is only that one passing by, unless they meet
+  // head on.
+  found.map(trails => trails.filter(trail => {
+    way = taken.get(trail.tail.strokes[0].at) else return true
+    trail.is_direct() or way == trail.exit.way.reversed()
+  }))
 }
