@@ -29,7 +29,7 @@
   runs through, and at a `|` line that runs from border to border. A piece that hangs from a balloon
   is also taken for its tail.
 - A side of a host counts as showing where it's shared with an inset, if the host has writing of
-  its own.
+  its own. An `o` that stands alone doesn't count, since it may be a bubble in a gutter.
 - Without `--by-numbers`, the layout wins over the writer's numbers, even where it's ambiguous. Pages
   are read from left to right, and a stack of panels to the left of a tall one is ambiguous.
 - Columns beside a tall panel that share a gutter are read as a grid, in rows.

@@ -3,7 +3,7 @@
 // Spaces are made of tiles. A tile is the square between the middles of four cells, and is named by
 // its top left cell, so borders run along the edges of tiles.
 import ./borders { Borders }
-import ./geometry { Point, Rect, Step, compass, east, south }
+import ./geometry { Point, Rect, Step, compass, east, south, west }
 import ./grid { Grid }
 import ./lettering
 
@@ -78,6 +78,17 @@ fn Space.shows_every_side(self, insets: [Rect]) -> Bool {
   })
 }
 
+// An o between spaces or borders may be part of a trail, which can run through a gutter.
+fn is_writing(grid: Grid, at: Point) -> Bool {
+  grid.role(at) is :free and match grid.ink(at) {
+    :writing => true
+    :bubble => [west, east].map(side => at.plus(side)).any(beside => {
+      lettering.is_written(grid, beside) and grid.ink(beside) is not :line(_) | :corner
+    })
+    else => false
+  }
+}
+
 // Returns the spaces that borders enclose, smallest first.
 fn spaces(grid: Grid, borders: Borders) -> List<Space> {
   var found = List<Space>(), seen = Set<Point>()
@@ -86,7 +97,7 @@ fn spaces(grid: Grid, borders: Borders) -> List<Space> {
     tiles = flood(grid, borders, start, edit seen) else continue
     rect = bounds(tiles)
     sides_shown = compass.filter(side => shows_side(grid, tiles, rect, side))
-    has_writing = tiles.any(at => grid.role(at) is :free and grid.ink(at) is :writing | :bubble)
+    has_writing = tiles.any(at => is_writing(grid, at))
     found.push(Space { rect, sides_shown, has_writing })
   }
 

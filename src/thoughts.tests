@@ -406,3 +406,32 @@ test "a trail from behind a border joins the balloon that it runs into" {
     """
   expect voices(sketch.read(drawn)[0]) == ["AL says", "AL says"]
 }
+
+test "a trail in a gutter that runs around a panel doesn't make it that panel's host" {
+  drawn = each(
+    """
+      +--.-----.----.-----.--+
+      |  | Hm  |    | Oh  |  |
+      |  '-----'    '-----'  |
+      |   | o |      |   |   |
+      |   | o |      |   |   |
+      +---+   +------+   +---+
+          +--------------+
+          |              |
+          +--------------+
+      """,
+    """
+      +--.-----.--.-----.--+
+      |  | Hm  |  | Oh  |  |
+      |  '-----'  '-----'  |
+      |   |o|        |o|   |
+      |   |o|        |o|   |
+      +---+ +--------+ +---+
+          +------------+
+          |            |
+          +------------+
+      """,
+  )
+  page = sketch.read(drawn)[0]
+  expect page.panels.size == 4 and page.balloons[0].is_thought
+}
