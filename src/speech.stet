@@ -38,23 +38,28 @@ fn keep_tails(edit grid: Grid, found: [List<Tail>]) -> List<List<Tail>> {
   found.map(lines => lines.filter(line => not is_writing(grid, line)))
 }
 
-fn lines_and_trails(grid: Grid, frames: [Rect], outlines: [Outline]) -> List<List<Tail>> {
+// The trails are marked for a while, so that lines can pass behind them.
+fn lines_and_trails(edit grid: Grid, frames: [Rect], outlines: [Outline]) -> List<List<Tail>> {
   trails = tails.trails_of(grid, frames, outlines.map(outline => outline.rect))
-  List.filled_by(outlines.size, at => tails.of(grid, frames, outlines[at].rect, trails[at]))
+  bubbles = trails.flatten().map(trail => trail.tail)
+  mark_lines(edit grid, bubbles, :tail)
+  found = List.filled_by(outlines.size, at => tails.of(grid, frames, outlines[at].rect, trails[at]))
+  mark_lines(edit grid, bubbles, :free)
+  found
 }
 
-// Returns the o's in trails that touch other writing, once the tails are marked.
+// Returns the o's in trails that have turned out to be writing, now that the tails are marked.
 fn false_bubbles(grid: Grid, found: [Tail]) -> List<Point> {
   found
     .filter(tail => tail.is_trail)
     .flat_map(trail => trail.strokes.map(bubble => bubble.at))
-    .filter(at => not lettering.stands_alone(grid, at))
+    .filter(at => grid.role(at) is :free or not lettering.stands_alone(grid, at))
 }
 
 // Returns each balloon's tails. None is marked until all are found, since two may run together.
 pub fn find_tails(edit grid: Grid, frames: [Rect], outlines: [Outline]) -> List<List<Tail>> {
   loop {
-    found = lines_and_trails(grid, frames, outlines)
+    found = lines_and_trails(edit grid, frames, outlines)
     drawn = keep_tails(edit grid, found)
 
     // Other tails end a word, so only now does it show if a line has run into a letter v, or a

@@ -50,12 +50,14 @@ fn is_in_gutter(grid: Grid, frames: [Rect], at: Point) -> Bool {
 // A tail that goes straight on may pass behind borders and other tails, and needn't be drawn in the
 // gutters. Returns where it has to show next.
 fn next_in_sight(grid: Grid, frames: [Rect], from: Point, way: Step) -> Point {
-  var at = from.plus(way), is_behind = false
+  var at = from.plus(way), is_behind = false, has_passed_bubble = false
   loop {
     ink = grid.ink(at)
     is_crossed = match grid.role(at) {
       :border => not ink.runs(way)
       :free => ink is :line(along) and along.dot(way) == 0
+      // Only trails are marked so far. A line that met a second bubble would be running along one.
+      :tail => not replace(edit has_passed_bubble, true)
       else => false
     }
 
@@ -134,7 +136,7 @@ fn first_stroke(grid: Grid, frames: [Rect], from: Point, way: Step) -> Stroke? {
 }
 
 // Returns the lines that lead out of a balloon, with its trails among them, clockwise from its top
-// left corner. The frames have to be marked on the grid.
+// left corner. The frames and every balloon's trails have to be marked on the grid.
 pub fn of(grid: Grid, frames: [Rect], balloon: Rect, trails: [Trail] = []) -> List<Tail> {
   var tails = List<Tail>()
   for (from, _) in balloon.outline() {

@@ -435,3 +435,25 @@ test "a trail in a gutter that runs around a panel doesn't make it that panel's 
   page = sketch.read(drawn)[0]
   expect page.panels.size == 4 and page.balloons[0].is_thought
 }
+
+test "a trail and a line may cross, with either on top" {
+  crossing = each("--o-->", "----->")
+  lines = ["         o", ".---.    o", "| b |--{crossing}CY", "'---'    o", "        ANA"]
+  expect reading_of(lines.map(line => line[..])) == ["ANA thinks", "CY says", ""]
+}
+
+test "a line doesn't pass behind an o that's in no trail" {
+  expect reading_of(["", ".---.", "| b |--o--> CY", "'---'"]) == ["caption", "o--> CY says", ""]
+}
+
+test "an arrowhead after the last bubble is a loose line, and doesn't make speech" {
+  page = page_with(["     o", "     o", "     v", "    ANA"])
+  expect voices(page) == ["ANA thinks"]
+  expect page.warnings.map(warning => warning.message)
+    == [`the line "v" isn't joined to any balloon, and is left out`]
+}
+
+test "another tail is no part of a word beside a bubble" {
+  expect reading_of(["     |o|", "     |o|", "     ANA"]) == ["ANA says", ""]
+  expect reading_of(["     o|o", "     o|o", "     ANA"]) == ["ANA says", ""]
+}
