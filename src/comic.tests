@@ -25,6 +25,14 @@ test "a random page is read by its numbers, with just the warnings that are due"
   expect_as_painted(painting, painting.text())
 }
 
+test "a random page with trails for some of its lines has those as thoughts, and no other change" (
+  seed: u64,
+  by_numbers: Bool,
+) {
+  painting = painter.paint(seed, by_numbers, has_trails: true)
+  expect_as_painted(painting, painting.text())
+}
+
 test "a random page reads the same in box-drawing characters and with CR LF" (seed: u64) {
   painting = painter.paint(seed)
   var text = painting.text()

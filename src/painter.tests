@@ -3,13 +3,21 @@ import random
 import ./planner { Area, Fork, Panel, page_height, page_width }
 
 // `home` is the panel that it belongs to. A caption has no speaker.
-pub data Balloon { area: Area, text: Text, speaker: Text?, home: Int, number: Int? = none }
+pub data Balloon {
+  area: Area,
+  text: Text,
+  speaker: Text?,
+  home: Int,
+  number: Int? = none,
+  is_thought: Bool = false,
+}
 
 // `panels` is in reading order, and `numbers` has what's written in each. Nothing is drawn on the
 // cells in `taken`, and no tail or name on those in `near_writing`. `strokes` has the cells of
 // each tail that has more than one.
 pub type Painting {
   canvas: List<List<u8>>,
+  has_trails: Bool,
   taken: Set<(Int, Int)> = Set(),
   near_writing: Set<(Int, Int)> = Set(),
   pub readonly panels: List<Panel> = [],
@@ -168,8 +176,18 @@ fn Painting.try_balloon(edit self, edit rng: random.Rng) {
   is_over_borders = rng.chance(0.5)
   var strokes = if is_over_borders { copy tail } else { @behind_borders(tail, rng.chance(0.5)) }
   strokes.push_unique((tip_x, tip_y))
-  for (cx, cy) in strokes { @write(cx, cy, stroke) }
-  if rng.chance(0.5) { @write(tip_x, tip_y, arrowhead) }
+
+  // A trail takes the place of a line that goes up or down, and shows twice but never on a border.
+  is_thought = @has_trails
+    and dy != 0
+    and strokes.size > 1
+    and strokes.all(((cx, cy)) => @canvas[cy][cx] == ' ')
+  @balloons[@balloons.size - 1].is_thought = is_thought
+  for (cx, cy) in strokes {
+    @write(cx, cy, if is_thought { "o" } else { stroke })
+  }
+
+  if rng.chance(0.5) and not is_thought { @write(tip_x, tip_y, arrowhead) }
   if strokes.size > 1 { @strokes.extend(strokes) }
   @write(name_x, name_y, speaker)
   @taken.extend(surroundings(tail + name))
@@ -232,7 +250,7 @@ fn Painting.reorder_panels(edit self) {
 }
 
 // Half of the pages that are read by numbers have them in any order, with many missing or repeated.
-pub fn paint(seed: u64, by_numbers: Bool = false) -> Painting {
+pub fn paint(seed: u64, by_numbers: Bool = false, has_trails: Bool = false) -> Painting {
   var rng = random.new(seed)
   plan = planner.plan(edit rng)
   numbers = if by_numbers and rng.chance(0.5) {
@@ -242,7 +260,15 @@ pub fn paint(seed: u64, by_numbers: Bool = false) -> Painting {
   }
 
   canvas = List.filled(page_height, List.filled(page_width, u8(' ')))
-  var painting = Painting { canvas, panels: plan.panels, numbers, forks: plan.forks, by_numbers }
+  var painting = Painting {
+    canvas,
+    has_trails,
+    panels: plan.panels,
+    numbers,
+    forks: plan.forks,
+    by_numbers,
+  }
+
   for is_inset in [false, true] {
     for at, panel in plan.panels {
       if (panel.host is not none) == is_inset { painting.draw_panel(at) }

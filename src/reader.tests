@@ -32,7 +32,10 @@ fn framed(painting: Painting, panel: Int, frame_width: Int) -> List<Text> {
   var lines: List<Text> = ["[{label(panel)}{place}] {painting.panels[panel].description}"]
   for balloon in balloons_in(painting, panel) {
     lines.push("")
-    if balloon.speaker is some(name) { lines.push("{name}:") }
+    if balloon.speaker is some(name) {
+      lines.push(if balloon.is_thought { "{name} (thought):" } else { "{name}:" })
+    }
+
     rim = "-".repeat(balloon.text.size + 2)
     lines.append([".{rim}.", "| {balloon.text} |", "'{rim}'"])
   }

@@ -1,7 +1,7 @@
 // Whole sketches that have trails of bubbles.
 import ./comic
 import ./mistakes { Mistake }
-import ./page { Page }
+import ./page { Balloon, Page }
 import ./sketch
 
 // Returns the column of a sketch that has just these warnings.
@@ -456,4 +456,64 @@ test "an arrowhead after the last bubble is a loose line, and doesn't make speec
 test "another tail is no part of a word beside a bubble" {
   expect reading_of(["     |o|", "     |o|", "     ANA"]) == ["ANA says", ""]
   expect reading_of(["     o|o", "     o|o", "     ANA"]) == ["ANA says", ""]
+}
+
+type Sway = Int where -1 <= it <= 1
+type Sways = List<Sway> where 1 <= it.size <= 5
+
+// Draws a tail down from a balloon, and a name near its tip. `sways` has the step to each stroke
+// after the first, and the first step is made twice.
+fn with_tail(sways: [Sway], name: (Str, Int, Int), is_trail: Bool) -> List<Text> {
+  var rows = List.filled(12, List.filled(30, u8(' '))), x = 14
+  for y, line in [".-----.", "| Hm  |", "'-----'"] { rows[y][11..18].copy_from(line.bytes) }
+  for at, sway in [sways[0]] + sways {
+    x += sway
+    rows[3 + at][x] = if is_trail { 'o' } else { `/|\`[sway + 1] }
+  }
+
+  (text, dx, dy) = name
+  rows[3 + sways.size + dy][x + dx..x + dx + text.size].copy_from(text.bytes)
+  rows.map(row => row.utf8_lossy())
+}
+
+// A line can't turn a right angle in one step, so there the tail goes straight first.
+fn smoothed(sways: [Sway]) -> List<Sway> {
+  var smooth = List<Sway>()
+  for sway in sways {
+    smooth.push(if smooth.last() == -sway { 0 } else { sway })
+  }
+
+  smooth
+}
+
+fn upside_down(lines: [Text]) -> List<Text> {
+  lines.reversed().map(
+    line => line.char_list()
+      .map(character => match character {
+        '/' => `\`
+        '\\' => "/"
+        '.' => "'"
+        '\'' => "."
+        else => "{character}"
+      })
+      .join("")
+  )
+}
+
+// The name is put in every place around the tip, but never so that it touches it.
+test "a winding trail is read as a line in its place would be" (sways: Sways, goes_up: Bool) {
+  for name in ["ANA", "Tom", "Bo"] {
+    for dy in 0..=3 {
+      for dx in -6..=4 {
+        if dy == 0 and -name.size <= dx <= 1 { continue }
+        [line, trail] = [false, true].map(is_trail => {
+          lines = with_tail(smoothed(sways), (name, dx, dy), is_trail)
+          page_with(([""] + if goes_up { upside_down(lines) } else { lines }).map(each => each[..]))
+        }) else panic("there are two")
+
+        expect trail.balloons[1] == Balloon { ..line.balloons[1], is_thought: true }
+        expect trail.panels == line.panels and trail.warnings == line.warnings
+      }
+    }
+  }
 }
