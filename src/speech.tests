@@ -144,7 +144,7 @@ test "a word of nothing but v's isn't a loose line" {
   expect page.panels[0].description == "vv"
 }
 
-// Words are joined into a description, in which every slash and every v is in writing.
+// Words are joined into a description, in which every slash, v and o is in writing.
 table Written | text: Str {
   initial     | "w"
   name        | "ANA"
@@ -163,6 +163,8 @@ table Written | text: Str {
   aside       | "(v.o.)"
   verses      | "vv."
   vehicle     | "van"
+  without     | "w/o"
+  off_screen  | "o.s."
 }
 
 table Joint | text: Str {
@@ -177,6 +179,8 @@ table Joint | text: Str {
   dashed    | " -/ "
   versus    | " v "
   court     | " v. "
+  either    | " o "
+  elided    | " o' "
 }
 
 type MoreWords = List<(Joint, Written)> where 1 <= it.size <= 3

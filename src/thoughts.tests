@@ -517,3 +517,24 @@ test "a winding trail is read as a line in its place would be" (sways: Sways, go
     }
   }
 }
+
+type Column = Int where 0 <= it < 14
+type Line = Int where 0 <= it < 4
+type Blot = Int where 0 <= it < 12
+
+// The scribble lies between two balloons. Half of its marks are bubbles.
+test "a scribble of bubbles never loses a letter, and only bubbles make a thought" (
+  blots: List<(Column, Line, Blot)>,
+) {
+  var rows = List.filled(4, List.filled(14, u8(' ')))
+  for (x, y, blot) in blots { rows[y][x] = `oooooo|/\-vX`[blot] }
+  lines = rows.map(row => row.utf8_lossy()) + ["   .-------.", "   | Again |", "   '-------'"]
+  page = page_with(lines.map(line => line[..])) catch Mistake(_) { return }
+  shown =
+    page.panels.map(panel => panel.description) + page.balloons.flat_map(each => each.speakers)
+  expect shown.any(text => text.has('X')) == rows.any(row => row.has('X'))
+  if page.balloons[0].is_thought and page.balloons[1].tail_ends.is_empty() {
+    expect rows[0].has('o') or rows[0].any(mark => mark is '-' | '/' | '\\')
+    expect rows.count(row => row.has('o')) >= 2
+  }
+}
