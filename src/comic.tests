@@ -20,6 +20,12 @@ test "a random page is read as it was painted, with just the warnings that are d
   expect_as_painted(painting, painting.text())
 }
 
+// A long run found this page, which used to be refused.
+test "a page is read as it was painted, where a balloon hides a side beyond an inset" {
+  painting = painter.paint(39652892634)
+  expect_as_painted(painting, painting.text())
+}
+
 test "a random page is read by its numbers, with just the warnings that are due" (seed: u64) {
   painting = painter.paint(seed, by_numbers: true)
   expect_as_painted(painting, painting.text())

@@ -214,7 +214,10 @@ fn best_reading(grid: Grid) -> Reading {
   if wider == guessed { return best }
 
   other = settled_reading(grid, wider)
-  if other.frames.size > best.frames.size { other } else { best }
+
+  // Without that side, a host may have been stretched across a gutter to its neighbor's.
+  is_mended = other.frames.size == best.frames.size and other.left_over == 0 and best.left_over > 0
+  if other.frames.size > best.frames.size or is_mended { other } else { best }
 }
 
 // Two overlapping panels that are both drawn in full enclose a third space, which is no panel.

@@ -214,6 +214,20 @@ test "a balloon may hide all of a host's side beyond an inset that breaks out of
   ]) == [(3, 2, 11, 4), (8, 0, 15, 6), (0, 0, 8, 6)]
 }
 
+test "a panel whose side is hidden beyond an inset isn't stretched to the panel that it touches" {
+  expect frames_in([
+    "+-------------++-------------+",
+    "|a            ||b            |",
+    "|  +----------++-+N02        |",
+    "|  |16.          |^          |",
+    "|  |             ||          |",
+    "|  |             ||          |",
+    "|  +----------+ .---.        |",
+    "|             |( B02 )       |",
+    "+-------------+ '---' -------+",
+  ]) == [(3, 2, 17, 6), (0, 0, 14, 8), (15, 0, 29, 8)]
+}
+
 test "an inset's corners aren't joined to those that they face across its host's border" {
   expect frames_in([
     "+---+ +---+",
