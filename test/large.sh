@@ -29,6 +29,19 @@ awk 'BEGIN {
 [ "$(grep -c '^| \[' out)" = 10000 ]
 [ "$(grep -c '^| A:' out)" = 10000 ]
 
+# Half of these 10,000 panels are insets, and a trail passes behind the border of each.
+awk 'BEGIN {
+  split("+---------+ ,| .----.  | ,| | Hm |  | ,| `----`  | ,|   o     | ,| +-----+ | ,| | o   | | ,| | A   | | ,| +-----+ | ,+---------+ ", part, ",")
+  for (line = 0; line < 500; line++) {
+    for (column = 0; column < 100; column++) printf "%s", part[line % 10 + 1]
+    print ""
+  }
+}' > thoughts
+"$PROGRAM" thoughts > out 2> err
+[ ! -s err ]
+[ "$(grep -c '^| \[1.[0-9]*\] *|$' out)" = 5000 ]
+[ "$(grep -c '^| | A (thought):' out)" = 5000 ]
+
 # The numbers of these 10,000 panels, and of their balloons, all run backward.
 awk 'BEGIN {
   split("+----------------+ ,| #%-13d | ,| .-----------.  | ,| | #%-5d Hi |  | ,| `-----------`  | ,+----------------+ ", part, ",")
