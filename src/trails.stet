@@ -44,14 +44,23 @@ fn Trail.is_direct(self) -> Bool {
   @tail.strokes[0].at == @exit.at.plus(@exit.way) and @tail.strokes[1].way == @exit.way
 }
 
+// The column or the diagonal that goes this way through a point.
+data Track { slant: Int, x_on_first_line: Int }
+
+fn Track.new(at: Point, way: Step) -> Track {
+  slant = way.dx * way.dy
+  Track { slant, x_on_first_line: at.x - slant * at.y }
+}
+
 // Of the trails that could begin at one bubble, only one counts. Its second bubble is the nearest,
 // and then it's the straightest.
-fn trails_from(grid: Grid, frames: [Rect], balloon: Rect) -> List<Trail> {
+fn trails_from(grid: Grid, frames: [Rect], tracks: Set<Track>, balloon: Rect) -> List<Trail> {
   var found = List<Trail>()
   for (y, dy) in [(balloon.top, -1), (balloon.bottom, 1)] {
     for way in onward(dy) {
       for x in balloon.left..=balloon.right {
         exit = Stroke { at: Point { x, y }, way }
+        if not tracks.has(Track(exit.at, way)) { continue }
         first = bubble_ahead(grid, frames, exit.at, way) else continue
         starts_behind = first.at != exit.at.plus(way)
         for turn in onward(dy) {
@@ -70,10 +79,10 @@ fn trails_from(grid: Grid, frames: [Rect], balloon: Rect) -> List<Trail> {
 
 // Returns each balloon's trails. The frames have to be marked on the grid.
 pub fn trails_of(grid: Grid, frames: [Rect], balloons: [Rect]) -> List<List<Trail>> {
-  // Looking behind borders is slow on a large page, and most pages have no bubbles.
-  if not grid.points().any(at => is_bubble(grid, at)) { return List.filled(balloons.size, []) }
-
-  found = balloons.map(balloon => trails_from(grid, frames, balloon))
+  // Looking behind borders is slow on a large page, so it's only done in line with a bubble.
+  bubbles = grid.points().filter(at => is_bubble(grid, at))
+  tracks = Set.of(bubbles.flat_map(at => onward(1).map(way => Track(at, way))))
+  found = balloons.map(balloon => trails_from(grid, frames, tracks, balloon))
   direct = found.flatten().filter(trail => trail.is_direct()).flat_map(trail => trail.tail.strokes)
   taken = Map.of(direct, bubble => (bubble.at, bubble.way))
 
