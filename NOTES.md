@@ -58,9 +58,10 @@
   ends, clockwise from its top left corner. There's a warning if they end in different panels.
   One with no tail of its own has those of all the balloons that it's joined to, the nearest first.
 - A trail's first bubble may touch its balloon just at a corner. If the trail doesn't then point back at
-  that balloon, and does at another, it's only the other's.
+  that balloon, or starts behind a border, and is part of another balloon's trail, it's only the other's.
 - A trail may start behind a border, and pass behind a line at right angles, as a line may. Two of its
   bubbles have to show. A line may pass behind one bubble.
+- A bubble doesn't count as a tail that meets a `+`, since it can't be a piece of a border.
 - A trail doesn't fork. It goes straight on if it can, and the other bubbles stay in the description.
 - A balloon with a tail of its own is a thought or not by its own tails, whatever it's joined to.
 - A `(thought)` that's written in a speaker's name is only more of that name.

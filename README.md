@@ -62,8 +62,26 @@ examples/lighthouse.txt:12:34: warning: panel 1.6 is numbered 5, but the layout 
 - **A tail** is a line of `|`, `-`, `/` and `\` that leads out of a balloon, and may end in `v`, `^`, `<`
   or `>`. It may pass over or behind borders and other tails. It may also turn at a `+`, `.` or `'`,
   and then it needs the arrowhead. A balloon whose line leads to another shares that one's tail.
+- **A trail** is a tail of two or more bubbles, each an `o`, one to a line. It starts on the line just
+  above or below its balloon and leads away, and each bubble is in the last one's column or one to either
+  side. It ends at its last bubble, and points the way of its last step. Where it goes straight it may
+  pass behind borders, but a bubble that's drawn on a border breaks that border.
+  - **The limit:** a single bubble, capital `O`s and a sideways trail are only writing. They go into the
+    description, with no warning, and so do bubbles after a gap.
+- **A thought** is a balloon that has tails, its own or shared, which are all trails. The line or trail
+  that joins it to another balloon doesn't count. With both kinds of tail, it's speech. The column
+  heads it `ANA (thought):`, `ANA & BO (thought):` or `? (thought):`, and draws it like speech.
+
+      .--------------.
+      ( He is lying. )
+      '--------------'
+           o
+            o
+             ANA
+
 - **Writing** next to a balloon isn't its tail. A line that leaves a balloon with `/` or `v` is no tail
   if all its strokes are in writing, as in `w/`, `day / night`, `http://`, `pre-/post` and `Ana v. Bo`.
+  Nor is a trail, if all its bubbles are, as in `sol o luna`.
   - A stroke's **run** is the unbroken characters around it on its own line of text. Spaces, borders,
     balloons and other tails end a run. The stroke is in writing if its run has another letter or a
     digit, or has a word one space away on each side. A word has a letter or a digit in it, and may
@@ -71,9 +89,12 @@ examples/lighthouse.txt:12:34: warning: panel 1.6 is numbered 5, but the layout 
     stroke that's clear of the writing.
   - A `v` whose run has another letter or a digit is never an arrowhead. A tail stops before it and
     points at that word, as in `ANA (v.o.)`.
+  - An `o` whose run has anything else in it is never a bubble, as in `Tom`, `w/o` and `o'`. So keep
+    a space between a bubble and a name on its line.
   - **The limit:** every other line is a tail, even in writing. That includes one that starts with
-    `\`, `|` or `-`, so keep those in a description a space or a line away from any balloon. And a real
-    tail that runs into a stroke in writing, such as those in `w/` and `Ana v. Bo`, may take it.
+    `\`, `|` or `-`, so keep those in a description a space or a line away from any balloon. The same
+    goes for a list with `o` for its bullets, which is a trail. And a real tail that runs into a stroke
+    in writing, such as those in `w/`, `Ana v. Bo` and `sol o luna`, may take it.
 - **A speaker** is the name that a tail points at, from at most one line or two columns away. Keep
   two spaces between a name and other writing, or put only the name in capitals. If the tail points at
   a word that isn't in capitals, all the writing up to the next two spaces is the speaker, and leaves
@@ -128,11 +149,15 @@ strikes the match, with no warnings.
 
       balloon "Left!" is numbered 2, but the layout puts it after "Now?", which is numbered 3
 
+  - **The limit:** an inset's first balloon numbered 1 starts afresh too, with no warning. So if you
+    count through the page and mean it to speak before its host's 2, the host still speaks first.
+
 ## What's proved, and what's tested
 
 The proofs start from what was found in the text: each page's panels from front to back, with their
-numbers and descriptions, and its balloons with their numbers, speakers and tail ends. They don't
-rule out a crash. From there, this is proved, with or without `--by-numbers` unless it says.
+numbers and descriptions, and its balloons with their numbers, speakers and tail ends, and which
+are thoughts. They don't rule out a crash. From there, this is proved, with or without `--by-numbers`
+unless it says.
 
 **The sequence**
 - Every panel and every balloon is in it exactly once.
@@ -149,6 +174,7 @@ rule out a crash. From there, this is proved, with or without `--by-numbers` unl
 - Apart from spaces, line breaks, `+`, `-` and `|`, it has exactly this, for each page that has a
   panel or a title: the title, and then in the sequence's order each panel's label and description and
   each of its balloons, with their speakers and words. So each is printed once, and nothing else is.
+- A thought has `(thought)` once, after its speakers, and that's added to no speech or caption.
 - Wrapping a text changes only its spaces.
 - That column is what's written to standard output, once, or else the exit code isn't 0. Only `--help`
   and the like write anything else there.
@@ -176,10 +202,15 @@ the exit code isn't 0.
 **Years.** A word that opens with four digits is never read as a panel's number. That it then reaches
 the description is only tested.
 
+**Thoughts.** Given the tails that were found, a balloon with tails of its own is a thought just if all
+of those are trails, and a caption never is. Whether one that only shares tails is a thought is only tested.
+
 **The rest is only tested:**
 - Finding boxes, tails, names and numbers in the text, which panel is in front, and which of a
   balloon's tails counts. That includes reporting a broken box or a loose tail, and telling writing
   from a tail. It also includes taking a number off a balloon's words, and only with `--by-numbers`.
+- Finding trails, which tails join two balloons, and that a trail gives the panel and
+  the speaker that a line in its place would.
 - The order that the gutters give, and finding wide gutters.
 - That boxes with no number keep their places in the column, and panels with equal numbers their
   order. Both are proved only of the step that reorders one group.
@@ -190,8 +221,9 @@ the description is only tested.
 
 The tests paint random pages with a known reading, and expect the exact column and warnings. Those
 have descriptions, captions, arrowheads, wrong numbers, grids, wide gutters, pinwheels, and insets that
-nest or break out. Some are read by their numbers, which are shuffled, repeated or missing. The tests
-also damage their borders and tails, slide balloons past random descriptions, and run 10,000 panels.
+nest or break out. Some are read by their numbers, which are shuffled, repeated or missing, and some
+have trails in place of lines. The tests also damage their borders and tails, slide balloons past random
+descriptions, compare winding trails with lines, and run 10,000 panels.
 
 **Known to fail.**
 - Where balloons hide much of a border, or lie in line between two corners, the guess at what's behind
