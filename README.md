@@ -156,8 +156,9 @@ strikes the match, with no warnings.
 
 The proofs start from what was found in the text: each page's panels from front to back, with their
 numbers and descriptions, and its balloons with their numbers, speakers and tail ends, and which
-are thoughts. They don't rule out a crash. From there, this is proved, with or without `--by-numbers`
-unless it says.
+are thoughts. So if a drawing is misread, as when a caption is given another balloon's tail, the
+column has that mistake too. Nor do they rule out a crash. From what was found, the following is
+proved, with or without `--by-numbers` unless it says.
 
 **The sequence**
 - Every panel and every balloon is in it exactly once.
@@ -171,10 +172,11 @@ unless it says.
 - An inset comes after its host, with nothing between them but that host's other insets and theirs.
 
 **The column**
-- Apart from spaces, line breaks, `+`, `-` and `|`, it has exactly this, for each page that has a
-  panel or a title: the title, and then in the sequence's order each panel's label and description and
-  each of its balloons, with their speakers and words. So each is printed once, and nothing else is.
-- A thought has `(thought)` once, after its speakers, and that's added to no speech or caption.
+- Each page that has a panel or a title is printed: its title, and then its panels in order. Each
+  panel has its label, its description, and its balloons with their speakers and words. Each of those is
+  there once, and nothing else is. The proof ignores spaces, line breaks, `+`, `-` and `|`.
+- A balloon that was found to be a thought has `(thought)` once, after its speakers. That's added to
+  no other balloon.
 - Wrapping a text changes only its spaces.
 - That column is what's written to standard output, once, or else the exit code isn't 0. Only `--help`
   and the like write anything else there.
@@ -183,8 +185,7 @@ unless it says.
 the exit code isn't 0.
 - A panel that doesn't clearly follow one before it, among the page's own panels or among one host's
   insets, unless the two are settled. So does a balloon, among its panel's. This check flags nothing
-  else, and two orders that it passes never have the same two boxes the opposite way round, unless
-  one of them has that pair settled.
+  else. Unless your numbers settle a pair, it can't pass this check both ways round.
 - A host's balloon that doesn't clearly come before one in its insets, at any depth, unless the two
   are settled.
 - The later of a settled pair, if it's drawn clearly before the earlier. The warning names the first
@@ -195,22 +196,25 @@ the exit code isn't 0.
   caption that's found to have a mark in its outline.
 - A balloon's number that doesn't rise above the one before it on its page, unless it starts its
   panel afresh at 1 or 1a.
-- A panel's number that doesn't rise above the one before it in the column, so that two panels are
-  never read against their numbers in silence. So does a number after a skipped one, and a panel with
-  no number on a page that has some, unless it's an inset.
+- A panel's number that doesn't rise above the one before it on its page, so that two panels of one
+  page are never read against their numbers in silence. Numbers aren't compared from page to page.
+- A panel's number that comes after a skipped one, and a panel with no number on a page that has
+  some, unless it's an inset.
 
 **Years.** A word that opens with four digits is never read as a panel's number. That it then reaches
 the description is only tested.
 
 **Thoughts.** Given the tails that were found, a balloon with tails of its own is a thought just if all
-of those are trails, and a caption never is. Whether one that only shares tails is a thought is only tested.
+of those are trails. The rest of the rule is only tested: that a balloon with no tail stays a caption,
+and whether one that only shares tails is a thought.
 
 **The rest is only tested:**
 - Finding boxes, tails, names and numbers in the text, which panel is in front, and which of a
   balloon's tails counts. That includes reporting a broken box or a loose tail, and telling writing
   from a tail. It also includes taking a number off a balloon's words, and only with `--by-numbers`.
-- Finding trails, which tails join two balloons, and that a trail gives the panel and
-  the speaker that a line in its place would.
+- Finding trails, which tails join two balloons, and that a trail gives the panel and the speaker that
+  a line in its place would. [REVIEWS.md](REVIEWS.md) has three drawings where tails are misread, with
+  no warning.
 - The order that the gutters give, and finding wide gutters.
 - That boxes with no number keep their places in the column, and panels with equal numbers their
   order. Both are proved only of the step that reorders one group.
