@@ -1,0 +1,131 @@
+// Whole sketches in which a tail is close to something else.
+import ./comic
+
+// Returns the lines of each panel in the column, without their frames, for a sketch that has just
+// these warnings.
+fn read_out(drawn: Str, due: [Text] = []) -> List<Text> {
+  cut = comic.recut(drawn, 36)
+  expect cut.warnings.map(each => "{each.at.x},{each.at.y}: {each.message}") == due
+  var panels = List<Text>()
+  for line in cut.column.lines() {
+    words = line.trim_chars(ascii_set("| "))
+    if not line.starts_with("|") or line.contains("---") or words.is_empty() { continue }
+    if words.starts_with("[") {
+      panels.push(words)
+    } else {
+      panels[panels.size - 1].add(" / {words}")
+    }
+  }
+
+  panels
+}
+
+test "a tail that stops at a border leaves the caption beyond it alone" {
+  drawn = """
+    +----------------+
+    | .-------.      |
+    | | Liar. |      |
+    | '-------'      |
+    |     \\ ANA      |
+    +----------------+
+    | .----------.   |
+    | | Next day |   |
+    | '----------'   |
+    +----------------+
+    ==
+    +----------------+
+    | .-------.      |
+    | | Liar. |      |
+    | '-------'      |
+    |     o          |
+    |      o ANA     |
+    +----------------+
+
+    +----------------+
+    | .------------. |
+    | | Next day   | |
+    | '------------' |
+    +----------------+
+    """
+  expect read_out(drawn) == [
+    "[1.1] / ANA: / Liar.",
+    "[1.2] / Next day",
+    "[2.1] / ANA (thought): / Liar.",
+    "[2.2] / Next day",
+  ]
+}
+
+test "a tail with no name that stops at a border leaves the caption beyond it alone" {
+  (stroke, heading) = each(("|", "?:"), ("o", "? (thought):"))
+  drawn = """
+    +--------------+
+    | .-----.      |
+    | | Hi! |      |
+    | '-----'      |
+    |    {stroke}         |
+    |    {stroke}         |
+    +--------------+
+    | .----------. |
+    | | Next day | |
+    | '----------' |
+    +--------------+
+    """
+  expect read_out(drawn, [`2,1: balloon "Hi!" has a tail that points at no name`])
+    == ["[1.1] / {heading} / Hi!", "[1.2] / Next day"]
+}
+
+test "a caption behind a border gets nothing from a tail that bends in line with it" {
+  (upright, slanting, heading) = each(("|", "/", "ANA:"), ("o", "o", "ANA (thought):"))
+  drawn = """
+    +--------------------+
+    | .----.   .-------. |
+    | | Hm |   | Later | |
+    | '----'   '-------' |
+    +--------------------+
+           {upright}
+    +--------------------+
+    |      {upright}             |
+    |     {slanting}              |
+    |   ANA              |
+    +--------------------+
+    """
+  expect read_out(drawn) == ["[1.1] / Later", "[1.2] / {heading} / Hm"]
+}
+
+test "a line that's drawn right up to both balloons joins them across a border" {
+  stroke = each("|", "o")
+  drawn = """
+    +--------------------+
+    | .-----.            |
+    | | Hi! |---> ANA    |
+    | '-----'            |
+    |    {stroke}               |
+    +--------------------+
+    |    {stroke}               |
+    | .-----.            |
+    | | Go! |            |
+    | '-----'            |
+    +--------------------+
+    """
+  expect read_out(drawn) == ["[1.1] / ANA: / Hi! / ANA: / Go!", "[1.2]"]
+}
+
+test "two tails may run together, and a tail may start with a turn" {
+  drawn = """
+    +--------------------+
+    | .-----. .-----.    |
+    | | Hi! | | Go! |    |
+    | '-----' '-----'    |
+    |      \\   /         |
+    |       \\ /          |
+    |        |           |
+    |        |           |
+    |       ANA          |
+    | .-----.            |
+    | | No! |            |
+    | '-----'            |
+    |    '-------> BO    |
+    +--------------------+
+    """
+  expect read_out(drawn) == ["[1.1] / ANA: / Hi! / ANA: / Go! / BO: / No!"]
+}
