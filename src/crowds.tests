@@ -1,0 +1,89 @@
+// Crowds things around random tails, which have to be read as they are when they're drawn alone.
+import random
+import system
+import ./doodler { Doodle, Shape, Sheet, pick }
+import ./geometry { Point, Rect, Step, directions }
+import ./page { Balloon, Page }
+import ./sketch
+
+fn balloon_in(page: Page, text: Str) -> Balloon {
+  page.balloons.first_where(balloon => balloon.text == text) else panic("it was drawn")
+}
+
+// A failure's log has the drawing.
+fn expect_of(sheet: Sheet, holds: Bool) {
+  if not holds {
+    for line in sheet.text().lines() { Log.line("{system.unquoted_line(line)}") }
+  }
+
+  expect holds
+}
+
+// Cuts the panel in two near the tail, with a shared border or a gutter.
+fn cut_near(edit rng: random.Rng, edit sheet: Sheet, drawn: Doodle) {
+  mark = if rng.chance(0.5) { drawn.tail[drawn.tail.size - 1] } else { pick(edit rng, drawn.tail) }
+  (at, gutter, whole) = (mark.at.toward(mark.way, rng.between(1, 2)), rng.below(3), sheet.panels[0])
+  sheet.panels = if mark.way.dy == 0 or (mark.way.dx != 0 and rng.chance(0.3)) {
+    left = at.x + min(mark.way.dx * gutter, 0)
+    [Rect { ..whole, right: left }, Rect { ..whole, left: left + gutter }]
+  } else {
+    top = at.y + min(mark.way.dy * gutter, 0)
+    [Rect { ..whole, bottom: top }, Rect { ..whole, top: top + gutter }]
+  }
+}
+
+fn is_in_one_panel(sheet: Sheet, rect: Rect) -> Bool {
+  sheet.panels.any(panel => rect.corners().all(at => panel.has(at) and not panel.is_outline(at)))
+}
+
+// Returns a balloon that's in line with one of the tail's strokes, and as near to it as it can be.
+// It covers nothing, and no stroke is drawn right up to it.
+fn caption_near(edit rng: random.Rng, sheet: Sheet, drawn: Doodle) -> Rect? {
+  mark = pick(edit rng, drawn.tail)
+  way = pick(edit rng, [mark.way, mark.way.reversed(), pick(edit rng, directions)])
+  offset = Step { dx: -rng.below(7), dy: -rng.below(3) }
+  List
+    .filled_by(8, steps => doodler.balloon_at(mark.at.toward(way, steps).plus(offset)))
+    .first_where(rect => {
+      is_in_one_panel(sheet, rect)
+        and not drawn.rect.outline().any(((at, _)) => rect.has(at))
+        and not drawn.marks().any(each => rect.has(each.at))
+        and not drawn.leads_out_of(rect)
+    })
+}
+
+// The tail may have a name or none, and may stop at a border or pass behind it.
+fn expect_captions_change_nothing(seed: u64, shape: Shape) {
+  var rng = random.new(seed)
+  for _ in 0..8 {
+    drawn = doodler.doodle(edit rng, shape, "ANA")
+    var sheet = Sheet.around(drawn.marks().map(mark => mark.at))
+    sheet.draw(if rng.chance(0.7) or shape is :turning { drawn.marks() } else { drawn.tail })
+    sheet.draw_balloon(drawn.rect, "Hi!")
+    cut_near(edit rng, edit sheet, drawn)
+    if not is_in_one_panel(sheet, drawn.rect) { continue }
+
+    // A border that hides a bend or a turn breaks the tail, and that's reported.
+    alone = sketch.read(sheet.text())[0] catch _ { continue }
+    if not alone.warnings.is_empty() or alone.panels.any(panel => panel.description.has('o')) {
+      continue
+    }
+
+    for _ in 0..6 {
+      var crowded = copy sheet
+      crowded.draw_balloon(caption_near(edit rng, sheet, drawn) else continue, "So.")
+      page = sketch.read(crowded.text())[0]
+      is_unchanged = balloon_in(page, "So.").tail_ends == []
+        and balloon_in(page, "Hi!") == alone.balloons[0]
+        and page.panels == alone.panels
+        and page.warnings == []
+      expect_of(crowded, is_unchanged)
+    }
+  }
+}
+
+test "a caption that no stroke is drawn up to gets nothing from a tail, and takes nothing from it" (
+  seed: u64,
+) {
+  expect_captions_change_nothing(seed, each(:straight, :bent))
+}
