@@ -21,6 +21,7 @@
     a page's own panels, one panel's insets, or one panel's balloons. Rules 1 to 3 hold whatever the numbers.
 11. Every thought is marked as one in the column, and no speech or caption is.
 12. A balloon with a trail gets the panel and the speaker that a line in the trail's place would give it.
+13. A balloon gets its speaker only from a tail that's drawn from it, or from a balloon that it's joined to.
 
 ## Other rules
 - A broken box stops the run before anything is printed, and only the first is reported.
@@ -58,7 +59,8 @@
   ends, clockwise from its top left corner. There's a warning if they end in different panels.
   One with no tail of its own has those of all the balloons that it's joined to, the nearest first.
 - A trail's first bubble may touch its balloon just at a corner. If the trail doesn't then point back at
-  that balloon, or starts behind a border, and is part of another balloon's trail, it's only the other's.
+  that balloon, and is part of another balloon's trail, it's only the other's. So is a line or a trail
+  that starts behind a border, where another tail leads into it.
 - A trail may start behind a border, and pass behind a line at right angles, as a line may. Two of its
   bubbles have to show. A line may pass behind one bubble.
 - A bubble doesn't count as a tail that meets a `+`, since it can't be a piece of a border.

@@ -92,6 +92,23 @@ test "a caption behind a border gets nothing from a tail that bends in line with
   expect read_out(drawn) == ["[1.1] / Later", "[1.2] / {heading} / Hm"]
 }
 
+test "a tail between two borders is the balloon's that it leads from to a name" {
+  drawn = """
+    +--------------+
+    | .-----.      |
+    | | Hi! |      |
+    | '-----'      |
+    +--------------+
+    |     \\ ANA    |
+    +--------------+
+    | .----------. |
+    | | Next day | |
+    | '----------' |
+    +--------------+
+    """
+  expect read_out(drawn) == ["[1.1]", "[1.2] / ANA: / Hi!", "[1.3] / Next day"]
+}
+
 test "a line that's drawn right up to both balloons joins them across a border" {
   stroke = each("|", "o")
   drawn = """

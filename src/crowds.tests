@@ -69,6 +69,10 @@ fn expect_captions_change_nothing(seed: u64, shape: Shape) {
       continue
     }
 
+    // By README.md, a tail that touches no balloon and has no name may be read from either end.
+    is_touching = sheet.panels.all(panel => not panel.is_outline(drawn.tail[0].at))
+    if not is_touching and alone.balloons[0].speakers.is_empty() { continue }
+
     for _ in 0..6 {
       var crowded = copy sheet
       crowded.draw_balloon(caption_near(edit rng, sheet, drawn) else continue, "So.")

@@ -130,7 +130,10 @@ pub fn Sheet.text(self) -> Text {
 
   var text = ""
   for y in @bounds.top..=@bounds.bottom {
-    for x in @bounds.left..=@bounds.right { text.push_char(Char(cells.get(Point { x, y }) else ' ')) }
+    for x in @bounds.left..=@bounds.right {
+      text.push_char(Char(cells.get(Point { x, y }) else ' '))
+    }
+
     text.add("\n")
   }
 

@@ -6,6 +6,7 @@ import ./lettering
 import ./page { Balloon }
 import ./speakers
 import ./tails { Tail }
+import ./tangles
 
 // A line that leaves its balloon with a /, a v or an o is no tail if all its strokes are in
 // writing. A v that touches a slash is what makes a word of "v/", so it's writing along with that
@@ -40,12 +41,13 @@ fn keep_tails(edit grid: Grid, found: [List<Tail>]) -> List<List<Tail>> {
 
 // The trails are marked for a while, so that lines can pass behind them.
 fn lines_and_trails(edit grid: Grid, frames: [Rect], outlines: [Outline]) -> List<List<Tail>> {
-  trails = tails.trails_of(grid, frames, outlines.map(outline => outline.rect))
-  bubbles = trails.flatten().map(trail => trail.tail)
+  rects = outlines.map(outline => outline.rect)
+  trails = tangles.without_echoes(grid, frames, tails.trails_of(grid, frames, rects))
+  bubbles = trails.flatten()
   mark_lines(edit grid, bubbles, :tail)
-  found = List.filled_by(outlines.size, at => tails.of(grid, frames, outlines[at].rect, trails[at]))
+  found = List.filled_by(rects.size, at => tails.of(grid, frames, rects[at], trails[at]))
   mark_lines(edit grid, bubbles, :free)
-  found
+  tangles.without_echoes(grid, frames, found)
 }
 
 // Returns the o's in trails that have turned out to be writing, now that the tails are marked.

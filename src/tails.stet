@@ -9,9 +9,13 @@ import ./page { panel_at }
 // One character of a tail, and the way that the tail is going as it leaves it.
 pub data Stroke { at: Point, way: Step }
 
-// A tail is a line, or else a trail of bubbles.
-pub type Tail { pub readonly strokes: List<Stroke>, pub readonly is_trail: Bool = false }
-  where not strokes.is_empty()
+// A tail is a line, or else a trail of bubbles. `exit` is the cell of its balloon's outline that it
+// leaves from, and the way that it leaves.
+pub type Tail {
+  pub readonly exit: Stroke,
+  pub readonly strokes: List<Stroke>,
+  pub readonly is_trail: Bool = false,
+} where not strokes.is_empty()
 
 pub fn Tail.tip(self) -> Stroke { @strokes[@strokes.size - 1] }
 
@@ -109,7 +113,7 @@ fn bend(grid: Grid, from: Stroke) -> Stroke? {
   none
 }
 
-fn follow(grid: Grid, frames: [Rect], first: Stroke) -> Tail? {
+fn follow(grid: Grid, frames: [Rect], exit: Stroke, first: Stroke) -> Tail? {
   var strokes: List<Stroke> = [first], last = first, seen = Set.of([first.at])
   while grid.ink(last.at) is not :arrow(_) {
     next = straight_on(grid, frames, last.at, last.way)
@@ -126,7 +130,7 @@ fn follow(grid: Grid, frames: [Rect], first: Stroke) -> Tail? {
   ahead = last.at.plus(last.way)
   has_corner = strokes.any(stroke => is_elbow(grid, stroke.at))
     or (grid.ink(ahead) is :corner and grid.role(ahead) is not :balloon)
-  if has_corner and grid.ink(last.at) is not :arrow(_) { none } else { Tail { strokes } }
+  if has_corner and grid.ink(last.at) is not :arrow(_) { none } else { Tail { exit, strokes } }
 }
 
 fn first_stroke(grid: Grid, frames: [Rect], from: Point, way: Step) -> Stroke? {
@@ -137,17 +141,16 @@ fn first_stroke(grid: Grid, frames: [Rect], from: Point, way: Step) -> Stroke? {
 
 // Returns the lines that lead out of a balloon, with its trails among them, clockwise from its top
 // left corner. The frames and every balloon's trails have to be marked on the grid.
-pub fn of(grid: Grid, frames: [Rect], balloon: Rect, trails: [Trail] = []) -> List<Tail> {
+pub fn of(grid: Grid, frames: [Rect], balloon: Rect, trails: [Tail] = []) -> List<Tail> {
   var tails = List<Tail>()
   for (from, _) in balloon.outline() {
     for way in directions {
-      if trails.first_where(each => each.exit == Stroke { at: from, way }) is some(trail) {
-        tails.push(trail.tail)
-      }
+      exit = Stroke { at: from, way }
+      if trails.first_where(each => each.exit == exit) is some(trail) { tails.push(trail) }
 
       first = first_stroke(grid, frames, from, way) else continue
       if tails.any(tail => tail.strokes.has(first)) { continue }
-      if follow(grid, frames, first) is some(tail) { tails.push(tail) }
+      if follow(grid, frames, exit, first) is some(tail) { tails.push(tail) }
     }
   }
 

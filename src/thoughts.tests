@@ -390,7 +390,7 @@ test "a trail that passes a caption's corner leaves it a caption" {
     == ["ANA thinks", "caption", ""]
 }
 
-test "a trail from behind a border joins the balloon that it runs into" {
+test "a trail that stops at a border is only the balloon's that it's drawn up to" {
   drawn = """
     +-------------+
     | .----.      |
@@ -404,7 +404,8 @@ test "a trail from behind a border joins the balloon that it runs into" {
     | '----'      |
     +-------------+
     """
-  expect voices(sketch.read(drawn)[0]) == ["AL says", "AL says"]
+  page = sketch.read(drawn)[0]
+  expect voices(page) == ["caption", "AL says"] and page.balloons[1].has_nameless_tail
 }
 
 test "a trail in a gutter that runs around a panel doesn't make it that panel's host" {

@@ -1,9 +1,6 @@
 // Follows the trails of bubbles that are the tails of thoughts.
 part of tails
 
-// `exit` is the cell of its balloon's outline that a trail leaves from, and the way that it leaves.
-pub data Trail { exit: Stroke, tail: Tail }
-
 // The o in "door" is no bubble.
 fn is_bubble(grid: Grid, at: Point) -> Bool {
   grid.role(at) is :free
@@ -24,7 +21,7 @@ fn bubble_ahead(grid: Grid, frames: [Rect], from: Point, way: Step) -> Stroke? {
 }
 
 // A bubble has no way of its own, so it has that of the step that led to it.
-fn follow_bubbles(grid: Grid, frames: [Rect], first: Stroke, second: Stroke) -> Tail {
+fn follow_bubbles(grid: Grid, frames: [Rect], exit: Stroke, first: Stroke, second: Stroke) -> Tail {
   var strokes: List<Stroke> = [first, second], last = second
   loop {
     last = bubble_ahead(grid, frames, last.at, last.way)
@@ -33,16 +30,11 @@ fn follow_bubbles(grid: Grid, frames: [Rect], first: Stroke, second: Stroke) -> 
     strokes.push(last)
   }
 
-  Tail { strokes, is_trail: true }
+  Tail { exit, strokes, is_trail: true }
 }
 
-fn Trail.first_gap(self) -> Int { (@tail.strokes[1].at.y - @tail.strokes[0].at.y).abs() }
-fn Trail.bends(self) -> Int { @tail.strokes.chunks_by(stroke => stroke.way).size - 1 }
-
-// True if a trail starts right beside its balloon, and its first step points back at it.
-fn Trail.is_direct(self) -> Bool {
-  @tail.strokes[0].at == @exit.at.plus(@exit.way) and @tail.strokes[1].way == @exit.way
-}
+fn Tail.first_gap(self) -> Int { (@strokes[1].at.y - @strokes[0].at.y).abs() }
+fn Tail.bends(self) -> Int { @strokes.chunks_by(stroke => stroke.way).size - 1 }
 
 // The column or the diagonal that goes this way through a point.
 data Track { slant: Int, x_on_first_line: Int }
@@ -54,8 +46,8 @@ fn Track.new(at: Point, way: Step) -> Track {
 
 // Of the trails that could begin at one bubble, only one counts. Its second bubble is the nearest,
 // and then it's the straightest.
-fn trails_from(grid: Grid, frames: [Rect], tracks: Set<Track>, balloon: Rect) -> List<Trail> {
-  var found = List<Trail>()
+fn trails_from(grid: Grid, frames: [Rect], tracks: Set<Track>, balloon: Rect) -> List<Tail> {
+  var found = List<Tail>()
   for (y, dy) in [(balloon.top, -1), (balloon.bottom, 1)] {
     for way in onward(dy) {
       for x in balloon.left..=balloon.right {
@@ -66,30 +58,21 @@ fn trails_from(grid: Grid, frames: [Rect], tracks: Set<Track>, balloon: Rect) ->
         for turn in onward(dy) {
           if starts_behind and turn != way { continue }
           second = bubble_ahead(grid, frames, first.at, turn) else continue
-          found.push(Trail { exit, tail: follow_bubbles(grid, frames, first, second) })
+          found.push(follow_bubbles(grid, frames, exit, first, second))
         }
       }
     }
   }
 
   found
-    .group_by(trail => trail.tail.strokes[0].at)
+    .group_by(trail => trail.strokes[0].at)
     .filter_map((_, rivals) => rivals.min_by(trail => (trail.first_gap(), trail.bends())))
 }
 
 // Returns each balloon's trails. The frames have to be marked on the grid.
-pub fn trails_of(grid: Grid, frames: [Rect], balloons: [Rect]) -> List<List<Trail>> {
+pub fn trails_of(grid: Grid, frames: [Rect], balloons: [Rect]) -> List<List<Tail>> {
   // Looking behind borders is slow on a large page, so it's only done in line with a bubble.
   bubbles = grid.points().filter(at => is_bubble(grid, at))
   tracks = Set.of(bubbles.flat_map(at => onward(1).map(way => Track(at, way))))
-  found = balloons.map(balloon => trails_from(grid, frames, tracks, balloon))
-  direct = found.flatten().filter(trail => trail.is_direct()).flat_map(trail => trail.tail.strokes)
-  taken = Map.of(direct, bubble => (bubble.at, bubble.way))
-
-  // Any other trail that starts in a direct one is only that one passing by, unless they meet
-  // head on.
-  found.map(trails => trails.filter(trail => {
-    way = taken.get(trail.tail.strokes[0].at) else return true
-    trail.is_direct() or way == trail.exit.way.reversed()
-  }))
+  balloons.map(balloon => trails_from(grid, frames, tracks, balloon))
 }
