@@ -146,3 +146,51 @@ test "two tails may run together, and a tail may start with a turn" {
     """
   expect read_out(drawn) == ["[1.1] / ANA: / Hi! / ANA: / Go! / BO: / No!"]
 }
+
+test "a balloon beside the turn in another's tail gets nothing from it" {
+  drawn = """
+    +--------------------+
+    | .-----.            |
+    | | Hi! |            |
+    | '-----'            |
+    |    |               |
+    |    '-------> ANA   |
+    | .----------.       |
+    | | Next day |       |
+    | '----------'       |
+    +--------------------+
+    ==
+    +--------------------+
+    | .-----.            |
+    | | Hi! |            |
+    | '-----'            |
+    |    │               |
+    |    ╰───────→ ANA   |
+    | .----------.       |
+    | | Not her. |       |
+    | '----------'       |
+    |     o              |
+    |     o              |
+    |     BO             |
+    +--------------------+
+    """
+  expect read_out(drawn)
+    == ["[1.1] / ANA: / Hi! / Next day", "[2.1] / ANA: / Hi! / BO (thought): / Not her."]
+}
+
+test "a round turn between two balloons is the one's that it opens toward" {
+  (turn, reading) =
+    each(("'", "ANA: / Hi! / Go!"), (".", "Hi! / ANA: / Go!"), ("+", "ANA: / Hi! / ANA: / Go!"))
+  drawn = """
+    +------------------+
+    | .-----.          |
+    | | Hi! |          |
+    | '-----'          |
+    |    {turn}------> ANA  |
+    | .-----.          |
+    | | Go! |          |
+    | '-----'          |
+    +------------------+
+    """
+  expect read_out(drawn) == ["[1.1] / {reading}"]
+}
