@@ -36,6 +36,16 @@ fn is_in_one_panel(sheet: Sheet, rect: Rect) -> Bool {
   sheet.panels.any(panel => rect.corners().all(at => panel.has(at) and not panel.is_outline(at)))
 }
 
+// By README.md, a turn that's right between two balloons is both of theirs, unless it opens toward
+// just one of them.
+fn shares_first_turn(drawn: Doodle, rect: Rect) -> Bool {
+  first = drawn.tail[0]
+  across = Step { dx: first.way.dy, dy: first.way.dx }
+  first.is_turn()
+    and (first.ink == '+' or across.dy == 0)
+    and [across, across.reversed()].any(side => rect.has(first.at.plus(side)))
+}
+
 // Returns a balloon that's in line with one of the tail's strokes, and as near to it as it can be.
 // It covers nothing, and no stroke is drawn right up to it.
 fn caption_near(edit rng: random.Rng, sheet: Sheet, drawn: Doodle) -> Rect? {
@@ -49,6 +59,7 @@ fn caption_near(edit rng: random.Rng, sheet: Sheet, drawn: Doodle) -> Rect? {
         and not drawn.rect.outline().any(((at, _)) => rect.has(at))
         and not drawn.marks().any(each => rect.has(each.at))
         and not drawn.leads_out_of(rect)
+        and not shares_first_turn(drawn, rect)
     })
 }
 
@@ -89,5 +100,5 @@ fn expect_captions_change_nothing(seed: u64, shape: Shape) {
 test "a caption that no stroke is drawn up to gets nothing from a tail, and takes nothing from it" (
   seed: u64,
 ) {
-  expect_captions_change_nothing(seed, each(:straight, :bent))
+  expect_captions_change_nothing(seed, each(Shape.all))
 }
