@@ -63,8 +63,11 @@ examples/lighthouse.txt:12:34: warning: panel 1.6 is numbered 5, but the layout 
   or `>`. It may pass over or behind borders and other tails. It may also turn at a `+`, `.` or `'`,
   and then it needs the arrowhead. A balloon whose line leads to another shares that one's tail, if
   the line is drawn right up to both. One that stops at a border is only the balloon's that it leaves.
+  A tail may start with a turn, but a balloon gets nothing from a turn that another's tail leads into.
   - **The limit:** a line or a trail that has a border at each end may be read from either. It's the
     balloon's that it leads from to a name. With a name at both ends or neither, each has it for a tail.
+    A turn that's right between two balloons is both of theirs too, unless it's a `'`, which opens up,
+    or a `.`, which opens down, and one of them is on that side.
 - **A trail** is a tail of two or more bubbles, each an `o`, one to a line. It starts on the line just
   above or below its balloon and leads away, and each bubble is in the last one's column or one to either
   side. It ends at its last bubble, and points the way of its last step. Where it goes straight it may

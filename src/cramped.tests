@@ -178,6 +178,23 @@ test "a balloon beside the turn in another's tail gets nothing from it" {
     == ["[1.1] / ANA: / Hi! / Next day", "[2.1] / ANA: / Hi! / BO (thought): / Not her."]
 }
 
+test "a tail may turn just after it has passed behind a border" {
+  drawn = """
+    +------------------+
+    | .-----.          |
+    | | Hi! |          |
+    | '-----'          |
+    |    |             |
+    +------------------+
+    |    '-----> ANA   |
+    | .----------.     |
+    | | Next day |     |
+    | '----------'     |
+    +------------------+
+    """
+  expect read_out(drawn) == ["[1.1]", "[1.2] / ANA: / Hi! / Next day"]
+}
+
 test "a round turn between two balloons is the one's that it opens toward" {
   (turn, reading) =
     each(("'", "ANA: / Hi! / Go!"), (".", "Hi! / ANA: / Go!"), ("+", "ANA: / Hi! / ANA: / Go!"))

@@ -32,6 +32,8 @@ fn cut_near(edit rng: random.Rng, edit sheet: Sheet, drawn: Doodle) {
   }
 }
 
+fn is_on_border(sheet: Sheet, at: Point) -> Bool { sheet.panels.any(panel => panel.is_outline(at)) }
+
 fn is_in_one_panel(sheet: Sheet, rect: Rect) -> Bool {
   sheet.panels.any(panel => rect.corners().all(at => panel.has(at) and not panel.is_outline(at)))
 }
@@ -69,20 +71,21 @@ fn expect_captions_change_nothing(seed: u64, shape: Shape) {
   for _ in 0..8 {
     drawn = doodler.doodle(edit rng, shape, "ANA")
     var sheet = Sheet.around(drawn.marks().map(mark => mark.at))
-    sheet.draw(if rng.chance(0.7) or shape is :turning { drawn.marks() } else { drawn.tail })
+    has_name = rng.chance(0.7) or shape is :turning
+    sheet.draw(if has_name { drawn.marks() } else { drawn.tail })
     sheet.draw_balloon(drawn.rect, "Hi!")
     cut_near(edit rng, edit sheet, drawn)
     if not is_in_one_panel(sheet, drawn.rect) { continue }
+    if drawn.tail.any(mark => mark.is_turn() and is_on_border(sheet, mark.at)) { continue }
 
-    // A border that hides a bend or a turn breaks the tail, and that's reported.
+    // A border that hides a bend breaks the tail, and that's reported.
     alone = sketch.read(sheet.text())[0] catch _ { continue }
     if not alone.warnings.is_empty() or alone.panels.any(panel => panel.description.has('o')) {
       continue
     }
 
     // By README.md, a tail that touches no balloon and has no name may be read from either end.
-    is_touching = sheet.panels.all(panel => not panel.is_outline(drawn.tail[0].at))
-    if not is_touching and alone.balloons[0].speakers.is_empty() { continue }
+    if is_on_border(sheet, drawn.tail[0].at) and alone.balloons[0].speakers.is_empty() { continue }
 
     for _ in 0..6 {
       var crowded = copy sheet

@@ -72,8 +72,9 @@ fn next_in_sight(grid: Grid, frames: [Rect], from: Point, way: Step) -> Point {
   }
 }
 
-fn straight_on(grid: Grid, frames: [Rect], from: Point, way: Step) -> Stroke? {
-  at = next_in_sight(grid, frames, from, way)
+// Returns the stroke that a tail from `from` goes on with at `at`, where it next shows. It can't
+// bend while it's out of sight.
+fn stroke_in_sight(grid: Grid, from: Point, at: Point, way: Step) -> Stroke? {
   stroke = try stroke_at(grid, at, way)
   if at != from.plus(way) and stroke.way != way { none } else { stroke }
 }
@@ -82,16 +83,17 @@ fn is_elbow(grid: Grid, at: Point) -> Bool {
   grid.role(at) is :free and grid.ink(at) is :corner | :top_round | :bottom_round
 }
 
-// A tail turns a right angle at a + or a round corner.
-fn elbow(grid: Grid, frames: [Rect], from: Stroke) -> Stroke? {
-  at = from.at.plus(from.way)
-  if not is_elbow(grid, at) { return none }
+// Returns what's straight ahead of a tail. It turns a right angle at a + or a round corner.
+fn straight_on(grid: Grid, frames: [Rect], from: Point, way: Step) -> Stroke? {
+  at = next_in_sight(grid, frames, from, way)
+  if not is_elbow(grid, at) { return stroke_in_sight(grid, from, at, way) }
 
-  way = try compass.first_where(each => {
-    each.dot(from.way) == 0 and straight_on(grid, frames, at, each)?.way == each
+  turn = try compass.first_where(each => {
+    each.dot(way) == 0
+      and stroke_in_sight(grid, at, next_in_sight(grid, frames, at, each), each)?.way == each
   })
 
-  Stroke { at, way }
+  Stroke { at, way: turn }
 }
 
 // A tail that points at the v in "INT./van" stops before it, and doesn't turn aside along the
@@ -116,10 +118,7 @@ fn bend(grid: Grid, from: Stroke) -> Stroke? {
 fn follow(grid: Grid, frames: [Rect], exit: Stroke, first: Stroke) -> Tail? {
   var strokes: List<Stroke> = [first], last = first, seen = Set.of([first.at])
   while grid.ink(last.at) is not :arrow(_) {
-    next = straight_on(grid, frames, last.at, last.way)
-      else elbow(grid, frames, last)
-      else bend(grid, last)
-      else break
+    next = straight_on(grid, frames, last.at, last.way) else bend(grid, last) else break
     if seen.has(next.at) { break }
     seen.add(next.at)
     strokes.push(next)
@@ -134,9 +133,8 @@ fn follow(grid: Grid, frames: [Rect], exit: Stroke, first: Stroke) -> Tail? {
 }
 
 fn first_stroke(grid: Grid, frames: [Rect], from: Point, way: Step) -> Stroke? {
-  if straight_on(grid, frames, from, way) is some(stroke) and stroke.way == way { return stroke }
-
-  elbow(grid, frames, Stroke { at: from, way })
+  stroke = try straight_on(grid, frames, from, way)
+  if stroke.way == way or is_elbow(grid, stroke.at) { stroke } else { none }
 }
 
 // Returns the lines that lead out of a balloon, with its trails among them, clockwise from its top

@@ -1,17 +1,23 @@
 // Decides whose strokes are whose, where tails are close to each other or to another balloon.
-import ./geometry { Point, Rect }
+import ./geometry { Point, Rect, north, south }
 import ./grid { Grid }
 import ./speakers
 import ./tails { Stroke, Tail }
 
 // The ways that a tail may start, from the plainest. One that veers touches its balloon, but
-// doesn't point back at it.
-type Start = direct | veering | hidden
+// doesn't point back at it. A backward one starts with a round turn that opens the other way.
+type Start = direct | veering | backward | hidden
 
-fn start_of(tail: Tail) -> Start {
-  if tail.strokes[0].at != tail.exit.at.plus(tail.exit.way) { return :hidden }
+fn start_of(grid: Grid, tail: Tail) -> Start {
+  (exit, first) = (tail.exit, tail.strokes[0])
+  if first.at != exit.at.plus(exit.way) { return :hidden }
 
-  if tail.is_trail and tail.strokes[1].way != tail.exit.way { :veering } else { :direct }
+  leaving = if tail.is_trail { tail.strokes[1] } else { first }
+  match grid.ink(first.at) {
+    :top_round if exit.way == south => :backward
+    :bottom_round if exit.way == north => :backward
+    else => if leaving.way == exit.way { :direct } else { :veering }
+  }
 }
 
 // A bubble has the way of the step that led to it, so two trails only have to agree on up or down.
@@ -31,7 +37,7 @@ fn covers(grid: Grid, frames: [Rect], other: Tail, tail: Tail) -> Bool {
 }
 
 fn strength(grid: Grid, frames: [Rect], tail: Tail) -> (Int, Int, Bool) {
-  (tail.strokes.size, -Int(start_of(tail)), speakers.is_in_reach(grid, frames, tail))
+  (tail.strokes.size, -Int(start_of(grid, tail)), speakers.is_in_reach(grid, frames, tail))
 }
 
 // An echo is a part of another tail, which seems to lead out of a balloon that it isn't drawn from.
@@ -44,7 +50,7 @@ pub fn without_echoes(grid: Grid, frames: [Rect], found: [List<Tail>]) -> List<L
   }
 
   found.map(tails => tails.filter(tail => {
-    start_of(tail) is :direct
+    start_of(grid, tail) is :direct
       or not passing[tail.strokes[0].at].any(
         other => leads_into(all[other], tail) or covers(grid, frames, all[other], tail)
       )
