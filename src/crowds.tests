@@ -1,6 +1,8 @@
 // Crowds things around random tails, which have to be read as they are when they're drawn alone.
 import random
 import system
+import unicode
+import ./comic
 import ./doodler { Doodle, Shape, Sheet, pick }
 import ./geometry { Point, Rect, Step, directions }
 import ./page { Balloon, Page }
@@ -104,4 +106,43 @@ test "a caption that no stroke is drawn up to gets nothing from a tail, and take
   seed: u64,
 ) {
   expect_captions_change_nothing(seed, each(Shape.all))
+}
+
+// Each has a letter or a digit on both sides of a stroke, and some of those could be marks too.
+const double_names = [
+  ("MARY", "-", "JO"),
+  ("R2", "-", "2"),
+  ("Jo", "-", "Ann"),
+  ("Liv", "-", "Ove"),
+  ("Al", "-", "van"),
+  ("Bo", "-", "oh"),
+  ("Liv", "-", "vy"),
+  ("o", "-", "ring"),
+  ("Zoe\u{301}", "-", "É"),
+  ("花", "-", "子"),
+  ("花", "-", "van"),
+  ("AC", "/", "DC"),
+]
+
+// A tail comes from each side, and they slide along the name until they've pointed at all of it.
+test "to a line or a trail, a stroke between two letters or digits is one more letter" {
+  (before, joint, after) = double_names[each(0..double_names.size)]
+  for (stroke, dx) in [("|", 0), (`\`, 1), ("/", -1), ("o", 0), ("o", 1), ("o", -1)] {
+    for x in 12..18 {
+      [joined, plain] = [joint, "7"].map(middle => {
+        balloon = [".-----.", "| Hi! |", "'-----'"]
+        rows = balloon.map(line => (x - 3 * dx - 3, line))
+          + [(x - 2 * dx, stroke), (x - dx, stroke)]
+          + [(15 - unicode.display_width(before), "{before}{middle}{after}")]
+          + [(x + dx, stroke), (x + 2 * dx, stroke)]
+          + balloon.map(line => (x + 3 * dx - 3, line))
+        rule = "+{"-".repeat(30)}+\n"
+        inside =
+          rows.map(((indent, text)) => "|{unicode.pad_end(" ".repeat(indent) + text, 30)}|\n")
+        comic.recut(rule + inside.join("") + rule, 36)
+      }) else panic("there are two")
+
+      expect joined.column == plain.column.replace("7", joint) and joined.warnings == plain.warnings
+    }
+  }
 }
