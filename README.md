@@ -93,6 +93,7 @@ examples/lighthouse.txt:12:34: warning: panel 1.6 is numbered 5, but the layout 
     digit, or has a word one space away on each side. A word has a letter or a digit in it, and may
     have punctuation. So in `ANA/` the slash is writing too: a tail needs a space there, or a second
     stroke that's clear of the writing.
+  - To a tail or a trail, a hyphen between two letters or digits is one more letter, as in `MARY-JO`.
   - A `v` whose run has another letter or a digit is never an arrowhead. A tail stops before it and
     points at that word, as in `ANA (v.o.)`.
   - An `o` whose run has anything else in it is never a bubble, as in `Tom`, `w/o` and `o'`. So keep

@@ -32,12 +32,19 @@ fn is_in_phrase(grid: Grid, at: Point) -> Bool {
     or (is_space(grid, at) and is_written(grid, at.plus(west)) and is_written(grid, at.plus(east)))
 }
 
+// True if one is written here. A wide one's text is all in its first cell.
+fn is_letter_or_digit(grid: Grid, at: Point) -> Bool {
+  if not is_written(grid, at) { return false }
+
+  first = if grid.text(at, 1).is_empty() { at.plus(west) } else { at }
+  grid.text(first, 1).char_list().any(c => unicode.is_letter(c) or unicode.is_digit(c))
+}
+
 // True if a letter or a digit is written from here on, before the next gap.
 fn starts_word(grid: Grid, from: Point, way: Step) -> Bool {
   var at = from
   while is_written(grid, at) {
-    characters = grid.text(at, 1).char_list()
-    if characters.any(c => unicode.is_letter(c) or unicode.is_digit(c)) { return true }
+    if is_letter_or_digit(grid, at) { return true }
     at = at.plus(way)
   }
 
@@ -68,6 +75,11 @@ pub fn touches_slash(grid: Grid, at: Point) -> Bool {
 
 pub fn is_slash_among_words(grid: Grid, at: Point) -> Bool {
   is_slash(grid, at) and is_among_words(grid, at)
+}
+
+// To a tail, such a hyphen is one more letter.
+pub fn is_hyphen_in_word(grid: Grid, at: Point) -> Bool {
+  grid.ink(at).runs(east) and [west, east].all(side => is_letter_or_digit(grid, at.plus(side)))
 }
 
 // Such a v is never an arrowhead.

@@ -23,10 +23,11 @@ fn is_writing(grid: Grid, at: Point) -> Bool {
   grid.role(at) is :free and grid.ink(at) is :writing | :bubble
 }
 
-// The slash in "and/or" and the v in "over" are no part of a tail.
+// The slash in "and/or", the hyphen in "Liv-Ann" and the v in "over" are no part of a tail.
 fn is_drawn(grid: Grid, at: Point) -> Bool {
   letters_beside = [west, east].count(side => is_writing(grid, at.plus(side)))
-  grid.role(at) is :free and letters_beside < if grid.ink(at) == :arrow(south) { 1 } else { 2 }
+  too_many = if grid.ink(at) == :arrow(south) { 1 } else { 2 }
+  grid.role(at) is :free and letters_beside < too_many and not lettering.is_hyphen_in_word(grid, at)
 }
 
 // Returns the stroke at a point, if a tail that's going `way` could carry on there. It may bend by
@@ -59,7 +60,7 @@ fn next_in_sight(grid: Grid, frames: [Rect], from: Point, way: Step) -> Point {
     ink = grid.ink(at)
     is_crossed = match grid.role(at) {
       :border => not ink.runs(way)
-      :free => ink is :line(along) and along.dot(way) == 0
+      :free => ink is :line(along) and along.dot(way) == 0 and is_drawn(grid, at)
       // Only trails are marked so far. A line that met a second bubble would be running along one.
       :tail => not replace(edit has_passed_bubble, true)
       else => false
