@@ -229,3 +229,35 @@ test "a hyphen in a name doesn't join the balloons above and below it" {
   expect read_out(drawn)
     == ["[1.1] / MARY-JO: / Hi! / MARY-JO: / Go!", "[1.2] / Next day / MARY-JO: / Oh!"]
 }
+
+fn loose_bubble(x: Int, y: Int) -> Text {
+  "{x},{y}: the bubble \"o\" isn't joined to any balloon, and is taken for writing"
+}
+
+test "a bubble after a gap is no speaker, and gets a warning" {
+  drawn = """
+    +--------------+
+    | .-----.      |
+    | | Hm. |      |
+    | '-----'      |
+    |    o         |
+    |    o         |
+    |              |
+    |    o         |
+    |   ANA        |
+    +--------------+
+    ==
+    +--------------+
+    | .-----.      |
+    | | Hm. |      |
+    | '-----'      |
+    |              |
+    |    o         |
+    |    o         |
+    |   ANA        |
+    +--------------+
+    """
+  nameless = `2,1: balloon "Hm." has a tail that points at no name`
+  expect read_out(drawn, [nameless, loose_bubble(5, 7), loose_bubble(5, 16), loose_bubble(5, 17)])
+    == ["[1.1] o ANA / ? (thought): / Hm.", "[2.1] o o ANA / Hm."]
+}
