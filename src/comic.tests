@@ -109,8 +109,12 @@ test "a border that hangs from a balloon gets a warning" {
   expect_nothing_lost(drawn, 2, 1)
 }
 
-test "a gap in a tail never changes the column in silence" (seed: u64, first: u8) {
-  painting = painter.paint(seed)
+test "a gap in a tail never changes the column in silence" (
+  seed: u64,
+  first: u8,
+  has_trails: Bool,
+) {
+  painting = painter.paint(seed, has_trails: has_trails)
   due = reader.warnings(painting)
   for at in Int(first) % 16..painting.strokes.size by 16 {
     (x, y) = painting.strokes[at]

@@ -5,7 +5,7 @@ import unicode
 import ./comic
 import ./doodler { Doodle, Shape, Sheet, pick }
 import ./geometry { Point, Rect, Step, directions }
-import ./page { Balloon, Page }
+import ./page { Balloon, Page, Warning }
 import ./sketch
 
 fn balloon_in(page: Page, text: Str) -> Balloon {
@@ -145,4 +145,44 @@ test "to a line or a trail, a stroke between two letters or digits is one more l
       expect joined.column == plain.column.replace("7", joint) and joined.warnings == plain.warnings
     }
   }
+}
+
+type Scrap = space | bubble | capital | word | number | dash
+type Scraps = List<Scrap> where it.size <= 6
+
+table text_of(scrap: Scrap) -> Str {
+  :space   => " "
+  :bubble  => "o"
+  :capital => "O"
+  :word    => "é"
+  :number  => "1."
+  :dash    => "_"
+}
+
+// A tail points at an o, which has scraps of writing on each side. The first may number the panel.
+test "an o with no writing within a space gets a warning, and any other can be a speaker" (
+  before: Scraps,
+  after: Scraps,
+) {
+  [left, right] = [before, after].map(scraps => scraps.map(scrap => text_of(scrap)).join(""))
+    else panic("there are two")
+  line = "{left.pad_start(14)}o{right}"
+  inside = [
+    line,
+    "|".pad_start(15),
+    ".-----.".pad_start(18),
+    "| Hi! |".pad_start(18),
+    "'-----'".pad_start(18),
+  ]
+  rule = "+{"-".repeat(30)}+\n"
+  page = sketch.read(rule + inside.map(each => "|{each.pad_end(30)}|\n").join("") + rule)[0]
+
+  cells = "  {line}  ".char_list()
+  loose = List
+    .filled_by(line.char_count(), x => x)
+    .filter(x => { cells[x..x + 5] == [' ', ' ', 'o', ' ', ' '] })
+  message = `the bubble "o" isn't joined to any balloon, and is taken for writing`
+  expect page.warnings == loose.map(x => Warning { at: Point { x: x + 1, y: 1 }, message })
+  expect page.balloons[0].speakers.is_empty() == loose.has(14)
+  expect page.panels[0].description.count("o") >= loose.size
 }
