@@ -1,9 +1,7 @@
 # Notes
 
 ## Open questions
-- **Should bubbles that have come loose get a warning, as a loose line does?** They don't, since they're
-  no trail and an `o` may be writing. They stay in the description, and a trail with a gap in it may take
-  the next bubble for its speaker, as a line that pointed at an `o` would.
+None.
 
 ## Rules that must always hold
 1. Every panel and every balloon appears exactly once in the sequence.

@@ -72,8 +72,11 @@ examples/lighthouse.txt:12:34: warning: panel 1.6 is numbered 5, but the layout 
   above or below its balloon and leads away, and each bubble is in the last one's column or one to either
   side. It ends at its last bubble, and points the way of its last step. Where it goes straight it may
   pass behind borders, but a bubble that's drawn on a border breaks that border.
-  - **The limit:** a single bubble, capital `O`s and a sideways trail are only writing. They go into the
-    description, with no warning, and so do bubbles after a gap.
+  - An `o` in a panel is **loose** if it's no part of a trail, and has no writing within one space of it
+    on its line. A single bubble is loose, and so are those after a gap. It's never a speaker. It stays
+    in the description, and gets a warning.
+  - **The limit:** capital `O`s, a sideways trail and any other `o` are only writing, and get no warning.
+    So a bubble after a gap that's a space from its name, as in `o ANA`, may become part of the speaker.
 - **A thought** is a balloon that has tails, its own or shared, which are all trails. The line or trail
   that joins it to another balloon doesn't count. With both kinds of tail, it's speech. The column
   heads it `ANA (thought):`, `ANA & BO (thought):` or `? (thought):`, and draws it like speech.

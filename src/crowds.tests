@@ -82,9 +82,7 @@ fn expect_captions_change_nothing(seed: u64, shape: Shape) {
 
     // A border that hides a bend breaks the tail, and that's reported.
     alone = sketch.read(sheet.text())[0] catch _ { continue }
-    if not alone.warnings.is_empty() or alone.panels.any(panel => panel.description.has('o')) {
-      continue
-    }
+    if not alone.warnings.is_empty() { continue }
 
     // By README.md, a tail that touches no balloon and has no name may be read from either end.
     if is_on_border(sheet, drawn.tail[0].at) and alone.balloons[0].speakers.is_empty() { continue }

@@ -69,7 +69,7 @@ fn read_page(title: Str, take grid: Grid, by_numbers: Bool) -> Page {
 
   var page = Page { title, panels: rects.map(frame => Panel { frame }), by_numbers }
   number_panels(edit page, edit grid)
-  page.warnings = seams.warnings(grid, rects) + strays.warnings(grid)
+  page.warnings = seams.warnings(grid, rects) + strays.warnings(grid, rects)
   page.balloons = speech.attribute(edit grid, rects, outlines, tails)
   if by_numbers {
     for edit balloon in page.balloons { number_balloon(edit balloon) }

@@ -4,6 +4,7 @@ import ./geometry { Rect, Step }
 import ./grid { Grid }
 import ./lettering { Phrase, Word }
 import ./page { panel_at }
+import ./strays
 import ./tails { Tail }
 
 // `label` has the words if the name stands alone, and is empty if it's part of a sentence.
@@ -87,7 +88,7 @@ pub fn name(grid: Grid, frames: [Rect], tail: Tail) -> Name? {
     phrase = lettering.phrase_at(grid, at) else continue
     if panel_at(frames, at) != panel_at(frames, tail.end(frames)) { continue }
     if not has_letter_or_digit(phrase.text()) { continue }
-    if phrase.is_line_art(grid) { continue }
+    if phrase.is_line_art(grid) or strays.is_loose_bubble(grid, frames, phrase) { continue }
 
     return name_in(phrase, at.x)
   }

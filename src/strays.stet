@@ -1,8 +1,9 @@
-// Looks for a tail that has come loose, and has run into the name that it points at.
-import ./geometry { Point, Step, east, west }
+// Looks for pieces of tails that have come loose, and would pass for writing: a line that has run
+// into the name that it points at, and a bubble that's in no trail.
+import ./geometry { Point, Rect, Step, east, west }
 import ./grid { Grid }
-import ./lettering
-import ./page { Warning }
+import ./lettering { Phrase }
+import ./page { Warning, panel_at }
 
 fn could_be_stroke(grid: Grid, at: Point) -> Bool {
   grid.role(at) is :free
@@ -39,9 +40,22 @@ fn stray_at(grid: Grid, end: Point, inward: Step) -> Warning? {
   }
 }
 
+// A panel's number is writing too, though it's no longer in any phrase.
+pub fn is_loose_bubble(grid: Grid, frames: [Rect], phrase: Phrase) -> Bool {
+  at = phrase.at()
+  follows_number =
+    lettering.is_space(grid, at.plus(west)) and grid.role(at.toward(west, 2)) is :label
+  phrase.text() == "o" and not follows_number and panel_at(frames, at) is not none
+}
+
 // The tails have to be marked on the grid, and the speakers' names not yet.
-pub fn warnings(grid: Grid) -> List<Warning> {
+pub fn warnings(grid: Grid, frames: [Rect]) -> List<Warning> {
   lettering.phrases(grid).filter(phrase => not phrase.is_line_art(grid)).flat_map(phrase => {
+    if is_loose_bubble(grid, frames, phrase) {
+      message = `the bubble "o" isn't joined to any balloon, and is taken for writing`
+      return [Warning { at: phrase.at(), message }]
+    }
+
     [(phrase.at(), east), (phrase.end(), west)].filter_map(((end, way)) => stray_at(grid, end, way))
   })
 }

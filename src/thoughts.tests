@@ -30,10 +30,13 @@ fn voices(page: Page) -> List<Text> {
   })
 }
 
-// Returns the voices and then the description, of a panel that has no warnings of its own.
-fn reading_of(lines: [Str]) -> List<Text> {
+const loose_bubble = `the bubble "o" isn't joined to any balloon, and is taken for writing`
+
+// Returns the voices and then the description, of a panel whose only warnings of its own are for
+// this many loose bubbles.
+fn reading_of(lines: [Str], loose: Size = 0) -> List<Text> {
   page = page_with(lines)
-  expect page.warnings == []
+  expect page.warnings.map(warning => warning.message) == List<Text>.filled(loose, loose_bubble)
   voices(page) + page.panels.map(panel => panel.description)
 }
 
@@ -149,7 +152,7 @@ test "a single bubble and capital O's are description" {
     |                     O            |
     +----------------------------------+
     """
-  expect column_of(drawn) == """
+  expect column_of(drawn, [loose_bubble]) == """
     == Page 1 ==
 
     +----------------------------------+
@@ -173,19 +176,20 @@ test "a trail may wind, and points the way of its last step" {
 
 test "bubbles that go sideways, skip a column or start a line away are no trail" {
   expect reading_of(["     o o o ANA"]) == ["caption", "o o o ANA"]
-  expect reading_of(["     o", "       o", "      ANA"]) == ["caption", "o o ANA"]
-  expect reading_of(["", "     o", "     o", "    ANA"]) == ["caption", "o o ANA"]
+  expect reading_of(["     o", "       o", "      ANA"], loose: 2) == ["caption", "o o ANA"]
+  expect reading_of(["", "     o", "     o", "    ANA"], loose: 2) == ["caption", "o o ANA"]
 }
 
 test "a trail goes straight on at a fork" {
-  expect reading_of(["      o", "       o", "      o o", "         ANA"]) == ["ANA thinks", "o"]
+  expect reading_of(["      o", "       o", "      o o", "         ANA"], loose: 1)
+    == ["ANA thinks", "o"]
 }
 
 test "an o that touches other writing is a letter, and a trail stops before it" {
   word = each("Tom", "Bo", "w/o", "v/o", "(v.o.)", "vo", "oo", "o'", "B-o", "(o)")
   line = " ".repeat(7 - (word.find('o') else panic("each has one"))) + word
   expect reading_of([line, line, "      ANA"]) == ["caption", "{word} {word} ANA"]
-  expect reading_of(["       o", line]) == ["caption", "o {word}"]
+  expect reading_of(["       o", line], loose: 1) == ["caption", "o {word}"]
   expect reading_of(["       o", "       o", line]) == ["{word.trim_chars(".")} thinks", ""]
 }
 
@@ -380,7 +384,7 @@ test "a trail may start just off a corner, whichever way it goes on" {
   expect reading_of(["  o", " o", "AL"]) == ["AL thinks", ""]
   expect reading_of(["  o", "  o", " AL"]) == ["AL thinks", ""]
   expect reading_of(["  o", "   o", "    AL"]) == ["AL thinks", ""]
-  expect reading_of([" o", " o", " AL"]) == ["caption", "o o AL"]
+  expect reading_of([" o", " o", " AL"], loose: 2) == ["caption", "o o AL"]
 }
 
 test "a trail that passes a caption's corner leaves it a caption" {
