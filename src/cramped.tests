@@ -261,3 +261,15 @@ test "a bubble after a gap is no speaker, and gets a warning" {
   expect read_out(drawn, [nameless, loose_bubble(5, 7), loose_bubble(5, 16), loose_bubble(5, 17)])
     == ["[1.1] o ANA / ? (thought): / Hm.", "[2.1] o o ANA / Hm."]
 }
+
+test "a dash that has come loose is reported across a gutter" {
+  drawn = """
+    +----------+   +-------+
+    | .-----.  |   |       |
+    | | Hi! |- |   |-ANA   |
+    | '-----'  |   |       |
+    +----------+   +-------+
+    """
+  due = `the line "-" isn't joined to any balloon, and is taken for writing`
+  expect comic.recut(drawn, 36).warnings.any(warning => warning.message == due)
+}
