@@ -76,7 +76,8 @@ None.
   name in the description unless it's part of a sentence.
 - Writing outside every panel, and lines that are joined to nothing, are left out with a warning.
 - A loose line at the start or end of some writing, as in `--> ANA`, stays in it and gets a warning.
-  A `-`, a `--` or any of `< > ^` alone only gets one if it's a space away from a balloon or a tail.
+  A `-`, a `--` or any of `< > ^` alone only gets one if it's a space away from a balloon or a tail,
+  not counting borders and gutters.
 - A blank panel whose corners all belong to its neighbors is kept, with a warning that it may be a
   gutter.
 - A page with neither panels nor a title isn't counted. A balloon on a page with no panels is an error.

@@ -4,6 +4,7 @@ import ./geometry { Point, Rect, Step, east, west }
 import ./grid { Grid }
 import ./lettering { Phrase }
 import ./page { Warning, panel_at }
+import ./tails
 
 fn could_be_stroke(grid: Grid, at: Point) -> Bool {
   grid.role(at) is :free
@@ -12,19 +13,20 @@ fn could_be_stroke(grid: Grid, at: Point) -> Bool {
     and not lettering.is_slash_among_words(grid, at)
 }
 
-// True if only one space, and any borders, lie between this point and a balloon or its tail.
-fn is_near_speech(grid: Grid, from: Point, way: Step) -> Bool {
+// True if only one space, and any borders and gutters, lie between this point and a balloon or its
+// tail.
+fn is_near_speech(grid: Grid, frames: [Rect], from: Point, way: Step) -> Bool {
   var at = from.plus(way), spaces = 0
-  while grid.role(at) is :border or (spaces == 0 and lettering.is_space(grid, at)) {
-    if grid.role(at) is :free { spaces += 1 }
+  while spaces <= 1 and (grid.role(at) is :border or lettering.is_space(grid, at)) {
+    if grid.role(at) is :free and not tails.is_in_gutter(grid, frames, at) { spaces += 1 }
     at = at.plus(way)
   }
 
-  grid.role(at) is :balloon | :tail
+  spaces <= 1 and grid.role(at) is :balloon | :tail
 }
 
 // Looks at the strokes that lead `inward` from one end of a phrase.
-fn stray_at(grid: Grid, end: Point, inward: Step) -> Warning? {
+fn stray_at(grid: Grid, frames: [Rect], end: Point, inward: Step) -> Warning? {
   var width = 0
   while could_be_stroke(grid, end.toward(inward, width)) { width += 1 }
   if width == 0 { return none }
@@ -32,7 +34,7 @@ fn stray_at(grid: Grid, end: Point, inward: Step) -> Warning? {
   at = if inward == east { end } else { end.toward(west, width - 1) }
   text = grid.text(at, width)
   is_punctuation = text is "-" | "--" or text.bytes.all(byte => byte is '<' | '>' | '^')
-  if is_punctuation and not is_near_speech(grid, end, inward.reversed()) { return none }
+  if is_punctuation and not is_near_speech(grid, frames, end, inward.reversed()) { return none }
 
   Warning {
     at,
@@ -56,6 +58,8 @@ pub fn warnings(grid: Grid, frames: [Rect]) -> List<Warning> {
       return [Warning { at: phrase.at(), message }]
     }
 
-    [(phrase.at(), east), (phrase.end(), west)].filter_map(((end, way)) => stray_at(grid, end, way))
+    [(phrase.at(), east), (phrase.end(), west)].filter_map(
+      ((end, way)) => stray_at(grid, frames, end, way)
+    )
   })
 }

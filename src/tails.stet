@@ -45,7 +45,7 @@ fn stroke_at(grid: Grid, at: Point, way: Step) -> Stroke? {
 }
 
 // A gutter across the page may be an empty line, so it goes as far to each side as the panels do.
-fn is_in_gutter(grid: Grid, frames: [Rect], at: Point) -> Bool {
+pub fn is_in_gutter(grid: Grid, frames: [Rect], at: Point) -> Bool {
   grid.has_line(at.y)
     and frames.any(frame => frame.left <= at.x)
     and frames.any(frame => at.x <= frame.right)
