@@ -273,3 +273,21 @@ test "a dash that has come loose is reported across a gutter" {
   due = `the line "-" isn't joined to any balloon, and is taken for writing`
   expect comic.recut(drawn, 36).warnings.any(warning => warning.message == due)
 }
+
+test "a slanting tail may point toward a panel's corner" {
+  (name, heading) = each(("BO", "BO:"), ("  ", "?:"))
+  drawn = """
+    +-------------------+
+    | .-----.           |
+    | | Hi! |           |
+    | '-----'           |
+    |      \\            |
+    |       \\ {name}        |
+    +--------+----------+
+    | Rain   | Wind     |
+    +--------+----------+
+    """
+  nameless: List<Text> = [`2,1: balloon "Hi!" has a tail that points at no name`]
+  expect read_out(drawn, if name == "BO" { [] } else { nameless })
+    == ["[1.1] / {heading} / Hi!", "[1.2] Rain", "[1.3] Wind"]
+}
