@@ -106,6 +106,40 @@ test "a caption that no stroke is drawn up to gets nothing from a tail, and take
   expect_captions_change_nothing(seed, each(Shape.all))
 }
 
+// An inset has a corner at each cell around the tip in turn, wherever it then covers nothing.
+test "a corner near the tip changes no tail, unless that could be a piece of a border" (seed: u64) {
+  var rng = random.new(seed)
+  drawn = doodler.doodle(edit rng, each(Shape.all), "ANA")
+  marks = if each(true, false) { drawn.marks() } else { copy drawn.tail }
+  tip = drawn.tail[drawn.tail.size - 1]
+  var sheet = Sheet.around(drawn.marks().map(mark => mark.at))
+  sheet.draw(marks)
+  sheet.draw_balloon(drawn.rect, "Hi!")
+  alone = sketch.read(sheet.text())[0]
+  for side in directions {
+    corner = tip.at.plus(side)
+    for (left, top) in [(0, 0), (-6, 0), (0, -2), (-6, -2)] {
+      inset = doodler.balloon_at(Point { x: corner.x + left, y: corner.y + top })
+      taken = marks.map(mark => mark.at) + drawn.rect.outline().map(((at, _)) => at)
+      if taken.any(at => inset.has(at)) { continue }
+
+      // A level or upright line that touches a + end on is taken for a piece of a border.
+      if marks.any(mark => {
+        mark.ink is '-' | '|'
+          and inset.corners()
+            .any(at => at == mark.at.plus(mark.way) or at.plus(mark.way) == mark.at)
+      }) {
+        continue
+      }
+
+      var crowded = copy sheet
+      crowded.panels.push(inset)
+      page = sketch.read(crowded.text())[0]
+      expect_of(crowded, page.balloons == alone.balloons and page.warnings == [])
+    }
+  }
+}
+
 // Each has a letter or a digit on both sides of a stroke, and some of those could be marks too.
 const double_names = [
   ("MARY", "-", "JO"),
