@@ -45,6 +45,8 @@ None.
 - A tail that ends outside every panel, or a caption centered there, goes to the nearest panel, with
   a warning. A tip that's drawn on a border is in the panel that it's entering.
 - A tail that turns at a corner needs an arrowhead of its own, even if it points at the `v` in a word.
+- So does a level or upright line that stops at a `+`, since it may be a piece of a broken box. A slanting
+  one doesn't.
 - A tail doesn't point through a border. One with no name gets a warning, and if its balloon has no
   other speaker, it's shown as spoken by "?".
 - A name in capitals includes a number after it, as in `GUARD 2`, but not past a comma.

@@ -90,8 +90,7 @@ pub fn doodle(edit rng: random.Rng, shape: Shape, name: Str) -> Doodle {
     tail = wander(edit rng, Mark { at, way, ink: ' ' }, shape, is_trail)
     drawn = Doodle { rect, tail, name: name_at(edit rng, tail[tail.size - 1], name) }
     if drawn.marks().any(mark => rect.has(mark.at)) or drawn.leads_out_of(rect, 1) { continue }
-
-    return drawn
+    if drawn.name.all(letter => tail.all(mark => mark.at != letter.at)) { return drawn }
   }
 }
 

@@ -126,10 +126,11 @@ fn follow(grid: Grid, frames: [Rect], exit: Stroke, first: Stroke) -> Tail? {
     last = next
   }
 
-  // Without an arrowhead, a line that turns or stops at a corner may be part of a broken box.
+  // Without an arrowhead, a line that turns or stops at a corner may be part of a broken box. But
+  // no box has a side that slants.
   ahead = last.at.plus(last.way)
   has_corner = strokes.any(stroke => is_elbow(grid, stroke.at))
-    or (grid.ink(ahead) is :corner and grid.role(ahead) is not :balloon)
+    or (compass.has(last.way) and grid.ink(ahead) is :corner and grid.role(ahead) is not :balloon)
   if has_corner and grid.ink(last.at) is not :arrow(_) { none } else { Tail { exit, strokes } }
 }
 
