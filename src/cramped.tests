@@ -291,3 +291,65 @@ test "a slanting tail may point toward a panel's corner" {
   expect read_out(drawn, if name == "BO" { [] } else { nameless })
     == ["[1.1] / {heading} / Hi!", "[1.2] Rain", "[1.3] Wind"]
 }
+
+test "a slanting tail that meets or crosses a level one keeps its own speaker" {
+  drawn = """
+    +------------------------+
+    |        .-----.         |
+    |        | Hi! |         |
+    |        '-----'         |
+    | .-----.   \\            |
+    | | Go! |----\\-----> ANA |
+    | '-----'     BO         |
+    +------------------------+
+    ==
+    +------------------------+
+    |        .-----.         |
+    |        | Hi! |         |
+    |        '-----'         |
+    | .-----.   \\ BO         |
+    | | Go! |----------> ANA |
+    | '-----'                |
+    +------------------------+
+    ==
+    +------------------------+
+    |        .-----.         |
+    |        | Hi! |         |
+    |        '-----'         |
+    | .-----.   \\            |
+    | | Go! |----------> ANA |
+    | '-----'     \\          |
+    |              BO        |
+    +------------------------+
+    ==
+    +------------------------+
+    |        .-----.         |
+    |        | Hi! |         |
+    |        '-----'         |
+    | .-----.   o            |
+    | | Go! |----------> ANA |
+    | '-----'     o          |
+    |              BO        |
+    +------------------------+
+    """
+  expect read_out(drawn) == [
+    "[1.1] / BO: / Hi! / ANA: / Go!",
+    "[2.1] / BO: / Hi! / ANA: / Go!",
+    "[3.1] / BO: / Hi! / ANA: / Go!",
+    "[4.1] / BO (thought): / Hi! / ANA: / Go!",
+  ]
+}
+
+test "a tail that would reach no name shares the speaker of the one that it runs into" {
+  drawn = """
+    +------------------------+
+    |        .-----.         |
+    |        | Hi! |         |
+    |        '-----'         |
+    | .-----.   {each(`\`, "/")}            |
+    | | Go! |----------> ANA |
+    | '-----'                |
+    +------------------------+
+    """
+  expect read_out(drawn) == ["[1.1] / ANA: / Hi! / ANA: / Go!"]
+}
