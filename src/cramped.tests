@@ -353,3 +353,58 @@ test "a tail that would reach no name shares the speaker of the one that it runs
     """
   expect read_out(drawn) == ["[1.1] / ANA: / Hi! / ANA: / Go!"]
 }
+
+test "two tails that pass side by side keep their own speakers" {
+  drawn = """
+    +----------------------------+
+    | .-----.                    |
+    | | Hi! |------ BO  .-----.  |
+    | '-----'  ANA -----| Go! |  |
+    |                   '-----'  |
+    +----------------------------+
+    ==
+    +--------------+
+    |   .-----.    |
+    |   | Hi! |    |
+    |   '-----'    |
+    |       |      |
+    |  ANNA |      |
+    |      ||      |
+    |      | BO    |
+    |      |       |
+    |   .-----.    |
+    |   | Go! |    |
+    |   '-----'    |
+    +--------------+
+    """
+  expect read_out(drawn) == ["[1.1] / BO: / Hi! / ANA: / Go!", "[2.1] / BO: / Hi! / ANNA: / Go!"]
+}
+
+test "a tail keeps its name where one with none passes by its tip" {
+  drawn = """
+    +----------------------------+
+    | .-----.                    |
+    | | Hi! |------ BO  .-----.  |
+    | '-----'      -----| Go! |  |
+    |                   '-----'  |
+    +----------------------------+
+    """
+  expect read_out(drawn) == ["[1.1] / BO: / Hi! / BO: / Go!"]
+}
+
+test "a line that bends beside a description still joins a balloon to one that has a tail" {
+  drawn = """
+    +--------------------+
+    |    .-----.         |
+    |    | Hi! |--> ANA  |
+    |    '-----'         |
+    |       |            |
+    |  rain \\            |
+    |        \\           |
+    |       .-----.      |
+    |       | Go! |      |
+    |       '-----'      |
+    +--------------------+
+    """
+  expect read_out(drawn) == ["[1.1] rain / ANA: / Hi! / ANA: / Go!"]
+}
