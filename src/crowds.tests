@@ -3,7 +3,7 @@ import random
 import system
 import unicode
 import ./comic
-import ./doodler { Doodle, Shape, Sheet, pick }
+import ./doodler { Doodle, Mark, Shape, Sheet, pick }
 import ./geometry { Point, Rect, Step, directions }
 import ./page { Balloon, Page, Warning }
 import ./sketch
@@ -137,6 +137,109 @@ test "a corner near the tip changes no tail, unless that could be a piece of a b
       page = sketch.read(crowded.text())[0]
       expect_of(crowded, page.balloons == alone.balloons and page.warnings == [])
     }
+  }
+}
+
+fn is_within(one: Mark, other: Mark, columns: Int, lines: Int = 0) -> Bool {
+  (one.at.x - other.at.x).abs() <= columns and (one.at.y - other.at.y).abs() <= lines
+}
+
+// True if the two would run together as writing: a name with another name, or a letter or a bubble
+// with a mark that could be a letter too.
+fn is_smudged(one: Doodle, other: Doodle) -> Bool {
+  bubbles = one.tail.filter(mark => mark.ink == 'o')
+  letter_like = other.tail.filter(mark => mark.ink is 'o' | 'v' | '/')
+  one.name.any(
+    letter => (other.name + other.tail.filter(mark => mark.ink == 'v')).any(
+      each => is_within(letter, each, 2)
+    )
+  )
+    or one.name.any(letter => other.tail.any(mark => mark.at == letter.at))
+    or (one.name + bubbles).any(
+      letter => letter_like.any(mark => is_within(letter, mark, 1) and mark.at != letter.at)
+    )
+}
+
+// True if the drawing has a second fair reading, which README.md gives as a limit. The first tail
+// is drawn up to the other balloon, or is in line with the other tail, or has a choice to make
+// where it's close to that tail or its name.
+fn is_in_doubt(one: Doodle, other: Doodle) -> Bool {
+  is_in_line = one.tail.any(mark => other.tail.any(each => {
+    [mark.way, mark.way.reversed()].has(each.way)
+      and [-1, 0, 1].any(steps => mark.at.toward(mark.way, steps) == each.at)
+  }))
+
+  bends = if one.is_trail() and other.is_trail() {
+    one.bends() + [one.tail[0]]
+  } else {
+    one.bends()
+  }
+
+  one.leads_out_of(other.rect)
+    or shares_first_turn(one, other.rect)
+    or is_in_line
+    or one.tail.any(mark => mark.is_turn() and other.tail.any(each => each.at == mark.at))
+    or bends.any(mark => other.tail.any(each => is_within(mark, each, 1, 1)))
+    or one.bends().any(mark => other.name.any(letter => is_within(mark, letter, 3, 2)))
+}
+
+fn spoils(one: Doodle, other: Doodle) -> Bool {
+  one.rect.outline().any(((at, _)) => other.rect.has(at))
+    or one.marks().any(mark => other.rect.has(mark.at))
+    or is_smudged(one, other)
+    or is_in_doubt(one, other)
+}
+
+// A tail that passes behind another has to show on both sides, between its ends and its turns.
+fn is_broken_by(under: Doodle, over: Doodle) -> Bool {
+  List.filled_by(under.tail.size, at => at).any(at => {
+    is_plain =
+      [at - 1, at + 1].all(next => under.tail.get(next) is some(mark) and not mark.is_turn())
+    not is_plain and over.tail.any(mark => mark.at == under.tail[at].at)
+  })
+}
+
+// Returns a second doodle whose tail crosses the first's or touches it, and is drawn over it.
+fn passer_by(edit rng: random.Rng, shape: Shape, first: Doodle) -> Doodle? {
+  drawn = doodler.doodle(edit rng, shape, "BO")
+  (from, to) = (pick(edit rng, drawn.tail).at, pick(edit rng, first.tail).at)
+  second = drawn.moved(Step {
+    dx: to.x - from.x + rng.between(-1, 1),
+    dy: to.y - from.y + rng.between(-1, 1),
+  })
+
+  if spoils(first, second) or spoils(second, first) or is_broken_by(first, second) {
+    none
+  } else {
+    second
+  }
+}
+
+test "a tail that reaches a name keeps it, whatever other tail crosses it or passes it" (
+  seed: u64,
+) {
+  var rng = random.new(seed)
+  shapes = (each(Shape.all), each(Shape.all))
+  for _ in 0..40 {
+    under = doodler.doodle(edit rng, shapes.0, "ANA")
+    over = passer_by(edit rng, shapes.1, under) else continue
+    var sheet =
+      Sheet.around((under.marks() + over.marks()).map(mark => mark.at) + over.rect.corners())
+    sheet.draw(under.name + over.name)
+    sheet.draw_balloon(under.rect, "Hi!")
+    sheet.draw_balloon(over.rect, "Go!")
+    alone = [(under, "Hi!"), (over, "Go!")].map(((drawn, text)) => {
+      var own = copy sheet
+      own.draw(drawn.tail)
+      balloon_in(sketch.read(own.text())[0], text)
+    })
+
+    // The other's name may be nearer than a tail's own.
+    if alone.map(balloon => balloon.speakers) != [["ANA"], ["BO"]] { continue }
+
+    sheet.draw(under.tail + over.tail)
+    page = sketch.read(sheet.text())[0]
+    expect_of(sheet, alone.all(balloon => page.balloons.has(balloon)) and page.warnings == [])
   }
 }
 

@@ -70,6 +70,23 @@ fn name_at(edit rng: random.Rng, tip: Mark, name: Str) -> List<Mark> {
 pub fn Doodle.marks(self) -> List<Mark> { @tail + @name }
 pub fn Doodle.is_trail(self) -> Bool { @tail[0].ink == 'o' }
 
+// Returns the strokes on both sides of each bend.
+pub fn Doodle.bends(self) -> List<Mark> {
+  List
+    .filled_by(@tail.size - 1, at => at)
+    .filter(at => @tail[at].way != @tail[at + 1].way and not @tail[at + 1].is_turn())
+    .flat_map(at => [@tail[at], @tail[at + 1]])
+}
+
+pub fn Doodle.moved(self, by: Step) -> Doodle {
+  [tail, name] = [@tail, @name].map(marks => marks.map(mark => Mark {
+    ..mark,
+    at: mark.at.plus(by),
+  })) else panic("there are two")
+
+  Doodle { rect: balloon_at(@rect.top_left().plus(by)), tail, name }
+}
+
 // True if the tail's strokes from `first` on have one that's drawn right up to a balloon, so that
 // it could lead out of it.
 pub fn Doodle.leads_out_of(self, rect: Rect, first: Int = 0) -> Bool {
