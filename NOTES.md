@@ -20,6 +20,8 @@ None.
 11. Every thought is marked as one in the column, and no speech or caption is.
 12. A balloon with a trail gets the panel and the speaker that a line in the trail's place would give it.
 13. A balloon gets its speaker only from a tail that's drawn from it, or from a balloon that it's joined to.
+14. A tail that reaches a name keeps it, whatever other tails cross it or pass it. Where a drawing has two
+    fair readings, README.md gives the limit.
 
 ## Other rules
 - A broken box stops the run before anything is printed, and only the first is reported.
@@ -44,8 +46,8 @@ None.
 - Box-drawing arrows and slants in a caption's outline get the same warning as `v` and `/`.
 - A tail that ends outside every panel, or a caption centered there, goes to the nearest panel, with
   a warning. A tip that's drawn on a border is in the panel that it's entering.
-- A tail that turns at a corner needs an arrowhead of its own, even if it points at the `v` in a word.
-- So does a level or upright line that stops at a `+`, since it may be a piece of a broken box. A slanting
+- A tail that turns at a corner needs an arrowhead of its own, even if it points at the `v` in a word. So
+  does a level or upright line that stops at a `+`, since it may be a piece of a broken box. A slanting
   one doesn't.
 - A tail doesn't point through a border. One with no name gets a warning, and if its balloon has no
   other speaker, it's shown as spoken by "?".
@@ -61,10 +63,12 @@ None.
 - A trail's first bubble may touch its balloon just at a corner. If the trail doesn't then point back at
   that balloon, and is part of another balloon's trail, it's only the other's. So is a line or a trail
   that starts behind a border, where another tail leads into it.
-- A trail may start behind a border, and pass behind a line at right angles, as a line may. Two of its
-  bubbles have to show. A line may pass behind one bubble.
+- A line or a trail may start behind a border or another tail. Two of a trail's bubbles have to show. A
+  line may pass behind one bubble.
+- To a tail, a slash between two letters is no line to pass behind, as in `AC/DC`.
 - A bubble doesn't count as a tail that meets a `+`, since it can't be a piece of a border.
 - A trail doesn't fork. It goes straight on if it can, and the other bubbles stay in the description.
+  From its first bubble, it takes the branch that goes straight for longest.
 - A balloon with a tail of its own is a thought or not by its own tails, whatever it's joined to.
 - A `(thought)` that's written in a speaker's name is only more of that name.
 - Panels' numbers are compared within a page, which may start at any number. Repeated and skipped ones get

@@ -60,23 +60,33 @@ examples/lighthouse.txt:12:34: warning: panel 1.6 is numbered 5, but the layout 
   cover borders and corners, but not another balloon. With no tail, it's a caption. A mark in its
   outline, as in `'--v--'`, is no tail, so a caption with `v`, `^`, `<`, `>`, `/` or `\` there gets a warning.
 - **A tail** is a line of `|`, `-`, `/` and `\` that leads out of a balloon, and may end in `v`, `^`, `<`
-  or `>`. It may pass over or behind borders and other tails. It may also turn at a `+`, `.` or `'`,
-  and then it needs the arrowhead. A balloon whose line leads to another shares that one's tail, if
-  the line is drawn right up to both. One that stops at a border is only the balloon's that it leaves.
-  A tail may start with a turn, but a balloon gets nothing from a turn that another's tail leads into.
+  or `>`. It may bend by 45 degrees, and pass over or behind borders. It may also turn at a `+`, `.` or
+  `'`, and then it needs the arrowhead. It may start with a turn, but a balloon gets nothing from a turn
+  that another's tail leads into. A balloon whose line leads to another shares that one's tail, if the
+  line is drawn right up to both. One that stops at a border is only the balloon's that it leaves.
   - **The limit:** a line or a trail that has a border at each end may be read from either. It's the
     balloon's that it leads from to a name. With a name at both ends or neither, each has it for a tail.
     A turn that's right between two balloons is both of theirs too, unless it's a `'`, which opens up,
-    or a `.`, which opens down, and one of them is on that side.
+    or a `.`, which opens down, and one of them is on that side. And any stroke that points right at a
+    balloon leads out of it, even one in the middle of another's tail.
 - **A trail** is a tail of two or more bubbles, each an `o`, one to a line. It starts on the line just
   above or below its balloon and leads away, and each bubble is in the last one's column or one to either
   side. It ends at its last bubble, and points the way of its last step. Where it goes straight it may
-  pass behind borders, but a bubble that's drawn on a border breaks that border.
+  pass behind borders and lines, but a bubble that's drawn on a border breaks that border.
   - An `o` in a panel is **loose** if it's no part of a trail, and has no writing within one space of it
     on its line. A single bubble is loose, and so are those after a gap. It's never a speaker. It stays
     in the description, and gets a warning.
   - **The limit:** capital `O`s, a sideways trail and any other `o` are only writing, and get no warning.
     So a bubble after a gap that's a space from its name, as in `o ANA`, may become part of the speaker.
+- **Where tails are close,** lines and trails may cross a line at any angle, over it or behind it. A
+  tail that would reach a name if it were drawn alone keeps that name. One that wouldn't may run into
+  another tail, and share its speaker.
+  - **The limit:** two tails that are in line and touch are one line. A tail that passes behind another
+    has to go straight on, and show again before it ends. A bend that touches another tail, or is as near
+    its name as a tip could be, may be taken for the other's, so bend a little further off.
+  - **The limit:** a line that joins two balloons looks like two tails that meet, if it bends or steps
+    aside near some writing. It's read that way, and the writing is taken for a name. But at a bend, it's
+    still one line if either balloon has another tail, unless each part points at a different name.
 - **A thought** is a balloon that has tails, its own or shared, which are all trails. The line or trail
   that joins it to another balloon doesn't count. With both kinds of tail, it's speech. The column
   heads it `ANA (thought):`, `ANA & BO (thought):` or `? (thought):`, and draws it like speech.

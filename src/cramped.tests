@@ -1,5 +1,6 @@
 // Whole sketches in which a tail is close to something else.
 import ./comic
+import ./mistakes { Mistake }
 
 // Returns the lines of each panel in the column, without their frames, for a sketch that has just
 // these warnings.
@@ -352,6 +353,54 @@ test "a tail that would reach no name shares the speaker of the one that it runs
     +------------------------+
     """
   expect read_out(drawn) == ["[1.1] / ANA: / Hi! / ANA: / Go!"]
+}
+
+test "a line that joins two balloons may cross a tail at a slant, over it or behind it" {
+  drawn = """
+    +--------------------------+
+    |        .-----.           |
+    |        | Hi! |--> BO     |
+    |        '-----'           |
+    | .-----.   \\              |
+    | | Go! |----{each("-", `\`)}------> ANA  |
+    | '-----'     \\            |
+    |           .-----.        |
+    |           | Oh! |        |
+    |           '-----'        |
+    +--------------------------+
+    """
+  expect read_out(drawn) == ["[1.1] / BO: / Hi! / ANA: / Go! / BO: / Oh!"]
+}
+
+test "a tail doesn't pass behind a kink of its own" {
+  drawn = """
+    +--------------------+
+    | .-----.            |
+    | | Hi! |--/-- ANA   |
+    | '-----'            |
+    |    \\               |
+    |     |              |
+    |      \\             |
+    |       BO           |
+    +--------------------+
+    """
+  expect read_out(drawn) == ["[1.1] / ANA & BO: / Hi!"]
+}
+
+test "a broken box is still reported where a tail crosses it or points at its corner" {
+  drawn = """
+    +--------------------+
+    | .-----.            |
+    | | Hi! |            |
+    | '-----'            |
+    |{each(`    \ BO`, `        \`).pad_end(20)}|
+    |     +-------+      |
+    |     |   \\   |      |
+    |     |    BO        |
+    |     +-------+      |
+    +--------------------+
+    """
+  expect comic.recut(drawn, 36) fails Mistake { fault: :broken_line, .. }
 }
 
 test "two tails that pass side by side keep their own speakers" {

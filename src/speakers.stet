@@ -97,10 +97,8 @@ pub fn name(grid: Grid, frames: [Rect], tail: Tail) -> Name? {
 }
 
 // A rough test for a name, which works before the tails are marked, since no stroke passes it.
-pub fn is_in_reach(grid: Grid, frames: [Rect], tail: Tail) -> Bool {
-  reach(tail.tip().way).map(offset => tail.tip().at.plus(offset)).any(at => {
-    grid.role(at) is :free
-      and grid.ink(at) is :writing
-      and panel_at(frames, at) == panel_at(frames, tail.end(frames))
-  })
+pub fn is_in_reach(grid: Grid, tail: Tail) -> Bool {
+  reach(tail.tip().way)
+    .map(offset => tail.tip().at.plus(offset))
+    .any(at => grid.role(at) is :free and grid.ink(at) is :writing)
 }

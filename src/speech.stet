@@ -1,7 +1,7 @@
 // Joins each balloon to its tails and its speakers.
 import ./balloons { Outline }
 import ./geometry { Point, Rect }
-import ./grid { Grid, Role }
+import ./grid { Grid }
 import ./lettering
 import ./page { Balloon }
 import ./speakers
@@ -19,12 +19,6 @@ fn is_writing(grid: Grid, line: Tail) -> Bool {
     or (grid.text(first, 1) == "v" and lettering.touches_slash(grid, first))
 }
 
-fn mark_lines(edit grid: Grid, lines: [Tail], role: Role) {
-  for line in lines {
-    for stroke in line.strokes { grid.mark(stroke.at, role) }
-  }
-}
-
 // Marks and returns the lines that aren't writing. A tail is no part of a word beside another
 // line, so marking it may show that one to be a tail too.
 fn keep_tails(edit grid: Grid, found: [List<Tail>]) -> List<List<Tail>> {
@@ -33,21 +27,20 @@ fn keep_tails(edit grid: Grid, found: [List<Tail>]) -> List<List<Tail>> {
     sure = unsure.filter(line => not is_writing(grid, line))
     if sure.is_empty() { break }
     unsure.retain(line => is_writing(grid, line))
-    mark_lines(edit grid, sure, :tail)
+    tails.mark(edit grid, sure, :tail)
   }
 
   found.map(lines => lines.filter(line => not is_writing(grid, line)))
 }
 
-// The trails are marked for a while, so that lines can pass behind them.
+// The tails are marked for a while. Trails come first, so that lines can pass behind them.
 fn lines_and_trails(edit grid: Grid, frames: [Rect], outlines: [Outline]) -> List<List<Tail>> {
   rects = outlines.map(outline => outline.rect)
-  trails = tangles.without_echoes(grid, frames, tails.trails_of(grid, frames, rects))
-  bubbles = trails.flatten()
-  mark_lines(edit grid, bubbles, :tail)
-  found = List.filled_by(rects.size, at => tails.of(grid, frames, rects[at], trails[at]))
-  mark_lines(edit grid, bubbles, :free)
-  tangles.without_echoes(grid, frames, found)
+  trails = tangles.follow(edit grid, frames, tails.trails_of(grid, frames, rects))
+  starts = List.filled_by(rects.size, at => tails.of(grid, frames, rects[at], trails[at]))
+  found = tangles.follow(edit grid, frames, starts)
+  tails.mark(edit grid, found.flatten(), :free)
+  found.map(own => own.filter(tail => not tail.may_be_border(grid)))
 }
 
 // Returns the o's in trails that have turned out to be writing, now that the tails are marked.
@@ -71,7 +64,7 @@ pub fn find_tails(edit grid: Grid, frames: [Rect], outlines: [Outline]) -> List<
       tips.filter(at => lettering.is_v_in_word(grid, at)) + false_bubbles(grid, found.flatten())
     if letters.is_empty() { return drawn }
 
-    mark_lines(edit grid, drawn.flatten(), :free)
+    tails.mark(edit grid, drawn.flatten(), :free)
     for at in letters { grid.read_as_letter(at) }
   }
 }

@@ -2,7 +2,7 @@
 part trails
 
 import ./geometry { Point, Rect, Step, compass, directions, east, south, west }
-import ./grid { Grid }
+import ./grid { Grid, Role }
 import ./lettering
 import ./page { panel_at }
 
@@ -14,10 +14,20 @@ pub data Stroke { at: Point, way: Step }
 pub type Tail {
   pub readonly exit: Stroke,
   pub readonly strokes: List<Stroke>,
-  pub readonly is_trail: Bool = false,
+  pub readonly is_trail: Bool,
+  cells: Set<Point>,  // where the strokes are
 } where not strokes.is_empty()
 
+fn Tail.new(exit: Stroke, first: Stroke, is_trail: Bool) -> Tail {
+  Tail { exit, strokes: [first], is_trail, cells: Set.of([first.at]) }
+}
+
 pub fn Tail.tip(self) -> Stroke { @strokes[@strokes.size - 1] }
+pub fn Tail.has(self, at: Point) -> Bool { @cells.has(at) }
+
+pub fn Tail.is_at_balloon(self, grid: Grid) -> Bool {
+  grid.role(@tip().at.plus(@tip().way)) is :balloon
+}
 
 fn is_writing(grid: Grid, at: Point) -> Bool {
   grid.role(at) is :free and grid.ink(at) is :writing | :bubble
@@ -27,7 +37,9 @@ fn is_writing(grid: Grid, at: Point) -> Bool {
 fn is_drawn(grid: Grid, at: Point) -> Bool {
   letters_beside = [west, east].count(side => is_writing(grid, at.plus(side)))
   too_many = if grid.ink(at) == :arrow(south) { 1 } else { 2 }
-  grid.role(at) is :free and letters_beside < too_many and not lettering.is_hyphen_in_word(grid, at)
+  grid.role(at) is :free | :tail
+    and letters_beside < too_many
+    and not lettering.is_hyphen_in_word(grid, at)
 }
 
 // Returns the stroke at a point, if a tail that's going `way` could carry on there. It may bend by
@@ -52,46 +64,78 @@ pub fn is_in_gutter(grid: Grid, frames: [Rect], at: Point) -> Bool {
     and panel_at(frames, at) is none
 }
 
+fn is_elbow(grid: Grid, at: Point) -> Bool {
+  grid.role(at) is :free | :tail and grid.ink(at) is :corner | :top_round | :bottom_round
+}
+
+fn has_line_toward(grid: Grid, at: Point, side: Step) -> Bool {
+  next = at.plus(side)
+  is_drawn(grid, next) and (grid.ink(next).runs(side) or grid.ink(next) == :arrow(side))
+}
+
+// True if a tail that's going `way` could pass behind what's drawn here. If it `may_bend` onto that
+// instead, it has to be plainly a part of another.
+fn is_across(grid: Grid, at: Point, way: Step, may_bend: Bool) -> Bool {
+  ink = grid.ink(at)
+  if ink.runs(way) { return false }
+  if grid.role(at) is :border { return true }
+  if not is_drawn(grid, at) { return false }
+
+  is_tail = grid.role(at) is :tail
+  match ink {
+    :line(along) if is_tail or along.dot(way) == 0 => true
+    :line(along) => match [along, along.reversed()].count(side => has_line_toward(grid, at, side)) {
+      0 => not may_bend and not lettering.is_slash_among_words(grid, at)
+      1 => not may_bend
+      else => true
+    }
+    :arrow(toward) => toward != way and (is_tail or has_line_toward(grid, at, toward.reversed()))
+    :bubble => is_tail
+
+    // A level or upright line takes any turn that it meets.
+    else => is_elbow(grid, at)
+      and not compass.has(way)
+      and (is_tail or compass.count(side => has_line_toward(grid, at, side)) >= 2)
+  }
+}
+
 // A tail that goes straight on may pass behind borders and other tails, and needn't be drawn in the
 // gutters. Returns where it has to show next.
-fn next_in_sight(grid: Grid, frames: [Rect], from: Point, way: Step) -> Point {
-  var at = from.plus(way), is_behind = false, has_passed_bubble = false
+fn next_in_sight(
+  grid: Grid,
+  frames: [Rect],
+  from: Point,
+  way: Step,
+  may_bend: Bool = false,
+  is_trail: Bool = false,
+) -> Point {
+  var at = from.plus(way), is_behind = false, stops_at_bubble = is_trail
   loop {
-    ink = grid.ink(at)
-    is_crossed = match grid.role(at) {
-      :border => not ink.runs(way)
-      :free => ink is :line(along) and along.dot(way) == 0 and is_drawn(grid, at)
-      // Only trails are marked so far. A line that met a second bubble would be running along one.
-      :tail => not replace(edit has_passed_bubble, true)
-      else => false
-    }
+    // A line that met a second bubble would be running along a trail.
+    if grid.ink(at) is :bubble and replace(edit stops_at_bubble, true) { return at }
 
-    is_gutter = is_behind and ink is :blank and is_in_gutter(grid, frames, at)
-    if not is_crossed and not is_gutter { return at }
+    is_gutter = is_behind and grid.ink(at) is :blank and is_in_gutter(grid, frames, at)
+    if not is_gutter and not is_across(grid, at, way, may_bend) { return at }
     is_behind = true
     at = at.plus(way)
   }
 }
 
-// Returns the stroke that a tail from `from` goes on with at `at`, where it next shows. It can't
-// bend while it's out of sight.
-fn stroke_in_sight(grid: Grid, from: Point, at: Point, way: Step) -> Stroke? {
-  stroke = try stroke_at(grid, at, way)
-  if at != from.plus(way) and stroke.way != way { none } else { stroke }
-}
-
-fn is_elbow(grid: Grid, at: Point) -> Bool {
-  grid.role(at) is :free and grid.ink(at) is :corner | :top_round | :bottom_round
-}
-
-// Returns what's straight ahead of a tail. It turns a right angle at a + or a round corner.
-fn straight_on(grid: Grid, frames: [Rect], from: Point, way: Step) -> Stroke? {
-  at = next_in_sight(grid, frames, from, way)
-  if not is_elbow(grid, at) { return stroke_in_sight(grid, from, at, way) }
+// Returns the stroke that a line goes on to without bending. It turns a right angle at a + or a
+// round corner.
+fn straight_on(
+  grid: Grid,
+  frames: [Rect],
+  from: Point,
+  way: Step,
+  may_bend: Bool = false,
+) -> Stroke? {
+  at = next_in_sight(grid, frames, from, way, may_bend)
+  if stroke_at(grid, at, way)?.way == way { return Stroke { at, way } }
+  if not is_elbow(grid, at) { return none }
 
   turn = try compass.first_where(each => {
-    each.dot(way) == 0
-      and stroke_in_sight(grid, at, next_in_sight(grid, frames, at, each), each)?.way == each
+    each.dot(way) == 0 and stroke_at(grid, next_in_sight(grid, frames, at, each), each)?.way == each
   })
 
   Stroke { at, way: turn }
@@ -105,56 +149,98 @@ fn joins_v_to_word(grid: Grid, at: Point, ahead: Point) -> Bool {
     and lettering.has_word_toward(grid, at, if at.x < ahead.x { west } else { east })
 }
 
-fn bend(grid: Grid, from: Stroke) -> Stroke? {
-  for side in directions {
-    if side.dot(from.way) <= 0 { continue }
-    next = stroke_at(grid, from.at.plus(side), from.way) else continue
-    if joins_v_to_word(grid, next.at, from.at.plus(from.way)) { continue }
-    if next.way.dot(side) > 0 { return next }
+fn bends(grid: Grid, from: Stroke) -> List<Stroke> {
+  sides = directions.filter(side => side.dot(from.way) > 0).sorted_by(side => side != from.way)
+  sides.filter_map(side => {
+    next = try stroke_at(grid, from.at.plus(side), from.way)
+    if joins_v_to_word(grid, next.at, from.at.plus(from.way)) { return none }
+
+    if next.way.dot(side) > 0 { next } else { none }
+  })
+}
+
+// True if another line or trail runs on through a stroke that this tail could bend onto.
+pub fn Tail.would_run_into(self, grid: Grid, frames: [Rect], next: Stroke) -> Bool {
+  if @is_trail { return is_between_bubbles(grid, next) }
+
+  straight_on(grid, frames, next.at, next.way.reversed()) is some(behind) and not @has(behind.at)
+}
+
+// Returns the stroke that a tail goes on to without bending.
+pub fn Tail.ahead(self, grid: Grid, frames: [Rect], may_bend: Bool = true) -> Stroke? {
+  tip = @tip()
+  if @is_trail { return bubble_ahead(grid, frames, tip.at, tip.way) }
+  if grid.ink(tip.at) is :arrow(_) { return none }
+
+  straight_on(grid, frames, tip.at, tip.way, may_bend and not is_elbow(grid, tip.at))
+}
+
+// Returns the strokes that a tail could go on to, the straightest first.
+pub fn Tail.choices(self, grid: Grid, frames: [Rect]) -> List<Stroke> {
+  tip = @tip()
+  if grid.ink(tip.at) is :arrow(_) { return [] }
+
+  var found = if @is_trail { bubbles_beside(grid, tip) } else { bends(grid, tip) }
+  if @ahead(grid, frames) is some(next) and not found.has(next) { found.insert(0, next) }
+  if @ahead(grid, frames, may_bend: false) is some(next) { found.push_unique(next) }
+  found.filter(stroke => not @has(stroke.at))
+}
+
+// Adds a stroke, and those that go on from it as far as the next bend.
+pub fn Tail.go_on(edit self, grid: Grid, frames: [Rect], stroke: Stroke) {
+  @strokes.push(stroke)
+  @cells.add(stroke.at)
+  @go_straight(grid, frames)
+}
+
+fn Tail.go_straight(edit self, grid: Grid, frames: [Rect]) {
+  while @ahead(grid, frames) is some(next) and not @has(next.at) {
+    @strokes.push(next)
+    @cells.add(next.at)
   }
-
-  none
 }
 
-fn follow(grid: Grid, frames: [Rect], exit: Stroke, first: Stroke) -> Tail? {
-  var strokes: List<Stroke> = [first], last = first, seen = Set.of([first.at])
-  while grid.ink(last.at) is not :arrow(_) {
-    next = straight_on(grid, frames, last.at, last.way) else bend(grid, last) else break
-    if seen.has(next.at) { break }
-    seen.add(next.at)
-    strokes.push(next)
-    last = next
+// Goes on through every bend, whoever's strokes they are, unless it comes to one of `stops`.
+pub fn Tail.run_on(edit self, grid: Grid, frames: [Rect], stops: Set<Stroke>) {
+  while not stops.has(@tip()) and @choices(grid, frames).first() is some(next) {
+    @go_on(grid, frames, next)
   }
-
-  // Without an arrowhead, a line that turns or stops at a corner may be part of a broken box. But
-  // no box has a side that slants.
-  ahead = last.at.plus(last.way)
-  has_corner = strokes.any(stroke => is_elbow(grid, stroke.at))
-    or (compass.has(last.way) and grid.ink(ahead) is :corner and grid.role(ahead) is not :balloon)
-  if has_corner and grid.ink(last.at) is not :arrow(_) { none } else { Tail { exit, strokes } }
 }
 
-fn first_stroke(grid: Grid, frames: [Rect], from: Point, way: Step) -> Stroke? {
-  stroke = try straight_on(grid, frames, from, way)
-  if stroke.way == way or is_elbow(grid, stroke.at) { stroke } else { none }
+// Without an arrowhead, a line that turns or stops at a corner may be part of a broken box. But no
+// box has a side that slants.
+pub fn Tail.may_be_border(self, grid: Grid) -> Bool {
+  tip = @tip()
+  if @is_trail or grid.ink(tip.at) is :arrow(_) { return false }
+
+  ahead = tip.at.plus(tip.way)
+  @strokes.any(stroke => is_elbow(grid, stroke.at))
+    or (compass.has(tip.way) and grid.ink(ahead) is :corner and grid.role(ahead) is not :balloon)
 }
 
-// Returns the lines that lead out of a balloon, with its trails among them, clockwise from its top
-// left corner. The frames and every balloon's trails have to be marked on the grid.
-pub fn of(grid: Grid, frames: [Rect], balloon: Rect, trails: [Tail] = []) -> List<Tail> {
+// Returns the lines that lead out of a balloon as far as their first bends, with its trails among
+// them, clockwise from its top left corner. The frames and every balloon's trails have to be marked
+// on the grid.
+pub fn of(grid: Grid, frames: [Rect], balloon: Rect, trails: [Tail]) -> List<Tail> {
   var tails = List<Tail>()
   for (from, _) in balloon.outline() {
     for way in directions {
       exit = Stroke { at: from, way }
       if trails.first_where(each => each.exit == exit) is some(trail) { tails.push(trail) }
 
-      first = first_stroke(grid, frames, from, way) else continue
-      if tails.any(tail => tail.strokes.has(first)) { continue }
-      if follow(grid, frames, exit, first) is some(tail) { tails.push(tail) }
+      var line = Tail(exit, straight_on(grid, frames, from, way) else continue, is_trail: false)
+      line.go_straight(grid, frames)
+      tails.push(line)
     }
   }
 
   tails
+}
+
+pub fn mark(edit grid: Grid, tails: [Tail], role: Role) {
+  for tail in tails {
+    for stroke in tail.strokes { grid.mark(stroke.at, role) }
+  }
 }
 
 // Returns the point that decides which panel the tail ends in. A tip that's drawn on a border is

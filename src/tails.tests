@@ -1,12 +1,15 @@
 import ./balloons
 import ./frames
+import ./speech
 
 // Gives the column and the line where each tail of the first balloon ends.
 fn ends_in(lines: [Str]) -> List<(Int, Int)> {
   var grid = Grid(lines)
   outlines = balloons.find(edit grid)
   rects = frames.find(edit grid)
-  of(grid, rects, outlines[0].rect).map(tail => (tail.end(rects).x, tail.end(rects).y)).sorted()
+  speech.find_tails(edit grid, rects, outlines)[0]
+    .map(tail => (tail.end(rects).x, tail.end(rects).y))
+    .sorted()
 }
 
 test "tails leave from any side, and bend" {

@@ -1,58 +1,123 @@
-// Decides whose strokes are whose, where tails are close to each other or to another balloon.
-import ./geometry { Point, Rect, north, south }
+// Follows all of a page's tails together, so that each keeps its own strokes where they're close.
+//
+// A tail that goes straight on is sure of its way, but at a bend it could take another's stroke. So
+// the tails first share out the strokes among them, and only then may one run into another.
+part echoes
+
+import ./geometry { Point, Rect, Step, north, south }
 import ./grid { Grid }
 import ./speakers
 import ./tails { Stroke, Tail }
 
-// The ways that a tail may start, from the plainest. One that veers touches its balloon, but
-// doesn't point back at it. A backward one starts with a round turn that opens the other way.
-type Start = direct | veering | backward | hidden
+// No two tails have the same key, and a tail keeps its own as it's followed.
+data Key { exit: Stroke, is_trail: Bool }
 
-fn start_of(grid: Grid, tail: Tail) -> Start {
-  (exit, first) = (tail.exit, tail.strokes[0])
-  if first.at != exit.at.plus(exit.way) { return :hidden }
+fn key(tail: Tail) -> Key { Key { exit: tail.exit, is_trail: tail.is_trail } }
 
-  leaving = if tail.is_trail { tail.strokes[1] } else { first }
-  match grid.ink(first.at) {
-    :top_round if exit.way == south => :backward
-    :bottom_round if exit.way == north => :backward
-    else => if leaving.way == exit.way { :direct } else { :veering }
-  }
-}
-
-// A bubble has the way of the step that led to it, so two trails only have to agree on up or down.
-fn leads_into(other: Tail, tail: Tail) -> Bool {
-  first = tail.strokes[0]
-  other.strokes[1..].any(stroke => {
-    stroke == first or (tail.is_trail and stroke.at == first.at and stroke.way.dy == first.way.dy)
-  })
-}
-
-// Of two tails that have the same strokes, the one with the plainer start covers the other, or else
-// the one with a name does.
-fn covers(grid: Grid, frames: [Rect], other: Tail, tail: Tail) -> Bool {
-  cells = Set.of(other.strokes.map(stroke => stroke.at))
-  tail.strokes.all(stroke => cells.has(stroke.at))
-    and strength(grid, frames, other) > strength(grid, frames, tail)
-}
-
-fn strength(grid: Grid, frames: [Rect], tail: Tail) -> (Int, Int, Bool) {
-  (tail.strokes.size, -Int(start_of(grid, tail)), speakers.is_in_reach(grid, frames, tail))
-}
-
-// An echo is a part of another tail, which seems to lead out of a balloon that it isn't drawn from.
-// Returns each balloon's other tails.
-pub fn without_echoes(grid: Grid, frames: [Rect], found: [List<Tail>]) -> List<List<Tail>> {
-  all = found.flatten()
+fn tails_by_cell(found: [Tail]) -> Map<Point, List<Int>> {
   var passing = Map<Point, List<Int>>()
-  for at, tail in all {
+  for at, tail in found {
     for stroke in tail.strokes { passing.get_or_insert(stroke.at, []).push(at) }
   }
 
-  found.map(tails => tails.filter(tail => {
-    start_of(grid, tail) is :direct
-      or not passing[tail.strokes[0].at].any(
-        other => leads_into(all[other], tail) or covers(grid, frames, all[other], tail)
-      )
-  }))
+  passing
+}
+
+// A tail's bid for a stroke that no other has. Its rank says, in this order, whether it:
+// - might pass behind that stroke instead, if it waits for another tail to take it
+// - could stop where it is, having reached a name or a balloon
+// - has to bend
+// - has other choices.
+// The lowest rank goes first, so that no tail takes a stroke which another needs more.
+data Bid { stroke: Stroke, rank: (Bool, Bool, Bool, Int) }
+
+// `doubtful` has the first strokes of tails that may be echoes. Another may still lead into those.
+fn bid_of(grid: Grid, frames: [Rect], tail: Tail, doubtful: Map<Point, Step>) -> Bid? {
+  ahead = tail.ahead(grid, frames, may_bend: false)
+  free = tail.choices(grid, frames).filter(next => {
+    is_open = doubtful.get(next.at) is some(way) and way.dot(next.way) >= 0
+    (grid.role(next.at) is :free or is_open)
+      and (next == ahead or not tail.would_run_into(grid, frames, next))
+  })
+
+  stroke = try free.first()
+  might_pass = tail.ahead(grid, frames) != ahead
+  could_stop = speakers.is_in_reach(grid, tail) or tail.is_at_balloon(grid)
+  Bid { stroke, rank: (might_pass, could_stop, stroke != ahead, free.size) }
+}
+
+// Takes each tail through its own bends, and marks it. Two that bid alike for a stroke both get it.
+fn share_out(edit grid: Grid, frames: [Rect], edit found: List<Tail>) {
+  tails.mark(edit grid, found, :tail)
+  firsts = found.filter(tail => start_of(grid, tail) is not :direct).map(tail => tail.strokes[0])
+  doubtful = Map.of(firsts, first => (first.at, first.way))
+  var bidders = List.filled_by(found.size, at => at)
+  loop {
+    bids = bidders.filter_map(at => (at, try bid_of(grid, frames, found[at], doubtful)))
+    best = bids.map(((_, bid)) => bid.rank).min() else return
+    for (at, bid) in bids {
+      if bid.rank != best { continue }
+      marked = found[at].strokes.size
+      found[at].go_on(grid, frames, bid.stroke)
+      for stroke in found[at].strokes[marked..] { grid.mark(stroke.at, :tail) }
+    }
+
+    bidders = bids.map(((at, _)) => at)
+  }
+}
+
+// True if a tail meets another end to end, at a bend that leads on to `next`.
+fn meets(tail: Tail, other: Tail, next: Stroke) -> Bool {
+  next.way != tail.tip().way
+    and (other.tip().at == next.at or other.has(tail.tip().at))
+    and other.strokes.any(stroke => stroke.at == next.at and stroke.way.dot(next.way) < 0)
+}
+
+// Returns the tips at which tails stop, though they could go on along others. Such a tail has
+// reached a name or a balloon. `has_more` says which tails aren't their balloon's only one.
+fn find_stops(grid: Grid, frames: [Rect], found: [Tail], has_more: [Bool]) -> Set<Stroke> {
+  passing = tails_by_cell(found)
+  var stops = Set<Stroke>()
+  for at, tail in found {
+    choices = tail.choices(grid, frames)
+    if choices.is_empty() { continue }
+    if tail.is_at_balloon(grid) { stops.add(tail.tip()) }
+    name = speakers.name(grid, frames, tail) else continue
+
+    // A word may only be near a bend in one long line. The signs are that the other end has no name
+    // of its own, and that either end may be an echo, or has a tail for the two balloons to share.
+    is_one_line = choices.any(
+      next => passing.get(next.at) is some(others) and others.any(other => {
+        meets(tail, found[other], next)
+          and [at, other].any(each => has_more[each] or start_of(grid, found[each]) is not :direct)
+          and (speakers.name(grid, frames, found[other])?.text else name.text) == name.text
+      })
+    )
+    if not is_one_line { stops.add(tail.tip()) }
+  }
+
+  stops
+}
+
+// Follows each balloon's tails on from their `starts` to their ends, and marks them. Echoes are
+// left out, and the rest are then followed again, since an echo may have been in the way.
+pub fn follow(edit grid: Grid, frames: [Rect], take starts: List<List<Tail>>) -> List<List<Tail>> {
+  loop {
+    var found = starts.flatten()
+    share_out(edit grid, frames, edit found)
+
+    // Some echoes no longer show once they've run into other tails, and some only show then.
+    var echoes = find_echoes(grid, found)
+    stops = find_stops(grid, frames, found, starts.flat_map(own => own.map(_ => own.size > 1)))
+    for edit tail in found { tail.run_on(grid, frames, stops) }
+    echoes.add_all(find_echoes(grid, found))
+    if echoes.is_empty() {
+      tails.mark(edit grid, found, :tail)
+      by_key = Map.of(found, tail => (key(tail), tail))
+      return starts.map(own => own.map(start => by_key[key(start)]))
+    }
+
+    tails.mark(edit grid, found, :free)
+    for edit own in starts { own.retain(start => not echoes.has(key(start))) }
+  }
 }

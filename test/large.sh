@@ -78,3 +78,26 @@ awk 'BEGIN {
 timeout 30 "$PROGRAM" scroll > out 2> err
 [ "$(grep -c '^| \[' out)" = 3000 ]
 [ "$(grep -c '^| | \[' out)" = 3000 ]
+
+# One tail winds down 20,000 lines, and bends on each.
+awk 'BEGIN {
+  split("  |     ,   \\    ,   |    ,  /     ", part, ",")
+  print "+--------+\n| .----. |\n| | Hi | |\n| `----` |"
+  for (line = 0; line < 20000; line++) print "|" part[line % 4 + 1] "|"
+  print "|ANA     |\n+--------+"
+}' > winding
+timeout 30 "$PROGRAM" winding > out 2> err
+[ ! -s err ]
+grep -q '^| ANA:' out
+
+# In each of these 2,500 panels, a slanting tail ends beside an arrow, and another crosses it.
+awk 'BEGIN {
+  split("+------------------+ ,|       .-.  .-.   | ,|       |a|  |b|   | ,|       `-`  `-`   | ,| .-.     \\ A \\    | ,| |c|----------->C | ,| `-`           \\B | ,+------------------+ ", part, ",")
+  for (line = 0; line < 400; line++) {
+    for (column = 0; column < 50; column++) printf "%s", part[line % 8 + 1]
+    print ""
+  }
+}' > tangles
+"$PROGRAM" tangles > out 2> err
+for name in A B C; do [ "$(grep -c "^| $name:" out)" = 2500 ]; done
+[ ! -s err ]

@@ -1,0 +1,48 @@
+// Finds echoes. An echo is a part of one tail, which seems to lead out of a balloon that it isn't
+// drawn from.
+part of tangles
+
+// The ways that a tail may start, from the plainest. One that veers touches its balloon, but
+// doesn't point back at it. A backward one starts with a round turn that opens the other way.
+type Start = direct | veering | backward | hidden
+
+fn start_of(grid: Grid, tail: Tail) -> Start {
+  (exit, first) = (tail.exit, tail.strokes[0])
+  if first.at != exit.at.plus(exit.way) { return :hidden }
+
+  leaving = if tail.is_trail { tail.strokes[1] } else { first }
+  match grid.ink(first.at) {
+    :top_round if exit.way == south => :backward
+    :bottom_round if exit.way == north => :backward
+    else => if leaving.way == exit.way { :direct } else { :veering }
+  }
+}
+
+// A bubble has the way of the step that led to it, so two trails only have to agree on up or down.
+fn leads_into(other: Tail, tail: Tail) -> Bool {
+  first = tail.strokes[0]
+  other.strokes[1..].any(stroke => {
+    stroke == first or (tail.is_trail and stroke.at == first.at and stroke.way.dy == first.way.dy)
+  })
+}
+
+// Of two tails that have the same strokes, the one with the plainer start covers the other, or else
+// the one with a name does.
+fn covers(grid: Grid, other: Tail, tail: Tail) -> Bool {
+  tail.strokes.all(stroke => other.has(stroke.at)) and strength(grid, other) > strength(grid, tail)
+}
+
+fn strength(grid: Grid, tail: Tail) -> (Int, Int, Bool) {
+  (tail.strokes.size, -Int(start_of(grid, tail)), speakers.is_in_reach(grid, tail))
+}
+
+fn find_echoes(grid: Grid, found: [Tail]) -> Set<Key> {
+  passing = tails_by_cell(found)
+  echoes = found.filter(tail => {
+    start_of(grid, tail) is not :direct and passing[tail.strokes[0].at].any(other => {
+      leads_into(found[other], tail) or covers(grid, found[other], tail)
+    })
+  })
+
+  Set.of(echoes.map(tail => key(tail)))
+}
