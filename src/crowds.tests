@@ -147,16 +147,13 @@ fn is_within(one: Mark, other: Mark, columns: Int, lines: Int = 0) -> Bool {
 // True if the two would run together as writing: a name with another name, or a letter or a bubble
 // with a mark that could be a letter too.
 fn is_smudged(one: Doodle, other: Doodle) -> Bool {
-  bubbles = one.tail.filter(mark => mark.ink == 'o')
-  letter_like = other.tail.filter(mark => mark.ink is 'o' | 'v' | '/')
-  one.name.any(
-    letter => (other.name + other.tail.filter(mark => mark.ink == 'v')).any(
-      each => is_within(letter, each, 2)
-    )
-  )
+  letters = one.name + one.tail.filter(mark => mark.ink == 'o')
+  words = other.name + other.tail.filter(mark => mark.ink == 'v')
+  like_letters = other.tail.filter(mark => mark.ink is 'o' | 'v' | '/')
+  one.name.any(letter => words.any(each => is_within(letter, each, 2)))
     or one.name.any(letter => other.tail.any(mark => mark.at == letter.at))
-    or (one.name + bubbles).any(
-      letter => letter_like.any(mark => is_within(letter, mark, 1) and mark.at != letter.at)
+    or letters.any(
+      each => like_letters.any(mark => is_within(each, mark, 1) and mark.at != each.at)
     )
 }
 

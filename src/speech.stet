@@ -51,7 +51,7 @@ fn false_bubbles(grid: Grid, found: [Tail]) -> List<Point> {
     .filter(at => grid.role(at) is :free or not lettering.stands_alone(grid, at))
 }
 
-// Returns each balloon's tails. None is marked until all are found, since two may run together.
+// Marks and returns each balloon's tails.
 pub fn find_tails(edit grid: Grid, frames: [Rect], outlines: [Outline]) -> List<List<Tail>> {
   loop {
     found = lines_and_trails(edit grid, frames, outlines)

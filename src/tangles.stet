@@ -86,13 +86,15 @@ fn find_stops(grid: Grid, frames: [Rect], found: [Tail], has_more: [Bool]) -> Se
 
     // A word may only be near a bend in one long line. The signs are that the other end has no name
     // of its own, and that either end may be an echo, or has a tail for the two balloons to share.
-    is_one_line = choices.any(
-      next => passing.get(next.at) is some(others) and others.any(other => {
-        meets(tail, found[other], next)
-          and [at, other].any(each => has_more[each] or start_of(grid, found[each]) is not :direct)
-          and (speakers.name(grid, frames, found[other])?.text else name.text) == name.text
-      })
-    )
+    met = choices.flat_map(next => {
+      (passing.get(next.at) else []).filter(other => meets(tail, found[other], next))
+    })
+
+    is_one_line = met.any(other => {
+      [at, other].any(each => has_more[each] or start_of(grid, found[each]) is not :direct)
+        and not (speakers.name(grid, frames, found[other]) is some(its) and its.text != name.text)
+    })
+
     if not is_one_line { stops.add(tail.tip()) }
   }
 

@@ -30,7 +30,12 @@ fn bubble_ahead(grid: Grid, frames: [Rect], from: Point, way: Step) -> Stroke? {
   if is_bubble(grid, at) { Stroke { at, way } } else { none }
 }
 
-fn Tail.first_gap(self) -> Int { (@strokes[1].at.y - @strokes[0].at.y).abs() }
+// Of the trails that could begin at one bubble, only the one that ranks lowest counts. Its second
+// bubble is the nearest, and then it goes straight for longest.
+fn Tail.rank(self) -> (Int, Bool, Int) {
+  (first, second) = (@strokes[0], @strokes[1])
+  ((second.at.y - first.at.y).abs(), second.way != first.way, -@strokes.size)
+}
 
 // The column or the diagonal that goes this way through a point.
 data Track { slant: Int, x_on_first_line: Int }
@@ -40,8 +45,6 @@ fn Track.new(at: Point, way: Step) -> Track {
   Track { slant, x_on_first_line: at.x - slant * at.y }
 }
 
-// Of the trails that could begin at one bubble, only one counts. Its second bubble is the nearest,
-// and then it goes straight for longest.
 fn trails_from(grid: Grid, frames: [Rect], tracks: Set<Track>, balloon: Rect) -> List<Tail> {
   var found = List<Tail>()
   for (y, dy) in [(balloon.top, -1), (balloon.bottom, 1)] {
@@ -64,11 +67,7 @@ fn trails_from(grid: Grid, frames: [Rect], tracks: Set<Track>, balloon: Rect) ->
 
   found
     .group_by(trail => trail.strokes[0].at)
-    .filter_map(
-      (_, rivals) => rivals.min_by(
-        trail => (trail.first_gap(), trail.strokes[1].way != trail.exit.way, -trail.strokes.size)
-      )
-    )
+    .filter_map((_, rivals) => rivals.min_by(trail => trail.rank()))
 }
 
 // Returns each balloon's trails, each as far as its first bend after its second bubble. The frames
