@@ -62,9 +62,11 @@ None.
   One with no tail of its own has those of all the balloons that it's joined to, the nearest first.
 - A trail's first bubble may touch its balloon just at a corner. If the trail doesn't then point back at
   that balloon, and is part of another balloon's trail, it's only the other's. So is a line or a trail
-  that starts behind a border, where another tail leads into it.
+  that starts behind a border or a tail, where another tail leads into it.
 - A line or a trail may start behind a border or another tail. Two of a trail's bubbles have to show. A
   line may pass behind one bubble.
+- Two tails that meet end to end at a bend are also one line if either starts behind something or with a
+  turn, unless each points at a different name.
 - To a tail, a slash between two letters is no line to pass behind, as in `AC/DC`.
 - A bubble doesn't count as a tail that meets a `+`, since it can't be a piece of a border.
 - A trail doesn't fork. It goes straight on if it can, and the other bubbles stay in the description.

@@ -82,8 +82,9 @@ examples/lighthouse.txt:12:34: warning: panel 1.6 is numbered 5, but the layout 
   tail that would reach a name if it were drawn alone keeps that name. One that wouldn't may run into
   another tail, and share its speaker.
   - **The limit:** two tails that are in line and touch are one line. A tail that passes behind another
-    has to go straight on, and show again before it ends. A bend that touches another tail, or is as near
-    its name as a tip could be, may be taken for the other's, so bend a little further off.
+    has to go straight on, and show again before it ends, and between two turns. A tail may go wrong if
+    it bends where it touches another, or close to that one's name, so bend it a little further off.
+    The same goes for a trail whose first bubble touches another trail.
   - **The limit:** a line that joins two balloons looks like two tails that meet, if it bends or steps
     aside near some writing. It's read that way, and the writing is taken for a name. But at a bend, it's
     still one line if either balloon has another tail, unless each part points at a different name.
@@ -233,8 +234,9 @@ and whether one that only shares tails is a thought.
   balloon's tails counts. That includes reporting a broken box or a loose tail, and telling writing
   from a tail. It also includes taking a number off a balloon's words, and only with `--by-numbers`.
 - Finding trails, which tails join two balloons, and that a trail gives the panel and the speaker that
-  a line in its place would. [REVIEWS.md](REVIEWS.md) has three drawings where tails are misread, with
-  no warning.
+  a line in its place would.
+- That a balloon gets nothing from a tail that isn't drawn from it, that a tail keeps its name where
+  others cross it or pass it, and finding loose bubbles.
 - The order that the gutters give, and finding wide gutters.
 - That boxes with no number keep their places in the column, and panels with equal numbers their
   order. Both are proved only of the step that reorders one group.
@@ -247,12 +249,15 @@ The tests paint random pages with a known reading, and expect the exact column a
 have descriptions, captions, arrowheads, wrong numbers, grids, wide gutters, pinwheels, and insets that
 nest or break out. Some are read by their numbers, which are shuffled, repeated or missing, and some
 have trails in place of lines. The tests also damage their borders and tails, slide balloons past random
-descriptions, compare winding trails with lines, and run 10,000 panels.
+descriptions, compare winding trails with lines, and run 10,000 panels. And they crowd captions, corners
+and other tails around a random tail, which has to be read as it is alone, within the limits above.
 
 **Known to fail.**
 - Where balloons hide much of a border, or lie in line between two corners, the guess at what's behind
   them can be wrong. Of 100,000 random pages, eight were refused, and two were misread, with
   warnings.
+- A hyphen, a slash or a plus in a panel of one line, with a `+` just above it and below it, is taken for
+  part of a border, and the page is refused. That's bug 7 in [REVIEWS.md](REVIEWS.md). Move it a column.
 - A slip can turn a page into another valid drawing. Of 80,000, two merged two panels with no warning
   of that. A letter typed over a border between two balloons reads as a name with two tails, and one
   typed between two corners reads as writing. Numbering the panels will usually show it.
