@@ -80,9 +80,11 @@ fn expect_captions_change_nothing(seed: u64, shape: Shape) {
     if not is_in_one_panel(sheet, drawn.rect) { continue }
     if drawn.tail.any(mark => mark.is_turn() and is_on_border(sheet, mark.at)) { continue }
 
-    // A border that hides a bend breaks the tail, and that's reported.
+    // A border that hides a bend breaks the tail, and the loose piece may fairly be a caption's.
     alone = sketch.read(sheet.text())[0] catch _ { continue }
-    if not alone.warnings.is_empty() { continue }
+    has_loose_arrow =
+      alone.panels.any(panel => panel.description.find_in(ascii_set("<>")) is not none)
+    if has_loose_arrow or not alone.warnings.is_empty() { continue }
 
     // By README.md, a tail that touches no balloon and has no name may be read from either end.
     if is_on_border(sheet, drawn.tail[0].at) and alone.balloons[0].speakers.is_empty() { continue }
