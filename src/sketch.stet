@@ -11,6 +11,7 @@ import ./page { Balloon, Page, Panel, Warning, panel_at }
 import ./seams
 import ./speech
 import ./strays
+import ./tails/tails
 
 // A panel's number has to be the first thing that's written in it.
 fn number_panels(edit page: Page, edit grid: Grid) {
@@ -61,7 +62,7 @@ fn describe_panels(edit page: Page, grid: Grid) {
 fn read_page(title: Str, take grid: Grid, by_numbers: Bool) -> Page {
   outlines = balloons.find(edit grid)
   rects = frames.find(edit grid)
-  tails = speech.find_tails(edit grid, rects, outlines)
+  all_tails = tails.find(edit grid, rects, outlines.map(outline => outline.rect))
   mistakes.check_leftovers(grid)
   if rects.is_empty() and outlines.first() is some(outline) {
     fail Mistake { at: outline.rect.top_left(), fault: :no_panel }
@@ -70,7 +71,7 @@ fn read_page(title: Str, take grid: Grid, by_numbers: Bool) -> Page {
   var page = Page { title, panels: rects.map(frame => Panel { frame }), by_numbers }
   number_panels(edit page, edit grid)
   page.warnings = seams.warnings(grid, rects) + strays.warnings(grid, rects)
-  page.balloons = speech.attribute(edit grid, rects, outlines, tails)
+  page.balloons = speech.attribute(edit grid, rects, outlines, all_tails)
   if by_numbers {
     for edit balloon in page.balloons { number_balloon(edit balloon) }
   }

@@ -5,7 +5,7 @@ import ./grid { Grid }
 import ./lettering { Phrase, Word }
 import ./page { panel_at }
 import ./strays
-import ./tails { Tail }
+import ./tails/tail { Tail }
 
 // `label` has the words if the name stands alone, and is empty if it's part of a sentence.
 pub data Name { text: Text, label: List<Word>, may_be_sentence: Bool }

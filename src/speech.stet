@@ -1,73 +1,11 @@
-// Joins each balloon to its tails and its speakers.
+// Gives each balloon its speakers, from the tails that were found for it.
 import ./balloons { Outline }
-import ./geometry { Point, Rect }
+import ./geometry { Rect }
 import ./grid { Grid }
 import ./lettering
 import ./page { Balloon }
 import ./speakers
-import ./tails { Tail }
-import ./tangles
-
-// A line that leaves its balloon with a /, a v or an o is no tail if all its strokes are in
-// writing. A v that touches a slash is what makes a word of "v/", so it's writing along with that
-// slash.
-fn is_writing(grid: Grid, line: Tail) -> Bool {
-  first = line.strokes[0].at
-  if grid.text(first, 1) is not "/" | "v" | "o" { return false }
-
-  line.strokes.all(stroke => lettering.is_among_words(grid, stroke.at))
-    or (grid.text(first, 1) == "v" and lettering.touches_slash(grid, first))
-}
-
-// Marks and returns the lines that aren't writing. A tail is no part of a word beside another
-// line, so marking it may show that one to be a tail too.
-fn keep_tails(edit grid: Grid, found: [List<Tail>]) -> List<List<Tail>> {
-  var unsure = found.flatten()
-  loop {
-    sure = unsure.filter(line => not is_writing(grid, line))
-    if sure.is_empty() { break }
-    unsure.retain(line => is_writing(grid, line))
-    tails.mark(edit grid, sure, :tail)
-  }
-
-  found.map(lines => lines.filter(line => not is_writing(grid, line)))
-}
-
-// The tails are marked for a while. Trails come first, so that lines can pass behind them.
-fn lines_and_trails(edit grid: Grid, frames: [Rect], outlines: [Outline]) -> List<List<Tail>> {
-  rects = outlines.map(outline => outline.rect)
-  trails = tangles.follow(edit grid, frames, tails.trails_of(grid, frames, rects))
-  starts = List.filled_by(rects.size, at => tails.of(grid, frames, rects[at], trails[at]))
-  found = tangles.follow(edit grid, frames, starts)
-  tails.mark(edit grid, found.flatten(), :free)
-  found.map(own => own.filter(tail => not tail.may_be_border(grid)))
-}
-
-// Returns the o's in trails that have turned out to be writing, now that the tails are marked.
-fn false_bubbles(grid: Grid, found: [Tail]) -> List<Point> {
-  found
-    .filter(tail => tail.is_trail)
-    .flat_map(trail => trail.strokes.map(bubble => bubble.at))
-    .filter(at => grid.role(at) is :free or not lettering.stands_alone(grid, at))
-}
-
-// Marks and returns each balloon's tails.
-pub fn find_tails(edit grid: Grid, frames: [Rect], outlines: [Outline]) -> List<List<Tail>> {
-  loop {
-    found = lines_and_trails(edit grid, frames, outlines)
-    drawn = keep_tails(edit grid, found)
-
-    // Other tails end a word, so only now does it show if a line has run into a letter v, or a
-    // trail into a letter o. It's then followed again, since it may bend there.
-    tips = found.flatten().filter(line => line.strokes.size > 1).map(line => line.tip().at)
-    letters =
-      tips.filter(at => lettering.is_v_in_word(grid, at)) + false_bubbles(grid, found.flatten())
-    if letters.is_empty() { return drawn }
-
-    tails.mark(edit grid, drawn.flatten(), :free)
-    for at in letters { grid.read_as_letter(at) }
-  }
-}
+import ./tails/tail { Tail }
 
 // Returns the balloon that a tail runs into.
 fn joined_to(grid: Grid, outlines: [Outline], tail: Tail) -> Int? {

@@ -4,7 +4,7 @@ import ./geometry { Point, Rect, Step, east, west }
 import ./grid { Grid }
 import ./lettering { Phrase }
 import ./page { Warning, panel_at }
-import ./tails
+import ./tails/tail { is_in_gutter }
 
 fn could_be_stroke(grid: Grid, at: Point) -> Bool {
   grid.role(at) is :free
@@ -18,7 +18,7 @@ fn could_be_stroke(grid: Grid, at: Point) -> Bool {
 fn is_near_speech(grid: Grid, frames: [Rect], from: Point, way: Step) -> Bool {
   var at = from.plus(way), spaces = 0
   while spaces <= 1 and (grid.role(at) is :border or lettering.is_space(grid, at)) {
-    if grid.role(at) is :free and not tails.is_in_gutter(grid, frames, at) { spaces += 1 }
+    if grid.role(at) is :free and not is_in_gutter(grid, frames, at) { spaces += 1 }
     at = at.plus(way)
   }
 

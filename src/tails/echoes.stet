@@ -1,6 +1,6 @@
 // Finds echoes. An echo is a part of one tail, which seems to lead out of a balloon that it isn't
 // drawn from.
-part of tangles
+part of tails
 
 // The ways that a tail may start, from the plainest. One that veers touches its balloon, but
 // doesn't point back at it. A backward one starts with a round turn that opens the other way.

@@ -1,5 +1,5 @@
-// Follows the trails of bubbles that are the tails of thoughts.
-part of tails
+// Finds where a trail of bubbles starts, and where it can go next.
+part of tail
 
 // The o in "door" is no bubble.
 fn is_bubble(grid: Grid, at: Point) -> Bool {
@@ -72,7 +72,7 @@ fn trails_from(grid: Grid, frames: [Rect], tracks: Set<Track>, balloon: Rect) ->
 
 // Returns each balloon's trails, each as far as its first bend after its second bubble. The frames
 // have to be marked on the grid.
-pub fn trails_of(grid: Grid, frames: [Rect], balloons: [Rect]) -> List<List<Tail>> {
+internal fn trails_of(grid: Grid, frames: [Rect], balloons: [Rect]) -> List<List<Tail>> {
   // Looking behind borders is slow on a large page, so it's only done in line with a bubble.
   bubbles = grid.points().filter(at => is_bubble(grid, at))
   tracks = Set.of(bubbles.flat_map(at => onward(1).map(way => Track(at, way))))

@@ -1,13 +1,12 @@
-import ./balloons
-import ./frames
-import ./speech
+import ../balloons
+import ../frames
 
 // Gives the column and the line where each tail of the first balloon ends.
 fn ends_in(lines: [Str]) -> List<(Int, Int)> {
   var grid = Grid(lines)
   outlines = balloons.find(edit grid)
   rects = frames.find(edit grid)
-  speech.find_tails(edit grid, rects, outlines)[0]
+  find(edit grid, rects, outlines.map(outline => outline.rect))[0]
     .map(tail => (tail.end(rects).x, tail.end(rects).y))
     .sorted()
 }

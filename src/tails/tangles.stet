@@ -2,12 +2,7 @@
 //
 // A tail that goes straight on is sure of its way, but at a bend it could take another's stroke. So
 // the tails first share out the strokes among them, and only then may one run into another.
-part echoes
-
-import ./geometry { Point, Rect, Step, north, south }
-import ./grid { Grid }
-import ./speakers
-import ./tails { Stroke, Tail }
+part of tails
 
 // No two tails have the same key, and a tail keeps its own as it's followed.
 data Key { exit: Stroke, is_trail: Bool }
@@ -48,7 +43,7 @@ fn bid_of(grid: Grid, frames: [Rect], tail: Tail, doubtful: Map<Point, Step>) ->
 
 // Takes each tail through its own bends, and marks it. Two that bid alike for a stroke both get it.
 fn share_out(edit grid: Grid, frames: [Rect], edit found: List<Tail>) {
-  tails.mark(edit grid, found, :tail)
+  mark(edit grid, found, :tail)
   firsts = found.filter(tail => start_of(grid, tail) is not :direct).map(tail => tail.strokes[0])
   doubtful = Map.of(firsts, first => (first.at, first.way))
   var bidders = List.filled_by(found.size, at => at)
@@ -103,7 +98,7 @@ fn find_stops(grid: Grid, frames: [Rect], found: [Tail], has_more: [Bool]) -> Se
 
 // Follows each balloon's tails on from their `starts` to their ends, and marks them. Echoes are
 // left out, and the rest are then followed again, since an echo may have been in the way.
-pub fn follow(edit grid: Grid, frames: [Rect], take starts: List<List<Tail>>) -> List<List<Tail>> {
+fn follow(edit grid: Grid, frames: [Rect], take starts: List<List<Tail>>) -> List<List<Tail>> {
   loop {
     var found = starts.flatten()
     share_out(edit grid, frames, edit found)
@@ -114,12 +109,12 @@ pub fn follow(edit grid: Grid, frames: [Rect], take starts: List<List<Tail>>) ->
     for edit tail in found { tail.run_on(grid, frames, stops) }
     echoes.add_all(find_echoes(grid, found))
     if echoes.is_empty() {
-      tails.mark(edit grid, found, :tail)
+      mark(edit grid, found, :tail)
       by_key = Map.of(found, tail => (key(tail), tail))
       return starts.map(own => own.map(start => by_key[key(start)]))
     }
 
-    tails.mark(edit grid, found, :free)
+    mark(edit grid, found, :free)
     for edit own in starts { own.retain(start => not echoes.has(key(start))) }
   }
 }

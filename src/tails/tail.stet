@@ -1,10 +1,11 @@
-// Follows each balloon's tail, around bends and across borders, to where it ends.
-part trails
+// One tail, and how it goes on from stroke to stroke, around bends and behind borders. Nothing here
+// marks the grid.
+part lines, trails
 
-import ./geometry { Point, Rect, Step, compass, directions, east, south, west }
-import ./grid { Grid, Role }
-import ./lettering
-import ./page { panel_at }
+import ../geometry { Point, Rect, Step, compass, directions, east, south, west }
+import ../grid { Grid, Role }
+import ../lettering
+import ../page { panel_at }
 
 // One character of a tail, and the way that the tail is going as it leaves it.
 pub data Stroke { at: Point, way: Step }
@@ -23,9 +24,9 @@ fn Tail.new(exit: Stroke, first: Stroke, is_trail: Bool) -> Tail {
 }
 
 pub fn Tail.tip(self) -> Stroke { @strokes[@strokes.size - 1] }
-pub fn Tail.has(self, at: Point) -> Bool { @cells.has(at) }
+internal fn Tail.has(self, at: Point) -> Bool { @cells.has(at) }
 
-pub fn Tail.is_at_balloon(self, grid: Grid) -> Bool {
+internal fn Tail.is_at_balloon(self, grid: Grid) -> Bool {
   grid.role(@tip().at.plus(@tip().way)) is :balloon
 }
 
@@ -40,20 +41,6 @@ fn is_drawn(grid: Grid, at: Point) -> Bool {
   grid.role(at) is :free | :tail
     and letters_beside < too_many
     and not lettering.is_hyphen_in_word(grid, at)
-}
-
-// Returns the stroke at a point, if a tail that's going `way` could carry on there. It may bend by
-// 45 degrees.
-fn stroke_at(grid: Grid, at: Point, way: Step) -> Stroke? {
-  if not is_drawn(grid, at) { return none }
-
-  ways: List<Step> = match grid.ink(at) {
-    :line(along) => [along, along.reversed()]
-    :arrow(toward) => [toward]
-    else => []
-  }
-
-  Stroke { at, way: try ways.first_where(each => each.dot(way) > 0) }
 }
 
 // A gutter across the page may be an empty line, so it goes as far to each side as the panels do.
@@ -121,53 +108,15 @@ fn next_in_sight(
   }
 }
 
-// Returns the stroke that a line goes on to without bending. It turns a right angle at a + or a
-// round corner.
-fn straight_on(
-  grid: Grid,
-  frames: [Rect],
-  from: Point,
-  way: Step,
-  may_bend: Bool = false,
-) -> Stroke? {
-  at = next_in_sight(grid, frames, from, way, may_bend)
-  if stroke_at(grid, at, way)?.way == way { return Stroke { at, way } }
-  if not is_elbow(grid, at) { return none }
-
-  turn = try compass.first_where(each => {
-    each.dot(way) == 0 and stroke_at(grid, next_in_sight(grid, frames, at, each), each)?.way == each
-  })
-
-  Stroke { at, way: turn }
-}
-
-// A tail that points at the v in "INT./van" stops before it, and doesn't turn aside along the
-// slash.
-fn joins_v_to_word(grid: Grid, at: Point, ahead: Point) -> Bool {
-  at.y == ahead.y
-    and lettering.is_v_in_word(grid, ahead)
-    and lettering.has_word_toward(grid, at, if at.x < ahead.x { west } else { east })
-}
-
-fn bends(grid: Grid, from: Stroke) -> List<Stroke> {
-  sides = directions.filter(side => side.dot(from.way) > 0).sorted_by(side => side != from.way)
-  sides.filter_map(side => {
-    next = try stroke_at(grid, from.at.plus(side), from.way)
-    if joins_v_to_word(grid, next.at, from.at.plus(from.way)) { return none }
-
-    if next.way.dot(side) > 0 { next } else { none }
-  })
-}
-
 // True if another line or trail runs on through a stroke that this tail could bend onto.
-pub fn Tail.would_run_into(self, grid: Grid, frames: [Rect], next: Stroke) -> Bool {
+internal fn Tail.would_run_into(self, grid: Grid, frames: [Rect], next: Stroke) -> Bool {
   if @is_trail { return is_between_bubbles(grid, next) }
 
   straight_on(grid, frames, next.at, next.way.reversed()) is some(behind) and not @has(behind.at)
 }
 
 // Returns the stroke that a tail goes on to without bending.
-pub fn Tail.ahead(self, grid: Grid, frames: [Rect], may_bend: Bool = true) -> Stroke? {
+internal fn Tail.ahead(self, grid: Grid, frames: [Rect], may_bend: Bool = true) -> Stroke? {
   tip = @tip()
   if @is_trail { return bubble_ahead(grid, frames, tip.at, tip.way) }
   if grid.ink(tip.at) is :arrow(_) { return none }
@@ -176,7 +125,7 @@ pub fn Tail.ahead(self, grid: Grid, frames: [Rect], may_bend: Bool = true) -> St
 }
 
 // Returns the strokes that a tail could go on to, the straightest first.
-pub fn Tail.choices(self, grid: Grid, frames: [Rect]) -> List<Stroke> {
+internal fn Tail.choices(self, grid: Grid, frames: [Rect]) -> List<Stroke> {
   tip = @tip()
   if grid.ink(tip.at) is :arrow(_) { return [] }
 
@@ -187,7 +136,7 @@ pub fn Tail.choices(self, grid: Grid, frames: [Rect]) -> List<Stroke> {
 }
 
 // Adds a stroke, and those that go on from it as far as the next bend.
-pub fn Tail.go_on(edit self, grid: Grid, frames: [Rect], stroke: Stroke) {
+internal fn Tail.go_on(edit self, grid: Grid, frames: [Rect], stroke: Stroke) {
   @strokes.push(stroke)
   @cells.add(stroke.at)
   @go_straight(grid, frames)
@@ -201,45 +150,9 @@ fn Tail.go_straight(edit self, grid: Grid, frames: [Rect]) {
 }
 
 // Goes on through every bend, whoever's strokes they are, unless it comes to one of `stops`.
-pub fn Tail.run_on(edit self, grid: Grid, frames: [Rect], stops: Set<Stroke>) {
+internal fn Tail.run_on(edit self, grid: Grid, frames: [Rect], stops: Set<Stroke>) {
   while not stops.has(@tip()) and @choices(grid, frames).first() is some(next) {
     @go_on(grid, frames, next)
-  }
-}
-
-// Without an arrowhead, a line that turns or stops at a corner may be part of a broken box. But no
-// box has a side that slants.
-pub fn Tail.may_be_border(self, grid: Grid) -> Bool {
-  tip = @tip()
-  if @is_trail or grid.ink(tip.at) is :arrow(_) { return false }
-
-  ahead = tip.at.plus(tip.way)
-  @strokes.any(stroke => is_elbow(grid, stroke.at))
-    or (compass.has(tip.way) and grid.ink(ahead) is :corner and grid.role(ahead) is not :balloon)
-}
-
-// Returns the lines that lead out of a balloon as far as their first bends, with its trails among
-// them, clockwise from its top left corner. The frames and every balloon's trails have to be marked
-// on the grid.
-pub fn of(grid: Grid, frames: [Rect], balloon: Rect, trails: [Tail]) -> List<Tail> {
-  var tails = List<Tail>()
-  for (from, _) in balloon.outline() {
-    for way in directions {
-      exit = Stroke { at: from, way }
-      if trails.first_where(each => each.exit == exit) is some(trail) { tails.push(trail) }
-
-      var line = Tail(exit, straight_on(grid, frames, from, way) else continue, is_trail: false)
-      line.go_straight(grid, frames)
-      tails.push(line)
-    }
-  }
-
-  tails
-}
-
-pub fn mark(edit grid: Grid, tails: [Tail], role: Role) {
-  for tail in tails {
-    for stroke in tail.strokes { grid.mark(stroke.at, role) }
   }
 }
 

@@ -1,0 +1,83 @@
+// Finds each balloon's tails, which are lines and trails of bubbles. The steps are:
+//
+// 1. Find where trails start (trails.stet), and follow them all. They come first, so that lines can
+//    pass behind them.
+// 2. Find where lines start (lines.stet), and follow those along with the trails.
+// 3. Drop the lines that may be pieces of a broken box.
+// 4. Drop the lines and trails that are only writing.
+// 5. If a tail has taken a letter v or o for a stroke, rule that stroke out and start again.
+//
+// To follow tails (tangles.stet) is to share out the strokes where they're close, and to drop those
+// that only echo another (echoes.stet). How one tail goes on by itself is in tail.stet.
+part tangles, echoes
+
+import ../geometry { Point, Rect, Step, north, south }
+import ../grid { Grid, Role }
+import ../lettering
+import ../speakers
+import ./tail { Stroke, Tail, lines_and_trails_of, trails_of }
+
+// Marks and returns each balloon's tails. The balloons and the frames have to be marked already.
+pub fn find(edit grid: Grid, frames: [Rect], balloons: [Rect]) -> List<List<Tail>> {
+  loop {
+    found = lines_and_trails(edit grid, frames, balloons)
+    drawn = keep_tails(edit grid, found)
+    letters = letters_among(grid, found.flatten())
+    if letters.is_empty() { return drawn }
+
+    mark(edit grid, drawn.flatten(), :free)
+    for at in letters { grid.read_as_letter(at) }
+  }
+}
+
+// Steps 1 to 3. The tails are marked for a while.
+fn lines_and_trails(edit grid: Grid, frames: [Rect], balloons: [Rect]) -> List<List<Tail>> {
+  trails = follow(edit grid, frames, trails_of(grid, frames, balloons))
+  starts =
+    List.filled_by(balloons.size, at => lines_and_trails_of(grid, frames, balloons[at], trails[at]))
+  found = follow(edit grid, frames, starts)
+  mark(edit grid, found.flatten(), :free)
+  found.map(own => own.filter(tail => not tail.may_be_border(grid)))
+}
+
+// A line that leaves its balloon with a /, a v or an o is no tail if all its strokes are in
+// writing. A v that touches a slash is what makes a word of "v/", so it's writing along with that
+// slash.
+fn is_writing(grid: Grid, line: Tail) -> Bool {
+  first = line.strokes[0].at
+  if grid.text(first, 1) is not "/" | "v" | "o" { return false }
+
+  line.strokes.all(stroke => lettering.is_among_words(grid, stroke.at))
+    or (grid.text(first, 1) == "v" and lettering.touches_slash(grid, first))
+}
+
+// Step 4. Marks and returns the lines that aren't writing. A tail is no part of a word beside
+// another line, so marking it may show that one to be a tail too.
+fn keep_tails(edit grid: Grid, found: [List<Tail>]) -> List<List<Tail>> {
+  var unsure = found.flatten()
+  loop {
+    sure = unsure.filter(line => not is_writing(grid, line))
+    if sure.is_empty() { break }
+    unsure.retain(line => is_writing(grid, line))
+    mark(edit grid, sure, :tail)
+  }
+
+  found.map(lines => lines.filter(line => not is_writing(grid, line)))
+}
+
+// Step 5. Returns the letters that were taken for strokes: a v that a line has run into, or an o in
+// a trail. Other tails end a word, so these only show once step 4 has marked the tails. A tail has
+// to be followed again without its letter, since it may bend there.
+fn letters_among(grid: Grid, found: [Tail]) -> List<Point> {
+  tips = found.filter(tail => tail.strokes.size > 1).map(tail => tail.tip().at)
+  bubbles =
+    found.filter(tail => tail.is_trail).flat_map(trail => trail.strokes.map(bubble => bubble.at))
+  tips.filter(at => lettering.is_v_in_word(grid, at))
+    + bubbles.filter(at => grid.role(at) is :free or not lettering.stands_alone(grid, at))
+}
+
+fn mark(edit grid: Grid, tails: [Tail], role: Role) {
+  for tail in tails {
+    for stroke in tail.strokes { grid.mark(stroke.at, role) }
+  }
+}
