@@ -47,7 +47,13 @@ pub fn Ink.lets_through(self, way: Step) -> Bool {
 }
 
 // What a cell has turned out to be part of. Whatever stays free is a panel's description.
-pub type Role = free | balloon | border | tail | label
+pub type Role =
+  | free
+  | balloon
+  | border
+  | held  // by what may be a tail. No cell is still held once the tails have been found.
+  | tail
+  | label
 
 type Cell { offset: Size, ink: Ink, role: Role = :free }
 type Row { text: Text, cells: List<Cell> }

@@ -80,7 +80,7 @@ fn name_in(phrase: Phrase, column: Int) -> Name {
 
 const punctuation = ascii_set(".,:;")
 
-// A name has to be in the same panel as the tail's end. The tails have to be marked on the grid.
+// A name has to be in the same panel as the tail's end. The tails have to be held or marked.
 pub fn name(grid: Grid, frames: [Rect], tail: Tail) -> Name? {
   tip = tail.tip()
   for offset in reach(tip.way) {
@@ -96,7 +96,7 @@ pub fn name(grid: Grid, frames: [Rect], tail: Tail) -> Name? {
   none
 }
 
-// A rough test for a name, which works before the tails are marked, since no stroke passes it.
+// A rough test for a name, which works before the tails are held, since no stroke passes it.
 pub fn is_in_reach(grid: Grid, tail: Tail) -> Bool {
   reach(tail.tip().way)
     .map(offset => tail.tip().at.plus(offset))

@@ -65,8 +65,8 @@ internal fn Tail.may_be_border(self, grid: Grid) -> Bool {
 }
 
 // Returns the lines that lead out of a balloon as far as their first bends, with its trails among
-// them, clockwise from its top left corner. The frames and every balloon's trails have to be marked
-// on the grid.
+// them, clockwise from its top left corner. The frames have to be marked on the grid, and every
+// balloon's trails held.
 internal fn lines_and_trails_of(
   grid: Grid,
   frames: [Rect],

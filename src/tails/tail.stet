@@ -38,7 +38,7 @@ fn is_writing(grid: Grid, at: Point) -> Bool {
 fn is_drawn(grid: Grid, at: Point) -> Bool {
   letters_beside = [west, east].count(side => is_writing(grid, at.plus(side)))
   too_many = if grid.ink(at) == :arrow(south) { 1 } else { 2 }
-  grid.role(at) is :free | :tail
+  grid.role(at) is :free | :held
     and letters_beside < too_many
     and not lettering.is_hyphen_in_word(grid, at)
 }
@@ -52,7 +52,7 @@ pub fn is_in_gutter(grid: Grid, frames: [Rect], at: Point) -> Bool {
 }
 
 fn is_elbow(grid: Grid, at: Point) -> Bool {
-  grid.role(at) is :free | :tail and grid.ink(at) is :corner | :top_round | :bottom_round
+  grid.role(at) is :free | :held and grid.ink(at) is :corner | :top_round | :bottom_round
 }
 
 fn has_line_toward(grid: Grid, at: Point, side: Step) -> Bool {
@@ -68,21 +68,21 @@ fn is_across(grid: Grid, at: Point, way: Step, may_bend: Bool) -> Bool {
   if grid.role(at) is :border { return true }
   if not is_drawn(grid, at) { return false }
 
-  is_tail = grid.role(at) is :tail
+  is_held = grid.role(at) is :held
   match ink {
-    :line(along) if is_tail or along.dot(way) == 0 => true
+    :line(along) if is_held or along.dot(way) == 0 => true
     :line(along) => match [along, along.reversed()].count(side => has_line_toward(grid, at, side)) {
       0 => not may_bend and not lettering.is_slash_among_words(grid, at)
       1 => not may_bend
       else => true
     }
-    :arrow(toward) => toward != way and (is_tail or has_line_toward(grid, at, toward.reversed()))
-    :bubble => is_tail
+    :arrow(toward) => toward != way and (is_held or has_line_toward(grid, at, toward.reversed()))
+    :bubble => is_held
 
     // A level or upright line takes any turn that it meets.
     else => is_elbow(grid, at)
       and not compass.has(way)
-      and (is_tail or compass.count(side => has_line_toward(grid, at, side)) >= 2)
+      and (is_held or compass.count(side => has_line_toward(grid, at, side)) >= 2)
   }
 }
 

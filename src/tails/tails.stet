@@ -9,34 +9,41 @@
 //
 // To follow tails (tangles.stet) is to share out the strokes where they're close, and to drop those
 // that only echo another (echoes.stet). How one tail goes on by itself is in tail.stet.
+//
+// The steps only hold cells, so that tails can see each other, and any step may release them again.
+// A cell is marked as a tail's once, at the end, and for good.
 part tangles, echoes
 
 import ../geometry { Point, Rect, Step, north, south }
-import ../grid { Grid, Role }
+import ../grid { Grid }
 import ../lettering
 import ../speakers
 import ./tail { Stroke, Tail, lines_and_trails_of, trails_of }
 
 // Marks and returns each balloon's tails. The balloons and the frames have to be marked already.
 pub fn find(edit grid: Grid, frames: [Rect], balloons: [Rect]) -> List<List<Tail>> {
+  // This ends because each repeat rules out a v or an o, which is then never a stroke again.
   loop {
     found = lines_and_trails(edit grid, frames, balloons)
-    drawn = keep_tails(edit grid, found)
+    drawn = without_writing(edit grid, found)
     letters = letters_among(grid, found.flatten())
-    if letters.is_empty() { return drawn }
+    if letters.is_empty() {
+      for at in cells_of(drawn.flatten()) { grid.mark(at, :tail) }
+      return drawn
+    }
 
-    mark(edit grid, drawn.flatten(), :free)
+    release(edit grid, drawn.flatten())
     for at in letters { grid.read_as_letter(at) }
   }
 }
 
-// Steps 1 to 3. The tails are marked for a while.
+// Steps 1 to 3. It leaves no cell held.
 fn lines_and_trails(edit grid: Grid, frames: [Rect], balloons: [Rect]) -> List<List<Tail>> {
   trails = follow(edit grid, frames, trails_of(grid, frames, balloons))
   starts =
     List.filled_by(balloons.size, at => lines_and_trails_of(grid, frames, balloons[at], trails[at]))
   found = follow(edit grid, frames, starts)
-  mark(edit grid, found.flatten(), :free)
+  release(edit grid, found.flatten())
   found.map(own => own.filter(tail => not tail.may_be_border(grid)))
 }
 
@@ -51,33 +58,40 @@ fn is_writing(grid: Grid, line: Tail) -> Bool {
     or (grid.text(first, 1) == "v" and lettering.touches_slash(grid, first))
 }
 
-// Step 4. Marks and returns the lines that aren't writing. A tail is no part of a word beside
-// another line, so marking it may show that one to be a tail too.
-fn keep_tails(edit grid: Grid, found: [List<Tail>]) -> List<List<Tail>> {
+// Step 4. Holds and returns the tails that aren't writing. A tail is no part of a word beside
+// another, so holding one may show the other to be a tail too.
+fn without_writing(edit grid: Grid, found: [List<Tail>]) -> List<List<Tail>> {
   var unsure = found.flatten()
+
+  // This ends because each repeat leaves fewer that are unsure.
   loop {
     sure = unsure.filter(line => not is_writing(grid, line))
     if sure.is_empty() { break }
     unsure.retain(line => is_writing(grid, line))
-    mark(edit grid, sure, :tail)
+    hold(edit grid, sure)
   }
 
   found.map(lines => lines.filter(line => not is_writing(grid, line)))
 }
 
 // Step 5. Returns the letters that were taken for strokes: a v that a line has run into, or an o in
-// a trail. Other tails end a word, so these only show once step 4 has marked the tails. A tail has
+// a trail. Other tails end a word, so these only show once step 4 holds the tails. A tail has
 // to be followed again without its letter, since it may bend there.
 fn letters_among(grid: Grid, found: [Tail]) -> List<Point> {
   tips = found.filter(tail => tail.strokes.size > 1).map(tail => tail.tip().at)
-  bubbles =
-    found.filter(tail => tail.is_trail).flat_map(trail => trail.strokes.map(bubble => bubble.at))
+  bubbles = cells_of(found.filter(tail => tail.is_trail))
   tips.filter(at => lettering.is_v_in_word(grid, at))
     + bubbles.filter(at => grid.role(at) is :free or not lettering.stands_alone(grid, at))
 }
 
-fn mark(edit grid: Grid, tails: [Tail], role: Role) {
-  for tail in tails {
-    for stroke in tail.strokes { grid.mark(stroke.at, role) }
-  }
+fn cells_of(tails: [Tail]) -> List<Point> {
+  tails.flat_map(tail => tail.strokes.map(stroke => stroke.at))
+}
+
+fn hold(edit grid: Grid, tails: [Tail]) {
+  for at in cells_of(tails) { grid.mark(at, :held) }
+}
+
+fn release(edit grid: Grid, tails: [Tail]) {
+  for at in cells_of(tails) { grid.mark(at, :free) }
 }

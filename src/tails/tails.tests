@@ -106,3 +106,12 @@ test "an arrowhead may be drawn on a border" {
     "+--------+",
   ]) == [(4, 6), (12, 2)]
 }
+
+// The first try takes the v for an arrowhead, and the slash in "w/" for a second tail.
+test "just the strokes of the tails that are found stay marked, and no cell stays held" {
+  var grid = Grid([".------.", "| Hi   |", "'------'", " |   w/", " |", "(v.o.)"])
+  outlines = balloons.find(edit grid)
+  _ = find(edit grid, [], outlines.map(outline => outline.rect))
+  marked = grid.points().filter(at => grid.role(at) is not :free | :balloon)
+  expect marked.map(at => (at.x, at.y, grid.role(at))) == [(1, 3, :tail), (1, 4, :tail)]
+}

@@ -41,20 +41,22 @@ fn bid_of(grid: Grid, frames: [Rect], tail: Tail, doubtful: Map<Point, Step>) ->
   Bid { stroke, rank: (might_pass, could_stop, stroke != ahead, free.size) }
 }
 
-// Takes each tail through its own bends, and marks it. Two that bid alike for a stroke both get it.
+// Takes each tail through its own bends, and holds it. Two that bid alike for a stroke both get it.
 fn share_out(edit grid: Grid, frames: [Rect], edit found: List<Tail>) {
-  mark(edit grid, found, :tail)
+  hold(edit grid, found)
   firsts = found.filter(tail => start_of(grid, tail) is not :direct).map(tail => tail.strokes[0])
   doubtful = Map.of(firsts, first => (first.at, first.way))
   var bidders = List.filled_by(found.size, at => at)
+
+  // This ends because each repeat gives some tail a stroke that it didn't have.
   loop {
     bids = bidders.filter_map(at => (at, try bid_of(grid, frames, found[at], doubtful)))
     best = bids.map(((_, bid)) => bid.rank).min() else return
     for (at, bid) in bids {
       if bid.rank != best { continue }
-      marked = found[at].strokes.size
+      held = found[at].strokes.size
       found[at].go_on(grid, frames, bid.stroke)
-      for stroke in found[at].strokes[marked..] { grid.mark(stroke.at, :tail) }
+      for stroke in found[at].strokes[held..] { grid.mark(stroke.at, :held) }
     }
 
     bidders = bids.map(((at, _)) => at)
@@ -96,9 +98,10 @@ fn find_stops(grid: Grid, frames: [Rect], found: [Tail], has_more: [Bool]) -> Se
   stops
 }
 
-// Follows each balloon's tails on from their `starts` to their ends, and marks them. Echoes are
+// Follows each balloon's tails on from their `starts` to their ends, and holds them. Echoes are
 // left out, and the rest are then followed again, since an echo may have been in the way.
 fn follow(edit grid: Grid, frames: [Rect], take starts: List<List<Tail>>) -> List<List<Tail>> {
+  // This ends because each repeat leaves out at least one of the starts.
   loop {
     var found = starts.flatten()
     share_out(edit grid, frames, edit found)
@@ -109,12 +112,12 @@ fn follow(edit grid: Grid, frames: [Rect], take starts: List<List<Tail>>) -> Lis
     for edit tail in found { tail.run_on(grid, frames, stops) }
     echoes.add_all(find_echoes(grid, found))
     if echoes.is_empty() {
-      mark(edit grid, found, :tail)
+      hold(edit grid, found)
       by_key = Map.of(found, tail => (key(tail), tail))
       return starts.map(own => own.map(start => by_key[key(start)]))
     }
 
-    mark(edit grid, found, :free)
+    release(edit grid, found)
     for edit own in starts { own.retain(start => not echoes.has(key(start))) }
   }
 }

@@ -3,7 +3,7 @@ part of tail
 
 // The o in "door" is no bubble.
 fn is_bubble(grid: Grid, at: Point) -> Bool {
-  grid.role(at) is :free | :tail
+  grid.role(at) is :free | :held
     and grid.ink(at) is :bubble
     and not [west, east].any(side => is_writing(grid, at.plus(side)))
 }
