@@ -17,19 +17,16 @@ fn stroke_at(grid: Grid, at: Point, way: Step) -> Stroke? {
 
 // Returns the stroke that a line goes on to without bending. It turns a right angle at a + or a
 // round corner.
-fn straight_on(
-  grid: Grid,
-  frames: [Rect],
-  from: Point,
-  way: Step,
-  may_bend: Bool = false,
-) -> Stroke? {
-  at = next_in_sight(grid, frames, from, way, may_bend)
+fn straight_on(grid: Grid, frames: [Rect], from: Point, way: Step, passing: Passing) -> Stroke? {
+  at = next_in_sight(grid, frames, from, way, passing, is_trail: false)
   if stroke_at(grid, at, way)?.way == way { return Stroke { at, way } }
   if not is_elbow(grid, at) { return none }
 
   turn = try compass.first_where(each => {
-    each.dot(way) == 0 and stroke_at(grid, next_in_sight(grid, frames, at, each), each)?.way == each
+    if each.dot(way) != 0 { return false }
+
+    next = next_in_sight(grid, frames, at, each, :any_crossing, is_trail: false)
+    stroke_at(grid, next, each)?.way == each
   })
 
   Stroke { at, way: turn }
@@ -79,7 +76,8 @@ internal fn lines_and_trails_of(
       exit = Stroke { at: from, way }
       if trails.first_where(each => each.exit == exit) is some(trail) { tails.push(trail) }
 
-      var line = Tail(exit, straight_on(grid, frames, from, way) else continue, is_trail: false)
+      first = straight_on(grid, frames, from, way, :any_crossing) else continue
+      var line = Tail(exit, first, is_trail: false)
       line.go_straight(grid, frames)
       tails.push(line)
     }

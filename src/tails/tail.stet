@@ -60,9 +60,14 @@ fn has_line_toward(grid: Grid, at: Point, side: Step) -> Bool {
   is_drawn(grid, next) and (grid.ink(next).runs(side) or grid.ink(next) == :arrow(side))
 }
 
-// True if a tail that's going `way` could pass behind what's drawn here. If it `may_bend` onto that
-// instead, it has to be plainly a part of another.
-fn is_across(grid: Grid, at: Point, way: Step, may_bend: Bool) -> Bool {
+// A stroke that lies at a slant in a line's way could be a bend in that line, or a part of another
+// that hides it. This says which such strokes a line passes behind.
+internal type Passing =
+  | sure_crossings  // those that are held, or that go on at both ends
+  | any_crossing    // the others too
+
+// True if a tail that's going `way` could pass behind what's drawn here.
+fn is_across(grid: Grid, at: Point, way: Step, passing: Passing) -> Bool {
   ink = grid.ink(at)
   if ink.runs(way) { return false }
   if grid.role(at) is :border { return true }
@@ -72,8 +77,8 @@ fn is_across(grid: Grid, at: Point, way: Step, may_bend: Bool) -> Bool {
   match ink {
     :line(along) if is_held or along.dot(way) == 0 => true
     :line(along) => match [along, along.reversed()].count(side => has_line_toward(grid, at, side)) {
-      0 => not may_bend and not lettering.is_slash_among_words(grid, at)
-      1 => not may_bend
+      0 => passing is :any_crossing and not lettering.is_slash_among_words(grid, at)
+      1 => passing is :any_crossing
       else => true
     }
     :arrow(toward) => toward != way and (is_held or has_line_toward(grid, at, toward.reversed()))
@@ -93,16 +98,18 @@ fn next_in_sight(
   frames: [Rect],
   from: Point,
   way: Step,
-  may_bend: Bool = false,
-  is_trail: Bool = false,
+  passing: Passing,
+  is_trail: Bool,
 ) -> Point {
   var at = from.plus(way), is_behind = false, stops_at_bubble = is_trail
+
+  // This ends because there are no gutters and no ink beyond the page.
   loop {
     // A line that met a second bubble would be running along a trail.
     if grid.ink(at) is :bubble and replace(edit stops_at_bubble, true) { return at }
 
     is_gutter = is_behind and grid.ink(at) is :blank and is_in_gutter(grid, frames, at)
-    if not is_gutter and not is_across(grid, at, way, may_bend) { return at }
+    if not is_gutter and not is_across(grid, at, way, passing) { return at }
     is_behind = true
     at = at.plus(way)
   }
@@ -112,16 +119,19 @@ fn next_in_sight(
 internal fn Tail.would_run_into(self, grid: Grid, frames: [Rect], next: Stroke) -> Bool {
   if @is_trail { return is_between_bubbles(grid, next) }
 
-  straight_on(grid, frames, next.at, next.way.reversed()) is some(behind) and not @has(behind.at)
+  straight_on(grid, frames, next.at, next.way.reversed(), :any_crossing) is some(behind)
+    and not @has(behind.at)
 }
 
 // Returns the stroke that a tail goes on to without bending.
-internal fn Tail.ahead(self, grid: Grid, frames: [Rect], may_bend: Bool = true) -> Stroke? {
+internal fn Tail.ahead(self, grid: Grid, frames: [Rect], passing: Passing) -> Stroke? {
   tip = @tip()
   if @is_trail { return bubble_ahead(grid, frames, tip.at, tip.way) }
   if grid.ink(tip.at) is :arrow(_) { return none }
 
-  straight_on(grid, frames, tip.at, tip.way, may_bend and not is_elbow(grid, tip.at))
+  // Just after a turn, a line goes straight on if it can.
+  has_just_turned = is_elbow(grid, tip.at)
+  straight_on(grid, frames, tip.at, tip.way, if has_just_turned { :any_crossing } else { passing })
 }
 
 // Returns the strokes that a tail could go on to, the straightest first.
@@ -130,8 +140,11 @@ internal fn Tail.choices(self, grid: Grid, frames: [Rect]) -> List<Stroke> {
   if grid.ink(tip.at) is :arrow(_) { return [] }
 
   var found = if @is_trail { bubbles_beside(grid, tip) } else { bends(grid, tip) }
-  if @ahead(grid, frames) is some(next) and not found.has(next) { found.insert(0, next) }
-  if @ahead(grid, frames, may_bend: false) is some(next) { found.push_unique(next) }
+  if @ahead(grid, frames, :sure_crossings) is some(next) and not found.has(next) {
+    found.insert(0, next)
+  }
+
+  if @ahead(grid, frames, :any_crossing) is some(next) { found.push_unique(next) }
   found.filter(stroke => not @has(stroke.at))
 }
 
@@ -143,7 +156,7 @@ internal fn Tail.go_on(edit self, grid: Grid, frames: [Rect], stroke: Stroke) {
 }
 
 fn Tail.go_straight(edit self, grid: Grid, frames: [Rect]) {
-  while @ahead(grid, frames) is some(next) and not @has(next.at) {
+  while @ahead(grid, frames, :sure_crossings) is some(next) and not @has(next.at) {
     @strokes.push(next)
     @cells.add(next.at)
   }

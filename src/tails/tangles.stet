@@ -28,7 +28,7 @@ data Bid { stroke: Stroke, rank: (Bool, Bool, Bool, Int) }
 
 // `doubtful` has the first strokes of tails that may be echoes. Another may still lead into those.
 fn bid_of(grid: Grid, frames: [Rect], tail: Tail, doubtful: Map<Point, Step>) -> Bid? {
-  ahead = tail.ahead(grid, frames, may_bend: false)
+  ahead = tail.ahead(grid, frames, :any_crossing)
   free = tail.choices(grid, frames).filter(next => {
     is_open = doubtful.get(next.at) is some(way) and way.dot(next.way) >= 0
     (grid.role(next.at) is :free or is_open)
@@ -36,7 +36,7 @@ fn bid_of(grid: Grid, frames: [Rect], tail: Tail, doubtful: Map<Point, Step>) ->
   })
 
   stroke = try free.first()
-  might_pass = tail.ahead(grid, frames) != ahead
+  might_pass = tail.ahead(grid, frames, :sure_crossings) != ahead
   could_stop = speakers.is_in_reach(grid, tail) or tail.is_at_balloon(grid)
   Bid { stroke, rank: (might_pass, could_stop, stroke != ahead, free.size) }
 }

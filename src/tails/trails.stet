@@ -26,7 +26,7 @@ fn is_between_bubbles(grid: Grid, bubble: Stroke) -> Bool {
 }
 
 fn bubble_ahead(grid: Grid, frames: [Rect], from: Point, way: Step) -> Stroke? {
-  at = next_in_sight(grid, frames, from, way, is_trail: true)
+  at = next_in_sight(grid, frames, from, way, :any_crossing, is_trail: true)
   if is_bubble(grid, at) { Stroke { at, way } } else { none }
 }
 
