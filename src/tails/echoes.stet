@@ -2,9 +2,13 @@
 // drawn from.
 part of tails
 
-// The ways that a tail may start, from the plainest. One that veers touches its balloon, but
-// doesn't point back at it. A backward one starts with a round turn that opens the other way.
-type Start = direct | veering | backward | hidden
+// The ways that a tail may start.
+table Start | plainness: Int {
+  direct    | 3
+  veering   | 2  // It touches its balloon, but doesn't point back at it.
+  backward  | 1  // It starts with a round turn that opens the other way.
+  hidden    | 0  // It starts behind a border or another tail.
+}
 
 fn start_of(grid: Grid, tail: Tail) -> Start {
   (exit, first) = (tail.exit, tail.strokes[0])
@@ -26,14 +30,21 @@ fn leads_into(other: Tail, tail: Tail) -> Bool {
   })
 }
 
-// Of two tails that have the same strokes, the one with the plainer start covers the other, or else
-// the one with a name does.
-fn covers(grid: Grid, other: Tail, tail: Tail) -> Bool {
-  tail.strokes.all(stroke => other.has(stroke.at)) and strength(grid, other) > strength(grid, tail)
+// How good a tail's right to its strokes is. The fields are compared in order.
+data Strength { length: Int, plainness: Int, has_name_in_reach: Bool }
+
+Strength is Ordered
+
+fn strength(grid: Grid, tail: Tail) -> Strength {
+  Strength {
+    length: tail.strokes.size,
+    plainness: start_of(grid, tail).plainness,
+    has_name_in_reach: speakers.is_in_reach(grid, tail),
+  }
 }
 
-fn strength(grid: Grid, tail: Tail) -> (Int, Int, Bool) {
-  (tail.strokes.size, -Int(start_of(grid, tail)), speakers.is_in_reach(grid, tail))
+fn covers(grid: Grid, other: Tail, tail: Tail) -> Bool {
+  tail.strokes.all(stroke => other.has(stroke.at)) and strength(grid, other) > strength(grid, tail)
 }
 
 fn find_echoes(grid: Grid, found: [Tail]) -> Set<Key> {

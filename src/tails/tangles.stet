@@ -18,13 +18,19 @@ fn tails_by_cell(found: [Tail]) -> Map<Point, List<Int>> {
   passing
 }
 
-// A tail's bid for a stroke that no other has. Its rank says, in this order, whether it:
-// - might pass behind that stroke instead, if it waits for another tail to take it
-// - could stop where it is, having reached a name or a balloon
-// - has to bend
-// - has other choices.
-// The lowest rank goes first, so that no tail takes a stroke which another needs more.
-data Bid { stroke: Stroke, rank: (Bool, Bool, Bool, Int) }
+// How easily a tail could do without a stroke. The fields are compared in order, and the tail with
+// the least slack goes first, so that none takes a stroke which another needs more.
+data Slack {
+  might_pass: Bool,   // behind that stroke instead, if it waits for another tail to take it
+  could_stop: Bool,   // where it is, having reached a name or a balloon
+  has_to_bend: Bool,  // to get to that stroke
+  choices: Int,
+}
+
+Slack is Ordered
+
+// A tail's bid for a stroke that no other has.
+data Bid { stroke: Stroke, slack: Slack }
 
 // `doubtful` has the first strokes of tails that may be echoes. Another may still lead into those.
 fn bid_of(grid: Grid, frames: [Rect], tail: Tail, doubtful: Map<Point, Step>) -> Bid? {
@@ -36,9 +42,14 @@ fn bid_of(grid: Grid, frames: [Rect], tail: Tail, doubtful: Map<Point, Step>) ->
   })
 
   stroke = try free.first()
-  might_pass = tail.ahead(grid, frames, :sure_crossings) != ahead
-  could_stop = speakers.is_in_reach(grid, tail) or tail.is_at_balloon(grid)
-  Bid { stroke, rank: (might_pass, could_stop, stroke != ahead, free.size) }
+  slack = Slack {
+    might_pass: tail.ahead(grid, frames, :sure_crossings) != ahead,
+    could_stop: speakers.is_in_reach(grid, tail) or tail.is_at_balloon(grid),
+    has_to_bend: stroke != ahead,
+    choices: free.size,
+  }
+
+  Bid { stroke, slack }
 }
 
 // Takes each tail through its own bends, and holds it. Two that bid alike for a stroke both get it.
@@ -51,9 +62,9 @@ fn share_out(edit grid: Grid, frames: [Rect], edit found: List<Tail>) {
   // This ends because each repeat gives some tail a stroke that it didn't have.
   loop {
     bids = bidders.filter_map(at => (at, try bid_of(grid, frames, found[at], doubtful)))
-    best = bids.map(((_, bid)) => bid.rank).min() else return
+    least = bids.map(((_, bid)) => bid.slack).min() else return
     for (at, bid) in bids {
-      if bid.rank != best { continue }
+      if bid.slack != least { continue }
       held = found[at].strokes.size
       found[at].go_on(grid, frames, bid.stroke)
       for stroke in found[at].strokes[held..] { grid.mark(stroke.at, :held) }

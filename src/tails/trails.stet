@@ -30,11 +30,23 @@ fn bubble_ahead(grid: Grid, frames: [Rect], from: Point, way: Step) -> Stroke? {
   if is_bubble(grid, at) { Stroke { at, way } } else { none }
 }
 
-// Of the trails that could begin at one bubble, only the one that ranks lowest counts. Its second
-// bubble is the nearest, and then it goes straight for longest.
-fn Tail.rank(self) -> (Int, Bool, Int) {
-  (first, second) = (@strokes[0], @strokes[1])
-  ((second.at.y - first.at.y).abs(), second.way != first.way, -@strokes.size)
+// How far a trail is from the plainest drawing. Of those that could begin at one bubble, only the
+// one with the least detour counts. The fields are compared in order.
+data Detour {
+  lines_to_second_bubble: Int,
+  bends_at_once: Bool,
+  shortness: Int,  // This is lower for a trail that goes straight for longer.
+}
+
+Detour is Ordered
+
+fn detour_of(trail: Tail) -> Detour {
+  (first, second) = (trail.strokes[0], trail.strokes[1])
+  Detour {
+    lines_to_second_bubble: (second.at.y - first.at.y).abs(),
+    bends_at_once: second.way != first.way,
+    shortness: -trail.strokes.size,
+  }
 }
 
 // The column or the diagonal that goes this way through a point.
@@ -67,7 +79,7 @@ fn trails_from(grid: Grid, frames: [Rect], tracks: Set<Track>, balloon: Rect) ->
 
   found
     .group_by(trail => trail.strokes[0].at)
-    .filter_map((_, rivals) => rivals.min_by(trail => trail.rank()))
+    .filter_map((_, rivals) => rivals.min_by(trail => detour_of(trail)))
 }
 
 // Returns each balloon's trails, each as far as its first bend after its second bubble. The frames
