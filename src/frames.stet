@@ -5,7 +5,7 @@
 import ./borders { Borders }
 import ./geometry { Point, Rect, Step, compass, east, south, west }
 import ./grid { Grid }
-import ./lettering
+import ./strokes
 
 // Returns where the tile's edge on that side begins, and which way it runs.
 fn edge(tile: Point, side: Step) -> (Point, Step) {
@@ -78,17 +78,6 @@ fn Space.shows_every_side(self, insets: [Rect]) -> Bool {
   })
 }
 
-// An o between spaces or borders may be part of a trail, which can run through a gutter.
-fn is_writing(grid: Grid, at: Point) -> Bool {
-  grid.role(at) is :free and match grid.ink(at) {
-    :writing => true
-    :bubble => [west, east].map(side => at.plus(side)).any(beside => {
-      lettering.is_written(grid, beside) and grid.ink(beside) is not :line(_) | :corner
-    })
-    else => false
-  }
-}
-
 // Returns the spaces that borders enclose, smallest first.
 fn spaces(grid: Grid, borders: Borders) -> List<Space> {
   var found = List<Space>(), seen = Set<Point>()
@@ -97,7 +86,7 @@ fn spaces(grid: Grid, borders: Borders) -> List<Space> {
     tiles = flood(grid, borders, start, edit seen) else continue
     rect = bounds(tiles)
     sides_shown = compass.filter(side => shows_side(grid, tiles, rect, side))
-    has_writing = tiles.any(at => is_writing(grid, at))
+    has_writing = tiles.any(at => strokes.is_sign_of_panel(grid, at))
     found.push(Space { rect, sides_shown, has_writing })
   }
 
@@ -155,11 +144,8 @@ fn stop_lines(
 // that cross them.
 fn stop_guesses(grid: Grid, take first: Reading, drawn: [Point], insets: [Rect]) -> Reading {
   border_cells = Set.of(drawn)
-  written_lines = grid.points().filter(at => {
-    is_free_line = grid.role(at) is :free and grid.ink(at) is :line(_)
-    is_free_line and not border_cells.has(at) and lettering.is_among_words(grid, at)
-  })
-
+  written_lines =
+    grid.points().filter(at => strokes.may_stop_border(grid, at) and not border_cells.has(at))
   stops = first.frames.flat_map(frame => frame.corners()) + written_lines
   best =
     stop_lines(grid, first, drawn, insets, stops, (lines, at, way) => lines.is_guess(grid, at, way))

@@ -11,6 +11,7 @@ import ./page { Balloon, Page, Panel, Warning, panel_at }
 import ./seams
 import ./speech
 import ./strays
+import ./strokes
 import ./tails/tails
 
 // A panel's number has to be the first thing that's written in it.
@@ -40,7 +41,7 @@ fn number_balloon(edit balloon: Balloon) {
 fn describe_panels(edit page: Page, grid: Grid) {
   rects = page.frames()
   for phrase in lettering.phrases(grid) {
-    if phrase.is_line_art(grid) {
+    if strokes.is_line_art(grid, phrase) {
       message = "the line \"{phrase.text()}\" isn't joined to any balloon, and is left out"
       page.warnings.push(Warning { at: phrase.at(), message })
       continue

@@ -5,6 +5,7 @@ import ./grid { Grid }
 import ./lettering { Phrase, Word }
 import ./page { panel_at }
 import ./strays
+import ./strokes { has_letter_or_ascii_digit }
 import ./tails/tail { Tail }
 
 // `label` has the words if the name stands alone, and is empty if it's part of a sentence.
@@ -27,10 +28,6 @@ fn reach(way: Step) -> List<Step> {
 fn is_capitals(word: Word) -> Bool {
   word.text.char_list().any(c => unicode.is_upper(c))
     and not word.text.char_list().any(c => unicode.is_lower(c))
-}
-
-fn has_letter_or_digit(text: Str) -> Bool {
-  text.char_list().any(c => unicode.is_letter(c) or c.is_digit())
 }
 
 // True if a word goes on with the name that's just before it. The 30 in "ANA, 30, waits" doesn't,
@@ -74,7 +71,8 @@ fn name_in(phrase: Phrase, column: Int) -> Name {
   Name {
     text: text.trim_chars(punctuation),
     label: if to - from == words.size { words } else { [] },
-    may_be_sentence: capitals is none and words.count(word => has_letter_or_digit(word.text)) >= 3,
+    may_be_sentence: capitals is none
+      and words.count(word => has_letter_or_ascii_digit(word.text)) >= 3,
   }
 }
 
@@ -87,8 +85,10 @@ pub fn name(grid: Grid, frames: [Rect], tail: Tail) -> Name? {
     at = tip.at.plus(offset)
     phrase = lettering.phrase_at(grid, at) else continue
     if panel_at(frames, at) != panel_at(frames, tail.end(frames)) { continue }
-    if not has_letter_or_digit(phrase.text()) { continue }
-    if phrase.is_line_art(grid) or strays.is_loose_bubble(grid, frames, phrase) { continue }
+    if not has_letter_or_ascii_digit(phrase.text()) { continue }
+    if strokes.is_line_art(grid, phrase) or strays.is_loose_bubble(grid, frames, phrase) {
+      continue
+    }
 
     return name_in(phrase, at.x)
   }

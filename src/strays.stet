@@ -4,14 +4,8 @@ import ./geometry { Point, Rect, Step, east, west }
 import ./grid { Grid }
 import ./lettering { Phrase }
 import ./page { Warning, panel_at }
+import ./strokes
 import ./tails/tail { is_in_gutter }
-
-fn could_be_stroke(grid: Grid, at: Point) -> Bool {
-  grid.role(at) is :free
-    and grid.ink(at) is :line(_) | :arrow(_)
-    and grid.text(at, 1) != "v"
-    and not lettering.is_slash_among_words(grid, at)
-}
 
 // True if only one space, and any borders and gutters, lie between this point and a balloon or its
 // tail.
@@ -28,12 +22,12 @@ fn is_near_speech(grid: Grid, frames: [Rect], from: Point, way: Step) -> Bool {
 // Looks at the strokes that lead `inward` from one end of a phrase.
 fn stray_at(grid: Grid, frames: [Rect], end: Point, inward: Step) -> Warning? {
   var width = 0
-  while could_be_stroke(grid, end.toward(inward, width)) { width += 1 }
+  while strokes.can_be_stray(grid, end.toward(inward, width)) { width += 1 }
   if width == 0 { return none }
 
   at = if inward == east { end } else { end.toward(west, width - 1) }
   text = grid.text(at, width)
-  is_punctuation = text is "-" | "--" or text.bytes.all(byte => byte is '<' | '>' | '^')
+  is_punctuation = strokes.may_be_punctuation(text)
   if is_punctuation and not is_near_speech(grid, frames, end, inward.reversed()) { return none }
 
   Warning {
@@ -52,14 +46,16 @@ pub fn is_loose_bubble(grid: Grid, frames: [Rect], phrase: Phrase) -> Bool {
 
 // The tails have to be marked on the grid, and the speakers' names not yet.
 pub fn warnings(grid: Grid, frames: [Rect]) -> List<Warning> {
-  lettering.phrases(grid).filter(phrase => not phrase.is_line_art(grid)).flat_map(phrase => {
-    if is_loose_bubble(grid, frames, phrase) {
-      message = `the bubble "o" isn't joined to any balloon, and is taken for writing`
-      return [Warning { at: phrase.at(), message }]
-    }
+  lettering.phrases(grid)
+    .filter(phrase => not strokes.is_line_art(grid, phrase))
+    .flat_map(phrase => {
+      if is_loose_bubble(grid, frames, phrase) {
+        message = `the bubble "o" isn't joined to any balloon, and is taken for writing`
+        return [Warning { at: phrase.at(), message }]
+      }
 
-    [(phrase.at(), east), (phrase.end(), west)].filter_map(
-      ((end, way)) => stray_at(grid, frames, end, way)
-    )
-  })
+      [(phrase.at(), east), (phrase.end(), west)].filter_map(
+        ((end, way)) => stray_at(grid, frames, end, way)
+      )
+    })
 }

@@ -4,7 +4,7 @@ part of tail
 // Returns the stroke at a point, if a tail that's going `way` could carry on there. It may bend by
 // 45 degrees.
 fn stroke_at(grid: Grid, at: Point, way: Step) -> Stroke? {
-  if not is_drawn(grid, at) { return none }
+  if not can_be_stroke(grid, at) { return none }
 
   ways: List<Step> = match grid.ink(at) {
     :line(along) => [along, along.reversed()]
@@ -30,14 +30,6 @@ fn straight_on(grid: Grid, frames: [Rect], from: Point, way: Step, passing: Pass
   })
 
   Stroke { at, way: turn }
-}
-
-// A tail that points at the v in "INT./van" stops before it, and doesn't turn aside along the
-// slash.
-fn joins_v_to_word(grid: Grid, at: Point, ahead: Point) -> Bool {
-  at.y == ahead.y
-    and lettering.is_v_in_word(grid, ahead)
-    and lettering.has_word_toward(grid, at, if at.x < ahead.x { west } else { east })
 }
 
 fn bends(grid: Grid, from: Stroke) -> List<Stroke> {

@@ -2,10 +2,10 @@
 // marks the grid.
 part lines, trails
 
-import ../geometry { Point, Rect, Step, compass, directions, east, south, west }
-import ../grid { Grid, Role }
-import ../lettering
+import ../geometry { Point, Rect, Step, compass, directions }
+import ../grid { Grid }
 import ../page { panel_at }
+import ../strokes { can_be_bubble, can_be_stroke, can_cross_alone, joins_v_to_word }
 
 // One character of a tail, and the way that the tail is going as it leaves it.
 pub data Stroke { at: Point, way: Step }
@@ -24,23 +24,11 @@ fn Tail.new(exit: Stroke, first: Stroke, is_trail: Bool) -> Tail {
 }
 
 pub fn Tail.tip(self) -> Stroke { @strokes[@strokes.size - 1] }
+internal fn Tail.path(self) -> List<Point> { @strokes.map(stroke => stroke.at) }
 internal fn Tail.has(self, at: Point) -> Bool { @cells.has(at) }
 
 internal fn Tail.is_at_balloon(self, grid: Grid) -> Bool {
   grid.role(@tip().at.plus(@tip().way)) is :balloon
-}
-
-fn is_writing(grid: Grid, at: Point) -> Bool {
-  grid.role(at) is :free and grid.ink(at) is :writing | :bubble
-}
-
-// The slash in "and/or", the hyphen in "Liv-Ann" and the v in "over" are no part of a tail.
-fn is_drawn(grid: Grid, at: Point) -> Bool {
-  letters_beside = [west, east].count(side => is_writing(grid, at.plus(side)))
-  too_many = if grid.ink(at) == :arrow(south) { 1 } else { 2 }
-  grid.role(at) is :free | :held
-    and letters_beside < too_many
-    and not lettering.is_hyphen_in_word(grid, at)
 }
 
 // A gutter across the page may be an empty line, so it goes as far to each side as the panels do.
@@ -57,7 +45,7 @@ fn is_elbow(grid: Grid, at: Point) -> Bool {
 
 fn has_line_toward(grid: Grid, at: Point, side: Step) -> Bool {
   next = at.plus(side)
-  is_drawn(grid, next) and (grid.ink(next).runs(side) or grid.ink(next) == :arrow(side))
+  can_be_stroke(grid, next) and (grid.ink(next).runs(side) or grid.ink(next) == :arrow(side))
 }
 
 // A stroke that lies at a slant in a line's way could be a bend in that line, or a part of another
@@ -71,13 +59,13 @@ fn is_across(grid: Grid, at: Point, way: Step, passing: Passing) -> Bool {
   ink = grid.ink(at)
   if ink.runs(way) { return false }
   if grid.role(at) is :border { return true }
-  if not is_drawn(grid, at) { return false }
+  if not can_be_stroke(grid, at) { return false }
 
   is_held = grid.role(at) is :held
   match ink {
     :line(along) if is_held or along.dot(way) == 0 => true
     :line(along) => match [along, along.reversed()].count(side => has_line_toward(grid, at, side)) {
-      0 => passing is :any_crossing and not lettering.is_slash_among_words(grid, at)
+      0 => passing is :any_crossing and can_cross_alone(grid, at)
       1 => passing is :any_crossing
       else => true
     }

@@ -4,7 +4,7 @@
 //    pass behind them.
 // 2. Find where lines start (lines.stet), and follow those along with the trails.
 // 3. Drop the lines that may be pieces of a broken box.
-// 4. Drop the lines and trails that are only writing.
+// 4. Drop the lines and trails that are only writing (../strokes.stet).
 // 5. If a tail has taken a letter v or o for a stroke, rule that stroke out and start again.
 //
 // To follow tails (tangles.stet) is to share out the strokes where they're close, and to drop those
@@ -16,8 +16,8 @@ part tangles, echoes
 
 import ../geometry { Point, Rect, Step, north, south }
 import ../grid { Grid }
-import ../lettering
 import ../speakers
+import ../strokes
 import ./tail { Stroke, Tail, lines_and_trails_of, trails_of }
 
 // Marks and returns each balloon's tails. The balloons and the frames have to be marked already.
@@ -47,17 +47,6 @@ fn lines_and_trails(edit grid: Grid, frames: [Rect], balloons: [Rect]) -> List<L
   found.map(own => own.filter(tail => not tail.may_be_border(grid)))
 }
 
-// A line that leaves its balloon with a /, a v or an o is no tail if all its strokes are in
-// writing. A v that touches a slash is what makes a word of "v/", so it's writing along with that
-// slash.
-fn is_writing(grid: Grid, line: Tail) -> Bool {
-  first = line.strokes[0].at
-  if grid.text(first, 1) is not "/" | "v" | "o" { return false }
-
-  line.strokes.all(stroke => lettering.is_among_words(grid, stroke.at))
-    or (grid.text(first, 1) == "v" and lettering.touches_slash(grid, first))
-}
-
 // Step 4. Holds and returns the tails that aren't writing. A tail is no part of a word beside
 // another, so holding one may show the other to be a tail too.
 fn without_writing(edit grid: Grid, found: [List<Tail>]) -> List<List<Tail>> {
@@ -65,13 +54,13 @@ fn without_writing(edit grid: Grid, found: [List<Tail>]) -> List<List<Tail>> {
 
   // This ends because each repeat leaves fewer that are unsure.
   loop {
-    sure = unsure.filter(line => not is_writing(grid, line))
+    sure = unsure.filter(tail => not strokes.is_only_writing(grid, tail.path()))
     if sure.is_empty() { break }
-    unsure.retain(line => is_writing(grid, line))
+    unsure.retain(tail => strokes.is_only_writing(grid, tail.path()))
     hold(edit grid, sure)
   }
 
-  found.map(lines => lines.filter(line => not is_writing(grid, line)))
+  found.map(own => own.filter(tail => not strokes.is_only_writing(grid, tail.path())))
 }
 
 // Step 5. Returns the letters that were taken for strokes: a v that a line has run into, or an o in
@@ -80,13 +69,11 @@ fn without_writing(edit grid: Grid, found: [List<Tail>]) -> List<List<Tail>> {
 fn letters_among(grid: Grid, found: [Tail]) -> List<Point> {
   tips = found.filter(tail => tail.strokes.size > 1).map(tail => tail.tip().at)
   bubbles = cells_of(found.filter(tail => tail.is_trail))
-  tips.filter(at => lettering.is_v_in_word(grid, at))
-    + bubbles.filter(at => grid.role(at) is :free or not lettering.stands_alone(grid, at))
+  tips.filter(at => strokes.is_v_in_word(grid, at))
+    + bubbles.filter(at => grid.role(at) is :free or not strokes.is_whole_run(grid, at))
 }
 
-fn cells_of(tails: [Tail]) -> List<Point> {
-  tails.flat_map(tail => tail.strokes.map(stroke => stroke.at))
-}
+fn cells_of(tails: [Tail]) -> List<Point> { tails.flat_map(tail => tail.path()) }
 
 fn hold(edit grid: Grid, tails: [Tail]) {
   for at in cells_of(tails) { grid.mark(at, :held) }

@@ -1,13 +1,6 @@
 // Finds where a trail of bubbles starts, and where it can go next.
 part of tail
 
-// The o in "door" is no bubble.
-fn is_bubble(grid: Grid, at: Point) -> Bool {
-  grid.role(at) is :free | :held
-    and grid.ink(at) is :bubble
-    and not [west, east].any(side => is_writing(grid, at.plus(side)))
-}
-
 // The three ways to the next line, going up or down.
 fn onward(dy: Int) -> List<Step> { [0, -1, 1].map(dx => Step { dx, dy }) }
 
@@ -15,19 +8,20 @@ fn onward(dy: Int) -> List<Step> { [0, -1, 1].map(dx => Step { dx, dy }) }
 fn bubbles_beside(grid: Grid, from: Stroke) -> List<Stroke> {
   onward(from.way.dy)
     .map(way => Stroke { at: from.at.plus(way), way })
-    .filter(next => is_bubble(grid, next.at))
+    .filter(next => can_be_bubble(grid, next.at))
 }
 
 // True if a bubble is in a straight row of three that goes some other way than it does.
 fn is_between_bubbles(grid: Grid, bubble: Stroke) -> Bool {
   onward(bubble.way.dy).any(way => {
-    way != bubble.way and [way, way.reversed()].all(side => is_bubble(grid, bubble.at.plus(side)))
+    way != bubble.way
+      and [way, way.reversed()].all(side => can_be_bubble(grid, bubble.at.plus(side)))
   })
 }
 
 fn bubble_ahead(grid: Grid, frames: [Rect], from: Point, way: Step) -> Stroke? {
   at = next_in_sight(grid, frames, from, way, :any_crossing, is_trail: true)
-  if is_bubble(grid, at) { Stroke { at, way } } else { none }
+  if can_be_bubble(grid, at) { Stroke { at, way } } else { none }
 }
 
 // How far a trail is from the plainest drawing. Of those that could begin at one bubble, only the
@@ -86,7 +80,7 @@ fn trails_from(grid: Grid, frames: [Rect], tracks: Set<Track>, balloon: Rect) ->
 // have to be marked on the grid.
 internal fn trails_of(grid: Grid, frames: [Rect], balloons: [Rect]) -> List<List<Tail>> {
   // Looking behind borders is slow on a large page, so it's only done in line with a bubble.
-  bubbles = grid.points().filter(at => is_bubble(grid, at))
+  bubbles = grid.points().filter(at => can_be_bubble(grid, at))
   tracks = Set.of(bubbles.flat_map(at => onward(1).map(way => Track(at, way))))
   balloons.map(balloon => trails_from(grid, frames, tracks, balloon))
 }
