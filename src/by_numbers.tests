@@ -1,12 +1,5 @@
 // Whole sketches that are read with --by-numbers.
-import ./comic
-
-// Returns the column of a sketch that has just these warnings.
-fn column_of(drawn: Str, due: [Text] = [], by_numbers: Bool = true) -> Text {
-  cut = comic.recut(drawn, 36, by_numbers)
-  expect cut.warnings.map(each => each.message) == due
-  cut.column.trim_end()
-}
+import ./drawings { column_of }
 
 test "without the option, a balloon's number is only more words" {
   drawn = """
@@ -30,10 +23,10 @@ test "without the option, a balloon's number is only more words" {
     +-------------------------------------------+
     """
   due: List<Text> = [
-    `balloon "1. Which way?" could also be read before "2. Left!", as it's further left`,
-    `balloon "#1 Sure?" could also be read before "1a) No.", as it's further left`,
+    `2,3: balloon "1. Which way?" could also be read before "2. Left!", as it's further left`,
+    `2,12: balloon "#1 Sure?" could also be read before "1a) No.", as it's further left`,
   ]
-  expect column_of(drawn, due, by_numbers: false) == """
+  expect column_of(drawn, due) == """
     == Page 1 ==
 
     +----------------------------------+
@@ -89,7 +82,7 @@ test "panels' numbers settle a stack beside a tall panel either way, and a wide 
     | 3. Dusk  |      | 4. Night |
     +----------+      +----------+
     """
-  expect column_of(drawn) == """
+  expect column_of(drawn, by_numbers: true) == """
     == Page 1 ==
 
     +----------------------------------+
@@ -159,7 +152,7 @@ test "a reply that's drawn higher follows its question, in each panel afresh" {
     |   ANA                                     |
     +-------------------------------------------+
     """
-  expect column_of(drawn) == """
+  expect column_of(drawn, by_numbers: true) == """
     == Page 1 ==
 
     +----------------------------------+
@@ -205,9 +198,9 @@ test "numbers order a panel's insets, which still come before the next panel" {
     +---------------------------------+ +-------------+
     """
   due: List<Text> = [
-    `panel 1.4 is numbered 2, but the layout puts it after 1.3, which is numbered 4`,
+    `36,0: panel 1.4 is numbered 2, but the layout puts it after 1.3, which is numbered 4`,
   ]
-  expect column_of(drawn, due) == """
+  expect column_of(drawn, due, by_numbers: true) == """
     == Page 1 ==
 
     +----------------------------------+
@@ -247,10 +240,10 @@ test "a caption with no number keeps its place, and is in doubt with its neighbo
     +-----------------------------------------------------------+
     """
   due: List<Text> = [
-    `balloon "Lift off" could also be read before "3 days to go", as it's further left`,
-    `balloon "3 days to go" could also be read before "10. 9. 8.", as it starts higher up`,
+    `22,2: balloon "Lift off" could also be read before "3 days to go", as it's further left`,
+    `42,2: balloon "3 days to go" could also be read before "10. 9. 8.", as it starts higher up`,
   ]
-  expect column_of(drawn, due) == """
+  expect column_of(drawn, due, by_numbers: true) == """
     == Page 1 ==
 
     +----------------------------------+
@@ -298,7 +291,7 @@ test "numbers settle a host's balloon with its inset's" {
     |                     +---------------------+ |
     +---------------------------------------------+
     """
-  expect column_of(drawn) == """
+  expect column_of(drawn, by_numbers: true) == """
     == Page 1 ==
 
     +----------------------------------+
@@ -328,10 +321,10 @@ test "numbers that overrule a clear row win, with a warning for each panel that'
     +-----------+ +-----------+ +-----------+
     """
   due: List<Text> = [
-    `panel 1.3 is numbered 10, but the layout puts it before 1.1, which is numbered 9`,
-    `panel 1.2 is numbered 9a, but the layout puts it before 1.1, which is numbered 9`,
+    `0,0: panel 1.3 is numbered 10, but the layout puts it before 1.1, which is numbered 9`,
+    `14,0: panel 1.2 is numbered 9a, but the layout puts it before 1.1, which is numbered 9`,
   ]
-  expect column_of(drawn, due) == """
+  expect column_of(drawn, due, by_numbers: true) == """
     == Page 1 ==
 
     +----------------------------------+
@@ -363,10 +356,10 @@ test "a balloon stays where its tail ends, though its number then can't be follo
     +-----------------------+ +-------------------------+
     """
   due: List<Text> = [
-    `balloon "Stop!" is numbered 3, but the layout puts it before "Midnight", which is numbered 1`,
-    `balloon "A creak" is numbered 2, but the layout puts it after "Stop!", which is numbered 3`,
+    `29,2: balloon "Stop!" is numbered 3, but the layout puts it before "Midnight", which is numbered 1`,
+    `29,7: balloon "A creak" is numbered 2, but the layout puts it after "Stop!", which is numbered 3`,
   ]
-  expect column_of(drawn, due) == """
+  expect column_of(drawn, due, by_numbers: true) == """
     == Page 1 ==
 
     +----------------------------------+

@@ -1,12 +1,11 @@
+import ./drawings { column_of, in_panel, indented, warnings_of }
 import ./mistakes { Mistake }
 import ./painter
 import ./reader
 
 // Returns the warnings as `reader.warnings` words them.
 fn summaries(cut: Recut) -> List<Text> {
-  cut.warnings
-    .map(each => "{each.at.x},{each.at.y}: {each.message.cut_text(", but could").0}")
-    .sorted()
+  warnings_of(cut).map(each => "{each.cut_text(", but could").0}").sorted()
 }
 
 fn expect_as_painted(painting: painter.Painting, text: Str) {
@@ -134,7 +133,7 @@ type Fates = List<Fate> where 1 <= it.size <= 4
 test "two panels never run together in silence" (fates: Fates, ends: (Bool, Bool), is_stack: Bool) {
   // Otherwise nothing is left to show that there were two.
   has_first_end = ends.0 or (not ends.1 and fates.any(fate => fate != :kept))
-  var lines: List<Text> = [rule(has_first_end)]
+  var lines: List<Text> = [top_or_bottom(has_first_end)]
   for fate in fates {
     lines.push(match fate {
       :kept => "| abc | def |"
@@ -145,12 +144,12 @@ test "two panels never run together in silence" (fates: Fates, ends: (Bool, Bool
     })
   }
 
-  lines.push(rule(ends.1))
+  lines.push(top_or_bottom(ends.1))
   if is_stack { lines = transposed(lines) }
   expect_nothing_lost(lines.join("\n"), 2, 0)
 }
 
-fn rule(has_corner: Bool) -> Str {
+fn top_or_bottom(has_corner: Bool) -> Str {
   if has_corner { "+-----+-----+" } else { "+-----------+" }
 }
 
@@ -185,13 +184,6 @@ test "a scribble is recut or refused, and never crashes" (marks: List<(Mark, Mar
   for (x, y, mark) in marks { rows[y][x] = `+-|/\.'()<>v^ A1`[mark] }
   cut = recut(rows.map(row => row.utf8_lossy()).join("\n"), 20) catch _ { return }
   expect cut.column.contains("[1.1]")
-}
-
-// Returns the column of a sketch that has just these warnings.
-fn column_of(drawn: Str, due: [Text] = []) -> Text {
-  cut = recut(drawn, 36)
-  expect cut.warnings.map(each => "{each.at.x},{each.at.y}: {each.message}") == due
-  cut.column.trim_end()
 }
 
 test "a slash in a description doesn't draw a balloon into that panel" {
@@ -595,8 +587,8 @@ test "three words or more never leave a description in silence, unless they're i
   var start = 0
   for word in sentence {
     for column in start..start + word.text.char_count() {
-      balloon = [".----.", "| Hi |", "'----'", " |"].map(each => " ".repeat(column) + each)
-      cut = recut(in_panel(balloon + [" {line}"]), 200)
+      balloon = indented(column, [".----.", "| Hi |", "'----'", " |"])
+      cut = recut(in_panel(balloon + [" {line}"], 40), 200)
       if sentence.size >= 3 and word is not :name | :title {
         expect cut.column.contains("| {line.trim_chars(ascii_set(".,"))}:")
         expect cut.warnings.map(each => (each.at.x, each.at.y)) == [(column + 1, 1)]
@@ -608,11 +600,6 @@ test "three words or more never leave a description in silence, unless they're i
 
     start += word.text.char_count() + 1
   }
-}
-
-fn in_panel(lines: [Text]) -> Text {
-  edge: List<Text> = ["+{"-".repeat(40)}+"]
-  (edge + lines.map(line => "|{line.pad_end(40)}|") + edge).join("\n")
 }
 
 test "a caption with a notch in its outline gets a warning" {
@@ -680,7 +667,7 @@ test "a balloon with marks in its outline is never a caption in silence" (
   }
 
   below: List<Text> = [if has_tail { "   |" } else { "" }, "  ANA"]
-  cut = recut(in_panel(cells.map(line => line.join("")) + below), 36)
+  cut = recut(in_panel(cells.map(line => line.join("")) + below, 40), 36)
   due = `balloon "v/ <>" has a mark in its outline but no tail, and is taken for a caption`
   expect cut.column.contains("ANA:") == has_tail
   expect cut.warnings.map(each => each.message)

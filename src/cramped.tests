@@ -1,25 +1,7 @@
 // Whole sketches in which a tail is close to something else.
 import ./comic
+import ./drawings { loose_bubble, read_out }
 import ./mistakes { Mistake }
-
-// Returns the lines of each panel in the column, without their frames, for a sketch that has just
-// these warnings.
-fn read_out(drawn: Str, due: [Text] = []) -> List<Text> {
-  cut = comic.recut(drawn, 36)
-  expect cut.warnings.map(each => "{each.at.x},{each.at.y}: {each.message}") == due
-  var panels = List<Text>()
-  for line in cut.column.lines() {
-    words = line.trim_chars(ascii_set("| "))
-    if not line.starts_with("|") or line.contains("---") or words.is_empty() { continue }
-    if words.starts_with("[") {
-      panels.push(words)
-    } else {
-      panels[panels.size - 1].add(" / {words}")
-    }
-  }
-
-  panels
-}
 
 test "a tail that stops at a border leaves the caption beyond it alone" {
   drawn = """
@@ -231,10 +213,6 @@ test "a hyphen in a name doesn't join the balloons above and below it" {
     == ["[1.1] / MARY-JO: / Hi! / MARY-JO: / Go!", "[1.2] / Next day / MARY-JO: / Oh!"]
 }
 
-fn loose_bubble(x: Int, y: Int) -> Text {
-  "{x},{y}: the bubble \"o\" isn't joined to any balloon, and is taken for writing"
-}
-
 test "a bubble after a gap is no speaker, and gets a warning" {
   drawn = """
     +--------------+
@@ -259,8 +237,12 @@ test "a bubble after a gap is no speaker, and gets a warning" {
     +--------------+
     """
   nameless = `2,1: balloon "Hm." has a tail that points at no name`
-  expect read_out(drawn, [nameless, loose_bubble(5, 7), loose_bubble(5, 16), loose_bubble(5, 17)])
-    == ["[1.1] o ANA / ? (thought): / Hm.", "[2.1] o o ANA / Hm."]
+  expect read_out(drawn, [
+    nameless,
+    "5,7: {loose_bubble}",
+    "5,16: {loose_bubble}",
+    "5,17: {loose_bubble}",
+  ]) == ["[1.1] o ANA / ? (thought): / Hm.", "[2.1] o o ANA / Hm."]
 }
 
 test "a dash that has come loose is reported across a gutter" {

@@ -4,6 +4,7 @@ import system
 import unicode
 import ./comic
 import ./doodler { Doodle, Mark, Shape, Sheet, pick }
+import ./drawings { in_panel, loose_bubble }
 import ./geometry { Point, Rect, Step, directions }
 import ./page { Balloon, Page, Warning }
 import ./sketch
@@ -270,10 +271,7 @@ test "to a line or a trail, a stroke between two letters or digits is one more l
           + [(15 - unicode.display_width(before), "{before}{middle}{after}")]
           + [(x + dx, stroke), (x + 2 * dx, stroke)]
           + balloon.map(line => (x + 3 * dx - 3, line))
-        rule = "+{"-".repeat(30)}+\n"
-        inside =
-          rows.map(((indent, text)) => "|{unicode.pad_end(" ".repeat(indent) + text, 30)}|\n")
-        comic.recut(rule + inside.join("") + rule, 36)
+        comic.recut(in_panel(rows.map(((indent, text)) => " ".repeat(indent) + text), 30), 36)
       }) else panic("there are two")
 
       expect joined.column == plain.column.replace("7", joint) and joined.warnings == plain.warnings
@@ -301,22 +299,21 @@ test "an o with no writing within a space gets a warning, and any other can be a
   [left, right] = [before, after].map(scraps => scraps.map(scrap => text_of(scrap)).join(""))
     else panic("there are two")
   line = "{left.pad_start(14)}o{right}"
-  inside = [
+  inside: List<Text> = [
     line,
     "|".pad_start(15),
     ".-----.".pad_start(18),
     "| Hi! |".pad_start(18),
     "'-----'".pad_start(18),
   ]
-  rule = "+{"-".repeat(30)}+\n"
-  page = sketch.read(rule + inside.map(each => "|{each.pad_end(30)}|\n").join("") + rule)[0]
+  page = sketch.read(in_panel(inside, 30))[0]
 
   cells = "  {line}  ".char_list()
   loose = List
     .filled_by(line.char_count(), x => x)
     .filter(x => { cells[x..x + 5] == [' ', ' ', 'o', ' ', ' '] })
-  message = `the bubble "o" isn't joined to any balloon, and is taken for writing`
-  expect page.warnings == loose.map(x => Warning { at: Point { x: x + 1, y: 1 }, message })
+  expect page.warnings
+    == loose.map(x => Warning { at: Point { x: x + 1, y: 1 }, message: loose_bubble })
   expect page.balloons[0].speakers.is_empty() == loose.has(14)
   expect page.panels[0].description.count("o") >= loose.size
 }

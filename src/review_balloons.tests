@@ -1,9 +1,4 @@
-import ./sketch
-
-fn messages(lines: [Str], by_numbers: Bool = false) -> List<Text> {
-  page = sketch.read(lines.join("\n"), by_numbers)[0]
-  warnings(page, sequence.of(page, 1)).map(warning => warning.message)
-}
+import ./drawings { messages }
 
 test "a higher balloon to the right of another is in doubt" {
   expect messages([

@@ -1,9 +1,4 @@
-import ./sketch
-
-fn messages(lines: [Str], by_numbers: Bool = false) -> List<Text> {
-  page = sketch.read(lines.join("\n"), by_numbers)[0]
-  warnings(page, sequence.of(page, 1)).map(warning => warning.message)
-}
+import ./drawings { messages }
 
 fn row_of(first: Str, second: Str, third: Str) -> List<Text> {
   cells = [first, second, third].map(text => text.pad_end(9)).join("|")

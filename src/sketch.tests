@@ -1,3 +1,4 @@
+import ./drawings { in_panel, indented, row }
 import ./geometry { Point }
 
 fn only_page(lines: [Str]) -> Page {
@@ -49,11 +50,8 @@ test "the digits that open a panel are either a short number or kept whole" (
   whole = digits.map(digit => "{digit}").join("")
   (mark, rest) = each(("", ""), (".", ""), (".", " A cold night"), (")", " Rain"), ("b:", " Rain"))
   line = "{whole}{mark}{rest}"
-  caption = [".----.", "| So |", "'----'"].map(each => " ".repeat(indent) + each)
-  rule: List<Text> = ["+{"-".repeat(24)}+"]
-  inside = [line] + caption
-  [panel] = read((rule + inside.map(each => "|{each.pad_end(24)}|") + rule).join("\n"))[0].panels
-    else panic("there's one panel")
+  caption = indented(indent, [".----.", "| So |", "'----'"])
+  [panel] = read(in_panel([line] + caption, 24))[0].panels else panic("there's one panel")
 
   if digits.size <= 3 {
     expect panel.number?.whole == whole.to_int() and panel.description == rest.trim()
@@ -64,10 +62,9 @@ test "the digits that open a panel are either a short number or kept whole" (
 
 // Returns the number and the text of a balloon that has these two lines.
 fn numbered(first: Str, second: Str = "", by_numbers: Bool = true) -> (Text?, Text) {
-  inside = [first, second].map(line => "||{unicode.pad_end(line, 20)}||")
   rim = "-".repeat(20)
-  lines = ["+-{rim}-+", "|.{rim}.|"] + inside + ["|'{rim}'|", "+-{rim}-+"]
-  balloon = read(lines.join("\n"), by_numbers)[0].balloons[0]
+  lines: List<Text> = [".{rim}.", row(first, 20), row(second, 20), "'{rim}'"]
+  balloon = read(in_panel(lines, 22), by_numbers)[0].balloons[0]
   (balloon.number?.text(), balloon.text)
 }
 

@@ -1,14 +1,7 @@
 import unicode
+import ./drawings { divider, in_panel, indented, page_with, row, rule }
 import ./geometry { Point }
-import ./page { Page }
 import ./sketch
-
-// Reads a panel that has a balloon at the top, and these lines under it.
-fn page_with(lines: [Str]) -> Page {
-  rule = "+" + "-".repeat(30) + "+"
-  inside = ["1.", "   .-------.", "   | Hello |", "   '-------'"] + lines
-  sketch.read(([rule] + inside.map(line => "|{line.pad_end(30)}|") + [rule]).join("\n"))[0]
-}
 
 fn speakers_of(lines: [Str]) -> List<Text> { page_with(lines).balloons[0].speakers }
 
@@ -192,11 +185,6 @@ fn joined(first: Written, more: MoreWords) -> Text {
 // The margin leaves room for a balloon to lie wholly to the left of the description.
 const margin = 8
 const wide = 60
-const wide_rule = "+" + "-".repeat(wide) + "+"
-
-fn wide_row(indent: Int, text: Str) -> Text {
-  "|{unicode.pad_end(" ".repeat(indent) + text, wide)}|"
-}
 
 // A balloon slides along over the description and a caption under it, in its panel or the next.
 test "a description with strokes in it changes no balloon, and comes out whole" (
@@ -207,15 +195,13 @@ test "a description with strokes in it changes no balloon, and comes out whole" 
 ) {
   description = joined(first, more)
   for indent in 0..=margin + unicode.display_width(description) {
-    var lines: List<Text> = [wide_rule]
-    for line in [" BO", "  |", ".----.", "| Hi |", "'----'"] { lines.push(wide_row(indent, line)) }
-    if has_border_above { lines.push(wide_rule) }
-    lines.push(wide_row(margin, description))
-    if has_border_below { lines.push(wide_rule) }
-    for line in [".----.", "| So |", "'----'"] { lines.push(wide_row(indent, line)) }
-    lines.push(wide_rule)
+    var lines = indented(indent, [" BO", "  |", ".----.", "| Hi |", "'----'"])
+    if has_border_above { lines.push(divider) }
+    lines.append(indented(margin, [description]))
+    if has_border_below { lines.push(divider) }
+    lines.append(indented(indent, [".----.", "| So |", "'----'"]))
 
-    page = sketch.read(lines.join("\n"))[0]
+    page = sketch.read(in_panel(lines, wide))[0]
     expect page.balloons.map(balloon => balloon.speakers) == [["BO"], []]
     expect page.balloons.map(balloon => balloon.tail_ends) == [[Point { x: indent + 3, y: 2 }], []]
     expect page.panels.map(panel => panel.description).join("") == description
@@ -232,17 +218,13 @@ test "two lines of description change no caption, and come out whole" (
   first = joined(upper.0, [(upper.1, upper.2)])
   second = joined(lower.0, [(lower.1, lower.2)])
   rim = "-".repeat(wide - 2)
-  caption = [".{rim}.", "|{"So".pad_end(rim.size)}|", "'{rim}'"].map(line => wide_row(0, line))
+  caption: List<Text> = [".{rim}.", row("So", rim.size), "'{rim}'"]
   for indent in 0..=2 * 18 {
-    var lines: List<Text> = [wide_rule]
-    lines.extend(caption)
-    lines.push(wide_row(18, first))
-    if has_border_between { lines.push(wide_rule) }
-    lines.push(wide_row(indent, second))
-    lines.extend(caption)
-    lines.push(wide_rule)
+    var lines = caption + indented(18, [first])
+    if has_border_between { lines.push(divider) }
+    lines.append(indented(indent, [second]) + caption)
 
-    page = sketch.read(lines.join("\n"))[0]
+    page = sketch.read(in_panel(lines, wide))[0]
     expect page.balloons.map(balloon => balloon.tail_ends) == [[], []] and page.warnings == []
     expect page.panels.map(panel => panel.description).join(" ") == "{first} {second}"
   }
@@ -262,10 +244,11 @@ test "a tail stops before the v in a word, and its speaker is whole" (
     }
 
     x = margin + unicode.display_width(description[..at])
-    balloon = [".----.", "| Hi |", "'----'"].map(line => wide_row(x - 2 * dx - 2, line))
-    rows = [wide_row(x - 2 * dx, stroke), wide_row(x - dx, stroke), wide_row(margin, description)]
+    balloon = indented(x - 2 * dx - 2, [".----.", "| Hi |", "'----'"])
+    rows =
+      indented(x - 2 * dx, [stroke]) + indented(x - dx, [stroke]) + indented(margin, [description])
     inside = if dy > 0 { balloon + rows } else { rows.reversed() + balloon }
-    page = sketch.read("{wide_rule}\n{inside.join("\n")}\n{wide_rule}")[0]
+    page = sketch.read(in_panel(inside, wide))[0]
     start = (description[..at].find_last(' ') else -1) + 1
     word = description[start..].cut(' ').0
     if word[0].is_digit() and page.panels[0].description == description {
@@ -291,18 +274,15 @@ test "a description with slashes changes no panel" (first: Written, more: MoreWo
     if byte != '/' { continue }
     left = margin + unicode.display_width(description[..at])
     split = "+{"-".repeat(left)}{corners}{"-".repeat(wide - left - corners.size)}+"
-    row: List<Text> = [split, wide_row(left, sides), split]
-    middle: List<Text> = [
-      "{wide_rule[..left]}.----.{wide_rule[left + 6..]}",
-      wide_row(left - 1, "| Hi |"),
-      wide_row(left - 1, "'----'"),
-      wide_row(margin, description),
-      wide_row(left - 1, ".----."),
-      wide_row(left - 1, "| So |"),
-      "{wide_rule[..left]}'----'{wide_rule[left + 6..]}",
-    ]
+    pair: List<Text> = [split, row(" ".repeat(left) + sides, wide), split]
+    border = rule(wide)
+    (before, after) = (border[..left], border[left + 6..])
+    inside = indented(left - 1, ["| Hi |", "'----'"])
+      + indented(margin, [description])
+      + indented(left - 1, [".----.", "| So |"])
+    middle = "{before}.----.{after}\n{inside.map(line => row(line, wide)).join("\n")}\n{before}'----'{after}"
 
-    page = sketch.read((row + middle + if has_row_below { row } else { [] }).join("\n"))[0]
+    page = sketch.read((pair + [middle] + if has_row_below { pair } else { [] }).join("\n"))[0]
     blanks = List<Text>.filled(if has_row_below { 4 } else { 2 }, "")
     expect page.panels.map(panel => panel.description) == blanks + [description]
     expect page.balloons.map(balloon => balloon.tail_ends) == [[], []] and page.warnings == []
@@ -353,12 +333,8 @@ test "a name in a sentence is the same from every column that points at it" {
   after = each(" runs", ", 30s, waits", "; 9 of them", ". A storm", ", I think")
   sentence = before + name + after
   for column in before.size - 1..=before.size + name.char_count() {
-    var lines: List<Text> = [wide_rule]
-    for line in [".----.", "| Hi |", "'----'", " |"] {
-      lines.push(wide_row(margin + column - 1, line))
-    }
-
-    page = sketch.read((lines + [wide_row(margin, sentence), wide_rule]).join("\n"))[0]
+    balloon = indented(margin + column - 1, [".----.", "| Hi |", "'----'", " |"])
+    page = sketch.read(in_panel(balloon + indented(margin, [sentence]), wide))[0]
     expect page.balloons[0].speakers == [name] and page.panels[0].description == sentence
   }
 }
@@ -383,8 +359,7 @@ test "a balloon with no tail has the tails of the nearest on each side of its ch
     lines[4].add(if has_tail { " N{at}   " } else { "      " })
   }
 
-  drawn: List<Text> = [wide_rule]
-  page = sketch.read((drawn + lines.map(line => wide_row(1, line)) + drawn).join("\n"))[0]
+  page = sketch.read(in_panel(lines.map(line => " {line}"), wide))[0]
   for at, balloon in page.balloons {
     sources = List.filled_by(links.size, other => other).filter(other => {
       (left, right) = (min(at, other), max(at, other))

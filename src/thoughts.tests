@@ -1,22 +1,9 @@
 // Whole sketches that have trails of bubbles.
 import ./comic
+import ./drawings { column_of, loose_bubble, page_with }
 import ./mistakes { Mistake }
 import ./page { Balloon, Page }
 import ./sketch
-
-// Returns the column of a sketch that has just these warnings.
-fn column_of(drawn: Str, due: [Text] = []) -> Text {
-  cut = comic.recut(drawn, 36)
-  expect cut.warnings.map(each => each.message) == due
-  cut.column.trim_end()
-}
-
-// Reads a panel that has a balloon at the top, and these lines under it.
-fn page_with(lines: [Str]) -> Page {
-  rule = "+" + "-".repeat(30) + "+"
-  inside = ["1.", "   .-------.", "   | Hello |", "   '-------'"] + lines
-  sketch.read(([rule] + inside.map(line => "|{line.pad_end(30)}|") + [rule]).join("\n"))[0]
-}
 
 // Says who speaks or thinks each balloon.
 fn voices(page: Page) -> List<Text> {
@@ -29,8 +16,6 @@ fn voices(page: Page) -> List<Text> {
     }
   })
 }
-
-const loose_bubble = `the bubble "o" isn't joined to any balloon, and is taken for writing`
 
 // Returns the voices and then the description, of a panel whose only warnings of its own are for
 // this many loose bubbles.
@@ -126,7 +111,7 @@ test "a trail that points at no name gets a tail's warning" {
     |                        |
     +------------------------+
     """
-  expect column_of(drawn, [`balloon "Where am I?" has a tail that points at no name`]) == """
+  expect column_of(drawn, [`4,3: balloon "Where am I?" has a tail that points at no name`]) == """
     == Page 1 ==
 
     +----------------------------------+
@@ -152,7 +137,7 @@ test "a single bubble and capital O's are description" {
     |                     O            |
     +----------------------------------+
     """
-  expect column_of(drawn, [loose_bubble]) == """
+  expect column_of(drawn, ["7,6: {loose_bubble}"]) == """
     == Page 1 ==
 
     +----------------------------------+
