@@ -35,6 +35,11 @@ pub fn warnings_of(cut: Recut) -> List<Text> {
   cut.warnings.map(each => "{each.at.x},{each.at.y}: {each.message}")
 }
 
+// The same, but as `reader.warnings` words them.
+pub fn summaries(cut: Recut) -> List<Text> {
+  warnings_of(cut).map(each => "{each.cut_text(", but could").0}").sorted()
+}
+
 pub const loose_bubble = `the bubble "o" isn't joined to any balloon, and is taken for writing`
 
 // Returns the column of a sketch that has just these warnings, as `warnings_of` gives them.

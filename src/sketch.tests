@@ -1,4 +1,4 @@
-import ./drawings { in_panel, indented, row }
+import ./drawings { column_of, in_panel, indented, row }
 import ./geometry { Point }
 
 fn only_page(lines: [Str]) -> Page {
@@ -80,4 +80,42 @@ test "a balloon's first word is its number, if it's written like a panel's and m
 test "any other first word stays in its balloon" {
   text = each("", "7.", "#7", "2 men", "2a men", "1985. Rain", "9:30 sharp", "2.Go on", "So 2. Go")
   expect numbered(text) == (none, text)
+}
+
+test "a year is part of the description, and a long number needs a #" {
+  drawn = """
+    +--------------------+ +--------+
+    | 1985. A cold night | | 1986   |
+    +--------------------+ +--------+
+    ==
+    +------------+ +------------+ +------------+
+    | 999. Dawn  | | #1001 Noon | | #1000 Dusk |
+    +------------+ +------------+ +------------+
+    """
+  due = "30,4: panel 2.3 is numbered 1000, but the layout puts it after 2.2, which is numbered 1001"
+  expect column_of(drawn, [due]) == """
+    == Page 1 ==
+
+    +----------------------------------+
+    | [1.1] 1985. A cold night         |
+    +----------------------------------+
+
+    +----------------------------------+
+    | [1.2] 1986                       |
+    +----------------------------------+
+
+    == Page 2 ==
+
+    +----------------------------------+
+    | [2.1] Dawn                       |
+    +----------------------------------+
+
+    +----------------------------------+
+    | [2.2] Noon                       |
+    +----------------------------------+
+
+    +----------------------------------+
+    | [2.3] Dusk                       |
+    +----------------------------------+
+    """
 }
