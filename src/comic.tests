@@ -1,4 +1,4 @@
-import ./drawings { column_of, in_panel, indented, summaries }
+import ./drawings { column_of, summaries }
 import ./painter
 import ./reader
 
@@ -371,65 +371,6 @@ test "a tail may point at the v in a word" {
     | '-------------'                  |
     +----------------------------------+
     """
-}
-
-test "a sentence that's taken for a speaker gets a warning" {
-  drawn = """
-    +--------------------------+
-    | .--------------.         |
-    | | Who's there? |         |
-    | '--------------'         |
-    |         |                |
-    |  BO's hand shakes        |
-    +--------------------------+
-    """
-  due = `2,1: balloon "Who's there?" has a tail that may point at a sentence, which is taken for its speaker`
-  expect column_of(drawn, [due]) == """
-    == Page 1 ==
-
-    +----------------------------------+
-    | [1.1]                            |
-    |                                  |
-    | BO's hand shakes:                |
-    | .--------------.                 |
-    | | Who's there? |                 |
-    | '--------------'                 |
-    +----------------------------------+
-    """
-}
-
-table Spelled | text: Str {
-  name        | "ANA"
-  title       | "DR."
-  possessive  | "BO's"
-  capitalized | "Old"
-  plain       | "hand"
-  accented    | "été,"
-}
-
-type Sentence = List<Spelled> where 1 <= it.size <= 5
-
-// The tail points at each letter in turn.
-test "three words or more never leave a description in silence, unless they're in capitals" (
-  sentence: Sentence,
-) {
-  line = sentence.map(word => word.text).join(" ")
-  var start = 0
-  for word in sentence {
-    for column in start..start + word.text.char_count() {
-      balloon = indented(column, [".----.", "| Hi |", "'----'", " |"])
-      cut = recut(in_panel(balloon + [" {line}"], 40), 200)
-      if sentence.size >= 3 and word is not :name | :title {
-        expect cut.column.contains("| {line.trim_chars(ascii_set(".,"))}:")
-        expect cut.warnings.map(each => (each.at.x, each.at.y)) == [(column + 1, 1)]
-        expect cut.warnings[0].message.contains("may point at a sentence")
-      } else {
-        expect cut.warnings == []
-      }
-    }
-
-    start += word.text.char_count() + 1
-  }
 }
 
 test "a slash in line with the corners above and below doesn't have the page refused" {

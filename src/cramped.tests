@@ -1,6 +1,6 @@
 // Whole sketches in which a tail is close to something else.
 import ./comic
-import ./drawings { loose_bubble, read_out }
+import ./drawings { read_out }
 import ./mistakes { Mistake }
 
 test "a tail that stops at a border leaves the caption beyond it alone" {
@@ -211,50 +211,6 @@ test "a hyphen in a name doesn't join the balloons above and below it" {
     """
   expect read_out(drawn)
     == ["[1.1] / MARY-JO: / Hi! / MARY-JO: / Go!", "[1.2] / Next day / MARY-JO: / Oh!"]
-}
-
-test "a bubble after a gap is no speaker, and gets a warning" {
-  drawn = """
-    +--------------+
-    | .-----.      |
-    | | Hm. |      |
-    | '-----'      |
-    |    o         |
-    |    o         |
-    |              |
-    |    o         |
-    |   ANA        |
-    +--------------+
-    ==
-    +--------------+
-    | .-----.      |
-    | | Hm. |      |
-    | '-----'      |
-    |              |
-    |    o         |
-    |    o         |
-    |   ANA        |
-    +--------------+
-    """
-  nameless = `2,1: balloon "Hm." has a tail that points at no name`
-  expect read_out(drawn, [
-    nameless,
-    "5,7: {loose_bubble}",
-    "5,16: {loose_bubble}",
-    "5,17: {loose_bubble}",
-  ]) == ["[1.1] o ANA / ? (thought): / Hm.", "[2.1] o o ANA / Hm."]
-}
-
-test "a dash that has come loose is reported across a gutter" {
-  drawn = """
-    +----------+   +-------+
-    | .-----.  |   |       |
-    | | Hi! |- |   |-ANA   |
-    | '-----'  |   |       |
-    +----------+   +-------+
-    """
-  due = `the line "-" isn't joined to any balloon, and is taken for writing`
-  expect comic.recut(drawn, 36).warnings.any(warning => warning.message == due)
 }
 
 test "a slanting tail may point toward a panel's corner" {

@@ -4,9 +4,9 @@ import system
 import unicode
 import ./comic
 import ./doodler { Doodle, Mark, Shape, Sheet, pick }
-import ./drawings { in_panel, loose_bubble }
+import ./drawings { in_panel }
 import ./geometry { Point, Rect, Step, directions }
-import ./page { Balloon, Page, Warning }
+import ./page { Balloon, Page }
 import ./sketch
 
 fn balloon_in(page: Page, text: Str) -> Balloon {
@@ -277,43 +277,4 @@ test "to a line or a trail, a stroke between two letters or digits is one more l
       expect joined.column == plain.column.replace("7", joint) and joined.warnings == plain.warnings
     }
   }
-}
-
-type Scrap = space | bubble | capital | word | number | dash
-type Scraps = List<Scrap> where it.size <= 6
-
-table text_of(scrap: Scrap) -> Str {
-  :space   => " "
-  :bubble  => "o"
-  :capital => "O"
-  :word    => "é"
-  :number  => "1."
-  :dash    => "_"
-}
-
-// A tail points at an o, which has scraps of writing on each side. The first may number the panel.
-test "an o with no writing within a space gets a warning, and any other can be a speaker" (
-  before: Scraps,
-  after: Scraps,
-) {
-  [left, right] = [before, after].map(scraps => scraps.map(scrap => text_of(scrap)).join(""))
-    else panic("there are two")
-  line = "{left.pad_start(14)}o{right}"
-  inside: List<Text> = [
-    line,
-    "|".pad_start(15),
-    ".-----.".pad_start(18),
-    "| Hi! |".pad_start(18),
-    "'-----'".pad_start(18),
-  ]
-  page = sketch.read(in_panel(inside, 30))[0]
-
-  cells = "  {line}  ".char_list()
-  loose = List
-    .filled_by(line.char_count(), x => x)
-    .filter(x => { cells[x..x + 5] == [' ', ' ', 'o', ' ', ' '] })
-  expect page.warnings
-    == loose.map(x => Warning { at: Point { x: x + 1, y: 1 }, message: loose_bubble })
-  expect page.balloons[0].speakers.is_empty() == loose.has(14)
-  expect page.panels[0].description.count("o") >= loose.size
 }

@@ -30,6 +30,8 @@ pub fn page_with(lines: [Str]) -> Page {
   sketch.read(in_panel(inside.map(line => "{line}"), 30))[0]
 }
 
+pub fn speakers_of(lines: [Str]) -> List<Text> { page_with(lines).balloons[0].speakers }
+
 // Gives each warning with its column and its line, both from 0.
 pub fn warnings_of(cut: Recut) -> List<Text> {
   cut.warnings.map(each => "{each.at.x},{each.at.y}: {each.message}")

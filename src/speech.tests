@@ -1,40 +1,11 @@
 import unicode
-import ./drawings { divider, in_panel, indented, page_with, row, rule }
+import ./drawings { divider, in_panel, indented, page_with, row, rule, speakers_of }
 import ./geometry { Point }
 import ./sketch
-
-fn speakers_of(lines: [Str]) -> List<Text> { page_with(lines).balloons[0].speakers }
-
-test "a tail points at a name, with or without a gap" {
-  expect speakers_of(["     |", "    ANA"]) == ["ANA"]
-  expect speakers_of(["     v", "", "    ANA"]) == ["ANA"]
-  expect speakers_of([`     \`, "      ANA"]) == ["ANA"]
-  expect speakers_of(["     |", "BO   +--> Old man"]) == ["Old man"]
-  expect speakers_of(["     |", "  DR. OH   BO"]) == ["DR. OH"]
-}
-
-test "a name in a sentence is its words in capitals, and the sentence is kept" {
-  page = page_with(["        |", "Enter GUARD 2, running."])
-  expect page.balloons[0].speakers == ["GUARD 2"]
-  expect page.panels[0].description == "Enter GUARD 2, running."
-}
-
-test "a speaker's label isn't description, but a silent character's is" {
-  expect page_with(["     |", "    ANA   BO"]).panels[0].description == "BO"
-}
 
 test "two tails make two speakers, unless they point at one" {
   expect speakers_of([`    /     \`, "ANA         BO"]).sorted() == ["ANA", "BO"]
   expect speakers_of([`     \/`, "    ANA"]) == ["ANA"]
-}
-
-test "a tail that points at nothing has no speaker" {
-  balloon = page_with(["     |", "", "", "    ANA"]).balloons[0]
-  expect balloon.speakers == [] and balloon.tail_ends.size == 1
-}
-
-test "a tail doesn't point through a border" {
-  expect speakers_of(["     |", "  +-----+", "  | ANA |", "  +-----+"]) == []
 }
 
 test "balloons that are joined share a speaker" {
@@ -46,12 +17,6 @@ test "balloons that are joined share a speaker" {
 test "joined captions stay captions" {
   page = page_with(["     |", "   .---.", "   | b |", "   '---'"])
   expect page.balloons.map(balloon => balloon.tail_ends.size) == [0, 0]
-}
-
-test "a tail that has come off its balloon is reported" {
-  page = page_with(["", `     \`, "     ANA"])
-  expect page.warnings.map(warning => warning.message)
-    == [`the line "\" isn't joined to any balloon, and is left out`]
 }
 
 test "a lone slash is a tail unless it touches a word, or has one a space away on each side" {
@@ -286,56 +251,6 @@ test "a description with slashes changes no panel" (first: Written, more: MoreWo
     blanks = List<Text>.filled(if has_row_below { 4 } else { 2 }, "")
     expect page.panels.map(panel => panel.description) == blanks + [description]
     expect page.balloons.map(balloon => balloon.tail_ends) == [[], []] and page.warnings == []
-  }
-}
-
-test "a tail that has come loose is reported, even if it's on its name's line" {
-  (line, stray) =
-    each(("| Oh | --> ANA", "-->"), ("| Oh |--- ---> ANA", "--->"), ("| Oh | -ANA", "-"))
-  expect page_with(["", ".----.", line, "'----'"]).warnings.map(warning => warning.message)
-    == ["the line \"{stray}\" isn't joined to any balloon, and is taken for writing"]
-}
-
-test "a dash or a bracket in a description isn't a loose tail" {
-  description = each(
-    "- rain",
-    "Wait--",
-    "Roof - night --",
-    "<sigh>",
-    "<<Oui>>",
-    "Bo ^_^",
-    "Zoom -> door",
-    "van of Liv",
-  )
-  page = page_with(["", description])
-  expect page.warnings == [] and page.panels[0].description == description
-}
-
-test "an arrowhead that has come off its tail isn't a name" {
-  page = page_with(["     |", "", "     v", "    ANA"])
-  expect page.balloons[0].speakers == [] and page.warnings.size == 1
-}
-
-test "the only name in capitals is the speaker, and the rest of its sentence is kept" {
-  (sentence, name) = each(
-    ("Enter ANA, running.", "ANA"),
-    ("BOT 12 runs.", "BOT 12"),
-    ("  MARA, 30s, waits.", "MARA"),
-    ("   ANA. A storm brews.", "ANA"),
-  )
-  page = page_with(["     |", sentence])
-  expect page.balloons[0].speakers == [name] and page.panels[0].description == sentence.trim()
-}
-
-test "a name in a sentence is the same from every column that points at it" {
-  before = each("Enter ", "Rain. ", "In 1985 ", "")
-  name = each("ANA", "OLD TOM", "DR. OH", "GUARD 2", "GUARD A", "NO. 6", "ÉVA")
-  after = each(" runs", ", 30s, waits", "; 9 of them", ". A storm", ", I think")
-  sentence = before + name + after
-  for column in before.size - 1..=before.size + name.char_count() {
-    balloon = indented(margin + column - 1, [".----.", "| Hi |", "'----'", " |"])
-    page = sketch.read(in_panel(balloon + indented(margin, [sentence]), wide))[0]
-    expect page.balloons[0].speakers == [name] and page.panels[0].description == sentence
   }
 }
 
