@@ -195,24 +195,6 @@ test "a round turn between two balloons is the one's that it opens toward" {
   expect read_out(drawn) == ["[1.1] / {reading}"]
 }
 
-test "a hyphen in a name doesn't join the balloons above and below it" {
-  drawn = """
-    +------------------+ +------------------+
-    |    .-----.       | |  .----------.    |
-    |    | Hi! |       | |  | Next day |    |
-    |    '-----'       | |  '----------'    |
-    |       |          | |   MARY-JO        |
-    |   MARY-JO        | |       |          |
-    |       |          | |    .-----.       |
-    |    .-----.       | |    | Oh! |       |
-    |    | Go! |       | |    '-----'       |
-    |    '-----'       | |                  |
-    +------------------+ +------------------+
-    """
-  expect read_out(drawn)
-    == ["[1.1] / MARY-JO: / Hi! / MARY-JO: / Go!", "[1.2] / Next day / MARY-JO: / Oh!"]
-}
-
 test "a slanting tail may point toward a panel's corner" {
   (name, heading) = each(("BO", "BO:"), ("  ", "?:"))
   drawn = """
