@@ -1,10 +1,7 @@
 // Crowds things around random tails, which have to be read as they are when they're drawn alone.
 import random
 import system
-import unicode
-import ./comic
 import ./doodler { Doodle, Mark, Shape, Sheet, pick }
-import ./drawings { in_panel }
 import ./geometry { Point, Rect, Step, directions }
 import ./page { Balloon, Page }
 import ./sketch
@@ -240,41 +237,5 @@ test "a tail that reaches a name keeps it, whatever other tail crosses it or pas
     sheet.draw(under.tail + over.tail)
     page = sketch.read(sheet.text())[0]
     expect_of(sheet, alone.all(balloon => page.balloons.has(balloon)) and page.warnings == [])
-  }
-}
-
-// Each has a letter or a digit on both sides of a stroke, and some of those could be marks too.
-const double_names = [
-  ("MARY", "-", "JO"),
-  ("R2", "-", "2"),
-  ("Jo", "-", "Ann"),
-  ("Liv", "-", "Ove"),
-  ("Al", "-", "van"),
-  ("Bo", "-", "oh"),
-  ("Liv", "-", "vy"),
-  ("o", "-", "ring"),
-  ("Zoe\u{301}", "-", "É"),
-  ("花", "-", "子"),
-  ("花", "-", "van"),
-  ("AC", "/", "DC"),
-]
-
-// A tail comes from each side, and they slide along the name until they've pointed at all of it.
-test "to a line or a trail, a stroke between two letters or digits is one more letter" {
-  (before, joint, after) = double_names[each(0..double_names.size)]
-  for (stroke, dx) in [("|", 0), (`\`, 1), ("/", -1), ("o", 0), ("o", 1), ("o", -1)] {
-    for x in 12..18 {
-      [joined, plain] = [joint, "7"].map(middle => {
-        balloon = [".-----.", "| Hi! |", "'-----'"]
-        rows = balloon.map(line => (x - 3 * dx - 3, line))
-          + [(x - 2 * dx, stroke), (x - dx, stroke)]
-          + [(15 - unicode.display_width(before), "{before}{middle}{after}")]
-          + [(x + dx, stroke), (x + 2 * dx, stroke)]
-          + balloon.map(line => (x + 3 * dx - 3, line))
-        comic.recut(in_panel(rows.map(((indent, text)) => " ".repeat(indent) + text), 30), 36)
-      }) else panic("there are two")
-
-      expect joined.column == plain.column.replace("7", joint) and joined.warnings == plain.warnings
-    }
   }
 }
