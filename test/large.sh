@@ -1,7 +1,9 @@
 #!/bin/sh
-# Recuts a book of 5,000 pages, and one page of 10,000 panels, and counts what comes out.
+# Recuts seven large inputs, and counts what comes out: a book, a poster, a page of thoughts, a page
+# that's numbered backward, a scroll of hidden borders, a winding tail and a page of tangled tails.
 set -eu
 
+# Each of these 5,000 pages has a tail that crosses a gutter.
 awk 'BEGIN {
   for (page = 0; page < 5000; page++) {
     print "=="
@@ -17,6 +19,7 @@ awk 'BEGIN {
 [ "$(grep -c '^| \[' out)" = 10000 ]
 [ "$(grep -c '^| ANA:' out)" = 5000 ]
 
+# This is one page of 10,000 panels, each with a balloon.
 awk 'BEGIN {
   split("+------------+ ,| .----.     | ,| | Hi |-> A | ,| `----`     | ,+------------+ ", part, ",")
   for (line = 0; line < 500; line++) {

@@ -1,10 +1,10 @@
 // Crowds things around random tails, which have to be read as they are when they're drawn alone.
 import random
 import system
-import ./doodler { Doodle, Mark, Shape, Sheet, pick }
-import ./geometry { Point, Rect, Step, directions }
-import ./page { Balloon, Page }
-import ./sketch
+import ../doodler { Doodle, Mark, Shape, Sheet, pick }
+import ../geometry { Point, Rect, Step, directions }
+import ../page { Balloon, Page }
+import ../sketch
 
 fn balloon_in(page: Page, text: Str) -> Balloon {
   page.balloons.first_where(balloon => balloon.text == text) else panic("it was drawn")

@@ -1,7 +1,7 @@
-// Whole sketches in which a tail is close to something else.
-import ./comic
-import ./drawings { read_out }
-import ./mistakes { Mistake }
+// Whole sketches, drawn by hand, in which a tail is close to something else.
+import ../comic
+import ../drawings { read_out }
+import ../mistakes { Mistake }
 
 test "a tail that stops at a border leaves the caption beyond it alone" {
   drawn = """
