@@ -1,4 +1,6 @@
 // Finds the panels' frames, as the rectangles around the spaces that borders enclose.
+part attempts
+
 import ./borders { Borders }
 import ./geometry { Point, Rect, Step, compass }
 import ./grid { Grid }
@@ -16,7 +18,9 @@ fn is_complete(rect: Rect, borders: Borders, in_front: [Rect]) -> Bool {
 // spaces that are like a panel but have no frame.
 data Reading { borders: Borders, frames: List<Rect>, left_over: Int }
 
-fn Reading.new(grid: Grid, take borders: Borders, drawn: [Point], insets: [Rect] = []) -> Reading {
+// `drawn` has the cells that show a piece of border. A side that a space shares with one of
+// `insets` counts as showing.
+fn Reading.new(grid: Grid, take borders: Borders, drawn: [Point], insets: [Rect]) -> Reading {
   enclosed = spaces.find(grid, borders).filter(space => space.is_like_a_panel())
   var waiting = enclosed.filter(space => space.shows_every_side(insets)).map(space => space.rect)
   var frames = List<Rect>()
@@ -27,95 +31,6 @@ fn Reading.new(grid: Grid, take borders: Borders, drawn: [Point], insets: [Rect]
   used = Set.of(frames.flat_map(frame => frame.outline().map(((at, _)) => at)))
   left_over = drawn.count(at => not used.has(at)) + enclosed.size - frames.size
   Reading { borders, frames, left_over }
-}
-
-// While anything is left over, this tries stopping each doubtful line at one of `stops`.
-fn stop_lines(
-  grid: Grid,
-  take best: Reading,
-  drawn: [Point],
-  insets: [Rect],
-  stops: [Point],
-  is_doubtful: fn(Borders, Point, Step) -> Bool,
-) -> Reading {
-  for stop in stops {
-    for way in compass {
-      if best.left_over == 0 or not is_doubtful(best.borders, stop, way) { continue }
-      trial = Reading(grid, best.borders.stopped_at(grid, stop, way), drawn, insets)
-      if trial.left_over <= best.left_over and trial.frames.size >= best.frames.size {
-        best = trial
-      }
-    }
-  }
-
-  best
-}
-
-// A side may seem to run on behind a balloon, and so cut another panel in two. This tries stopping
-// such lines at their corners, and at slashes and hyphens in the writing, which look like tails
-// that cross them.
-fn stop_guesses(grid: Grid, take first: Reading, drawn: [Point], insets: [Rect]) -> Reading {
-  border_cells = Set.of(drawn)
-  written_lines =
-    grid.points().filter(at => strokes.may_stop_border(grid, at) and not border_cells.has(at))
-  stops = first.frames.flat_map(frame => frame.corners()) + written_lines
-  best =
-    stop_lines(grid, first, drawn, insets, stops, (lines, at, way) => lines.is_guess(grid, at, way))
-  if best.left_over == 0 { return best }
-
-  // Writing may also lie between two corners, where the line seems to come out again. But so does a
-  // real border that a tail crosses beside its name, so this has to do better to count.
-  other = stop_lines(
-    grid,
-    best,
-    drawn,
-    insets,
-    written_lines,
-    (lines, at, way) => lines.is_hidden(grid, at, way),
-  )
-  if other.left_over < best.left_over { other } else { best }
-}
-
-fn settled_reading(grid: Grid, guessed: Borders) -> Reading {
-  drawn = guessed.visible(grid)
-  first = Reading(grid, guessed, drawn)
-  if first.left_over == 0 { return first }
-
-  best = stop_guesses(grid, first, drawn, [])
-  if best.left_over == 0 { return best }
-
-  // Hosts that only show a side along an inset come last, since a wrong guess can cut a part of
-  // that shape off a host.
-  with_hosts = Reading(grid, guessed, drawn, best.frames)
-  if with_hosts.frames.size == first.frames.size { return best }
-
-  other = stop_guesses(grid, with_hosts, drawn, best.frames)
-  if other.left_over < best.left_over { other } else { best }
-}
-
-// True if a balloon touches the frame from outside. The outline goes clockwise.
-fn has_balloon_outside(grid: Grid, frame: Rect) -> Bool {
-  frame.outline()
-    .any(((at, way)) => grid.role(at.plus(Step { dx: way.dy, dy: -way.dx })) is :balloon)
-}
-
-// Where an inset breaks out of its host, a balloon may hide all of the host's side beyond it.
-// That's only looked for if the side's other end would be left hanging.
-fn best_reading(grid: Grid) -> Reading {
-  guessed = borders.find(grid)
-  best = settled_reading(grid, guessed)
-  in_front = best.frames.filter(frame => has_balloon_outside(grid, frame))
-  if in_front.is_empty() { return best }
-  if best.left_over == 0 and not best.borders.leaves_out_a_line(grid) { return best }
-
-  wider = borders.find(grid, in_front)
-  if wider == guessed { return best }
-
-  other = settled_reading(grid, wider)
-
-  // Without that side, a host may have been stretched across a gutter to its neighbor's.
-  is_mended = other.frames.size == best.frames.size and other.left_over == 0 and best.left_over > 0
-  if other.frames.size > best.frames.size or is_mended { other } else { best }
 }
 
 // Two overlapping panels that are both drawn in full enclose a third space, which is no panel.
