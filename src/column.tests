@@ -5,7 +5,7 @@ const frame = Rect { left: 0, top: 0, right: 9, bottom: 9 }
 const inset = Rect { left: 1, top: 1, right: 5, bottom: 5 }
 const tail_ends: List<Point> = [Point { x: 2, y: 2 }]
 
-fn drawn(page: Page, width: Width) -> List<Text> { draw(page, sequence.of(page, 1), width) }
+fn drawn(page: Page, width: Width) -> List<Text> { draw(page, Sequence(page, 1), width) }
 
 test "speech has its speakers, and a caption has none" {
   balloons: List<Balloon> = [

@@ -8,7 +8,7 @@ import ./sequence { Sequence }
 import ./sketch
 
 // A page that's in the column, with the order that it's drawn in.
-pub data Cut { page: Page, ordered: Sequence }
+pub data Cut { page: Page, sequence: Sequence }
 
 // `cuts` is only there for the claims to name.
 pub data Recut { column: Text, warnings: List<Warning>, cuts: ProofOnly<List<Cut>> }
@@ -24,12 +24,13 @@ fn joined(lines: [Text]) -> Text {
 }
 
 fn recut_pages(pages: [Page], width: Width) -> Recut {
-  // Every page is there, in order, with the sequence that `sequence.of` makes its claims about.
+  // Every page is there, in order, with the sequence that `Sequence.new` makes its claims about.
   claim result.cuts.map(cut => cut.page) == pages.filter(page => not is_bare(page))
-  claim every at, cut in result.cuts { cut.ordered == sequence.of(cut.page, at + 1) }
+  claim every at, cut in result.cuts { cut.sequence == Sequence(cut.page, at + 1) }
 
   // The column has those sequences, and nothing else.
-  claim writing(result.column) == result.cuts.flat_map(cut => script.of_page(cut.page, cut.ordered))
+  claim writing(result.column)
+    == result.cuts.flat_map(cut => script.of_page(cut.page, cut.sequence))
 
   // No warning is dropped on the way.
   claim every page in pages {
@@ -37,11 +38,11 @@ fn recut_pages(pages: [Page], width: Width) -> Recut {
   }
 
   claim every cut in result.cuts {
-    every warning in review_panels.warnings(cut.page, cut.ordered) { result.warnings.has(warning) }
+    every warning in review_panels.warnings(cut.page, cut.sequence) { result.warnings.has(warning) }
   }
 
   claim every cut in result.cuts {
-    every warning in review_balloons.warnings(cut.page, cut.ordered) {
+    every warning in review_balloons.warnings(cut.page, cut.sequence) {
       result.warnings.has(warning)
     }
   }
@@ -50,15 +51,15 @@ fn recut_pages(pages: [Page], width: Width) -> Recut {
   spec var cuts = List<Cut>()
   for page in pages {
     invariant cuts.size == drawn.size
-    invariant writing_on(drawn) == cuts.flat_map(cut => script.of_page(cut.page, cut.ordered))
+    invariant writing_on(drawn) == cuts.flat_map(cut => script.of_page(cut.page, cut.sequence))
 
     warnings.extend(page.warnings)
     if page.panels.is_empty() and page.title.is_empty() { continue }
-    ordered = sequence.of(page, drawn.size + 1)
-    spec cuts = cuts + [Cut { page, ordered }]
-    warnings.append(review_panels.warnings(page, ordered))
-    warnings.append(review_balloons.warnings(page, ordered))
-    drawn.push(joined(column.draw(page, ordered, width)) + "\n")
+    sequence = Sequence(page, drawn.size + 1)
+    spec cuts = cuts + [Cut { page, sequence }]
+    warnings.append(review_panels.warnings(page, sequence))
+    warnings.append(review_balloons.warnings(page, sequence))
+    drawn.push(joined(column.draw(page, sequence, width)) + "\n")
   }
 
   warnings.sort_by(warning => (warning.at.y, warning.at.x))

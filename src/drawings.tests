@@ -4,7 +4,7 @@ import ./comic { Recut }
 import ./page { Page }
 import ./review_balloons
 import ./review_panels
-import ./sequence
+import ./sequence { Sequence }
 import ./sketch
 
 // A panel's top or bottom. Each `width` here is the room between its sides.
@@ -70,8 +70,8 @@ pub fn read_out(drawn: Str, due: [Text] = []) -> List<Text> {
 // Returns the warnings about a page's panels, and then those about its balloons.
 pub fn messages(lines: [Str], by_numbers: Bool = false) -> List<Text> {
   page = sketch.read(lines.join("\n"), by_numbers)[0]
-  order = sequence.of(page, 1)
-  (review_panels.warnings(page, order) + review_balloons.warnings(page, order)).map(
+  sequence = Sequence(page, 1)
+  (review_panels.warnings(page, sequence) + review_balloons.warnings(page, sequence)).map(
     warning => warning.message
   )
 }

@@ -4,12 +4,12 @@ part of review_balloons
 import ./numbering { Number }
 
 // A balloon that has a number, and the panel that it's in.
-pub data Numbered { balloon: Int, panel: Int, number: Number }
+pub data NumberedBalloon { balloon: Int, panel: Int, number: Number }
 
 // The page's balloons that have numbers, in the column's order.
-spec fn numbered_in(page: Page, shots: [Shot]) -> [Numbered] {
+spec fn numbered_in(page: Page, shots: [Shot]) -> [NumberedBalloon] {
   shots.flat_map(shot => shot.balloons.filter_map(balloon => {
-    Numbered { balloon, panel: shot.panel, number: try page.balloons.get(balloon)?.number }
+    NumberedBalloon { balloon, panel: shot.panel, number: try page.balloons.get(balloon)?.number }
   }))
 }
 
@@ -17,9 +17,9 @@ spec fn numbered_in(page: Page, shots: [Shot]) -> [Numbered] {
 spec fn compares(
   warning: Warning,
   page: Page,
-  this: Numbered,
+  this: NumberedBalloon,
   side: [u8],
-  other: Numbered,
+  other: NumberedBalloon,
 ) -> Bool {
   balloon = page.balloons.get(this.balloon) else return false
   named = page.balloons.get(other.balloon) else return false
@@ -38,10 +38,15 @@ spec fn compares(
 
 // The numbers have put `before` ahead of a balloon that's drawn clearly before it, in the same
 // panel or in one of its insets.
-spec fn overrules(page: Page, ordered: Sequence, before: Numbered, this: Numbered) -> Bool {
+spec fn overrules(
+  page: Page,
+  sequence: Sequence,
+  before: NumberedBalloon,
+  this: NumberedBalloon,
+) -> Bool {
   page.balloons.get(before.balloon) is some(first)
     and page.balloons.get(this.balloon) is some(second)
-    and insets.is_within(ordered.hosts, this.panel, before.panel)
+    and insets.is_within(sequence.hosts, this.panel, before.panel)
     and doubts.is_overruled(first.placed(), second.placed())
 }
 
@@ -49,11 +54,11 @@ spec fn overrules(page: Page, ordered: Sequence, before: Numbered, this: Numbere
 spec fn tells_of_overruling(
   warnings: [Warning],
   page: Page,
-  ordered: Sequence,
-  numbered: [Numbered],
+  sequence: Sequence,
+  numbered: [NumberedBalloon],
 ) -> Bool {
   every at, this in numbered {
-    if numbered[..at].first_where(each => overrules(page, ordered, each, this)) is some(before) {
+    if numbered[..at].first_where(each => overrules(page, sequence, each, this)) is some(before) {
       any warning in warnings { compares(warning, page, this, "before", before) }
     }
   }
@@ -61,7 +66,7 @@ spec fn tells_of_overruling(
 
 // So has each number that doesn't rise above the one before it, unless it's its panel's first, and
 // is 1 or 1a.
-spec fn tells_of_setbacks(warnings: [Warning], page: Page, numbered: [Numbered]) -> Bool {
+spec fn tells_of_setbacks(warnings: [Warning], page: Page, numbered: [NumberedBalloon]) -> Bool {
   every at in 1..numbered.size {
     (before, this) = (numbered[at - 1], numbered[at])
     (before.number.whole, before.number.letter) < (this.number.whole, this.number.letter)
@@ -70,7 +75,7 @@ spec fn tells_of_setbacks(warnings: [Warning], page: Page, numbered: [Numbered])
   }
 }
 
-fn about_number(page: Page, this: Numbered, side: Str, other: Numbered) -> Warning {
+fn about_number(page: Page, this: NumberedBalloon, side: Str, other: NumberedBalloon) -> Warning {
   claim compares(result, page, this, side, other)
 
   named = "{quoted(page.balloons[other.balloon])}, which is numbered {other.number.text()}"
@@ -78,16 +83,20 @@ fn about_number(page: Page, this: Numbered, side: Str, other: Numbered) -> Warni
   about(page.balloons[this.balloon], rest)
 }
 
-fn overruling_warnings(page: Page, ordered: Sequence, numbered: [Numbered]) -> List<Warning> {
-  claim tells_of_overruling(result, page, ordered, numbered)
+fn overruling_warnings(
+  page: Page,
+  sequence: Sequence,
+  numbered: [NumberedBalloon],
+) -> List<Warning> {
+  claim tells_of_overruling(result, page, sequence, numbered)
 
   boxes = numbered.map(each => (page.balloons[each.balloon].placed(), each.panel))
   var warnings = List<Warning>()
   for at, (box, panel) in boxes {
-    invariant tells_of_overruling(warnings, page, ordered, numbered[..at])
+    invariant tells_of_overruling(warnings, page, sequence, numbered[..at])
 
     earlier = boxes[..at].find_where(((other, outer)) => {
-      doubts.is_overruled(other, box) and insets.encloses(ordered.hosts, outer, panel)
+      doubts.is_overruled(other, box) and insets.encloses(sequence.hosts, outer, panel)
     }) else continue
 
     warnings.push(about_number(page, numbered[at], "before", numbered[earlier]))
@@ -97,11 +106,11 @@ fn overruling_warnings(page: Page, ordered: Sequence, numbered: [Numbered]) -> L
 }
 
 // Balloons may be counted afresh in each panel.
-fn starts_afresh(before: Numbered, this: Numbered) -> Bool {
+fn starts_afresh(before: NumberedBalloon, this: NumberedBalloon) -> Bool {
   before.panel != this.panel and this.number.whole == 1 and this.number.letter is "" | "a"
 }
 
-fn setback_warnings(page: Page, numbered: [Numbered]) -> List<Warning> {
+fn setback_warnings(page: Page, numbered: [NumberedBalloon]) -> List<Warning> {
   claim tells_of_setbacks(result, page, numbered)
 
   numbering.setbacks(numbered.map(each => each.number))
@@ -109,13 +118,13 @@ fn setback_warnings(page: Page, numbered: [Numbered]) -> List<Warning> {
     .map(at => about_number(page, numbered[at], "after", numbered[at - 1]))
 }
 
-fn numbering_warnings(page: Page, ordered: Sequence) -> List<Warning> {
-  claim tells_of_overruling(result, page, ordered, numbered_in(page, ordered.shots))
-  claim tells_of_setbacks(result, page, numbered_in(page, ordered.shots))
+fn numbering_warnings(page: Page, sequence: Sequence) -> List<Warning> {
+  claim tells_of_overruling(result, page, sequence, numbered_in(page, sequence.shots))
+  claim tells_of_setbacks(result, page, numbered_in(page, sequence.shots))
 
-  numbered = ordered.shots.flat_map(shot => shot.balloons.filter_map(balloon => {
-    Numbered { balloon, panel: shot.panel, number: try page.balloons[balloon].number }
+  numbered = sequence.shots.flat_map(shot => shot.balloons.filter_map(balloon => {
+    NumberedBalloon { balloon, panel: shot.panel, number: try page.balloons[balloon].number }
   }))
 
-  overruling_warnings(page, ordered, numbered) + setback_warnings(page, numbered)
+  overruling_warnings(page, sequence, numbered) + setback_warnings(page, numbered)
 }

@@ -6,7 +6,7 @@ import ./doubts
 import ./geometry { Rect }
 import ./insets
 import ./page { Balloon, Page, Warning, panel_at }
-import ./sequence { Sequence, Shot }
+import ./sequence { Sequence, Shot, anchor }
 
 // A balloon is named by how its text begins.
 fn quoted(balloon: Balloon) -> Text { "\"{unicode.truncate(balloon.text, 24, "...")}\"" }
@@ -66,16 +66,16 @@ spec fn may_follow(page: Page, balloon: Balloon, shot: Shot) -> Bool {
 spec fn tells_of_insets(
   warnings: [Warning],
   page: Page,
-  ordered: Sequence,
+  sequence: Sequence,
   host: Int,
   balloons: [Balloon],
 ) -> Bool {
   every balloon in balloons {
-    every shot in ordered.shots {
-      is_inset = shot.panel != host and insets.is_within(ordered.hosts, shot.panel, host)
+    every shot in sequence.shots {
+      is_inset = shot.panel != host and insets.is_within(sequence.hosts, shot.panel, host)
       if is_inset and may_follow(page, balloon, shot) {
-        any named in ordered.shots {
-          tells(warnings, balloon, "inset " + ordered.label_of(named.panel))
+        any named in sequence.shots {
+          tells(warnings, balloon, "inset " + sequence.label_of(named.panel))
         }
       }
     }
@@ -94,12 +94,12 @@ fn lies_over(caption: Rect, frame: Rect, home: Rect) -> Bool {
 }
 
 // Says why a balloon might not belong to `panel`, where it was put.
-fn doubt_about_home(page: Page, ordered: Sequence, balloon: Balloon, panel: Int) -> Text? {
+fn doubt_about_home(page: Page, sequence: Sequence, balloon: Balloon, panel: Int) -> Text? {
   frames = page.frames()
   is_caption = balloon.tail_ends.is_empty()
-  if panel_at(frames, sequence.anchor(balloon)) is none {
+  if panel_at(frames, anchor(balloon)) is none {
     what = if is_caption { "is centered" } else { "has a tail that ends" }
-    return "{what} outside every panel, so it's put in the nearest, {ordered.label(panel)}"
+    return "{what} outside every panel, so it's put in the nearest, {sequence.label(panel)}"
   }
 
   other = try if is_caption {
@@ -109,15 +109,15 @@ fn doubt_about_home(page: Page, ordered: Sequence, balloon: Balloon, panel: Int)
   }
 
   reason = if is_caption { "it has no tail" } else { "it has a tail in each" }
-  "is put in {ordered.label(panel)}, but could belong to {ordered.label(other)}, as {reason}"
+  "is put in {sequence.label(panel)}, but could belong to {sequence.label(other)}, as {reason}"
 }
 
 // A host's balloons are all read before its insets', which is only clear if they're drawn or
 // numbered that way.
-fn overtaking_inset(page: Page, ordered: Sequence, balloon: Balloon, shots: [Shot]) -> Text? {
+fn overtaking_inset(page: Page, sequence: Sequence, balloon: Balloon, shots: [Shot]) -> Text? {
   claim (result is not none) == any shot in shots { may_follow(page, balloon, shot) }
   claim if result is some(words) {
-    any named in ordered.shots { words.ends_with("inset " + ordered.label_of(named.panel)) }
+    any named in sequence.shots { words.ends_with("inset " + sequence.label_of(named.panel)) }
   }
 
   placed = balloon.placed()
@@ -125,7 +125,7 @@ fn overtaking_inset(page: Page, ordered: Sequence, balloon: Balloon, shots: [Sho
     shot.balloons.any(other => doubts.is_in_doubt(placed, page.balloons[other].placed()))
   })
 
-  "could also be read after the balloons of inset {ordered.label(inset.panel)}"
+  "could also be read after the balloons of inset {sequence.label(inset.panel)}"
 }
 
 fn doubt_warnings(balloons: [Balloon]) -> List<Warning> {
@@ -169,56 +169,56 @@ fn speaker_warnings(balloon: Balloon) -> List<Warning> {
 }
 
 // `at` is the position of the balloon's shot.
-fn balloon_warnings(page: Page, ordered: Sequence, at: Int, balloon: Balloon) -> List<Warning> {
-  require 0 <= at < ordered.shots.size
+fn balloon_warnings(page: Page, sequence: Sequence, at: Int, balloon: Balloon) -> List<Warning> {
+  require 0 <= at < sequence.shots.size
   claim tells_of_speaker(result, balloon)
-  claim tells_of_insets(result, page, ordered, ordered.shots[at].panel, [balloon])
+  claim tells_of_insets(result, page, sequence, sequence.shots[at].panel, [balloon])
 
   var found = speaker_warnings(balloon)
-  if doubt_about_home(page, ordered, balloon, ordered.shots[at].panel) is some(rest) {
+  if doubt_about_home(page, sequence, balloon, sequence.shots[at].panel) is some(rest) {
     found.push(about(balloon, rest))
   }
 
-  if overtaking_inset(page, ordered, balloon, ordered.insets_after(at)) is some(rest) {
+  if overtaking_inset(page, sequence, balloon, sequence.insets_after(at)) is some(rest) {
     found.push(about(balloon, rest))
   }
 
   found
 }
 
-fn shot_warnings(page: Page, ordered: Sequence, at: Int) -> List<Warning> {
-  require 0 <= at < ordered.shots.size
-  claim tells_of_doubts(result, balloons_of(page, ordered.shots[at]))
-  claim tells_of_speakers(result, balloons_of(page, ordered.shots[at]))
+fn shot_warnings(page: Page, sequence: Sequence, at: Int) -> List<Warning> {
+  require 0 <= at < sequence.shots.size
+  claim tells_of_doubts(result, balloons_of(page, sequence.shots[at]))
+  claim tells_of_speakers(result, balloons_of(page, sequence.shots[at]))
   claim tells_of_insets(
     result,
     page,
-    ordered,
-    ordered.shots[at].panel,
-    balloons_of(page, ordered.shots[at]),
+    sequence,
+    sequence.shots[at].panel,
+    balloons_of(page, sequence.shots[at]),
   )
 
-  balloons = ordered.shots[at].balloons.map(balloon => page.balloons[balloon])
-  prove balloons == balloons_of(page, ordered.shots[at])
+  balloons = sequence.shots[at].balloons.map(balloon => page.balloons[balloon])
+  prove balloons == balloons_of(page, sequence.shots[at])
   var found = doubt_warnings(balloons)
-  for balloon in balloons { found.append(balloon_warnings(page, ordered, at, balloon)) }
+  for balloon in balloons { found.append(balloon_warnings(page, sequence, at, balloon)) }
 
   found
 }
 
-pub fn warnings(page: Page, ordered: Sequence) -> List<Warning> {
+pub fn warnings(page: Page, sequence: Sequence) -> List<Warning> {
   // Each balloon that could be read sooner in its panel has a warning.
-  claim every shot in ordered.shots { tells_of_doubts(result, balloons_of(page, shot)) }
-  claim every shot in ordered.shots { tells_of_speakers(result, balloons_of(page, shot)) }
-  claim every shot in ordered.shots {
-    tells_of_insets(result, page, ordered, shot.panel, balloons_of(page, shot))
+  claim every shot in sequence.shots { tells_of_doubts(result, balloons_of(page, shot)) }
+  claim every shot in sequence.shots { tells_of_speakers(result, balloons_of(page, shot)) }
+  claim every shot in sequence.shots {
+    tells_of_insets(result, page, sequence, shot.panel, balloons_of(page, shot))
   }
 
-  claim tells_of_overruling(result, page, ordered, numbered_in(page, ordered.shots))
-  claim tells_of_setbacks(result, page, numbered_in(page, ordered.shots))
+  claim tells_of_overruling(result, page, sequence, numbered_in(page, sequence.shots))
+  claim tells_of_setbacks(result, page, numbered_in(page, sequence.shots))
 
-  var found = numbering_warnings(page, ordered)
-  for at in 0..ordered.shots.size { found.append(shot_warnings(page, ordered, at)) }
+  var found = numbering_warnings(page, sequence)
+  for at in 0..sequence.shots.size { found.append(shot_warnings(page, sequence, at)) }
 
   found
 }

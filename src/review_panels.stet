@@ -1,5 +1,5 @@
 // Words the warnings about a page's panels.
-part review_numbers
+part review_panel_numbers
 
 import ./doubts
 import ./geometry { Rect }

@@ -109,7 +109,7 @@ fn shots_of(order: [Int], balloons: [Balloon], homes: [Int]) -> List<Shot> {
   shots
 }
 
-pub fn of(page: Page, page_number: Int) -> Sequence {
+pub fn Sequence.new(page: Page, page_number: Int) -> Sequence {
   // Every panel and every balloon appears exactly once, and nothing else does.
   claim result.shots.size == page.panels.size
   claim every panel in 0..page.panels.size { result.order().count_of(panel) == 1 }

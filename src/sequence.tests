@@ -4,7 +4,7 @@ import ./sketch
 // Gives each shot as its description and then its balloons.
 fn shots_in(lines: [Str], by_numbers: Bool = false) -> List<Text> {
   page = sketch.read(lines.join("\n"), by_numbers)[0]
-  of(page, 1).shots.map(shot => {
+  Sequence(page, 1).shots.map(shot => {
     texts = shot.balloons.map(balloon => page.balloons[balloon].text)
     "{page.panels[shot.panel].description}: {texts.join(" ")}"
   })

@@ -4,18 +4,18 @@ part of review_panels
 import ./numbering { Number }
 
 // A panel that the writer gave a number.
-pub data Numbered { panel: Int, number: Number }
+pub data NumberedPanel { panel: Int, number: Number }
 
 // The panels that have numbers, in the order that they're read.
-spec fn numbered_in(page: Page, order: [Int]) -> [Numbered] {
-  order.filter_map(panel => Numbered { panel, number: try page.panels.get(panel)?.number })
+spec fn numbered_in(page: Page, order: [Int]) -> [NumberedPanel] {
+  order.filter_map(panel => NumberedPanel { panel, number: try page.panels.get(panel)?.number })
 }
 
 pub spec fn is_about_number(
   warning: Warning,
   page: Page,
   sequence: Sequence,
-  each: Numbered,
+  each: NumberedPanel,
   words: [u8],
 ) -> Bool {
   number = signed_decimal(each.number.whole) + each.number.letter
@@ -27,7 +27,7 @@ pub spec fn tells_of_setbacks(
   warnings: [Warning],
   page: Page,
   sequence: Sequence,
-  numbered: [Numbered],
+  numbered: [NumberedPanel],
 ) -> Bool {
   every at in 1..numbered.size {
     (before, this) = (numbered[at - 1], numbered[at])
@@ -38,7 +38,12 @@ pub spec fn tells_of_setbacks(
 }
 
 // The numbers have put `before` ahead of a sibling that's drawn clearly before it.
-spec fn overrules(page: Page, sequence: Sequence, before: Numbered, this: Numbered) -> Bool {
+spec fn overrules(
+  page: Page,
+  sequence: Sequence,
+  before: NumberedPanel,
+  this: NumberedPanel,
+) -> Bool {
   page.panels.get(before.panel) is some(first)
     and page.panels.get(this.panel) is some(second)
     and sequence.hosts.get(before.panel) == sequence.hosts.get(this.panel)
@@ -50,7 +55,7 @@ spec fn tells_of_overruling(
   warnings: [Warning],
   page: Page,
   sequence: Sequence,
-  numbered: [Numbered],
+  numbered: [NumberedPanel],
 ) -> Bool {
   every at, this in numbered {
     if numbered[..at].first_where(each => overrules(page, sequence, each, this)) is some(before) {
@@ -65,7 +70,7 @@ spec fn tells_of_skips(
   warnings: [Warning],
   page: Page,
   sequence: Sequence,
-  numbered: [Numbered],
+  numbered: [NumberedPanel],
 ) -> Bool {
   every this in numbered {
     is_lowest = every other in numbered { this.number.whole <= other.number.whole }
@@ -96,7 +101,7 @@ pub proof fn no_disagreement_is_silent(
   warnings: [Warning],
   page: Page,
   sequence: Sequence,
-  numbered: [Numbered],
+  numbered: [NumberedPanel],
   earlier: Int,
   later: Int,
 ) {
@@ -116,11 +121,11 @@ pub proof fn no_disagreement_is_silent(
   }
 }
 
-fn about_number(page: Page, sequence: Sequence, each: Numbered, rest: Str) -> Warning {
+fn about_number(page: Page, sequence: Sequence, each: NumberedPanel, rest: Str) -> Warning {
   about(page, sequence, each.panel, "is numbered {each.number.text()}, but {rest}")
 }
 
-fn setback_warnings(page: Page, sequence: Sequence, numbered: [Numbered]) -> List<Warning> {
+fn setback_warnings(page: Page, sequence: Sequence, numbered: [NumberedPanel]) -> List<Warning> {
   claim tells_of_setbacks(result, page, sequence, numbered)
 
   numbering.setbacks(numbered.map(each => each.number)).map(at => {
@@ -130,7 +135,7 @@ fn setback_warnings(page: Page, sequence: Sequence, numbered: [Numbered]) -> Lis
   })
 }
 
-fn overruling_warnings(page: Page, sequence: Sequence, numbered: [Numbered]) -> List<Warning> {
+fn overruling_warnings(page: Page, sequence: Sequence, numbered: [NumberedPanel]) -> List<Warning> {
   claim tells_of_overruling(result, page, sequence, numbered)
 
   if not page.by_numbers { return [] }
@@ -149,7 +154,7 @@ fn overruling_warnings(page: Page, sequence: Sequence, numbered: [Numbered]) -> 
   warnings
 }
 
-fn skip_warnings(page: Page, sequence: Sequence, numbered: [Numbered]) -> List<Warning> {
+fn skip_warnings(page: Page, sequence: Sequence, numbered: [NumberedPanel]) -> List<Warning> {
   claim tells_of_skips(result, page, sequence, numbered)
 
   numbering.after_skips(numbered.map(each => each.number)).map(at => {
@@ -184,7 +189,8 @@ fn numbering_warnings(page: Page, sequence: Sequence) -> List<Warning> {
   claim tells_of_missing_numbers(result, page, sequence)
 
   order = sequence.order()
-  numbered = order.filter_map(panel => Numbered { panel, number: try page.panels[panel].number })
+  numbered =
+    order.filter_map(panel => NumberedPanel { panel, number: try page.panels[panel].number })
   if numbered.is_empty() { return [] }
 
   setback_warnings(page, sequence, numbered)
