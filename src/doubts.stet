@@ -65,6 +65,16 @@ pub fn find(order: [Placed]) -> List<Doubt> {
   doubts
 }
 
+// Returns the first of the `earlier` boxes that the numbers put ahead of `box`, against a clear
+// layout. Each comes with its home, and `is_compared` says which homes count.
+pub fn first_to_overrule<Home>(
+  earlier: [(Placed, Home)],
+  box: Placed,
+  is_compared: fn(Home) -> Bool,
+) -> Int? {
+  earlier.find_where(((other, home)) => is_overruled(other, box) and is_compared(home))
+}
+
 // The harm would be a silent guess. If neither of two orders raises a doubt, they never disagree
 // about which of two boxes is first, unless the writer has settled that in one of them.
 pub proof fn silence_means_one_order(

@@ -75,12 +75,11 @@ spec fn tells_of_setbacks(warnings: [Warning], page: Page, numbered: [NumberedBa
   }
 }
 
-fn about_number(page: Page, this: NumberedBalloon, side: Str, other: NumberedBalloon) -> Warning {
+fn against_layout(page: Page, this: NumberedBalloon, side: Str, other: NumberedBalloon) -> Warning {
   claim compares(result, page, this, side, other)
 
-  named = "{quoted(page.balloons[other.balloon])}, which is numbered {other.number.text()}"
-  rest = "is numbered {this.number.text()}, but the layout puts it {side} {named}"
-  about(page.balloons[this.balloon], rest)
+  rest = wording.against_layout(side, quoted(page.balloons[other.balloon]), other.number)
+  about(page.balloons[this.balloon], "is numbered {this.number.text()}, but {rest}")
 }
 
 fn overruling_warnings(
@@ -95,11 +94,11 @@ fn overruling_warnings(
   for at, (box, panel) in boxes {
     invariant tells_of_overruling(warnings, page, sequence, numbered[..at])
 
-    earlier = boxes[..at].find_where(((other, outer)) => {
-      doubts.is_overruled(other, box) and insets.encloses(sequence.hosts, outer, panel)
+    earlier = doubts.first_to_overrule(boxes[..at], box, outer => {
+      insets.encloses(sequence.hosts, outer, panel)
     }) else continue
 
-    warnings.push(about_number(page, numbered[at], "before", numbered[earlier]))
+    warnings.push(against_layout(page, numbered[at], "before", numbered[earlier]))
   }
 
   warnings
@@ -115,7 +114,7 @@ fn setback_warnings(page: Page, numbered: [NumberedBalloon]) -> List<Warning> {
 
   numbering.setbacks(numbered.map(each => each.number))
     .filter(at => not starts_afresh(numbered[at - 1], numbered[at]))
-    .map(at => about_number(page, numbered[at], "after", numbered[at - 1]))
+    .map(at => against_layout(page, numbered[at], "after", numbered[at - 1]))
 }
 
 fn numbering_warnings(page: Page, sequence: Sequence) -> List<Warning> {

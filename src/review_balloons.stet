@@ -7,6 +7,7 @@ import ./geometry { Rect }
 import ./insets
 import ./page { Balloon, Page, Warning, panel_at }
 import ./sequence { Sequence, Shot, anchor }
+import ./wording
 
 // A balloon is named by how its text begins.
 fn quoted(balloon: Balloon) -> Text { "\"{unicode.truncate(balloon.text, 24, "...")}\"" }
@@ -138,12 +139,7 @@ fn doubt_warnings(balloons: [Balloon]) -> List<Warning> {
 
   doubts.find(balloons.map(balloon => balloon.placed())).map(doubt => {
     (earlier, later) = (balloons[doubt.earlier], balloons[doubt.later])
-    reason = if later.rect.top < earlier.rect.top {
-      "it starts higher up"
-    } else {
-      "it's further left"
-    }
-
+    reason = wording.reason_for_doubt(earlier.rect, later.rect)
     about(later, "could also be read before {quoted(earlier)}, as {reason}")
   })
 }

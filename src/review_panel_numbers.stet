@@ -122,17 +122,35 @@ pub proof fn no_disagreement_is_silent(
 }
 
 fn about_number(page: Page, sequence: Sequence, each: NumberedPanel, rest: Str) -> Warning {
+  claim is_about_number(result, page, sequence, each, rest)
+
   about(page, sequence, each.panel, "is numbered {each.number.text()}, but {rest}")
+}
+
+fn against_layout(
+  page: Page,
+  sequence: Sequence,
+  this: NumberedPanel,
+  side: Str,
+  other: NumberedPanel,
+) -> Warning {
+  claim is_about_number(
+    result,
+    page,
+    sequence,
+    this,
+    "the layout puts it " + side + " " + sequence.label_of(other.panel) + ",",
+  )
+
+  rest = wording.against_layout(side, sequence.label(other.panel), other.number)
+  about_number(page, sequence, this, rest)
 }
 
 fn setback_warnings(page: Page, sequence: Sequence, numbered: [NumberedPanel]) -> List<Warning> {
   claim tells_of_setbacks(result, page, sequence, numbered)
 
-  numbering.setbacks(numbered.map(each => each.number)).map(at => {
-    before = numbered[at - 1]
-    rest = "the layout puts it after {sequence.label(before.panel)}, which is numbered {before.number.text()}"
-    about_number(page, sequence, numbered[at], rest)
-  })
+  numbering.setbacks(numbered.map(each => each.number))
+    .map(at => against_layout(page, sequence, numbered[at], "after", numbered[at - 1]))
 }
 
 fn overruling_warnings(page: Page, sequence: Sequence, numbered: [NumberedPanel]) -> List<Warning> {
@@ -143,12 +161,10 @@ fn overruling_warnings(page: Page, sequence: Sequence, numbered: [NumberedPanel]
   boxes = numbered.map(each => (page.placed(page.panels[each.panel]), sequence.hosts[each.panel]))
   var warnings = List<Warning>()
   for at, (box, host) in boxes {
-    earlier = boxes[..at].find_where(
-      ((other, other_host)) => doubts.is_overruled(other, box) and other_host == host
-    ) else continue
-    before = numbered[earlier]
-    rest = "the layout puts it before {sequence.label(before.panel)}, which is numbered {before.number.text()}"
-    warnings.push(about_number(page, sequence, numbered[at], rest))
+    invariant tells_of_overruling(warnings, page, sequence, numbered[..at])
+
+    earlier = doubts.first_to_overrule(boxes[..at], box, other => other == host) else continue
+    warnings.push(against_layout(page, sequence, numbered[at], "before", numbered[earlier]))
   }
 
   warnings

@@ -7,6 +7,7 @@ import ./gutters { Fork }
 import ./insets
 import ./page { Page, Panel, Warning }
 import ./sequence { Sequence, Shot }
+import ./wording
 
 // The warning points at this panel, and begins with its label and then these words.
 spec fn says(warning: Warning, page: Page, sequence: Sequence, panel: Int, words: [u8]) -> Bool {
@@ -123,7 +124,7 @@ fn doubt_warnings(page: Page, sequence: Sequence, siblings: [Int]) -> List<Warni
   boxes = siblings.map(panel => page.placed(page.panels[panel]))
   found = doubts.find(boxes)
   warnings = found.map(doubt => {
-    reason = reason_for_doubt(boxes[doubt.earlier].rect, boxes[doubt.later].rect)
+    reason = overlap_or_reason(boxes[doubt.earlier].rect, boxes[doubt.later].rect)
     rest = "could also be read before {sequence.label(siblings[doubt.earlier])}, as {reason}"
     about(page, sequence, siblings[doubt.later], rest)
   })
@@ -207,9 +208,10 @@ proof fn doubt_among_siblings(
   prove all[..before.size] == before and all[before.size] == panel
 }
 
-fn reason_for_doubt(earlier: Rect, later: Rect) -> Str {
+// Unlike balloons, panels may overlap.
+fn overlap_or_reason(earlier: Rect, later: Rect) -> Str {
   if earlier.overlap(later) is not none { return "they overlap" }
-  if later.top < earlier.top { "it starts higher up" } else { "it's further left" }
+  wording.reason_for_doubt(earlier, later)
 }
 
 // An inset that reaches into a panel beyond its host could be read with either.
