@@ -4,6 +4,7 @@ part attempts
 import ./borders { Borders }
 import ./geometry { Point, Rect, Step, compass }
 import ./grid { Grid }
+import ./page { panel_at }
 import ./spaces
 import ./strokes
 
@@ -61,4 +62,12 @@ pub fn find(edit grid: Grid) -> List<Rect> {
   readings.flat_map(
     reading => reading.frames.filter(frame => not is_overlap(frame, reading.frames))
   )
+}
+
+// A gutter across the page may be an empty line, so it goes as far to each side as the panels do.
+pub fn is_in_gutter(grid: Grid, frames: [Rect], at: Point) -> Bool {
+  grid.has_line(at.y)
+    and frames.any(frame => frame.left <= at.x)
+    and frames.any(frame => at.x <= frame.right)
+    and panel_at(frames, at) is none
 }

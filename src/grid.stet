@@ -53,7 +53,8 @@ pub type Role =
   | border
   | held  // by what may be a tail. No cell is still held once the tails have been found.
   | tail
-  | label
+  | number  // a panel's
+  | name    // a speaker's, where it stands alone
 
 type Cell { offset: Size, ink: Ink, role: Role = :free }
 type Row { text: Text, cells: List<Cell> }

@@ -1,6 +1,6 @@
 // Reads the writing that's loose on the page, outside balloons.
 import ./geometry { Point, east, west }
-import ./grid { Grid }
+import ./grid { Grid, Role }
 
 pub data Word { at: Point, width: Int, text: Text }
 
@@ -63,6 +63,6 @@ pub fn phrases(grid: Grid) -> List<Phrase> {
 }
 
 // Keeps a word out of its panel's description.
-pub fn mark_label(edit grid: Grid, word: Word) {
-  for column in 0..word.width { grid.mark(word.at.toward(east, column), :label) }
+pub fn mark(edit grid: Grid, word: Word, role: Role) {
+  for column in 0..word.width { grid.mark(word.at.toward(east, column), role) }
 }

@@ -5,8 +5,8 @@ test "two spaces end a phrase" {
     == ["A wet roof.", "DR. OH", "屋上 夜"]
 }
 
-test "a label isn't read again" {
+test "a number or a name isn't read again" {
   var grid = Grid(["1. Dawn"])
-  mark_label(edit grid, phrases(grid)[0].words[0])
+  mark(edit grid, phrases(grid)[0].words[0], each(Role.number, Role.name))
   expect texts(grid) == ["Dawn"]
 }

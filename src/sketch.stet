@@ -26,7 +26,7 @@ fn number_panels(edit page: Page, edit grid: Grid) {
     first = phrase.words[0]
     number = numbering.parse(first.text, phrase.words.size == 1) else continue
     page.panels[panel].number = number
-    lettering.mark_label(edit grid, first)
+    lettering.mark(edit grid, first, :number)
   }
 }
 
@@ -59,8 +59,11 @@ fn describe_panels(edit page: Page, grid: Grid) {
   }
 }
 
-// Each stage marks the cells that it uses, and the next one reads what's left.
+// Each stage marks the cells that it uses, and the later ones read what's left, so the order
+// matters.
 fn read_page(title: Str, take grid: Grid, by_numbers: Bool) -> Page {
+  // Balloons lie on top of borders. Frames come before tails, since a border that goes behind a
+  // balloon would pass for one. Any piece of a box that none of the three has used is a mistake.
   outlines = balloons.find(edit grid)
   rects = frames.find(edit grid)
   all_tails = tails.find(edit grid, rects, outlines.map(outline => outline.rect))
@@ -69,14 +72,19 @@ fn read_page(title: Str, take grid: Grid, by_numbers: Bool) -> Page {
     fail Mistake { at: outline.rect.top_left(), fault: :no_panel }
   }
 
+  // The rest is writing. Numbers go first, so that the 1 in "1. Old man" is no part of a name.
   var page = Page { title, panels: rects.map(frame => Panel { frame }), by_numbers }
   number_panels(edit page, edit grid)
+
+  // A loose stroke may be part of a name, as in "-ANA", so it's reported before the names are
+  // marked.
   page.warnings = seams.warnings(grid, rects) + strays.warnings(grid, rects)
   page.balloons = speech.attribute(edit grid, rects, outlines, all_tails)
   if by_numbers {
     for edit balloon in page.balloons { number_balloon(edit balloon) }
   }
 
+  // The descriptions come last, since they get whatever is still free.
   describe_panels(edit page, grid)
   page
 }

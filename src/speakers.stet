@@ -4,7 +4,6 @@ import ./geometry { Rect, Step }
 import ./grid { Grid }
 import ./lettering { Phrase, Word }
 import ./page { panel_at }
-import ./strays
 import ./strokes { has_letter_or_ascii_digit }
 import ./tails/tail { Tail }
 
@@ -86,7 +85,7 @@ pub fn name(grid: Grid, frames: [Rect], tail: Tail) -> Name? {
     phrase = lettering.phrase_at(grid, at) else continue
     if panel_at(frames, at) != panel_at(frames, tail.end(frames)) { continue }
     if not has_letter_or_ascii_digit(phrase.text()) { continue }
-    if strokes.is_line_art(grid, phrase) or strays.is_loose_bubble(grid, frames, phrase) {
+    if strokes.is_line_art(grid, phrase) or strokes.is_loose_bubble(grid, frames, phrase) {
       continue
     }
 

@@ -123,6 +123,6 @@ pub fn attribute(
     spoken.push(balloon)
   }
 
-  for word in labels { lettering.mark_label(edit grid, word) }
+  for word in labels { lettering.mark(edit grid, word, :name) }
   List.filled_by(spoken.size, at => with_shared_tails(spoken, joins, at))
 }

@@ -1,11 +1,11 @@
 // Looks for pieces of tails that have come loose, and would pass for writing: a line that has run
 // into the name that it points at, and a bubble that's in no trail.
+import ./frames { is_in_gutter }
 import ./geometry { Point, Rect, Step, east, west }
 import ./grid { Grid }
-import ./lettering { Phrase }
-import ./page { Warning, panel_at }
+import ./lettering
+import ./page { Warning }
 import ./strokes
-import ./tails/tail { is_in_gutter }
 
 // True if only one space, and any borders and gutters, lie between this point and a balloon or its
 // tail.
@@ -36,20 +36,12 @@ fn stray_at(grid: Grid, frames: [Rect], end: Point, inward: Step) -> Warning? {
   }
 }
 
-// A panel's number is writing too, though it's no longer in any phrase.
-pub fn is_loose_bubble(grid: Grid, frames: [Rect], phrase: Phrase) -> Bool {
-  at = phrase.at()
-  follows_number =
-    lettering.is_space(grid, at.plus(west)) and grid.role(at.toward(west, 2)) is :label
-  phrase.text() == "o" and not follows_number and panel_at(frames, at) is not none
-}
-
-// The tails have to be marked on the grid, and the speakers' names not yet.
+// The tails and the numbers have to be marked on the grid, and the speakers' names not yet.
 pub fn warnings(grid: Grid, frames: [Rect]) -> List<Warning> {
   lettering.phrases(grid)
     .filter(phrase => not strokes.is_line_art(grid, phrase))
     .flat_map(phrase => {
-      if is_loose_bubble(grid, frames, phrase) {
+      if strokes.is_loose_bubble(grid, frames, phrase) {
         message = `the bubble "o" isn't joined to any balloon, and is taken for writing`
         return [Warning { at: phrase.at(), message }]
       }

@@ -17,9 +17,10 @@
 // A tail takes the most while it's followed, since a real one may brush a word. It's only judged as
 // a whole afterward.
 import unicode
-import ./geometry { Point, Step, east, south, west }
+import ./geometry { Point, Rect, Step, east, south, west }
 import ./grid { Grid }
 import ./lettering { Phrase, is_space, is_written }
+import ./page { panel_at }
 
 // True for a character that no line or box is drawn with, such as a letter, an o or a comma.
 fn is_plain(grid: Grid, at: Point) -> Bool {
@@ -136,7 +137,7 @@ pub fn is_whole_run(grid: Grid, at: Point) -> Bool {
   not [west, east].any(side => is_written(grid, at.plus(side)))
 }
 
-// Questions about what's left over, once the tails are marked.
+// Questions about what the tails leave over.
 
 fn is_leftover_stroke(grid: Grid, at: Point) -> Bool {
   grid.role(at) is :free
@@ -163,6 +164,14 @@ pub fn can_be_stray(grid: Grid, at: Point) -> Bool {
 // tail.
 pub fn may_be_punctuation(stray: Str) -> Bool {
   stray is "-" | "--" or stray.bytes.all(byte => byte is '<' | '>' | '^')
+}
+
+// True for an o in a panel that has no writing within a space of it. A panel's number counts as
+// writing either way: it's in the o's phrase until it's marked, and has its own role after that.
+pub fn is_loose_bubble(grid: Grid, frames: [Rect], phrase: Phrase) -> Bool {
+  at = phrase.at()
+  follows_number = is_space(grid, at.plus(west)) and grid.role(at.toward(west, 2)) is :number
+  phrase.text() == "o" and not follows_number and panel_at(frames, at) is not none
 }
 
 // Questions that are asked while frames are found, which is before any tail is.

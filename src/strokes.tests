@@ -35,6 +35,17 @@ test "a v is a loose line if it stands alone, and a slash if it isn't among word
   expect is_line_art(grid, lettering.phrases(grid)[0]) == is_loose
 }
 
+test "an o beside a panel's number isn't loose, whether or not the number is marked yet" {
+  var grid = Grid(["1. o  o"])
+  if each(false, true) {
+    lettering.mark(edit grid, lettering.phrases(grid)[0].words[0], :number)
+  }
+
+  frames = [Rect { left: 0, top: 0, right: 9, bottom: 9 }]
+  expect lettering.phrases(grid).map(phrase => is_loose_bubble(grid, frames, phrase))
+    == [false, true]
+}
+
 test "a digit of another script makes a word, but no name" {
   expect strokes_to("٣/", 1) == strokes_to("3/", 1) and strokes_to("٣/", 1) != strokes_to("!/", 1)
   expect has_letter_or_ascii_digit("3") and not has_letter_or_ascii_digit("٣")

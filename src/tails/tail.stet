@@ -2,6 +2,7 @@
 // marks the grid.
 part lines, trails
 
+import ../frames { is_in_gutter }
 import ../geometry { Point, Rect, Step, compass, directions }
 import ../grid { Grid }
 import ../page { panel_at }
@@ -29,14 +30,6 @@ internal fn Tail.has(self, at: Point) -> Bool { @cells.has(at) }
 
 internal fn Tail.is_at_balloon(self, grid: Grid) -> Bool {
   grid.role(@tip().at.plus(@tip().way)) is :balloon
-}
-
-// A gutter across the page may be an empty line, so it goes as far to each side as the panels do.
-pub fn is_in_gutter(grid: Grid, frames: [Rect], at: Point) -> Bool {
-  grid.has_line(at.y)
-    and frames.any(frame => frame.left <= at.x)
-    and frames.any(frame => at.x <= frame.right)
-    and panel_at(frames, at) is none
 }
 
 fn is_elbow(grid: Grid, at: Point) -> Bool {
