@@ -15,7 +15,7 @@
 part tangles, echoes
 
 import ../geometry { Point, Rect, Step, north, south }
-import ../grid { Grid }
+import ../grid { Grid, Role }
 import ../speakers
 import ../strokes
 import ./tail { Stroke, Tail, lines_and_trails_of, trails_of }
@@ -28,11 +28,11 @@ pub fn find(edit grid: Grid, frames: [Rect], balloons: [Rect]) -> List<List<Tail
     drawn = without_writing(edit grid, found)
     letters = letters_among(grid, found.flatten())
     if letters.is_empty() {
-      for at in cells_of(drawn.flatten()) { grid.mark(at, :tail) }
+      for own in drawn { mark(edit grid, own, :tail) }
       return drawn
     }
 
-    release(edit grid, drawn.flatten())
+    for own in drawn { release(edit grid, own) }
     for at in letters { grid.read_as_letter(at) }
   }
 }
@@ -43,7 +43,7 @@ fn lines_and_trails(edit grid: Grid, frames: [Rect], balloons: [Rect]) -> List<L
   starts =
     List.filled_by(balloons.size, at => lines_and_trails_of(grid, frames, balloons[at], trails[at]))
   found = follow(edit grid, frames, starts)
-  release(edit grid, found.flatten())
+  for own in found { release(edit grid, own) }
   found.map(own => own.filter(tail => not tail.may_be_border(grid)))
 }
 
@@ -64,21 +64,20 @@ fn without_writing(edit grid: Grid, found: [List<Tail>]) -> List<List<Tail>> {
 }
 
 // Step 5. Returns the letters that were taken for strokes: a v that a line has run into, or an o in
-// a trail. Other tails end a word, so these only show once step 4 holds the tails. A tail has
-// to be followed again without its letter, since it may bend there.
+// a trail. Other tails end a word, so these only show once step 4 holds the tails. A tail has to be
+// followed again without its letter, since it may bend there.
 fn letters_among(grid: Grid, found: [Tail]) -> List<Point> {
   tips = found.filter(tail => tail.strokes.size > 1).map(tail => tail.tip().at)
-  bubbles = cells_of(found.filter(tail => tail.is_trail))
+  bubbles = found.filter(tail => tail.is_trail).flat_map(trail => trail.path())
   tips.filter(at => strokes.is_v_in_word(grid, at))
     + bubbles.filter(at => grid.role(at) is :free or not strokes.is_whole_run(grid, at))
 }
 
-fn cells_of(tails: [Tail]) -> List<Point> { tails.flat_map(tail => tail.path()) }
+fn hold(edit grid: Grid, tails: [Tail]) { mark(edit grid, tails, :held) }
+fn release(edit grid: Grid, tails: [Tail]) { mark(edit grid, tails, :free) }
 
-fn hold(edit grid: Grid, tails: [Tail]) {
-  for at in cells_of(tails) { grid.mark(at, :held) }
-}
-
-fn release(edit grid: Grid, tails: [Tail]) {
-  for at in cells_of(tails) { grid.mark(at, :free) }
+fn mark(edit grid: Grid, tails: [Tail], role: Role) {
+  for tail in tails {
+    for stroke in tail.strokes { grid.mark(stroke.at, role) }
+  }
 }
