@@ -256,8 +256,24 @@ and other tails around a random tail, which has to be read as it is alone, withi
 - Where balloons hide much of a border, or lie in line between two corners, the guess at what's behind
   them can be wrong. Of 100,000 random pages, eight were refused, and two were misread, with
   warnings.
-- A hyphen, a slash or a plus in a panel of one line, with a `+` just above it and below it, is taken for
-  part of a border, and the page is refused. That's bug 7 in [REVIEWS.md](REVIEWS.md). Move it a column.
+- A balloon that touches the bottom corners of an inset at the top border, and lies over the bottom
+  border, cuts its panel in two, and there may be no warning.
+- A page is refused if a `-`, `/` or `+` in a panel of one line has a `+` just above it and below it, or
+  if a balloon as tall as its panel lies between two `+`. Move it aside.
+- Writing that looks like part of a box has the page refused: `She turns---.`, `SOS ...---...`,
+  `'Run---' she said`, `'no'-'yes'` and `1+-1`.
+- Clouds such as `.~~~.`, and boxes in double or heavy lines (`╔═╗`, `┏━┓`), are only writing.
+- Two blocks of description side by side are interleaved, line by line.
+- A description that's only `80s`, `3D` or `911` is taken for the panel's number, and left out.
+- `Panel 2` isn't a number, so it gets no warning if it's out of order.
+- A tail at `ANA OPENS THE DOOR` or `花子は走る。雨が降る。` takes all of it for the speaker.
+- A tail may get only part of a name or a sentence: `OLD` above `TOM`, the `A` of `A storm hits ANA`, or
+  the first word of `GUARD #2`, `DR. McCOY` or `ANA & BO`.
+- A capital `O` for a last bubble, or a capital `V` for an arrowhead, becomes the speaker.
+- A line with an arrowhead joins one way, so the balloon that it points at gets no speaker from it.
+- A tail can't pass behind a caption. It joins the two, and the caption becomes speech.
+- If you join two files, a byte order mark before the second's heading loses that page break. The
+  heading is reported as writing outside every panel.
 - A slip can turn a page into another valid drawing. Of 80,000, two merged two panels with no warning
   of that. A letter typed over a border between two balloons reads as a name with two tails, and one
   typed between two corners reads as writing. Numbering the panels will usually show it.
