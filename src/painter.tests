@@ -168,7 +168,7 @@ fn Painting.try_balloon(edit self, edit rng: random.Rng) {
   home = @panel_at(name_x, name_y) else return
   if @canvas[tip_y][tip_x] == ' ' and @panel_at(tip_x, tip_y) != home { return }
 
-  // By README.md, a lone slash that touches the panel's number is writing.
+  // By NOTES.md, a lone slash that touches the panel's number is writing.
   if stroke == "/" and @taken.has((tip_x + 1, tip_y)) { return }
 
   speaker = "N{@balloons.size.zero_pad(2)}"

@@ -19,6 +19,18 @@ expect_text() {
 }
 
 examples=$(dirname "$0")/../examples
+
+# Prints one of README.md's blocks of code, counting from 1.
+readme_block() {
+  awk -v wanted="$1" '/^```/ { fences++; next } fences == 2 * wanted - 1' "$examples/../README.md"
+}
+
+# README.md's example runs as it's shown.
+readme_block 1 | diff - "$examples/door.txt"
+expect_exit 0 "$PROGRAM" "$examples/door.txt"
+readme_block 3 | diff - out
+diff /dev/null err
+
 expect_exit 0 "$PROGRAM" "$examples/lighthouse.txt"
 diff "$examples/lighthouse.out" out
 expect_text err ':12:34: warning: panel 1.6 could also be read before 1.5'

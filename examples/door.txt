@@ -1,0 +1,6 @@
++--------------------+ +--------------------+
+| 1. A knock.        | | 2. Bo, wet through |
+|                .--------------.           |
+|       ANA <----| Who's there? |           |
+|                '--------------'           |
++--------------------+ +--------------------+
